@@ -1,0 +1,101 @@
+// What has been said in the cab. This is all that the driver ever knows, and the place where the
+// rule about denials is kept.
+import ./details { Detail }
+import ./lives { Fact }
+
+pub type Answer = agree | doubt | deny
+
+// `hints` and `denials` are what the words gave away, apart from the answer itself. There's no
+// answer to the greeting, or to a guess that the passenger walked out on.
+pub data Reply {
+  words: Text = "",
+  answer: Answer? = none,
+  hints: List<Detail> = [],
+  denials: List<Detail> = [],
+}
+
+// How the driver came by a guess. An echo holds the number of the turn that gave him the hint.
+pub type Method = stock | fishing | deduction | echo(Size)
+
+pub data Guess { detail: Detail, method: Method }
+
+// Turn 0 is the greeting, which has no guess. Turn n is the nth traffic light.
+pub data Turn { guess: Guess?, reply: Reply }
+
+pub type Conversation { pub readonly turns: List<Turn> }
+  // He never asserts what the passenger has already denied.
+  claim every at, turn in @turns {
+    if turn.guess is some(guess) { not was_denied(@turns[..at], guess.detail) }
+  }
+
+pub fn Conversation.new(take greeting: Reply) -> Conversation {
+  Conversation { turns: [Turn { guess: none, reply: greeting }] }
+}
+
+pub fn Conversation.record(edit self, guess: Guess, take reply: Reply) {
+  proved require not was_denied(@turns, guess.detail)
+  claim @turns == old @turns + [Turn { guess, reply }]
+
+  @turns.push(Turn { guess, reply })
+}
+
+pub fn Turn.guessed(self, detail: Detail) -> Bool {
+  @guess is some(guess) and guess.detail == detail
+}
+
+// What the passenger said was so in this turn.
+pub fn Turn.admissions(self) -> List<Detail> {
+  if @guess is some(guess) and @reply.answer is :agree {
+    @reply.hints + [guess.detail]
+  } else {
+    @reply.hints
+  }
+}
+
+// What the passenger said wasn't so in this turn.
+fn Turn.denials(self) -> List<Detail> {
+  claim every detail: Detail { result.has(detail) == says_no_to(self, detail) }
+
+  stated = @reply.denials + @admissions().filter_map(detail => detail.opposite())
+  if @guess is some(guess) and @reply.answer is :deny { stated + [guess.detail] } else { stated }
+}
+
+pub fn Conversation.has_denied(self, detail: Detail) -> Bool {
+  claim result == was_denied(@turns, detail)
+
+  needs = detail.needs()
+  @turns.any(turn => turn.denials().has(detail))
+    or (not needs.is_empty() and needs.all(fact => @has_crossed_off(fact)))
+}
+
+fn Conversation.has_crossed_off(self, fact: Fact) -> Bool {
+  claim result == was_crossed_off(@turns, fact)
+
+  @turns.any(turn => turn.denials().any(denied => denied.covers().has(fact)))
+}
+
+pub fn Conversation.has_guessed(self, detail: Detail) -> Bool {
+  @turns.any(turn => turn.guessed(detail))
+}
+
+// A detail is denied if the passenger said no to it, or to every fact that could make it true.
+pub spec fn was_denied(turns: [Turn], detail: Detail) -> Bool {
+  (any turn in turns { says_no_to(turn, detail) })
+    or (detail.needs().size > 0 and every fact in detail.needs() { was_crossed_off(turns, fact) })
+}
+
+spec fn was_crossed_off(turns: [Turn], fact: Fact) -> Bool {
+  any turn in turns {
+    any denied: Detail { says_no_to(turn, denied) and denied.covers().has(fact) }
+  }
+}
+
+spec fn says_no_to(turn: Turn, detail: Detail) -> Bool {
+  turn.reply.denials.has(detail)
+    or (any hint in turn.reply.hints { hint.opposite() == detail })
+    or (turn.guess is some(guess) and match turn.reply.answer {
+      :deny => guess.detail == detail
+      :agree => guess.detail.opposite() == detail
+      else => false
+    })
+}

@@ -1,0 +1,42 @@
+import ./details
+
+fn after(detail: Detail, answer: Answer) -> Conversation {
+  Conversation {
+    turns: [Turn { guess: Guess { detail, method: :fishing }, reply: Reply { answer } }],
+  }
+}
+
+test "a no denies the guess, and a yes or a maybe doesn't" {
+  for detail in details.all {
+    for answer in Answer.all {
+      expect after(detail, answer).has_denied(detail) == (answer is :deny)
+    }
+  }
+}
+
+test "no children means no teenager and no daughter" {
+  talk = after(:probe(:parent), :deny)
+  expect talk.has_denied(:fact(:teenagers))
+  expect talk.has_denied(:probe(:full_house))
+  expect talk.has_denied(:particular(:daughter))
+  expect not talk.has_denied(:fact(:childless))
+  expect not talk.has_denied(:probe(:eggshells))
+}
+
+test "no daughter leaves room for a son" {
+  talk = Conversation.new(Reply { denials: [:particular(:daughter)] })
+  expect details.all.filter(detail => talk.has_denied(detail)) == [Detail.particular(:daughter)]
+}
+
+test "denials from different turns add up" {
+  var talk = Conversation.new(Reply { denials: [:fact(:grown_children)] })
+  expect not talk.has_denied(:particular(:son))
+  talk.record(Guess { detail: :probe(:full_house), method: :fishing }, Reply { answer: :deny })
+  expect talk.has_denied(:particular(:son))
+}
+
+test "to be single is to deny a wife" {
+  expect after(:fact(:single), :agree).has_denied(:particular(:wife))
+  expect Conversation.new(Reply { hints: [:fact(:single)] }).has_denied(:particular(:wife))
+  expect not after(:fact(:single), :doubt).has_denied(:particular(:wife))
+}

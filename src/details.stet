@@ -1,0 +1,104 @@
+// Everything that the driver can assert about a passenger, and how it relates to the facts of a
+// life.
+import ./lives { Fact }
+
+pub type Detail = opener(Opener) | probe(Probe) | fact(Fact) | particular(Particular)
+
+// Remarks that fit almost anyone.
+pub type Opener =
+  | self_critic
+  | two_sides
+  | unused_talent
+  | rehearsing
+  | keepsake
+  | wary
+  | other_road
+
+// Remarks that sound personal, and are true of anyone who has one of several facts. A vague one
+// rings true for a good many other people too.
+pub table Probe | is_vague: Bool | facts: [Fact] {
+  earning       | false          | [:new_job, :worn_out, :content_at_work, :own_boss]
+  sized_up      | true           | [:studying, :new_job, :between_jobs]
+  own_hours     | false          | [:own_boss, :between_jobs, :retired]
+  proud         | false          | [:content_at_work, :own_boss]
+  job_ads       | false          | [:worn_out, :between_jobs]
+  old_hand      | true           | [:worn_out, :content_at_work, :retired]
+  coupled       | false          | [:new_love, :settled, :strained]
+  busy_heart    | false          | [:new_love, :strained, :heartbroken]
+  bruised       | false          | [:strained, :heartbroken]
+  side_of_bed   | false          | [:settled, :strained]
+  lucky         | false          | [:new_love, :settled]
+  parent        | false          | [:small_children, :teenagers, :grown_children]
+  full_house    | false          | [:small_children, :teenagers]
+  letting_go    | false          | [:teenagers, :grown_children]
+  boxes         | false          | [:newcomer, :leaving]
+  back_home     | false          | [:newcomer, :far_from_home]
+  one_face      | true           | [:illness, :grief, :quarrel]
+  lying_awake   | true           | [:money, :decision]
+  unsaid        | false          | [:grief, :quarrel]
+  bad_news      | false          | [:money, :illness]
+  beginning     | true           | [:studying, :new_job, :new_love, :newcomer]
+  ending        | false          | [:between_jobs, :heartbroken, :grief]
+  tired         | true           | [:worn_out, :small_children, :illness]
+  crossroads    | true           | [:between_jobs, :leaving, :decision]
+  eggshells     | true           | [:strained, :teenagers, :quarrel]
+  meter         | true           | [:studying, :between_jobs, :money]
+}
+
+// Things that he could never work out, and only knows if the passenger lets them slip. One that
+// lists facts can't be true without one of them.
+pub table Particular | needs: [Fact] {
+  daughter           | [:small_children, :teenagers, :grown_children]
+  son                | [:small_children, :teenagers, :grown_children]
+  grandchild         | [:teenagers, :grown_children]
+  wife               | [:new_love, :settled, :strained]
+  husband            | [:new_love, :settled, :strained]
+  marriage           | [:new_love, :settled, :strained]
+  boss               | [:new_job, :worn_out, :content_at_work]
+  former_love        | []
+  mother             | []
+  father             | []
+  sister             | []
+  brother            | []
+  dog                | []
+  cat                | []
+  hospital           | []
+  journey            | []
+  music              | []
+}
+
+// The detail is false unless one of these facts holds. If there are none, it could be true of
+// anyone.
+pub fn Detail.needs(self) -> List<Fact> {
+  match self {
+    :opener(_) => []
+    :probe(probe) => copy probe.facts
+    :fact(fact) => [fact]
+    :particular(particular) => copy particular.needs
+  }
+}
+
+// Any one of these facts makes the detail true, so to deny it is to deny them all. A particular has
+// none: someone who has no daughter may still have a son.
+pub fn Detail.covers(self) -> List<Fact> {
+  match self {
+    :opener(_) | :particular(_) => []
+    :probe(probe) => copy probe.facts
+    :fact(fact) => [fact]
+  }
+}
+
+// Some details are denials in themselves: "I'm single" says that there's no partner.
+pub table Detail.opposite(self) -> Detail? {
+  :fact(:single)                          => :probe(:coupled)
+  :fact(:heartbroken)                     => :probe(:side_of_bed)
+  :fact(:childless)                       => :probe(:parent)
+  :fact(:retired) or :fact(:between_jobs) => :probe(:earning)
+  :fact(:own_boss)                        => :particular(:boss)
+  else                                    => none
+}
+
+pub const all: List<Detail> = Opener.all.map(opener => Detail.opener(opener))
+  + Probe.all.map(probe => Detail.probe(probe))
+  + Fact.all.map(fact => Detail.fact(fact))
+  + Particular.all.map(particular => Detail.particular(particular))

@@ -1,0 +1,19 @@
+import ./lives
+
+test "the probes can tell any two facts of a facet apart" {
+  for first in Fact.all {
+    for second in first.facet.facts() {
+      is_told_apart = Probe.all.any(probe => probe.facts.has(first) != probe.facts.has(second))
+      expect is_told_apart == (first != second)
+    }
+  }
+}
+
+test "no life fits both a detail and its opposite" {
+  for detail in all {
+    opposite = detail.opposite() else continue
+    expect not lives.all.any(
+      life => life.has_any(detail.needs()) and life.has_any(opposite.needs())
+    )
+  }
+}
