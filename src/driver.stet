@@ -1,0 +1,40 @@
+// How the driver chooses what to say next. He's given the conversation and nothing else.
+import ./conversation { Conversation, Guess, was_denied }
+import ./details { Detail, Opener, Probe }
+import ./odds { Odds }
+
+// He makes one guess at each traffic light.
+pub const lights = 16
+const opening_lights = 2
+
+// Returns none when the ride is over, or if the passenger has left him nothing to say.
+pub fn next_guess(talk: Conversation) -> Guess? uses nothing {
+  claim if result is some(guess) { not was_denied(talk.turns, guess.detail) }
+  claim if result is some(guess) { not talk.has_guessed(guess.detail) }
+  claim if talk.turns.size > lights { result is none }
+
+  light = talk.turns.size
+  if light > lights { return none }
+  if light <= opening_lights and stock_line(talk) is some(guess) { return guess }
+
+  best_probe(talk, Odds.after(talk.turns)) else stock_line(talk)
+}
+
+fn may_say(talk: Conversation, detail: Detail) -> Bool {
+  not talk.has_denied(detail) and not talk.has_guessed(detail)
+}
+
+// Where he starts in his stock depends on the greeting, so rides differ without any dice.
+fn stock_line(talk: Conversation) -> Guess? {
+  unused = Opener.all.filter(opener => may_say(talk, :opener(opener)))
+  if unused.is_empty() { return none }
+  greeting = try talk.turns.first()
+  at = greeting.reply.words.bytes.sum(byte => Int(byte)) % unused.size
+  Guess { detail: :opener(unused[at]), method: :stock }
+}
+
+fn best_probe(talk: Conversation, odds: Odds) -> Guess? {
+  unused = Probe.all.filter(probe => may_say(talk, :probe(probe)))
+  best = try unused.max_by(probe => odds.expected_bits(:probe(probe)))
+  Guess { detail: :probe(best), method: :fishing }
+}
