@@ -1,0 +1,43 @@
+// Breaks a typed line into clauses of plain words, so that "No, I DON'T!" is "no" and "i dont".
+import unicode
+
+pub data Clause { words: List<Text> }
+
+// A clause ends at punctuation, and before "but".
+pub fn split(line: Str) -> List<Clause> {
+  var clauses = List<Clause>()
+  plain = unicode.lower(line).replace("'", "").replace("’", "").replace(" - ", ",")
+  for piece in unicode.split_where(plain, is_pause) {
+    var words = List<Text>()
+    for word in unicode.split_where(piece, c => not unicode.is_letter(c) and not c.is_digit()) {
+      if word == "but" { clauses.push(Clause { words: replace(edit words, []) }) }
+      if not word.is_empty() { words.push(word) }
+    }
+
+    clauses.push(Clause { words })
+  }
+
+  clauses.filter(clause => not clause.words.is_empty())
+}
+
+fn is_pause(c: Char) -> Bool {
+  c is ',' | '.' | ';' | ':' | '!' | '?' | '(' | ')' | '—' | '…'
+}
+
+// How many of the first words make up the longest of the phrases, or 0 if they start with none. The
+// phrases are separated by commas.
+pub fn longest_match(words: [Text], phrases: Str) -> Size {
+  var longest: Size = 0
+  for phrase in phrases.split(',') {
+    var size: Size = 0, is_match = true
+    for wanted in phrase.words() {
+      is_match = size < words.size and words[size] == wanted
+      if not is_match { break }
+      size += 1
+    }
+
+    if is_match { longest = max(longest, size) }
+  }
+
+  longest
+}
