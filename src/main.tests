@@ -1,0 +1,52 @@
+// These tests run the real main on a simulated machine.
+import server/scenarios { becomes_true, run_command, start_command }
+
+fn with_cab(scene: fn()) { scenarios.run(main, autostart: false, scene) }
+
+// Returns all that's printed, with the wrapping undone.
+fn play(input: Str) -> Text {
+  result = run_command("", input: input)
+  expect result.exit_code == 0 and result.stderr == ""
+  expect result.stdout.ends_with("\n")
+  expect result.stdout.lines().all(line => line.char_count() <= 78)
+  result.stdout.words().list().join(" ")
+}
+
+test "a ride passes every light" with scenarios {
+  with_cab(() => {
+    output = play("home\n" + each("yes\n", "maybe\n", "no\n").repeat(16))
+    expect output.contains("Light 16 of 16: the last light")
+  })
+}
+
+test "he passes off a miss" with scenarios {
+  with_cab(() => {
+    expect play("\nno\n").contains("No? Good. Nine in ten would have nodded along.")
+  })
+}
+
+test "he asks again at the same light if the answer isn't clear" with scenarios {
+  with_cab(() => {
+    output = play("home\nbanana\n\nquit\nyes\n")
+    expect output.count("Yes, maybe or no?") == 2
+    expect not output.contains("Light 2")
+  })
+}
+
+test "each remark is shown before he waits for its answer" with scenarios {
+  with_cab(() => {
+    process = start_command("")
+    expect becomes_true(1s, () => process.stdout().contains("Where to"))
+    process.type_text("home\n")
+    expect becomes_true(1s, () => process.stdout().contains("Light 1 of"))
+    process.type_text("Quit!\n")
+    expect process.wait_for_exit(1s) == 0
+  })
+}
+
+test "the program takes no arguments" with scenarios {
+  with_cab(() => {
+    expect run_command("--help").stdout.contains("taxi ride")
+    expect run_command("--fast").exit_code == 2
+  })
+}

@@ -1,0 +1,20 @@
+// The player's side of the terminal.
+import io
+
+const ways_out: List<Text> = ["q", "quit", "exit", "stop", "let me out", "pull over"]
+
+pub unique type Passenger { input: io.Reader, pub readonly has_left: Bool = false }
+
+pub fn Passenger.new() -> Passenger { Passenger { input: io.stdin() } }
+
+// Returns none once the player has asked to get out, or the input has ended.
+pub fn Passenger.next_line(edit self) -> Text? {
+  if @has_left { return none }
+  if @input.read_line() is some(bytes) {
+    line: Text = bytes.utf8_lossy().trim()
+    if not ways_out.has(line.lower_ascii().trim_chars(ascii_set(".!"))) { return line }
+  }
+
+  @has_left = true
+  none
+}

@@ -1,0 +1,40 @@
+// What the driver says around his guesses. None of it says anything about the passenger's life.
+import ./conversation { Answer, Guess }
+import ./driver
+import ./script
+
+const streets: [Str; driver.lights] = [
+  "Station Approach", "Foundry Lane", "Canal Street", "the fish market", "Tanner's Cross",
+  "the old cinema", "Viaduct Road", "the bridge", "the far bank", "Laundry Hill",
+  "the night bakery", "Observatory Way", "the park gates", "Linden Avenue", "Lamplighter Row",
+  "the last light",
+]
+
+const after_a_hit: List<Text> = [
+  "I thought so. It came in with you, like the cold.",
+  "Mm. I had that before you'd shut the door.",
+  "You needn't have told me, but it's nice to hear it.",
+  "There. And people say it's only driving.",
+  "Don't look so surprised. It's all in the mirror.",
+  "Yes. That one was loud.",
+  "I know. I'm only saying it so that you know I know.",
+]
+
+const after_a_doubt: List<Text> = [
+  "Hold on to that one. It'll make sense by Thursday.",
+  "That little pause was the real answer.",
+  "It's faint for me too. The true ones often are.",
+  "Maybe, you say. I've seen a lot of maybes grow up.",
+  "No hurry. Some of these land after you've paid.",
+]
+
+pub fn street(light: Int) -> Str { streets[light - 1] }
+
+// `earlier` is how often the passenger has given this answer before, so that he varies his reply.
+pub fn reaction(guess: Guess, answer: Answer, earlier: Size) -> Text {
+  match answer {
+    :agree => after_a_hit[earlier % after_a_hit.size]
+    :doubt => after_a_doubt[earlier % after_a_doubt.size]
+    :deny => script.for_detail(guess.detail).recovery
+  }
+}
