@@ -41,3 +41,12 @@ pub fn longest_match(words: [Text], phrases: Str) -> Size {
 
   longest
 }
+
+// Whether any of the phrases is anywhere among the words.
+pub fn contains(words: [Text], phrases: Str) -> Bool {
+  for at in 0..words.size {
+    if longest_match(words[at..], phrases) > 0 { return true }
+  }
+
+  false
+}

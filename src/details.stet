@@ -51,9 +51,9 @@ pub table Particular | needs: [Fact] {
   daughter           | [:small_children, :teenagers, :grown_children]
   son                | [:small_children, :teenagers, :grown_children]
   grandchild         | [:teenagers, :grown_children]
-  wife               | [:new_love, :settled, :strained]
-  husband            | [:new_love, :settled, :strained]
-  marriage           | [:new_love, :settled, :strained]
+  wife               | [:settled, :strained]
+  husband            | [:settled, :strained]
+  marriage           | [:settled, :strained]
   boss               | [:new_job, :worn_out, :content_at_work]
   former_love        | []
   mother             | []

@@ -1,0 +1,100 @@
+// The words that the driver listens for. They're written as `clauses.split` leaves them: in lower
+// case, with no apostrophes or hyphens.
+import ./details { Detail }
+
+pub table for_detail(detail: Detail) -> Str {
+  :particular(:daughter)    => "daughter, daughters, my little girl, my girls"
+  :particular(:son)         => "son, sons, my little boy, my boys"
+  :particular(:grandchild)  => """
+    grandchild, grandchildren, grandkid, grandkids, grandson, grandsons, granddaughter,
+    granddaughters
+    """
+  :particular(:wife)        => "wife, wifes"
+  :particular(:husband)     => "husband, husbands, hubby"
+  :particular(:marriage)    => "married, marriage, spouse"
+  :particular(:boss)        => "boss, manager"
+  :particular(:former_love) => """
+    ex, exs, ex wife, ex husband, ex girlfriend, ex boyfriend, ex partner, divorced
+    """
+  :particular(:mother)      => "mother, mothers, mom, moms, mum, mums"
+  :particular(:father)      => "father, fathers, dad, dads"
+  :particular(:sister)      => "sister, sisters"
+  :particular(:brother)     => "brother, brothers"
+  :particular(:dog)         => "dog, dogs, puppy"
+  :particular(:cat)         => "cat, cats, kitten"
+  :particular(:hospital)    => "hospital, clinic, surgery"
+  :particular(:journey)     => "airport, flight, trip, vacation, holiday"
+  :particular(:music)       => "music, band, choir, concert, gig, guitar, piano, violin"
+  :probe(:earning)          => "job, employed, working, at work, to work, from work, i work, office"
+  :probe(:coupled)          => """
+    partner, girlfriend, boyfriend, fiance, fiancee, fiancé, fiancée, sweetheart, relationship,
+    seeing anyone, seeing anybody, seeing someone, seeing somebody
+    """
+  :probe(:parent)           => """
+    kid, kids, child, children, a parent, a mother, a mom, a mum, a father, a dad
+    """
+  :probe(:tired)            => "tired, exhausted"
+  :probe(:lying_awake)      => "lie awake, cant sleep, insomnia"
+  :probe(:boxes)            => "moving, moved"
+  :fact(:studying)          => "student, studying, exam, exams, thesis, campus, lecture, lectures"
+  :fact(:new_job)           => "new job, new in my job, new at work"
+  :fact(:worn_out)          => "hate my job, cant stand my job, dont like my job, burned out, burnt out"
+  :fact(:content_at_work)   => "love my job, love my work, like my job, like my work"
+  :fact(:own_boss)          => """
+    self employed, freelance, freelancer, own business, own boss, work for myself
+    """
+  :fact(:between_jobs)      => """
+    unemployed, out of work, between jobs, laid off, lost my job, looking for a job,
+    looking for work, need a job, job hunting, job interview
+    """
+  :fact(:retired)           => "retired, pension"
+  :fact(:single)            => "single"
+  :fact(:new_love)          => "a date, new girlfriend, new boyfriend, new partner, met someone"
+  :fact(:settled)           => "anniversary"
+  :fact(:strained)          => "rough patch, on the rocks"
+  :fact(:heartbroken)       => "breakup, broke up, split up, dumped, left me, divorce, separated"
+  :fact(:childless)         => "childless, child free, childfree"
+  :fact(:small_children)    => "baby, toddler, newborn, daycare, babysitter, small child, little one"
+  :fact(:teenagers)         => "teenager, teenagers, teenage, teen, teens"
+  :fact(:grown_children)    => "empty nest, all grown up"
+  :fact(:newcomer)          => "just moved, new here, new in town, new to the city"
+  :fact(:rooted)            => "born here, grew up here, from here, from around here, here all my life"
+  :fact(:leaving)           => "moving away, moving abroad, emigrating, leaving town"
+  :fact(:far_from_home)     => "homesick, back home in, grew up abroad"
+  :fact(:money)             => """
+    money, rent, debt, debts, bills, mortgage, im broke, cant afford, cant pay, no money,
+    dont have any money
+    """
+  :fact(:illness)           => """
+    is ill, been ill, very ill, illness, is sick, been sick, unwell, cancer, diagnosis, diagnosed
+    """
+  :fact(:grief)             => "died, passed away, funeral, grieving, widow, widowed, widower"
+  :fact(:quarrel)           => "fell out, fallen out, falling out, not speaking, argument"
+  :fact(:decision)          => "decision, decisions, decide, cant decide, dilemma"
+  else                      => ""
+}
+
+// Words that deny several details at once. Some are denials as they stand, and the rest become
+// denials when they're negated.
+pub table Group | needs_negating: Bool | phrases: Str                          | members: [Detail] {
+  pets          | true                 | "pet, pets, animals"                  | [:particular(:dog), :particular(:cat)]
+  siblings      | true                 | "sibling, siblings"                   | [:particular(:sister), :particular(:brother)]
+  parents       | true                 | "parents"                             | [:particular(:mother), :particular(:father)]
+  only_child    | false                | "only child"                          | [:particular(:sister), :particular(:brother)]
+  alone         | false                | "live alone, live on my own"          | [:probe(:full_house), :probe(:side_of_bed)]
+  unmarried     | false                | "unmarried"                           | [:particular(:marriage)]
+  idle          | false                | "dont work, do not work"              | [:probe(:earning)]
+  solvent       | false                | "no money worries, no money problems" | [:fact(:money)]
+}
+
+// To wish for something, or to have had it once, is also to be without it.
+pub const negations = """
+  no, not, never, none, nor, neither, without, zero, dont, doesnt, didnt, havent, hasnt, hadnt, isnt,
+  arent, wasnt, werent, aint, cant, cannot, couldnt, wont, wouldnt, wish, want, wanted, used to
+  """
+
+// Whoever is named alongside one of these may be gone.
+pub const losses = """
+  died, dead, death, passed away, funeral, widow, widowed, widower, my late, our late, lost my,
+  lost our
+  """

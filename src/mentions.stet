@@ -1,0 +1,144 @@
+// Finds what a line gives away. Where the wording could be read either way, it's read as a denial:
+// to miss a hint costs the driver little, but he must never assert what was denied.
+import ./clauses { longest_match }
+import ./cues { Group }
+import ./details { Detail }
+
+const owners = "my, our, the"
+const speakers = "i, im, ive, we, weve, my, our, just, only, but"
+
+const other_people =
+  "he, she, they, hes, shes, his, her, their, friend, friends, neighbor, neighbors"
+
+pub data Mentions { hints: List<Detail> = [], denials: List<Detail> = [] }
+
+type Meaning = detail(Detail) | group(Group) | negation
+
+// A known phrase, and the position of its first word.
+data Cue { meaning: Meaning, at: Size }
+
+data Statement { words: List<Text>, cues: List<Cue> }
+
+pub fn in_line(line: Str) -> Mentions {
+  claim every hint in result.hints { not result.denials.has(hint) }
+
+  statements = statements_in(line)
+  var found = Mentions {}, is_list_denied = false
+  for at, statement in statements {
+    // The denial carries on in "I don't have kids, a dog or a cat", and back in "Kids? Never."
+    is_carried = is_list_denied and not clauses.contains(statement.words, speakers)
+    next = statements[at + 1..].first_where(later => not later.cues.is_empty())
+    is_rebuffed = next is some(later) and later.cues.all(cue => cue.meaning is :negation)
+    is_list_denied = found.note(statement, is_carried, is_rebuffed)
+  }
+
+  if statements.any(statement => clauses.contains(statement.words, cues.losses)) {
+    for hint in copy found.hints {
+      if is_someone(hint) { found.deny(hint) }
+    }
+  }
+
+  Mentions {
+    hints: found.hints.filter(hint => not found.denials.has(hint)),
+    denials: found.denials,
+  }
+}
+
+// Returns whether the statement negated something.
+fn Mentions.note(edit self, statement: Statement, is_carried: Bool, is_rebuffed: Bool) -> Bool {
+  var has_negated = false
+  for cue in statement.cues {
+    is_topic = cue.at == 0 or (cue.at == 1 and statement.comes_before(cue, 1, "a, an, any"))
+    is_negated = is_carried or (is_rebuffed and is_topic) or statement.negates(cue)
+    match cue.meaning {
+      :negation => continue
+      :group(group) => if is_negated or not group.needs_negating {
+        for member in group.members { @deny(member) }
+      }
+      :detail(detail) => if is_negated {
+        @deny(detail)
+      } else if not statement.is_about_others(cue) or can_be_secondhand(detail) {
+        @hints.push_unique(detail)
+      }
+    }
+
+    has_negated = has_negated or is_negated
+  }
+
+  has_negated
+}
+
+fn Mentions.deny(edit self, detail: Detail) {
+  @denials.push_unique(detail)
+  if detail is :particular(:marriage) {
+    @denials.push_unique(:particular(:wife))
+    @denials.push_unique(:particular(:husband))
+  }
+}
+
+fn statements_in(line: Str) -> List<Statement> {
+  var statements = List<Statement>()
+  for clause in clauses.split(line) {
+    for words in clause.words.split_where(word => word == "and") {
+      statements.push(Statement { words: copy words, cues: cues_in(words) })
+    }
+  }
+
+  statements
+}
+
+const vocabulary: List<(Meaning, Text)> = details.all.map(
+  detail => (Meaning.detail(detail), Text(cues.for_detail(detail)))
+)
+  + Group.all.map(group => (Meaning.group(group), Text(group.phrases)))
+  + [(Meaning.negation, Text(cues.negations))]
+
+// The longest phrase wins, so that "ex wife" isn't a wife and "can't pay" isn't a negation.
+fn cues_in(words: [Text]) -> List<Cue> {
+  var found = List<Cue>(), at: Size = 0
+  while at < words.size {
+    (meaning, phrases) = vocabulary.max_by(entry => longest_match(words[at..], entry.1))
+      else panic("the vocabulary is empty")
+    size = longest_match(words[at..], phrases)
+    if size > 0 and not is_interjection(words[at..]) { found.push(Cue { meaning, at }) }
+    at += max(size, 1)
+  }
+
+  found
+}
+
+// The "no" in "no I have a dog" only answers the driver.
+fn is_interjection(words: [Text]) -> Bool {
+  words[0] == "no"
+    and longest_match(words[1..], "i, im, ive, we, my, our, its, just, only, a, the") > 0
+}
+
+// Whether the word that's `distance` words before the cue is one of these.
+fn Statement.comes_before(self, cue: Cue, distance: Int, phrases: Str) -> Bool {
+  cue.at >= distance and longest_match(@words[cue.at - distance..], phrases) > 0
+}
+
+// "I don't see my son" admits to a son. "It's not my son" and "I don't have my son" might not.
+fn Statement.negates(self, cue: Cue) -> Bool {
+  if not @cues.any(other => other.meaning is :negation) { return false }
+  if not @comes_before(cue, 1, owners) { return true }
+  @comes_before(cue, 2, "not, isnt, arent, wasnt, have, got, had")
+}
+
+// In "my sister has kids", the sister is the passenger's and the kids aren't.
+fn Statement.is_about_others(self, cue: Cue) -> Bool {
+  if @comes_before(cue, 1, "my, our") { return false }
+  clauses.contains(@words[..cue.at], other_people)
+    or @cues.any(other => other.at < cue.at and other.meaning is :detail(who) and is_someone(who))
+}
+
+table is_someone(detail: Detail) -> Bool {
+  :particular(:hospital | :journey | :music) => false
+  :particular(_) or :probe(:coupled) or :fact(:small_children | :teenagers) => true
+  else                                       => false
+}
+
+// These are the passenger's own concern even when they happen to somebody else.
+fn can_be_secondhand(detail: Detail) -> Bool {
+  detail is :fact(:illness | :grief | :heartbroken) | :particular(:hospital)
+}

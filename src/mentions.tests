@@ -1,0 +1,62 @@
+fn name(detail: Detail) -> Str {
+  match detail {
+    :opener(opener) => opener.name
+    :probe(probe) => probe.name
+    :fact(fact) => fact.name
+    :particular(particular) => particular.name
+  }
+}
+
+// Writes each hint as +name and each denial as -name.
+fn heard(line: Str) -> Text {
+  found = in_line(line)
+  signed = found.hints.map(hint => "+{name(hint)}") + found.denials.map(denied => "-{name(denied)}")
+  signed.join(" ")
+}
+
+test heard {
+  "yes"                                     => ""
+  "The airport, to meet my sister"          => "+journey +sister"
+  "no, but my daughter does"                => "+daughter"
+  "no I have a dog"                         => "+dog"
+  "I don't see my son much"                 => "+son"
+  "the kids won't sleep"                    => "+parent"
+  "I don't like my job"                     => "+worn_out"
+  "I can't pay the rent"                    => "+money"
+  "my ex-wife would agree"                  => "+former_love"
+  "my sister has kids"                      => "+sister"
+  "my friend's dog"                         => ""
+  "my dad is ill"                           => "+father +illness"
+  "my kids, they don't sleep"               => "+parent"
+  "I'll say"                                => ""
+  "no kids"                                 => "-parent"
+  "I don't think I have a brother"          => "-brother"
+  "I'm not married"                         => "-marriage -wife -husband"
+  "I have a dog and no cat"                 => "+dog -cat"
+  "no cat, but a dog"                       => "+dog -cat"
+  "I don't have kids, a dog, or a boss"     => "-parent -dog -boss"
+  "no kids and I love my job"               => "+content_at_work -parent"
+  "Children? God, no."                      => "-parent"
+  "A husband? Never had one."               => "-husband"
+  "it's not my mother, it's my father"      => "+father -mother"
+  "I wish I had a dog"                      => "-dog"
+  "I used to have a cat"                    => "-cat"
+  "I'm an only child"                       => "-sister -brother"
+  "no pets"                                 => "-dog -cat"
+  "no money worries"                        => "-money"
+  "I don't work"                            => "-earning"
+  "I have a dog. Well, I don't have a dog." => "-dog"
+  "It's my wife. She died in May."          => "+grief -wife"
+  "my late husband"                         => "-husband"
+}
+
+test "every cue is a hint by itself, and a denial after a negation" {
+  for detail in details.all {
+    for phrase in cues.for_detail(detail).split(',').filter(phrase => not phrase.is_empty()) {
+      expect in_line(phrase) == Mentions { hints: [detail] }
+      for negated in ["not {phrase}", "I haven't got any {phrase}", "{phrase}? No."] {
+        expect in_line(negated).denials.has(detail)
+      }
+    }
+  }
+}
