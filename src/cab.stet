@@ -1,7 +1,7 @@
 // The ride itself: the driver speaks, the passenger replies, and it all goes on the record.
-import ./answers
 import ./conversation { Conversation, Guess, Reply, was_denied }
 import ./driver
+import ./listening
 import ./page
 import ./passenger { Passenger }
 import ./patter
@@ -23,7 +23,7 @@ pub fn ride(edit passenger: Passenger) -> Conversation {
   Console.print(page.heading("The taxi rank"))
   Console.print(page.paragraph(scene))
   Console.print(page.speech("Evening. Where to, and what's got you out on a night like this?"))
-  var talk = Conversation.new(Reply { words: passenger.next_line() else "" })
+  var talk = Conversation.new(listening.greeting(passenger.next_line() else ""))
   if passenger.has_left { return talk }
 
   Console.print(page.speech(boast))
@@ -41,7 +41,7 @@ fn stop_at_light(edit talk: Conversation, guess: Guess, edit passenger: Passenge
   light = talk.turns.size
   Console.print(page.heading("Light {light} of {driver.lights}: {patter.street(light)}"))
   Console.print(page.speech(script.for_detail(guess.detail).line))
-  reply = await_reply(edit passenger)
+  reply = await_reply(guess, edit passenger)
   if reply.answer is some(answer) {
     earlier = talk.turns.count(turn => turn.reply.answer == answer)
     Console.print(page.speech(patter.reaction(guess, answer, earlier)))
@@ -51,10 +51,10 @@ fn stop_at_light(edit talk: Conversation, guess: Guess, edit passenger: Passenge
 }
 
 // Asks until there's a clear answer, or the passenger leaves.
-fn await_reply(edit passenger: Passenger) -> Reply {
+fn await_reply(guess: Guess, edit passenger: Passenger) -> Reply {
   var reply = Reply {}
   while passenger.next_line() is some(line) {
-    reply = Reply { words: "{reply.words} {line}".trim(), answer: answers.answer_in(line) }
+    listening.add_line(edit reply, line, guess.detail)
     if reply.answer is not none { break }
     Console.print(page.speech("The engine's loud up here. Was I right? Yes, maybe or no?"))
   }

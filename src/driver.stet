@@ -7,15 +7,27 @@ import ./odds { Odds }
 pub const lights = 16
 const opening_lights = 2
 
+// A hint has to wait this many lights, so that the passenger has forgotten giving it.
+const lights_to_forget = 3
+
 // Returns none when the ride is over, or if the passenger has left him nothing to say.
 pub fn next_guess(talk: Conversation) -> Guess? uses nothing {
   claim if result is some(guess) { not was_denied(talk.turns, guess.detail) }
   claim if result is some(guess) { not talk.has_guessed(guess.detail) }
+  claim if result is some(guess) and guess.method is :echo(source) {
+    source + lights_to_forget <= talk.turns.size
+      and talk.turns[source].reply.hints.has(guess.detail)
+  }
+
   claim if talk.turns.size > lights { result is none }
 
   light = talk.turns.size
   if light > lights { return none }
   if light <= opening_lights and stock_line(talk) is some(guess) { return guess }
+
+  // Two echoes in a row would give the game away, and leave him too few lights to fish.
+  has_just_echoed = talk.turns.last()?.guess?.method is :echo(_)
+  if not has_just_echoed and saved_hint(talk, lights_to_forget) is some(guess) { return guess }
 
   best_probe(talk, Odds.after(talk.turns)) else stock_line(talk)
 }
@@ -37,4 +49,26 @@ fn best_probe(talk: Conversation, odds: Odds) -> Guess? {
   unused = Probe.all.filter(probe => may_say(talk, :probe(probe)))
   best = try unused.max_by(probe => odds.expected_bits(:probe(probe)))
   Guess { detail: :probe(best), method: :fishing }
+}
+
+// Returns an unused hint that's at least `age` lights old. A name for somebody or something makes a
+// better revelation than a state of affairs does, so those go first, and then the oldest.
+pub fn saved_hint(talk: Conversation, age: Size) -> Guess? {
+  claim if result is some(guess) {
+    may_say(talk, guess.detail)
+      and guess.method is :echo(source)
+      and source + age <= talk.turns.size
+      and source < talk.turns.size
+      and talk.turns[source].reply.hints.has(guess.detail)
+  }
+
+  var saved = List<Guess>()
+  for source, turn in talk.turns {
+    if source + age > talk.turns.size { break }
+    for hint in turn.reply.hints {
+      if may_say(talk, hint) { saved.push(Guess { detail: hint, method: :echo(source) }) }
+    }
+  }
+
+  saved.min_by(guess => guess.detail is not :particular(_))
 }

@@ -37,3 +37,30 @@ test "an honest passenger's answers narrow the field at least tenfold" {
   talk = rides.honest(lives.all[each(0..20) * 167])
   expect Odds.after(talk.turns).lives_in_play() < Odds.new().lives_in_play() / 10.0
 }
+
+// The passenger says maybe to everything, and adds `extra` at one light.
+fn ride_with(greeting: Reply, light: Int, extra: Reply) -> List<Guess> {
+  talk = rides.ride(greeting, (at, _) => {
+    if at == light { Reply { ..extra, answer: :doubt } } else { Reply { answer: :doubt } }
+  })
+
+  rides.guesses(talk)
+}
+
+test "a hint comes back three lights later, once" {
+  guesses = ride_with(Reply {}, 4, Reply { hints: [:particular(:dog)] })
+  expect guesses[7 - 1] == Guess { detail: :particular(:dog), method: :echo(4) }
+  expect guesses.count(guess => guess.detail is :particular(_)) == 1
+}
+
+test "hints come back at every other light, with people first" {
+  guesses = ride_with(Reply { hints: [:fact(:money), :particular(:son)] }, 0, Reply {})
+  expect guesses[2] == Guess { detail: :particular(:son), method: :echo(0) }
+  expect guesses[3].method is :fishing
+  expect guesses[4] == Guess { detail: :fact(:money), method: :echo(0) }
+}
+
+test "a hint that's denied in the meantime never comes back" {
+  guesses = ride_with(Reply { hints: [:particular(:son)] }, 2, Reply { denials: [:probe(:parent)] })
+  expect not guesses.any(guess => guess.detail is :particular(_))
+}

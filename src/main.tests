@@ -50,3 +50,11 @@ test "the program takes no arguments" with scenarios {
     expect run_command("--fast").exit_code == 2
   })
 }
+
+test "what I let slip comes back as a revelation, and what I deny doesn't" with scenarios {
+  with_cab(() => {
+    output = play("home to my dog and my cat\nI don't have a cat really\n" + "maybe\n".repeat(16))
+    expect output.contains("Four legs. You have a dog.")
+    expect not output.contains("You have a cat.")
+  })
+}
