@@ -78,6 +78,10 @@ pub fn Conversation.has_guessed(self, detail: Detail) -> Bool {
   @turns.any(turn => turn.guessed(detail))
 }
 
+pub fn Conversation.has_admitted(self, detail: Detail) -> Bool {
+  @turns.any(turn => turn.admissions().has(detail))
+}
+
 // A detail is denied if the passenger said no to it, or to every fact that could make it true.
 pub spec fn was_denied(turns: [Turn], detail: Detail) -> Bool {
   (any turn in turns { says_no_to(turn, detail) })

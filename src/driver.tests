@@ -64,3 +64,23 @@ test "a hint that's denied in the meantime never comes back" {
   guesses = ride_with(Reply { hints: [:particular(:son)] }, 2, Reply { denials: [:probe(:parent)] })
   expect not guesses.any(guess => guess.detail is :particular(_))
 }
+
+test "most of what he deduces about an honest passenger is right" {
+  var hits = 0, total = 0, last_hits = 0
+  for sample in 0..100 {
+    life = lives.all[sample * 331 % lives.all.size]
+    talk = rides.honest(life)
+    deduced = talk.turns.filter(turn => turn.guess?.method is :deduction)
+    expect deduced.size >= 3
+    total += deduced.size
+    hits += deduced.count(turn => turn.reply.answer is :agree)
+    if talk.turns[lights].reply.answer is :agree { last_hits += 1 }
+  }
+
+  expect hits * 100 >= total * 75 and last_hits >= 80
+}
+
+test "he doesn't pass off as a deduction what he was just told" {
+  guesses = ride_with(Reply {}, lights - 1, Reply { hints: [:fact(:retired)] })
+  expect not guesses.any(guess => guess.detail is :fact(:retired))
+}
