@@ -1,6 +1,8 @@
 // A taxi driver seems to read your life, and then shows how your own reactions told him everything.
 import cli
 import ./cab
+import ./fortune
+import ./page
 import ./passenger { Passenger }
 
 // Takes you on a taxi ride with a driver who seems to read your life. Type a line to answer him.
@@ -12,6 +14,11 @@ fn main() -> u8 {
   _ = cli.read<Options>("cabbie") catch e { return cli.report(e) }
   var passenger = Passenger.new()
   Console.print("THE CABBIE READS YOUR FORTUNE")
-  _ = cab.ride(edit passenger)
+  talk = cab.ride(edit passenger)
+
+  told = fortune.choose(talk)
+  Console.print(page.heading("The curb"))
+  for speech in told.speeches() { Console.print(page.speech(speech)) }
+
   0
 }

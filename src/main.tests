@@ -58,3 +58,10 @@ test "what I let slip comes back as a revelation, and what I deny doesn't" with 
     expect not output.contains("You have a cat.")
   })
 }
+
+test "there's a fortune at the curb, however early I get out" with scenarios {
+  with_cab(() => {
+    output = play(each("", "quit\n", "home\nyes\nlet me out\n", "home\n" + "no\n".repeat(16)))
+    expect output.contains("-- The curb") and output.contains("think of me.")
+  })
+}

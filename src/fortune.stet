@@ -1,0 +1,144 @@
+// The fortune that he gives at the curb.
+import ./conversation { Conversation, Guess, was_denied }
+import ./driver
+import ./lives { Fact }
+import ./odds { Odds }
+import ./script
+
+const most_facts = 3
+const least_chance = 0.6
+
+// `parting_shot` is a hint that he had no light left for.
+pub data Fortune { facts: List<Fact>, parting_shot: Guess? }
+
+pub fn choose(talk: Conversation) -> Fortune uses nothing {
+  claim every fact in result.facts { not was_denied(talk.turns, :fact(fact)) }
+  claim if result.parting_shot is some(guess) { not was_denied(talk.turns, guess.detail) }
+  claim if result.parting_shot is some(guess) {
+    guess.method is :echo(source)
+      and source < talk.turns.size
+      and talk.turns[source].reply.hints.has(guess.detail)
+  }
+
+  odds = Odds.after(talk.turns)
+  var facts =
+    Fact.all.filter(fact => odds.of(fact) >= least_chance and not talk.has_denied(:fact(fact)))
+  facts.sort_by(fact => -odds.of(fact))
+  facts.truncate(most_facts)
+
+  var parting_shot = driver.saved_hint(talk, 0)
+  if parting_shot?.detail is :fact(fact) and facts.has(fact) { parting_shot = none }
+  Fortune { facts, parting_shot }
+}
+
+pub fn Fortune.speeches(self) -> List<Text> {
+  var speeches: List<Text> = ["Here we are. Sit a moment. This part's not on the meter."]
+  for fact in @facts { speeches.push(prophecy(fact)) }
+  speeches.push(for_anyone)
+  if @parting_shot is some(guess) {
+    speeches.push("Oh, and one more thing. {script.for_detail(guess.detail).line}")
+  }
+
+  speeches
+}
+
+const for_anyone = """
+  Before the month is out, something small will turn up in a pocket just when it's wanted. When it
+  does, think of me.
+  """
+
+// Each takes its own fact for granted, and no other.
+table prophecy(fact: Fact) -> Str {
+  :studying        => """
+    The thing you're studying that seems most useless will be the one you're thanked for.
+    """
+  :new_job         => """
+    One morning soon, somebody newer than you will ask you where something is, and you'll know.
+    """
+  :worn_out        => """
+    That job will get one more winter out of you. Then you'll say a short word, quite calmly, and
+    feel ten years younger.
+    """
+  :content_at_work => """
+    A piece of work that you thought nobody noticed is being talked about, kindly, in a room you've
+    never been in.
+    """
+  :own_boss        => """
+    Your best customer hasn't heard of you yet. They will, from somebody you nearly turned down.
+    """
+  :between_jobs    => """
+    The work will come by a side door, from a person you almost didn't write to.
+    """
+  :retired         => """
+    Now that the days are your own, you'll take up something you're bad at, and it'll be the joy of
+    your year.
+    """
+  :single          => """
+    Keep both sides of the bed for now. The one worth moving over for will be late, and have a good
+    excuse.
+    """
+  :new_love        => """
+    This new one will see you on a truly bad day, before long, and put the kettle on.
+    """
+  :settled         => """
+    After all these years, that person of yours has one story left that you haven't heard. Ask on a
+    long drive.
+    """
+  :strained        => """
+    The two of you will have the real conversation at last, in a kitchen, about something else.
+    """
+  :heartbroken     => """
+    There's a day coming when you won't think of them until the evening. You'll only notice the day
+    after.
+    """
+  :childless       => """
+    You've no children to leave it to, so what you know will go to somebody who just turns up and
+    asks.
+    """
+  :small_children  => """
+    That little one will remember none of the things you feel bad about, and one afternoon that
+    you've forgotten.
+    """
+  :teenagers       => """
+    Your teenager is listening, by the way. You'll hear your own words come back in about nine
+    years.
+    """
+  :grown_children  => """
+    One of these days a grown child of yours will call for no reason. Don't ask what's wrong.
+    """
+  :newcomer        => """
+    By spring a stranger will stop you for directions, and you'll give them without thinking. That's
+    when you'll have arrived.
+    """
+  :rooted          => """
+    There's a door in this town that you've passed all your life. This year you'll be asked in.
+    """
+  :leaving         => """
+    You'll make that move, and the thing you miss will be something you never once thought you
+    liked.
+    """
+  :far_from_home   => """
+    A taste of the place you came from will find you here, in the last street you'd have looked in.
+    """
+  :money           => """
+    The money will be tight, then tight, then one day merely snug. Open the envelope. It's smaller
+    than it looks.
+    """
+  :illness         => """
+    I don't do diagnoses. But in all that worry there'll be one good, silly afternoon, and you
+    should take it.
+    """
+  :grief           => """
+    The one you lost will turn up in something you do with your hands. It'll hurt, and then it'll be
+    company.
+    """
+  :quarrel         => """
+    That quarrel will end with a message about something else entirely. Send it first.
+    """
+  :decision        => """
+    You'll toss a coin over that decision, and know the answer while it's still in the air.
+    """
+  :untroubled      => """
+    This calm of yours will hold a good while. Somebody's going to need to borrow it.
+    """
+}

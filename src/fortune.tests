@@ -1,0 +1,33 @@
+import ./conversation { Reply }
+import ./lives { Life }
+import ./rides
+
+test "an honest passenger's fortune is about their own life" {
+  life = Life { facts: [:retired, :settled, :grown_children, :rooted, :grief] }
+  told = choose(rides.honest(life))
+  expect told.facts.size == 3 and told.facts.all(fact => life.has(fact))
+}
+
+test "a passenger who says nothing still gets a fortune, with no details in it" {
+  told = choose(Conversation.new(Reply {}))
+  expect told == Fortune { facts: [], parting_shot: none }
+  expect told.speeches().size == 2
+}
+
+test "a denied fact is left out, however likely he thinks it" {
+  var talk = Conversation.new(Reply { denials: [:fact(:childless)] })
+  talk.record(Guess { detail: :probe(:parent), method: :fishing }, Reply { answer: :deny })
+  talk.record(Guess { detail: :fact(:studying), method: :deduction }, Reply { answer: :agree })
+  expect Odds.after(talk.turns).of(:childless) > least_chance
+  expect choose(talk).facts == [Fact.studying]
+}
+
+test "a hint that came too late for the lights is his parting shot" {
+  told = choose(Conversation.new(Reply { hints: [:particular(:cat)] }))
+  expect told.speeches().last() is some(last) and last.ends_with("You have a cat.")
+}
+
+test "he doesn't use the same fact twice at the curb" {
+  told = choose(Conversation.new(Reply { hints: [:fact(:retired)] }))
+  expect told.facts.has(:retired) and told.parting_shot is none
+}
