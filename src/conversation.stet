@@ -23,6 +23,9 @@ pub data Guess { detail: Detail, method: Method }
 pub data Turn { guess: Guess?, reply: Reply }
 
 pub type Conversation { pub readonly turns: List<Turn> }
+  claim @turns.size >= 1
+  claim every at, turn in @turns { (turn.guess is none) == (at == 0) }
+
   // He never asserts what the passenger has already denied.
   claim every at, turn in @turns {
     if turn.guess is some(guess) { not was_denied(@turns[..at], guess.detail) }

@@ -1,9 +1,9 @@
 import ./details
 
 fn after(detail: Detail, answer: Answer) -> Conversation {
-  Conversation {
-    turns: [Turn { guess: Guess { detail, method: :fishing }, reply: Reply { answer } }],
-  }
+  var talk = Conversation.new(Reply {})
+  talk.record(Guess { detail, method: :fishing }, Reply { answer })
+  talk
 }
 
 test "a no denies the guess, and a yes or a maybe doesn't" {

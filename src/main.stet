@@ -1,5 +1,6 @@
 // A taxi driver seems to read your life, and then shows how your own reactions told him everything.
 import cli
+import ./account
 import ./cab
 import ./fortune
 import ./page
@@ -20,5 +21,12 @@ fn main() -> u8 {
   Console.print(page.heading("The curb"))
   for speech in told.speeches() { Console.print(page.speech(speech)) }
 
+  // The account is long, and would push the fortune off the screen.
+  if not passenger.has_left {
+    Console.print("\n(Press Enter to ask him how he knew.)")
+    _ = passenger.next_line()
+  }
+
+  for paragraph in account.write(talk) { Console.print(paragraph) }
   0
 }

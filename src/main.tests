@@ -59,9 +59,53 @@ test "what I let slip comes back as a revelation, and what I deny doesn't" with 
   })
 }
 
-test "there's a fortune at the curb, however early I get out" with scenarios {
+test "there's a fortune and then an account, however early I get out" with scenarios {
   with_cab(() => {
     output = play(each("", "quit\n", "home\nyes\nlet me out\n", "home\n" + "no\n".repeat(16)))
-    expect output.contains("-- The curb") and output.contains("think of me.")
+    expect output.cut_text("-- The receipt") is (ride, some(receipt))
+      and ride.contains("-- The curb")
+      and ride.contains("think of me.")
+      and receipt.contains("-- The total")
+  })
+}
+
+table Typed      | line: Str                  | verdict: Str {
+  yes            | "yes"                      | "HIT"
+  yes_and_more   | "Yeah, ask my sister"      | "HIT"
+  maybe          | "m"                        | "MAYBE"
+  maybe_and_more | "not sure, I'm retired"    | "MAYBE"
+  no             | "No"                       | "MISS"
+  no_and_more    | "nope, and I have no kids" | "MISS"
+}
+
+type Typing = List<Typed> where it.size <= 16
+
+// This reads only what's printed, as a suspicious player would.
+test "the account has every guess, my answer to it, and the right totals" (typing: Typing)
+    with scenarios {
+  with_cab(() => {
+    output = play("home\n" + typing.map(typed => "{typed.line}\n").join(""))
+    (ride, some(receipt)) = output.cut_text("-- The receipt") else panic("no receipt")
+    entries = receipt.split_text("Light ").list()[1..]
+    expect entries.size == ride.count("-- Light ")
+    for at, typed in typing {
+      (head, some(rest)) = entries[at].cut_text(" Me: ") else panic("no guess")
+      (guess, some(reply)) = rest.cut_text(" You: ") else panic("no reply")
+      expect head == "{at + 1}: {typed.verdict}" and reply.starts_with(typed.line)
+      expect ride.split_text("-- Light ").list()[at + 1].contains("- Cabbie: {guess} Cabbie: ")
+    }
+
+    hits = typing.count(typed => typed.verdict == "HIT").with_noun("hit", "hits")
+    misses = typing.count(typed => typed.verdict == "MISS").with_noun("miss", "misses")
+    maybes = typing.count(typed => typed.verdict == "MAYBE").with_noun("maybe", "maybes")
+    guesses = entries.size.with_noun("guess", "guesses")
+    ending = if typing.size < 16 { ", 1 unanswered." } else { "." }
+    expect receipt.contains(" {guesses}: {hits}, {misses}, {maybes}{ending}")
+  })
+}
+
+test "my words are quoted without their terminal escapes" with scenarios {
+  with_cab(() => {
+    expect play("home\nyes \u{1b}[2J\n").contains("You: yes \u{fffd}[2J")
   })
 }
