@@ -27,6 +27,6 @@ fn main() -> u8 {
     _ = passenger.next_line()
   }
 
-  for paragraph in account.write(talk) { Console.print(paragraph) }
+  for paragraph in account.write(talk, told) { Console.print(paragraph) }
   0
 }

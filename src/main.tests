@@ -91,7 +91,8 @@ test "the account has every guess, my answer to it, and the right totals" (typin
     for at, typed in typing {
       (head, some(rest)) = entries[at].cut_text(" Me: ") else panic("no guess")
       (guess, some(reply)) = rest.cut_text(" You: ") else panic("no reply")
-      expect head == "{at + 1}: {typed.verdict}" and reply.starts_with(typed.line)
+      expect head == "{at + 1}: {typed.verdict}" and reply.starts_with("{typed.line} How: ")
+      expect reply.contains("I covered by") == (typed.verdict == "MISS")
       expect ride.split_text("-- Light ").list()[at + 1].contains("- Cabbie: {guess} Cabbie: ")
     }
 
