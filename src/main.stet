@@ -2,6 +2,7 @@
 import cli
 import ./account
 import ./cab
+import ./character
 import ./fortune
 import ./page
 import ./passenger { Passenger }
@@ -15,6 +16,7 @@ fn main() -> u8 {
   _ = cli.read<Options>("cabbie") catch e { return cli.report(e) }
   var passenger = Passenger.new()
   Console.print("THE CABBIE READS YOUR FORTUNE")
+  card = character.choose(edit passenger)
   talk = cab.ride(edit passenger)
 
   told = fortune.choose(talk)
@@ -28,5 +30,9 @@ fn main() -> u8 {
   }
 
   for paragraph in account.write(talk, told) { Console.print(paragraph) }
+  if card is some(life) {
+    for line in character.compare(life, talk) { Console.print(line) }
+  }
+
   0
 }

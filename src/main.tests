@@ -4,8 +4,8 @@ import server/scenarios { becomes_true, run_command, start_command }
 fn with_cab(scene: fn()) { scenarios.run(main, autostart: false, scene) }
 
 // Returns all that's printed, with the wrapping undone.
-fn play(input: Str) -> Text {
-  result = run_command("", input: input)
+fn play(input: Str, role: Str = "1") -> Text {
+  result = run_command("", input: "{role}\n{input}")
   expect result.exit_code == 0 and result.stderr == ""
   expect result.stdout.ends_with("\n")
   expect result.stdout.lines().all(line => line.char_count() <= 78)
@@ -36,6 +36,8 @@ test "he asks again at the same light if the answer isn't clear" with scenarios 
 test "each remark is shown before he waits for its answer" with scenarios {
   with_cab(() => {
     process = start_command("")
+    expect becomes_true(1s, () => process.stdout().contains("Who's getting in?"))
+    process.type_text("1\n")
     expect becomes_true(1s, () => process.stdout().contains("Where to"))
     process.type_text("home\n")
     expect becomes_true(1s, () => process.stdout().contains("Light 1 of"))
@@ -108,5 +110,30 @@ test "the account has every guess, my answer to it, and the right totals" (typin
 test "my words are quoted without their terminal escapes" with scenarios {
   with_cab(() => {
     expect play("home\nyes \u{1b}[2J\n").contains("You: yes \u{fffd}[2J")
+  })
+}
+
+fn from_rank_to_total(output: Str) -> Str {
+  (_, some(ride)) = output.cut_text("-- The taxi rank") else panic("no ride")
+  ride.cut_text(" -- Your card").0
+}
+
+test "the same words get the same ride, whoever I'm playing" (typing: Typing) with scenarios {
+  with_cab(() => {
+    input = "home\n" + typing.map(typed => "{typed.line}\n").join("")
+    myself = play(input)
+    invented = play(input, role: "2")
+    dealt = play(input, role: "3")
+    expect from_rank_to_total(invented) == from_rank_to_total(myself)
+    expect from_rank_to_total(dealt) == from_rank_to_total(myself)
+    expect dealt.contains("Here's your card") and dealt.contains("-- Your card")
+    expect not myself.contains("our card") and not invented.contains("our card")
+  })
+}
+
+test "the menu asks again, and can be left" with scenarios {
+  with_cab(() => {
+    expect play("2\n", role: "7").contains("Type 1, 2 or 3. Picture them")
+    expect play("", role: "quit").contains("0 guesses: 0 hits, 0 misses, 0 maybes.")
   })
 }
