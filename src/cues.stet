@@ -45,7 +45,7 @@ pub table for_detail(detail: Detail) -> Str {
     """
   :fact(:between_jobs)      => """
     unemployed, out of work, between jobs, laid off, lost my job, looking for a job,
-    looking for work, need a job, job hunting, job interview
+    looking for work, need a job, job hunting, job interview, quit my job
     """
   :fact(:retired)           => "retired, pension"
   :fact(:single)            => "single"
@@ -89,12 +89,13 @@ pub table Group | needs_negating: Bool | phrases: Str                          |
 
 // To wish for something, or to have had it once, is also to be without it.
 pub const negations = """
-  no, not, never, none, nor, neither, without, zero, dont, doesnt, didnt, havent, hasnt, hadnt, isnt,
-  arent, wasnt, werent, aint, cant, cannot, couldnt, wont, wouldnt, wish, want, wanted, used to
+  no, not, never, none, nor, neither, nobodys, without, zero, 0, dont, doesnt, didnt, havent, hasnt,
+  hadnt, isnt, arent, wasnt, werent, aint, cant, cannot, couldnt, wont, wouldnt, wish, want, wanted,
+  used to, too young, too old, do i look
   """
 
 // Whoever is named alongside one of these may be gone.
 pub const losses = """
   died, dead, death, passed away, funeral, widow, widowed, widower, my late, our late, lost my,
-  lost our
+  lost our, not real, isnt real, doesnt exist
   """

@@ -137,3 +137,25 @@ test "the menu asks again, and can be left" with scenarios {
     expect play("", role: "quit").contains("0 guesses: 0 hits, 0 misses, 0 maybes.")
   })
 }
+
+// Each row gives him a reason to say something, then takes it away. `forbidden` is a word from each
+// line, guess or prophecy, that would assert it.
+table Denial | bait: Str                  | words: Str                 | forbidden: [Str] {
+  children   | "my daughter and the baby" | "I don't have children"    | ["daughter", "little one", "teenager", "youngster", "you raised", "child of your", "children are"]
+  partner    | "my wife, our anniversary" | "I'm single"               | ["Your wife", "sweetheart", "shared a bed", "same person", "person of yours", "somebody new", "two of you", "in love"]
+  job        | "my boss, I hate my job"   | "I have no job"            | ["your boss", "the job", "That job", "earning", "paid for", "like your work", "in your job", "for yourself"]
+  money      | "the rent"                 | "It isn't about the money" | ["money"]
+  pets       | "my dog and my cat"        | "no pets"                  | ["a dog", "a cat"]
+}
+
+test "what I deny in my own words is never asserted afterward" (denial: Denial, typing: Typing)
+    with scenarios {
+  with_cab(() => {
+    lines = typing.map(typed => "{typed.line}\n").join("") + "yes\n".repeat(16)
+    baited = play("{denial.bait}\n" + "maybe\n".repeat(16)).cut_text("-- The receipt").0
+    expect denial.forbidden.any(word => baited.contains(word))
+
+    ride = play("{denial.bait}\n{denial.words}\n{lines}").cut_text("-- The receipt").0
+    expect denial.forbidden.filter(word => ride.contains(word)).is_empty()
+  })
+}

@@ -4,7 +4,7 @@ import ./clauses { longest_match }
 import ./cues { Group }
 import ./details { Detail }
 
-const owners = "my, our, the"
+const owners = "my, our"
 const speakers = "i, im, ive, we, weve, my, our, just, only, but"
 
 const other_people =
@@ -28,8 +28,7 @@ pub fn in_line(line: Str) -> Mentions {
     // The denial carries on in "I don't have kids, a dog or a cat", and back in "Kids? Never."
     is_carried = is_list_denied and not clauses.contains(statement.words, speakers)
     next = statements[at + 1..].first_where(later => not later.cues.is_empty())
-    is_rebuffed = next is some(later) and later.cues.all(cue => cue.meaning is :negation)
-    is_list_denied = found.note(statement, is_carried, is_rebuffed)
+    is_list_denied = found.note(statement, is_carried, next)
   }
 
   if statements.any(statement => clauses.contains(statement.words, cues.losses)) {
@@ -44,12 +43,11 @@ pub fn in_line(line: Str) -> Mentions {
   }
 }
 
-// Returns whether the statement negated something.
-fn Mentions.note(edit self, statement: Statement, is_carried: Bool, is_rebuffed: Bool) -> Bool {
+// Returns whether the statement negated something. `next` is the next one that has any cues.
+fn Mentions.note(edit self, statement: Statement, is_carried: Bool, next: read Statement?) -> Bool {
   var has_negated = false
   for cue in statement.cues {
-    is_topic = cue.at == 0 or (cue.at == 1 and statement.comes_before(cue, 1, "a, an, any"))
-    is_negated = is_carried or (is_rebuffed and is_topic) or statement.negates(cue)
+    is_negated = is_carried or statement.is_rebuffed(cue, next) or statement.negates(cue)
     match cue.meaning {
       :negation => continue
       :group(group) => if is_negated or not group.needs_negating {
@@ -109,8 +107,9 @@ fn cues_in(words: [Text]) -> List<Cue> {
 
 // The "no" in "no I have a dog" only answers the driver.
 fn is_interjection(words: [Text]) -> Bool {
-  words[0] == "no"
-    and longest_match(words[1..], "i, im, ive, we, my, our, its, just, only, a, the") > 0
+  size = longest_match(words, "no, not really, not anymore, not yet, not at all")
+  (size > 0 and longest_match(words[size..], "i, im, ive, we, its") > 0)
+    or (words[0] == "no" and longest_match(words[1..], "my, our, just, only, a, the") > 0)
 }
 
 // Whether the word that's `distance` words before the cue is one of these.
@@ -118,16 +117,26 @@ fn Statement.comes_before(self, cue: Cue, distance: Int, phrases: Str) -> Bool {
   cue.at >= distance and longest_match(@words[cue.at - distance..], phrases) > 0
 }
 
-// "I don't see my son" admits to a son. "It's not my son" and "I don't have my son" might not.
+// "I don't see my son" and "the kids won't sleep" admit to them. "It's not my son" doesn't.
 fn Statement.negates(self, cue: Cue) -> Bool {
-  if not @cues.any(other => other.meaning is :negation) { return false }
+  negation = @cues.first_where(other => other.meaning is :negation) else return false
+  if @comes_before(cue, 1, "the") { return negation.at < cue.at }
   if not @comes_before(cue, 1, owners) { return true }
   @comes_before(cue, 2, "not, isnt, arent, wasnt, have, got, had")
 }
 
+// Whether the statement raises the cue only for the next one to knock it down, as "A job? No" and
+// "My job? I don't have one" do.
+fn Statement.is_rebuffed(self, cue: Cue, next: read Statement?) -> Bool {
+  later = next else return false
+  if cue.at > 1 or not later.cues.all(other => other.meaning is :negation) { return false }
+  if @comes_before(cue, 1, owners) { return clauses.contains(later.words, "one, any") }
+  cue.at == 0 or @comes_before(cue, 1, "a, an, any, the")
+}
+
 // In "my sister has kids", the sister is the passenger's and the kids aren't.
 fn Statement.is_about_others(self, cue: Cue) -> Bool {
-  if @comes_before(cue, 1, "my, our") { return false }
+  if @comes_before(cue, 1, owners) { return false }
   clauses.contains(@words[..cue.at], other_people)
     or @cues.any(other => other.at < cue.at and other.meaning is :detail(who) and is_someone(who))
 }

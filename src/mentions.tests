@@ -47,6 +47,14 @@ test heard {
   "I don't work"                            => "-earning"
   "I have a dog. Well, I don't have a dog." => "-dog"
   "It's my wife. She died in May."          => "+grief -wife"
+  "It isn't about the money"                => "-money"
+  "My job? I don't have one."               => "-earning"
+  "I have 0 kids"                           => "-parent"
+  "do I look like I have kids?"             => "-parent"
+  "I'm too young to be retired"             => "-retired"
+  "my dog isn't real"                       => "-dog"
+  "I quit my job"                           => "+between_jobs"
+  "not really I have two kids"              => "+parent"
   "my late husband"                         => "-husband"
 }
 
