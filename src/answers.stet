@@ -5,9 +5,9 @@ import ./conversation { Answer }
 // Phrases that answer whatever follows them, as in "yes I suppose I do".
 table leading_phrases(answer: Answer) -> Str {
   :agree => """
-    yes, yeah, yep, yup, yea, aye, true, correct, exactly, absolutely, definitely, indeed, agree,
-    agreed, i agree, of course, spot on, thats right, thats true, youre right, no doubt, no kidding,
-    how did you know, howd you know, you got me, uh huh, very true, so true
+    yes, yeah, yep, yup, yea, aye, correct, exactly, absolutely, definitely, indeed, agree, agreed,
+    i agree, of course, spot on, thats right, thats true, youre right, no doubt, no kidding,
+    how did you know, howd you know, you got me, uh huh, very true, so true, true enough
     """
   :doubt => """
     maybe, perhaps, possibly, probably, doubt, doubtful, i doubt, sort of, sorta, kind of, kinda,
@@ -17,9 +17,10 @@ table leading_phrases(answer: Answer) -> Str {
     """
   :deny  => """
     no, nope, nah, never, wrong, false, incorrect, deny, disagree, i disagree, not at all,
-    not really, not true, not me, not even close, not a bit, way off, yeah no, thats wrong,
-    thats not true, thats not right, thats not me, youre wrong, absolutely not, definitely not,
-    certainly not, of course not, probably not, afraid not, im afraid not, i dont think so, uh uh
+    not really, not true, untrue, not right, not correct, not me, not even close, not a bit,
+    way off, thats wrong, thats not true, thats not right, thats not me, youre wrong,
+    absolutely not, definitely not, certainly not, of course not, probably not, afraid not,
+    im afraid not, i dont think so, uh uh
     """
 }
 
@@ -27,7 +28,7 @@ table leading_phrases(answer: Answer) -> Str {
 table lone_phrases(answer: Answer) -> Str {
   :agree => """
     y, right, sure, certainly, totally, always, bingo, guilty, thats me, i do, i am, i have, i did,
-    it is, there is, i think so
+    it is, there is, i think so, true
     """
   :doubt => "m, hm, hmm, hmmm, meh, eh, a bit, a little, in a way, not quite, not exactly"
   :deny  => """
@@ -38,6 +39,12 @@ table lone_phrases(answer: Answer) -> Str {
 
 const fillers =
   "well, oh, ah, um, uh, er, erm, hm, hmm, ha, haha, wow, ok, okay, actually, honestly, sorry"
+
+// These only lead up to the answer when one follows, as in "absolutely wrong" and "yeah nah".
+const lead_ins = """
+  absolutely, definitely, exactly, of course, yeah, completely, totally, quite, dead, hell, god,
+  thats, youre
+  """
 
 // These begin like an answer and aren't one.
 const false_starts = "no one, never mind"
@@ -66,17 +73,26 @@ pub fn answer_in(line: Str) -> Answer? {
 fn found_in(clause: Clause) -> Found? {
   var words = clause.words[..]
   while longest_match(words, false_starts) == 0 {
-    best = try Answer.all.max_by(answer => phrase_size(words, answer))
-    size = phrase_size(words, best)
-    if size > 0 {
-      return Found { answer: best, is_whole_clause: size == words.size }
-    }
-
+    lead_in = longest_match(words, lead_ins)
+    if at_start(words[lead_in..]) is some(found) and found.is_whole_clause { return found }
+    if at_start(words) is some(found) { return found }
     if longest_match(words, fillers) == 0 { break }
     words = words[1..]
   }
 
   none
+}
+
+// A yes that runs straight into a no, as in "yes not really", isn't an answer.
+fn at_start(words: [Text]) -> Found? {
+  answer = try Answer.all.max_by(answer => phrase_size(words, answer))
+  size = phrase_size(words, answer)
+  if size == 0 { return none }
+
+  rest = words[size..]
+  is_taken_back = phrase_size(rest, :deny) > 0 or longest_match(rest, "not") > 0
+  if answer is :agree and is_taken_back { return none }
+  Found { answer, is_whole_clause: rest.is_empty() }
 }
 
 fn phrase_size(words: [Text], answer: Answer) -> Size {
