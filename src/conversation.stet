@@ -67,8 +67,15 @@ pub fn Conversation.has_denied(self, detail: Detail) -> Bool {
   claim result == was_denied(@turns, detail)
 
   needs = detail.needs()
-  @turns.any(turn => turn.denials().has(detail))
+  @has_said_no_to(detail)
+    or (detail.premise() is some(premise) and @has_said_no_to(premise))
     or (not needs.is_empty() and needs.all(fact => @has_crossed_off(fact)))
+}
+
+fn Conversation.has_said_no_to(self, detail: Detail) -> Bool {
+  claim result == (any turn in @turns { says_no_to(turn, detail) })
+
+  @turns.any(turn => turn.denials().has(detail))
 }
 
 fn Conversation.has_crossed_off(self, fact: Fact) -> Bool {
@@ -85,9 +92,11 @@ pub fn Conversation.has_admitted(self, detail: Detail) -> Bool {
   @turns.any(turn => turn.admissions().has(detail))
 }
 
-// A detail is denied if the passenger said no to it, or to every fact that could make it true.
+// A detail is denied if the passenger said no to it, to its premise, or to every fact that could
+// make it true.
 pub spec fn was_denied(turns: [Turn], detail: Detail) -> Bool {
   (any turn in turns { says_no_to(turn, detail) })
+    or (detail.premise() is some(premise) and any turn in turns { says_no_to(turn, premise) })
     or (detail.needs().size > 0 and every fact in detail.needs() { was_crossed_off(turns, fact) })
 }
 

@@ -40,3 +40,14 @@ test "to be single is to deny a wife" {
   expect Conversation.new(Reply { hints: [:fact(:single)] }).has_denied(:particular(:wife))
   expect not after(:fact(:single), :doubt).has_denied(:particular(:wife))
 }
+
+test "a plain no to a marriage rules out a wife and a husband, and not the other way around" {
+  unmarried = after(:particular(:marriage), :deny)
+  expect unmarried.has_denied(:particular(:wife)) and unmarried.has_denied(:particular(:husband))
+  expect not unmarried.has_denied(:fact(:settled))
+  expect not after(:particular(:wife), :deny).has_denied(:particular(:marriage))
+}
+
+test "no ex means no breakup" {
+  expect after(:particular(:former_love), :deny).has_denied(:fact(:heartbroken))
+}

@@ -88,6 +88,13 @@ pub fn Detail.covers(self) -> List<Fact> {
   }
 }
 
+// Some details take another for granted: there's no wife without a marriage.
+pub table Detail.premise(self) -> Detail? {
+  :particular(:wife | :husband) => :particular(:marriage)
+  :fact(:heartbroken)           => :particular(:former_love)
+  else                          => none
+}
+
 // Some details are denials in themselves: "I'm single" says that there's no partner.
 pub table Detail.opposite(self) -> Detail? {
   :fact(:single)                          => :probe(:coupled)

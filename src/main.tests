@@ -143,6 +143,7 @@ test "the menu asks again, and can be left" with scenarios {
 table Denial | bait: Str                  | words: Str                 | forbidden: [Str] {
   children   | "my daughter and the baby" | "I don't have children"    | ["daughter", "little one", "teenager", "youngster", "you raised", "child of your", "children are"]
   partner    | "my wife, our anniversary" | "I'm single"               | ["Your wife", "sweetheart", "shared a bed", "same person", "person of yours", "somebody new", "two of you", "in love"]
+  marriage   | "my wife"                  | "I'm not married"          | ["Your wife", "You're married"]
   job        | "my boss, I hate my job"   | "I have no job"            | ["your boss", "the job", "That job", "earning", "paid for", "like your work", "in your job", "for yourself"]
   money      | "the rent"                 | "It isn't about the money" | ["money"]
   pets       | "my dog and my cat"        | "no pets"                  | ["a dog", "a cat"]

@@ -33,7 +33,7 @@ pub fn in_line(line: Str) -> Mentions {
 
   if statements.any(statement => clauses.contains(statement.words, cues.losses)) {
     for hint in copy found.hints {
-      if is_someone(hint) { found.deny(hint) }
+      if is_someone(hint) { found.denials.push_unique(hint) }
     }
   }
 
@@ -51,10 +51,10 @@ fn Mentions.note(edit self, statement: Statement, is_carried: Bool, next: read S
     match cue.meaning {
       :negation => continue
       :group(group) => if is_negated or not group.needs_negating {
-        for member in group.members { @deny(member) }
+        for member in group.members { @denials.push_unique(member) }
       }
       :detail(detail) => if is_negated {
-        @deny(detail)
+        @denials.push_unique(detail)
       } else if not statement.is_about_others(cue) or can_be_secondhand(detail) {
         @hints.push_unique(detail)
       }
@@ -64,14 +64,6 @@ fn Mentions.note(edit self, statement: Statement, is_carried: Bool, next: read S
   }
 
   has_negated
-}
-
-fn Mentions.deny(edit self, detail: Detail) {
-  @denials.push_unique(detail)
-  if detail is :particular(:marriage) {
-    @denials.push_unique(:particular(:wife))
-    @denials.push_unique(:particular(:husband))
-  }
 }
 
 fn statements_in(line: Str) -> List<Statement> {

@@ -31,7 +31,7 @@ test heard {
   "I'll say"                                => ""
   "no kids"                                 => "-parent"
   "I don't think I have a brother"          => "-brother"
-  "I'm not married"                         => "-marriage -wife -husband"
+  "I'm not married"                         => "-marriage"
   "I have a dog and no cat"                 => "+dog -cat"
   "no cat, but a dog"                       => "+dog -cat"
   "I don't have kids, a dog, or a boss"     => "-parent -dog -boss"
