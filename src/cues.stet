@@ -89,13 +89,19 @@ pub table Group | needs_negating: Bool | phrases: Str                          |
 
 // To wish for something, or to have had it once, is also to be without it.
 pub const negations = """
-  no, not, never, none, nor, neither, nobodys, without, zero, 0, dont, doesnt, didnt, havent, hasnt,
-  hadnt, isnt, arent, wasnt, werent, aint, cant, cannot, couldnt, wont, wouldnt, wish, want, wanted,
-  used to, too young, too old, do i look
+  no, not, never, none, nor, neither, nobody, nobodys, nothing, without, zero, 0, dont, doesnt,
+  didnt, havent, hasnt, hadnt, isnt, arent, wasnt, werent, aint, cant, cannot, couldnt, wont,
+  wouldnt, wish, want, wanted, used to, too young, too old, do i look
   """
 
-// Whoever is named alongside one of these may be gone.
+// Whoever is named alongside one of these may be gone, or may never have been there.
 pub const losses = """
   died, dead, death, passed away, funeral, widow, widowed, widower, my late, our late, lost my,
-  lost our, not real, isnt real, doesnt exist
+  lost our, no longer with us, not real, isnt real, doesnt exist, not mine, isnt mine, arent mine,
+  lied about, made up, not on my mind, isnt on my mind
+  """
+
+// These contain a cue, and give nothing away.
+pub const idioms = """
+  every single, single day, single thing, on the money, son of a, oh brother, hot dog, working on it
   """

@@ -12,7 +12,7 @@ const other_people =
 
 pub data Mentions { hints: List<Detail> = [], denials: List<Detail> = [] }
 
-type Meaning = detail(Detail) | group(Group) | negation
+type Meaning = detail(Detail) | group(Group) | negation | idiom
 
 // A known phrase, and the position of its first word.
 data Cue { meaning: Meaning, at: Size }
@@ -49,7 +49,7 @@ fn Mentions.note(edit self, statement: Statement, is_carried: Bool, next: read S
   for cue in statement.cues {
     is_negated = is_carried or statement.is_rebuffed(cue, next) or statement.negates(cue)
     match cue.meaning {
-      :negation => continue
+      :negation | :idiom => continue
       :group(group) => if is_negated or not group.needs_negating {
         for member in group.members { @denials.push_unique(member) }
       }
@@ -81,7 +81,7 @@ const vocabulary: List<(Meaning, Text)> = details.all.map(
   detail => (Meaning.detail(detail), Text(cues.for_detail(detail)))
 )
   + Group.all.map(group => (Meaning.group(group), Text(group.phrases)))
-  + [(Meaning.negation, Text(cues.negations))]
+  + [(Meaning.negation, Text(cues.negations)), (Meaning.idiom, Text(cues.idioms))]
 
 // The longest phrase wins, so that "ex wife" isn't a wife and "can't pay" isn't a negation.
 fn cues_in(words: [Text]) -> List<Cue> {
@@ -109,9 +109,12 @@ fn Statement.comes_before(self, cue: Cue, distance: Int, phrases: Str) -> Bool {
   cue.at >= distance and longest_match(@words[cue.at - distance..], phrases) > 0
 }
 
-// "I don't see my son" and "the kids won't sleep" admit to them. "It's not my son" doesn't.
+// "I don't see my son" and "the kids won't sleep" admit to them. "It's not my son" doesn't, and
+// nor does "the money isn't a problem".
 fn Statement.negates(self, cue: Cue) -> Bool {
+  if cue.at == 1 and @comes_before(cue, 1, "what") { return true }
   negation = @cues.first_where(other => other.meaning is :negation) else return false
+  if cue.meaning is :detail(detail) and is_concern(detail) { return true }
   if @comes_before(cue, 1, "the") { return negation.at < cue.at }
   if not @comes_before(cue, 1, owners) { return true }
   @comes_before(cue, 2, "not, isnt, arent, wasnt, have, got, had")
@@ -137,6 +140,12 @@ table is_someone(detail: Detail) -> Bool {
   :particular(:hospital | :journey | :music) => false
   :particular(_) or :probe(:coupled) or :fact(:small_children | :teenagers) => true
   else                                       => false
+}
+
+// To have one of these isn't to have it on your mind, which is what he'd assert.
+fn is_concern(detail: Detail) -> Bool {
+  (detail is :fact(fact) and fact.facet is :worry)
+    or detail is :particular(:hospital | :journey | :music)
 }
 
 // These are the passenger's own concern even when they happen to somebody else.

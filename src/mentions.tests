@@ -55,6 +55,17 @@ test heard {
   "my dog isn't real"                       => "-dog"
   "I quit my job"                           => "+between_jobs"
   "not really I have two kids"              => "+parent"
+  "nobody died"                             => "-grief"
+  "nothing to do with money"                => "-money"
+  "the money isn't a problem"               => "-money"
+  "I'm not worried about my rent"           => "-money"
+  "the dog isn't mine"                      => "-dog"
+  "I lied about the dog"                    => "-dog"
+  "What dog?"                               => "-dog"
+  "my son is no longer with us"             => "-son"
+  "my mother isn't on my mind"              => "-mother"
+  "yes, every single day"                   => ""
+  "right on the money"                      => ""
   "my late husband"                         => "-husband"
 }
 
