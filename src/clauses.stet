@@ -6,7 +6,10 @@ pub data Clause { words: List<Text> }
 // A clause ends at punctuation, and before "but".
 pub fn split(line: Str) -> List<Clause> {
   var clauses = List<Clause>()
-  plain = unicode.lower(line).replace("'", "").replace("’", "").replace(" - ", ",")
+
+  // Without its apostrophe, "I'll" would be an illness.
+  lower = unicode.lower(line).replace("’", "'").replace("i'll", "i will")
+  plain = lower.replace("'", "").replace(" - ", ",")
   for piece in unicode.split_where(plain, is_pause) {
     var words = List<Text>()
     for word in unicode.split_where(piece, c => not unicode.is_letter(c) and not c.is_digit()) {

@@ -74,6 +74,26 @@ pub table for_detail(detail: Detail) -> Str {
   else                      => ""
 }
 
+// Words that are too loose to take as a hint, but make a denial when they're negated.
+pub table for_denial(detail: Detail) -> Str {
+  :probe(:coupled)        => "dating, a couple"
+  :probe(:parent)         => "a family"
+  :probe(:lucky)          => "in love"
+  :fact(:studying)        => "study, in school, in college, at college, at university"
+  :fact(:worn_out)        => "wearing me out, worn out"
+  :fact(:content_at_work) => "happy in my job, happy at work"
+  :fact(:settled)         => "happy couple, happily married"
+  :fact(:grown_children)  => "grown"
+  :fact(:rooted)          => "grow up here, where i grew up, local"
+  :fact(:leaving)         => "to move, leaving"
+  :fact(:far_from_home)   => "far from home, from abroad"
+  :fact(:illness)         => "ill, sick, health"
+  :fact(:grief)           => "lost anyone, lost anybody, mourning"
+  :fact(:quarrel)         => "quarrel, arguing, fighting"
+  :fact(:untroubled)      => "at peace"
+  else                    => ""
+}
+
 // Words that deny several details at once. Some are denials as they stand, and the rest become
 // denials when they're negated.
 pub table Group | needs_negating: Bool | phrases: Str                          | members: [Detail] {
@@ -83,7 +103,8 @@ pub table Group | needs_negating: Bool | phrases: Str                          |
   only_child    | false                | "only child"                          | [:particular(:sister), :particular(:brother)]
   alone         | false                | "live alone, live on my own"          | [:probe(:full_house), :probe(:side_of_bed)]
   unmarried     | false                | "unmarried"                           | [:particular(:marriage)]
-  idle          | false                | "dont work, do not work"              | [:probe(:earning)]
+  idle          | false                | "dont work, do not work, havent worked, no longer work" | [:probe(:earning)]
+  employee      | false                | "dont work for myself"                | [:fact(:own_boss)]
   solvent       | false                | "no money worries, no money problems" | [:fact(:money)]
 }
 
@@ -103,5 +124,6 @@ pub const losses = """
 
 // These contain a cue, and give nothing away.
 pub const idioms = """
-  every single, single day, single thing, on the money, son of a, oh brother, hot dog, working on it
+  every single, single day, single thing, on the money, son of a, oh brother, hot dog, working on it,
+  want to go, want to get to
   """

@@ -12,7 +12,7 @@ const other_people =
 
 pub data Mentions { hints: List<Detail> = [], denials: List<Detail> = [] }
 
-type Meaning = detail(Detail) | group(Group) | negation | idiom
+type Meaning = detail(Detail) | deniable(Detail) | group(Group) | negation | idiom
 
 // A known phrase, and the position of its first word.
 data Cue { meaning: Meaning, at: Size }
@@ -50,6 +50,7 @@ fn Mentions.note(edit self, statement: Statement, is_carried: Bool, next: read S
     is_negated = is_carried or statement.is_rebuffed(cue, next) or statement.negates(cue)
     match cue.meaning {
       :negation | :idiom => continue
+      :deniable(detail) => if is_negated { @denials.push_unique(detail) }
       :group(group) => if is_negated or not group.needs_negating {
         for member in group.members { @denials.push_unique(member) }
       }
@@ -80,6 +81,7 @@ fn statements_in(line: Str) -> List<Statement> {
 const vocabulary: List<(Meaning, Text)> = details.all.map(
   detail => (Meaning.detail(detail), Text(cues.for_detail(detail)))
 )
+  + details.all.map(detail => (Meaning.deniable(detail), Text(cues.for_denial(detail))))
   + Group.all.map(group => (Meaning.group(group), Text(group.phrases)))
   + [(Meaning.negation, Text(cues.negations)), (Meaning.idiom, Text(cues.idioms))]
 

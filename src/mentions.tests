@@ -1,3 +1,5 @@
+import ./lives { Fact }
+
 fn name(detail: Detail) -> Str {
   match detail {
     :opener(opener) => opener.name
@@ -18,6 +20,7 @@ test heard {
   "yes"                                     => ""
   "The airport, to meet my sister"          => "+journey +sister"
   "no, but my daughter does"                => "+daughter"
+  "I want to go to the airport"             => "+journey"
   "no I have a dog"                         => "+dog"
   "I don't see my son much"                 => "+son"
   "the kids won't sleep"                    => "+parent"
@@ -29,6 +32,8 @@ test heard {
   "my dad is ill"                           => "+father +illness"
   "my kids, they don't sleep"               => "+parent"
   "I'll say"                                => ""
+  "I'll never tell"                         => ""
+  "I'm sick of the rain"                    => ""
   "no kids"                                 => "-parent"
   "I don't think I have a brother"          => "-brother"
   "I'm not married"                         => "-marriage"
@@ -44,6 +49,8 @@ test heard {
   "I'm an only child"                       => "-sister -brother"
   "no pets"                                 => "-dog -cat"
   "no money worries"                        => "-money"
+  "I don't work for myself"                 => "-own_boss"
+  "I haven't worked in years"               => "-earning"
   "I don't work"                            => "-earning"
   "I have a dog. Well, I don't have a dog." => "-dog"
   "It's my wife. She died in May."          => "+grief -wife"
@@ -77,5 +84,40 @@ test "every cue is a hint by itself, and a denial after a negation" {
         expect in_line(negated).denials.has(detail)
       }
     }
+  }
+}
+
+table plain_denial(fact: Fact) -> Str {
+  :studying        => "I don't study"
+  :new_job         => "I'm not new in my job"
+  :worn_out        => "my job is not wearing me out"
+  :content_at_work => "I'm not happy in my job"
+  :own_boss        => "I don't work for myself"
+  :between_jobs    => "I'm not out of work"
+  :retired         => "I haven't retired"
+  :single          => "I'm not single"
+  :new_love        => "I'm not in love"
+  :settled         => "we're not a happy couple"
+  :strained        => "we aren't going through a rough patch"
+  :heartbroken     => "there hasn't been a breakup"
+  :childless       => "I'm not childless"
+  :small_children  => "I don't have a small child"
+  :teenagers       => "my kids are not teenagers"
+  :grown_children  => "my kids aren't grown"
+  :newcomer        => "I haven't just moved here"
+  :rooted          => "I didn't grow up here"
+  :leaving         => "I'm not planning to move"
+  :far_from_home   => "I'm not far from home"
+  :money           => "I'm not worried about money"
+  :illness         => "I'm not worried about anyone's health"
+  :grief           => "I haven't lost anybody"
+  :quarrel         => "I haven't fallen out with anybody"
+  :decision        => "I have nothing to decide"
+  :untroubled      => "I'm not at peace"
+}
+
+test "every fact can be denied in plain words" {
+  for fact in Fact.all {
+    expect in_line(plain_denial(fact)).denials.any(denied => denied.covers().has(fact))
   }
 }
