@@ -45,11 +45,13 @@ pub fn longest_match(words: [Text], phrases: Str) -> Size {
   longest
 }
 
-// Whether any of the phrases is anywhere among the words.
-pub fn contains(words: [Text], phrases: Str) -> Bool {
+// The position of the first word that starts one of the phrases.
+pub fn find(words: [Text], phrases: Str) -> Size? {
   for at in 0..words.size {
-    if longest_match(words[at..], phrases) > 0 { return true }
+    if longest_match(words[at..], phrases) > 0 { return at }
   }
 
-  false
+  none
 }
+
+pub fn contains(words: [Text], phrases: Str) -> Bool { find(words, phrases) is not none }

@@ -17,7 +17,8 @@ type Meaning = detail(Detail) | deniable(Detail) | group(Group) | negation | idi
 // A known phrase, and the position of its first word.
 data Cue { meaning: Meaning, at: Size }
 
-data Statement { words: List<Text>, cues: List<Cue> }
+// The two positions are those of the first negation, and the first mention of another person.
+data Statement { words: List<Text>, cues: List<Cue>, negation_at: Size?, other_person_at: Size? }
 
 pub fn in_line(line: Str) -> Mentions {
   claim every hint in result.hints { not result.denials.has(hint) }
@@ -25,6 +26,11 @@ pub fn in_line(line: Str) -> Mentions {
   statements = statements_in(line)
   var found = Mentions {}, is_list_denied = false
   for at, statement in statements {
+    if statement.cues.is_empty() {
+      is_list_denied = false
+      continue
+    }
+
     // The denial carries on in "I don't have kids, a dog or a cat", and back in "Kids? Never."
     is_carried = is_list_denied and not clauses.contains(statement.words, speakers)
     next = statements[at + 1..].first_where(later => not later.cues.is_empty())
@@ -71,11 +77,19 @@ fn statements_in(line: Str) -> List<Statement> {
   var statements = List<Statement>()
   for clause in clauses.split(line) {
     for words in clause.words.split_where(word => word == "and") {
-      statements.push(Statement { words: copy words, cues: cues_in(words) })
+      statements.push(Statement.new(words))
     }
   }
 
   statements
+}
+
+fn Statement.new(words: [Text]) -> Statement {
+  found = cues_in(words)
+  negation_at = found.first_where(cue => cue.meaning is :negation)?.at
+  named_at = found.first_where(cue => cue.meaning is :detail(who) and is_someone(who))?.at
+  other_person_at = [named_at, clauses.find(words, other_people)].filter_map(at => at).min()
+  Statement { words: copy words, cues: found, negation_at, other_person_at }
 }
 
 const vocabulary: List<(Meaning, Text)> = details.all.map(
@@ -115,9 +129,9 @@ fn Statement.comes_before(self, cue: Cue, distance: Int, phrases: Str) -> Bool {
 // nor does "the money isn't a problem".
 fn Statement.negates(self, cue: Cue) -> Bool {
   if cue.at == 1 and @comes_before(cue, 1, "what") { return true }
-  negation = @cues.first_where(other => other.meaning is :negation) else return false
+  negation_at = @negation_at else return false
   if cue.meaning is :detail(detail) and is_concern(detail) { return true }
-  if @comes_before(cue, 1, "the") { return negation.at < cue.at }
+  if @comes_before(cue, 1, "the") { return negation_at < cue.at }
   if not @comes_before(cue, 1, owners) { return true }
   @comes_before(cue, 2, "not, isnt, arent, wasnt, have, got, had")
 }
@@ -134,8 +148,7 @@ fn Statement.is_rebuffed(self, cue: Cue, next: read Statement?) -> Bool {
 // In "my sister has kids", the sister is the passenger's and the kids aren't.
 fn Statement.is_about_others(self, cue: Cue) -> Bool {
   if @comes_before(cue, 1, owners) { return false }
-  clauses.contains(@words[..cue.at], other_people)
-    or @cues.any(other => other.at < cue.at and other.meaning is :detail(who) and is_someone(who))
+  @other_person_at is some(at) and at < cue.at
 }
 
 table is_someone(detail: Detail) -> Bool {

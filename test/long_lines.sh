@@ -1,0 +1,15 @@
+#!/bin/sh
+# A pasted wall of text, or bytes that aren't text at all, still get a fortune and an account.
+set -e
+
+answer_with() {
+  { printf '1\nhome\nyes, '; yes "$1" | head -n 100000 | tr '\n' ' '; printf '\n'; } > input
+  timeout 60 "$PROGRAM" < input > output
+  grep -q -e '^-- The curb' output
+  grep -qx '2 guesses: 1 hit, 0 misses, 0 maybes, 1 unanswered.' output
+}
+
+answer_with 'dog'
+answer_with 'so,'
+answer_with 'um'
+answer_with "$(printf '\377\033')"
