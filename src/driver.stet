@@ -28,6 +28,12 @@ pub fn next_guess(talk: Conversation) -> Guess? uses nothing {
 
   claim if talk.turns.size > lights { result is none }
 
+  // Whatever `was_denied` comes to mean, nobody who has said "no children" hears about their child.
+  claim if talk.turns.any(turn => turn.reply.denials.has(:probe(:parent))) {
+    result?.detail is not :particular(:daughter | :son)
+      | :fact(:small_children | :teenagers | :grown_children)
+  }
+
   light = talk.turns.size
   if light > lights { return none }
   if light <= opening_lights and stock_line(talk) is some(guess) { return guess }

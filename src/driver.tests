@@ -84,3 +84,13 @@ test "he doesn't pass off as a deduction what he was just told" {
   guesses = ride_with(Reply {}, lights - 1, Reply { hints: [:fact(:retired)] })
   expect not guesses.any(guess => guess.detail is :fact(:retired))
 }
+
+test "an honest passenger's answers never rule out anything that's true" {
+  life = lives.all[each(0..20) * 167]
+  talk = rides.honest(life)
+  expect not life.facts.any(fact => talk.has_denied(:fact(fact)))
+}
+
+test "a passenger who denies everything up front leaves him nothing to say" {
+  expect next_guess(Conversation.new(Reply { denials: details.all })) is none
+}

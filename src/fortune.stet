@@ -20,6 +20,15 @@ pub fn choose(talk: Conversation) -> Fortune uses nothing {
       and talk.turns[source].reply.hints.has(guess.detail)
   }
 
+  // Whatever `was_denied` comes to mean, the fortune never builds on a guess that got a no.
+  claim every fact in result.facts {
+    every turn in talk.turns {
+      if turn.guess is some(guess) and turn.reply.answer is :deny {
+        not guess.detail.covers().has(fact)
+      }
+    }
+  }
+
   odds = Odds.after(talk.turns)
   var facts =
     Fact.all.filter(fact => odds.of(fact) >= least_chance and not talk.has_denied(:fact(fact)))

@@ -71,6 +71,15 @@ test "there's a fortune and then an account, however early I get out" with scena
   })
 }
 
+test "there's a fortune and then an account, whatever I type" (lines: List<Text>) with scenarios {
+  with_cab(() => {
+    result = run_command("", input: "1\n" + lines.map(line => "{line}\nno, {line}\n").join(""))
+    expect result.exit_code == 0 and result.stderr == ""
+    expect result.stdout.cut_text("\n-- The curb").1 is some(rest)
+      and rest.contains("\n-- The total")
+  })
+}
+
 table Typed      | line: Str                  | verdict: Str {
   yes            | "yes"                      | "HIT"
   yes_and_more   | "Yeah, ask my sister"      | "HIT"
