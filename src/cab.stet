@@ -19,6 +19,8 @@ const instructions = """
   early.)
   """
 
+const arrival = "The last light turns green. He rolls to the curb, and switches off the wipers."
+
 pub fn ride(edit passenger: Passenger) -> Conversation {
   Console.print(page.heading("The taxi rank"))
   Console.print(page.paragraph(scene))
@@ -32,6 +34,7 @@ pub fn ride(edit passenger: Passenger) -> Conversation {
     stop_at_light(edit talk, guess, edit passenger)
   }
 
+  Console.print(if passenger.has_left { "\nHe pulls over." } else { "\n{page.paragraph(arrival)}" })
   talk
 }
 

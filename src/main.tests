@@ -16,6 +16,7 @@ test "a ride passes every light" with scenarios {
   with_cab(() => {
     output = play("home\n" + each("yes\n", "maybe\n", "no\n").repeat(16))
     expect output.contains("Light 16 of 16: the last light")
+    expect output.contains("The last light turns green.")
   })
 }
 
@@ -30,6 +31,7 @@ test "he asks again at the same light if the answer isn't clear" with scenarios 
     output = play("home\nbanana\n\nquit\nyes\n")
     expect output.count("Yes, maybe or no?") == 2
     expect not output.contains("Light 2")
+    expect output.contains("He pulls over. -- The curb")
   })
 }
 
