@@ -6,6 +6,8 @@
 - How far does a denial reach? Here it covers the remark, every situation that the remark stood for,
   and anything that needs one of those: after "no children" there's no daughter either. It lasts for
   the whole ride, even if the passenger later says the opposite.
+- Must every guess be the one that teaches most? Here that holds when he fishes. The openers, the
+  revelations and up to four outright deductions are chosen for effect.
 - Who invents the character? Here either the player or the program can.
 
 ## Rules that must always hold
@@ -16,3 +18,18 @@
    should teach him the most.
 5. When he says that he got something from my own words, I really did say it, earlier in the ride.
 6. Every ride ends with a fortune and then the account, whatever I type and whenever I leave.
+
+## Other rules
+- If a line has no clear answer, or contradicts itself, he asks again at the same light. Its hints
+  and denials still count.
+- Wording that could be a hint or a denial is taken as a denial. So is a wish, a "used to", or a
+  person who is named in the same line as a death.
+- To say "I'm single", "I'm retired" and the like denies the opposite.
+- A hint waits at least three lights. One that he has no light left for may come back at the curb.
+- The ride ends early if the passenger has denied everything that he could say.
+- The fortune has up to three facts that he gives at least 60%, and one line that everybody gets.
+  The account explains it, but doesn't score it.
+- A guess that the passenger walks out on is listed and totaled as unanswered. The end of the input
+  is the same as `quit`.
+- The same words always get the same ride. Only a dealt character is random, and its card is set
+  beside his beliefs after the account.
