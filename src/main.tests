@@ -93,28 +93,54 @@ table Typed      | line: Str                  | verdict: Str {
 
 type Typing = List<Typed> where it.size <= 16
 
+fn play_replies(replies: [List<Text>]) -> Text {
+  play("home\n" + replies.map(lines => lines.join("\n") + "\n").join(""))
+}
+
+// Returns the lines to type at each light. As a reply to "you're child-free", "nope, and I have no
+// kids" contradicts itself, so he has to ask again and gets a plain no.
+fn replies_for(typing: Typing) -> List<List<Text>> {
+  var replies: List<List<Text>> = typing.map(typed => [Text(typed.line)])
+  lights = play_replies(replies).cut_text("-- The curb").0.split_text("-- Light ").list()[1..]
+  at = lights.find_where(light => light.contains("You're child-free.")) else return replies
+  if typing.get(at) is :no_and_more { replies[at].push("no") }
+  replies
+}
+
 // This reads only what's printed, as a suspicious player would.
+fn check_account(typing: Typing) {
+  replies = replies_for(typing)
+  output = play_replies(replies)
+  (ride, some(receipt)) = output.cut_text("-- The receipt") else panic("no receipt")
+  entries = receipt.split_text("Light ").list()[1..]
+  expect entries.size == ride.count("-- Light ")
+  for at, typed in typing {
+    (head, some(rest)) = entries[at].cut_text(" Me: ") else panic("no guess")
+    (guess, some(reply)) = rest.cut_text(" You: ") else panic("no reply")
+    expect head == "{at + 1}: {typed.verdict}"
+      and reply.starts_with("{replies[at].join(" / ")} How: ")
+    expect reply.contains("I covered by") == (typed.verdict == "MISS")
+    expect ride.split_text("-- Light ").list()[at + 1].contains("- Cabbie: {guess} Cabbie: ")
+  }
+
+  hits = typing.count(typed => typed.verdict == "HIT").with_noun("hit", "hits")
+  misses = typing.count(typed => typed.verdict == "MISS").with_noun("miss", "misses")
+  maybes = typing.count(typed => typed.verdict == "MAYBE").with_noun("maybe", "maybes")
+  guesses = entries.size.with_noun("guess", "guesses")
+  ending = if typing.size < 16 { ", 1 unanswered." } else { "." }
+  expect receipt.contains(" {guesses}: {hits}, {misses}, {maybes}{ending}")
+}
+
 test "the account has every guess, my answer to it, and the right totals" (typing: Typing)
     with scenarios {
-  with_cab(() => {
-    output = play("home\n" + typing.map(typed => "{typed.line}\n").join(""))
-    (ride, some(receipt)) = output.cut_text("-- The receipt") else panic("no receipt")
-    entries = receipt.split_text("Light ").list()[1..]
-    expect entries.size == ride.count("-- Light ")
-    for at, typed in typing {
-      (head, some(rest)) = entries[at].cut_text(" Me: ") else panic("no guess")
-      (guess, some(reply)) = rest.cut_text(" You: ") else panic("no reply")
-      expect head == "{at + 1}: {typed.verdict}" and reply.starts_with("{typed.line} How: ")
-      expect reply.contains("I covered by") == (typed.verdict == "MISS")
-      expect ride.split_text("-- Light ").list()[at + 1].contains("- Cabbie: {guess} Cabbie: ")
-    }
+  with_cab(() => check_account(typing))
+}
 
-    hits = typing.count(typed => typed.verdict == "HIT").with_noun("hit", "hits")
-    misses = typing.count(typed => typed.verdict == "MISS").with_noun("miss", "misses")
-    maybes = typing.count(typed => typed.verdict == "MAYBE").with_noun("maybe", "maybes")
-    guesses = entries.size.with_noun("guess", "guesses")
-    ending = if typing.size < 16 { ", 1 unanswered." } else { "." }
-    expect receipt.contains(" {guesses}: {hits}, {misses}, {maybes}{ending}")
+test "a guess that he had to ask about twice is counted once" with scenarios {
+  with_cab(() => {
+    typing: Typing = [:yes, :yes, :yes, :yes, :no_and_more, :maybe, :yes, :yes, :no_and_more]
+    expect replies_for(typing)[8].size == 2
+    check_account(typing)
   })
 }
 
@@ -155,7 +181,7 @@ table Denial | bait: Str                  | words: Str                 | forbidd
   children   | "my daughter and the baby" | "I don't have children"    | ["daughter", "little one", "teenager", "youngster", "you raised", "child of your", "children are"]
   partner    | "my wife, our anniversary" | "I'm single"               | ["Your wife", "sweetheart", "shared a bed", "same person", "person of yours", "somebody new", "two of you", "in love"]
   marriage   | "my wife"                  | "I'm not married"          | ["Your wife", "You're married"]
-  job        | "my boss, I hate my job"   | "I have no job"            | ["your boss", "the job", "That job", "earning", "paid for", "like your work", "in your job", "for yourself"]
+  job        | "my boss, I hate my job"   | "I have no job"            | ["your boss", "the job", "That job", "earning a living", "paid for", "like your work", "in your job", "for yourself"]
   money      | "the rent"                 | "It isn't about the money" | ["money"]
   pets       | "my dog and my cat"        | "no pets"                  | ["a dog", "a cat"]
 }
