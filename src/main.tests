@@ -197,3 +197,52 @@ test "what I deny in my own words is never asserted afterward" (denial: Denial, 
     expect denial.forbidden.filter(word => ride.contains(word)).is_empty()
   })
 }
+
+// Returns the ride with its fortune, and then the account.
+fn ride_and_receipt(greeting: Str, answer: Str) -> (Text, Text) {
+  output = play("{greeting}\n" + "{answer}\n".repeat(16))
+  (ride, some(receipt)) = output.cut_text("-- The receipt") else panic("no receipt")
+  (ride, receipt)
+}
+
+fn is_credited(receipt: Str, remark: Str, greeting: Str) -> Bool {
+  receipt.split_text("Light ").any(entry => {
+    entry.contains(remark) and entry.contains("You told me yourself, as you got in: \"{greeting}\"")
+  })
+}
+
+fn Denial.is_kept_in(self, ride: Str) -> Bool { not @forbidden.any(word => ride.contains(word)) }
+
+test "single with no kids is neither a partner nor a parent" with scenarios {
+  with_cab(() => {
+    greeting = "Home. I'm single with no kids"
+    (ride, receipt) = ride_and_receipt(greeting, "maybe")
+    expect Denial.partner.is_kept_in(ride) and Denial.children.is_kept_in(ride)
+    expect is_credited(receipt, "You're on your own, romantically", greeting)
+  })
+}
+
+test "I'm still retired if I don't go out much" with scenarios {
+  with_cab(() => {
+    greeting = "Home. I'm retired so I don't go out much"
+    (ride, receipt) = ride_and_receipt(greeting, "yes")
+    expect Denial.job.is_kept_in(ride)
+    expect is_credited(receipt, "You're retired", greeting)
+  })
+}
+
+test "married with no kids is still married" with scenarios {
+  with_cab(() => {
+    greeting = "Home. I'm married with no kids"
+    (ride, receipt) = ride_and_receipt(greeting, "maybe")
+    expect Denial.children.is_kept_in(ride)
+    expect is_credited(receipt, "You're married", greeting)
+  })
+}
+
+test "a denial can come after what it denies" with scenarios {
+  with_cab(() => {
+    (ride, _) = ride_and_receipt("Home. Kids aren't for me, and money isn't a problem", "yes")
+    expect Denial.children.is_kept_in(ride) and Denial.money.is_kept_in(ride)
+  })
+}
