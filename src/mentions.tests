@@ -121,3 +121,48 @@ test "every fact can be denied in plain words" {
     expect in_line(plain_denial(fact)).denials.any(denied => denied.covers().has(fact))
   }
 }
+
+// Each of these lists is separated by semicolons.
+const said_outright = """
+  I'm single; I am happily married; I'm retired now; we're childless; I'm self-employed;
+  I've been unemployed; I'm a student; I'm grieving; I have a dog; I've got two teenagers;
+  I have debts; I have my own business; Well I'm still single; I retired last year
+  """
+
+const denials_of_other_things = """
+  with no cat; without a sister; no brother; not a cat in sight; so I don't go out much; so no;
+  because I never had the choice; I don't have a cat; though I wouldn't recommend it; don't ask;
+  and I have no pets; but nobody died; which isn't easy
+  """
+
+fn expect_both_to_count(first: Str, second: Str) {
+  (one, other) = (in_line(first), in_line(second))
+  expect not one.hints.is_empty()
+  for line in ["{first} {second}", "{first}, {second}"] {
+    both = in_line(line)
+    expect (line, both.hints) == (line, one.hints + other.hints)
+    expect (line, both.denials) == (line, one.denials + other.denials)
+  }
+}
+
+test "what I say of myself and what I go on to deny both count, as each does alone" {
+  for first in said_outright.split(';') {
+    for second in denials_of_other_things.split(';') { expect_both_to_count(first, second) }
+  }
+}
+
+test "a denial that comes after the very thing it denies is a denial" {
+  for thing in ["kids", "a dog", "marriage", "money", "a job"] {
+    for opening in ["", "I'm afraid", "I have to say", "I'm single and", "I'm retired so"] {
+      for ending in [
+        "isn't for me",
+        "never happened",
+        "I don't have",
+        "without love is not for me",
+      ] {
+        line = "{opening} {thing} {ending}"
+        expect (line, in_line(line).denials) == (line, in_line("not {thing}").denials)
+      }
+    }
+  }
+}
