@@ -1,7 +1,8 @@
 // Breaks a typed line into clauses of plain words, so that "No, I DON'T!" is "no" and "i dont".
 import unicode
 
-pub data Clause { words: List<Text> }
+// `pause` is the punctuation that ends it. There's none before a "but", or at the end of the line.
+pub data Clause { words: List<Text>, pause: Char? = none }
 
 // A clause ends at punctuation, and before "but".
 pub fn split(line: Str) -> List<Clause> {
@@ -10,14 +11,15 @@ pub fn split(line: Str) -> List<Clause> {
   // Without its apostrophe, "I'll" would be an illness.
   lower = unicode.lower(line).replace("’", "'").replace("i'll", "i will")
   plain = lower.replace("'", "").replace(" - ", ",")
-  for piece in unicode.split_where(plain, is_pause) {
+  pauses = plain.char_list().filter(is_pause)
+  for at, piece in unicode.split_where(plain, is_pause) {
     var words = List<Text>()
     for word in unicode.split_where(piece, c => not unicode.is_letter(c) and not c.is_digit()) {
       if word == "but" { clauses.push(Clause { words: replace(edit words, []) }) }
       if not word.is_empty() { words.push(word) }
     }
 
-    clauses.push(Clause { words })
+    clauses.push(Clause { words, pause: pauses.get(at) })
   }
 
   clauses.filter(clause => not clause.words.is_empty())

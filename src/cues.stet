@@ -115,11 +115,21 @@ pub const negations = """
   wouldnt, wish, want, wanted, used to, too young, too old, do i look
   """
 
-// Whoever is named alongside one of these may be gone, or may never have been there.
-pub const losses = """
+// Whoever is named alongside one of these may be gone.
+pub const deaths = """
   died, dead, death, passed away, funeral, widow, widowed, widower, my late, our late, lost my,
-  lost our, no longer with us, not real, isnt real, doesnt exist, not mine, isnt mine, arent mine,
-  lied about, made up, not on my mind, isnt on my mind
+  lost our, no longer with us
+  """
+
+pub const no_deaths = """
+  nobody died, nobody has died, nobodys died, no one died, no one has died, not dead, not widowed,
+  not a widow, not a widower
+  """
+
+// Whoever is named alongside one of these may never have been there.
+pub const disownings = """
+  not real, isnt real, doesnt exist, not mine, isnt mine, arent mine, lied about, made up,
+  not on my mind, isnt on my mind
   """
 
 // These contain a cue, and give nothing away.

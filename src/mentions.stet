@@ -1,5 +1,7 @@
 // Finds what a line gives away. Where the wording could be read either way, it's read as a denial:
 // to miss a hint costs the driver little, but he must never assert what was denied.
+part outright
+
 import ./clauses { longest_match }
 import ./cues { Group }
 import ./details { Detail }
@@ -14,11 +16,18 @@ pub data Mentions { hints: List<Detail> = [], denials: List<Detail> = [] }
 
 type Meaning = detail(Detail) | deniable(Detail) | group(Group) | negation | idiom
 
-// A known phrase, and the position of its first word.
-data Cue { meaning: Meaning, at: Size }
+// A known phrase, which is the words at..end. If it's said outright, its statement's negations are
+// about something else.
+data Cue { meaning: Meaning, at: Size, end: Size, is_outright: Bool = false }
 
 // The two positions are those of the first negation, and the first mention of another person.
-data Statement { words: List<Text>, cues: List<Cue>, negation_at: Size?, other_person_at: Size? }
+data Statement {
+  words: List<Text>,
+  cues: List<Cue>,
+  is_question: Bool,
+  negation_at: Size?,
+  other_person_at: Size?,
+}
 
 pub fn in_line(line: Str) -> Mentions {
   claim every hint in result.hints { not result.denials.has(hint) }
@@ -37,9 +46,11 @@ pub fn in_line(line: Str) -> Mentions {
     is_list_denied = found.note(statement, is_carried, next)
   }
 
-  if statements.any(statement => clauses.contains(statement.words, cues.losses)) {
-    for hint in copy found.hints {
-      if is_someone(hint) { found.denials.push_unique(hint) }
+  outright = said_outright(statements)
+  losses = statements.filter(statement => statement.tells_of_a_loss())
+  for hint in copy found.hints {
+    if is_someone(hint) and losses.any(loss => not (outright.has(hint) and loss.spares(hint))) {
+      found.denials.push_unique(hint)
     }
   }
 
@@ -53,7 +64,8 @@ pub fn in_line(line: Str) -> Mentions {
 fn Mentions.note(edit self, statement: Statement, is_carried: Bool, next: read Statement?) -> Bool {
   var has_negated = false
   for cue in statement.cues {
-    is_negated = is_carried or statement.is_rebuffed(cue, next) or statement.negates(cue)
+    is_negated = is_carried
+      or (not cue.is_outright and (statement.is_rebuffed(cue, next) or statement.negates(cue)))
     match cue.meaning {
       :negation | :idiom => continue
       :deniable(detail) => if is_negated { @denials.push_unique(detail) }
@@ -77,19 +89,28 @@ fn statements_in(line: Str) -> List<Statement> {
   var statements = List<Statement>()
   for clause in clauses.split(line) {
     for words in clause.words.split_where(word => word == "and") {
-      statements.push(Statement.new(words))
+      statements.push(Statement.new(words, is_question: clause.pause is '?'))
     }
   }
 
   statements
 }
 
-fn Statement.new(words: [Text]) -> Statement {
+fn Statement.new(words: [Text], is_question: Bool) -> Statement {
   found = cues_in(words)
   negation_at = found.first_where(cue => cue.meaning is :negation)?.at
   named_at = found.first_where(cue => cue.meaning is :detail(who) and is_someone(who))?.at
   other_person_at = [named_at, clauses.find(words, other_people)].filter_map(at => at).min()
-  Statement { words: copy words, cues: found, negation_at, other_person_at }
+  var statement = Statement {
+    words: copy words,
+    cues: found,
+    is_question,
+    negation_at,
+    other_person_at,
+  }
+
+  statement.mark_outright()
+  statement
 }
 
 const vocabulary: List<(Meaning, Text)> = details.all.map(
@@ -106,7 +127,10 @@ fn cues_in(words: [Text]) -> List<Cue> {
     (meaning, phrases) = vocabulary.max_by(entry => longest_match(words[at..], entry.1))
       else panic("the vocabulary is empty")
     size = longest_match(words[at..], phrases)
-    if size > 0 and not is_interjection(words[at..]) { found.push(Cue { meaning, at }) }
+    if size > 0 and not is_interjection(words[at..]) {
+      found.push(Cue { meaning, at, end: at + size })
+    }
+
     at += max(size, 1)
   }
 
@@ -143,6 +167,10 @@ fn Statement.is_rebuffed(self, cue: Cue, next: read Statement?) -> Bool {
   if cue.at > 1 or not later.cues.all(other => other.meaning is :negation) { return false }
   if @comes_before(cue, 1, owners) { return clauses.contains(later.words, "one, any") }
   cue.at == 0 or @comes_before(cue, 1, "a, an, any, the")
+}
+
+fn Statement.tells_of_a_loss(self) -> Bool {
+  clauses.contains(@words, cues.deaths) or clauses.contains(@words, cues.disownings)
 }
 
 // In "my sister has kids", the sister is the passenger's and the kids aren't.

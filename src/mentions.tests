@@ -74,6 +74,24 @@ test heard {
   "yes, every single day"                   => ""
   "right on the money"                      => ""
   "my late husband"                         => "-husband"
+  "single with no kids"                     => "+single -parent"
+  "I'm 45 and single no kids"               => "+single -parent"
+  "Single with no kids, I don't go out"     => "+single -parent"
+  "I'm single not married"                  => "+single -marriage"
+  "I have a dog that doesn't bark"          => "+dog"
+  "I'm retired believe it or not"           => "+retired"
+  "I'm married no longer"                   => "-marriage"
+  "I have a dog no I don't"                 => "-dog"
+  "I'm married not widowed"                 => "+marriage -grief"
+  "I have a dog. He died."                  => "+grief -dog"
+  "I have a dog but it isn't mine"          => "-dog"
+  "I have a dog that isn't mine"            => "-dog"
+  "kids no pets no"                         => "-parent -dog -cat"
+  "Kids are out because I can't"            => "-parent"
+  "A job with no pay? No."                  => "-earning"
+  "when I'm retired I won't go out"         => "-retired"
+  "I'd like a dog with no fleas"            => "-dog"
+  "I have a mortgage that isn't a problem"  => "-money"
 }
 
 test "every cue is a hint by itself, and a denial after a negation" {
@@ -123,16 +141,16 @@ test "every fact can be denied in plain words" {
 }
 
 // Each of these lists is separated by semicolons.
-const said_outright = """
-  I'm single; I am happily married; I'm retired now; we're childless; I'm self-employed;
-  I've been unemployed; I'm a student; I'm grieving; I have a dog; I've got two teenagers;
+const ways_i_am = """
+  I'm single; I am newly married; I'm retired now; we're childless; I'm self-employed;
+  I've been unemployed; I'm a student; I'm unwell; I have a son; I've got two teenagers;
   I have debts; I have my own business; Well I'm still single; I retired last year
   """
 
 const denials_of_other_things = """
   with no cat; without a sister; no brother; not a cat in sight; so I don't go out much; so no;
   because I never had the choice; I don't have a cat; though I wouldn't recommend it; don't ask;
-  and I have no pets; but nobody died; which isn't easy
+  and I have no pets; but nobody died; which isn't easy; but the cat isn't mine
   """
 
 fn expect_both_to_count(first: Str, second: Str) {
@@ -146,7 +164,7 @@ fn expect_both_to_count(first: Str, second: Str) {
 }
 
 test "what I say of myself and what I go on to deny both count, as each does alone" {
-  for first in said_outright.split(';') {
+  for first in ways_i_am.split(';') {
     for second in denials_of_other_things.split(';') { expect_both_to_count(first, second) }
   }
 }
