@@ -1,3 +1,4 @@
+import ./conversation { Conversation, Reply }
 import ./lives { Fact }
 
 fn name(detail: Detail) -> Str {
@@ -86,6 +87,9 @@ test heard {
   "I have a dog. He died."                  => "+grief -dog"
   "I have a dog but it isn't mine"          => "-dog"
   "I have a dog that isn't mine"            => "-dog"
+  "no kids, we're retired"                  => "+retired -parent"
+  "I have no kids and am single"            => "+single -parent"
+  "Retired, so I don't go out much"         => "+retired"
   "kids no pets no"                         => "-parent -dog -cat"
   "Kids are out because I can't"            => "-parent"
   "A job with no pay? No."                  => "-earning"
@@ -180,6 +184,66 @@ test "a denial that comes after the very thing it denies is a denial" {
       ] {
         line = "{opening} {thing} {ending}"
         expect (line, in_line(line).denials) == (line, in_line("not {thing}").denials)
+      }
+    }
+  }
+}
+
+test "the last thing in a list of what I am or have isn't what I go on to deny" {
+  for list in [
+    "I'm old and retired",
+    "I'm 70, single",
+    "I have a wife and kids",
+    "I've got a van, a dog",
+  ] {
+    for link in [" so", ", so", ",", " and", " but", "."] {
+      line = "{list}{link} I don't go out much"
+      expect (line, heard(line)) == (line, heard(list))
+    }
+  }
+}
+
+table Standing | words: Str          | detail: Detail       | lacking: Str {
+  single       | "I'm single"        | :fact(:single)       | "a single regret"
+  retired      | "I'm retired"       | :fact(:retired)      | "a pension"
+  unemployed   | "I'm unemployed"    | :fact(:between_jobs) | "a job interview"
+  childless    | "I'm childless"     | :fact(:childless)    | "a child"
+  own_boss     | "I'm self-employed" | :fact(:own_boss)     | "a boss"
+  separated    | "I'm separated"     | :fact(:heartbroken)  | "a divorce"
+}
+
+test "I can be without what usually goes with it" {
+  for standing in Standing.all {
+    for link in [" without", ", but I don't have"] {
+      line = "{standing.words}{link} {standing.lacking}"
+      expect (line, in_line(line).hints) == (line, [standing.detail])
+    }
+  }
+}
+
+test "it counts just the same when I give it as the reason for a denial" {
+  for standing in Standing.all {
+    for opening in [
+      "I don't go out because",
+      "I have no plans as",
+      "no actually",
+      "my friend left so",
+    ] {
+      line = "{opening} {standing.words}"
+      expect (line, in_line(line).hints) == (line, [standing.detail])
+    }
+  }
+}
+
+test "no denial that I go on to make lets him assert the opposite of what I said I am" {
+  for standing in Standing.all {
+    opposite = standing.detail.opposite() else panic("each has an opposite")
+    for detail in details.all {
+      for phrase in cues.for_detail(detail).split(',').filter(phrase => not phrase.is_empty()) {
+        line = "{standing.words} with no {phrase}"
+        found = in_line(line)
+        talk = Conversation.new(Reply { hints: found.hints, denials: found.denials })
+        expect (line, talk.has_denied(opposite)) == (line, true)
       }
     }
   }
