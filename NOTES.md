@@ -6,6 +6,9 @@
 - How far does a denial reach? Here it covers the remark, every situation that the remark stood for,
   and anything that needs one of those: after "no children" there's no daughter either. It lasts for
   the whole ride, even if the passenger later says the opposite.
+- What is "single, retired or the like"? Here it's single, separated, child-free, retired, out of
+  work and self-employed, which each deny something. "I'm married" or "I have kids" only moves his
+  odds, so later answers that contradict it can still lead him to guess the opposite.
 - Must every guess be the one that teaches most? Here that holds when he fishes. The openers, the
   revelations and up to four outright deductions are chosen for effect.
 - Who invents the character? Here either the player or the program can.
@@ -18,13 +21,18 @@
    should teach him the most.
 5. When he says that he got something from my own words, I really did say it, earlier in the ride.
 6. Every ride ends with a fortune and then the account, whatever I type and whenever I leave.
+7. Once I've said outright that I'm single, retired or the like, he never asserts the opposite.
+   Going on to deny something else doesn't undo that.
 
 ## Other rules
 - If a line has no clear answer, or contradicts itself, he asks again at the same light. Its hints
   and denials still count.
 - Wording that could be a hint or a denial is taken as a denial. So is a wish, a "used to", or a
   person who is named in the same line as a death.
-- To say "I'm single", "I'm retired" and the like denies the opposite.
+- To say "I'm single", "I'm retired" and the like denies the opposite, even if it's taken back.
+- What I say outright that I am or have is a hint even when I go on to deny something else, with or
+  without a comma: "I'm single with no kids", "I'm retired with no pension". A denial that comes
+  after the very thing it denies is still a denial: "kids aren't for me".
 - A hint waits at least three lights. One that he has no light left for may come back at the curb.
 - The ride ends early if the passenger has denied everything that he could say.
 - The fortune has up to three facts that he gives at least 60%, and one line that everybody gets.

@@ -132,6 +132,13 @@ pub const disownings = """
   not on my mind, isnt on my mind
   """
 
+// These cues point to a detail that can be true without them.
+pub const trappings = """
+  pension, exam, exams, thesis, campus, lecture, lectures, office, at work, to work, from work,
+  looking for a job, looking for work, need a job, job hunting, job interview, divorce, daycare,
+  babysitter, rent, mortgage
+  """
+
 // These contain a cue, and give nothing away.
 pub const idioms = """
   every single, single day, single thing, on the money, son of a, oh brother, hot dog, working on it,

@@ -7,7 +7,7 @@ import ./cues { Group }
 import ./details { Detail }
 
 const owners = "my, our"
-const speakers = "i, im, ive, we, weve, my, our, just, only, but"
+const speakers = "i, im, am, ive, we, were, weve, my, our, just, only, but"
 
 const other_people =
   "he, she, they, hes, shes, his, her, their, friend, friends, neighbor, neighbors"
@@ -16,15 +16,17 @@ pub data Mentions { hints: List<Detail> = [], denials: List<Detail> = [] }
 
 type Meaning = detail(Detail) | deniable(Detail) | group(Group) | negation | idiom
 
-// A known phrase, which is the words at..end. If it's said outright, its statement's negations are
-// about something else.
-data Cue { meaning: Meaning, at: Size, end: Size, is_outright: Bool = false }
+// A known phrase, which is the words at..end, and the position of any "I'm" or "I have" that leads
+// up to it. If it's said outright, its statement's negations are about something else.
+data Cue { meaning: Meaning, at: Size, end: Size, subject_at: Size?, is_outright: Bool = false }
 
-// The two positions are those of the first negation, and the first mention of another person.
+// The two positions are those of the first negation, and the first mention of another person. A
+// statement is listed if it carries on from an "I'm" or an "I have" in the same sentence.
 data Statement {
   words: List<Text>,
   cues: List<Cue>,
   is_question: Bool,
+  is_listed: Bool,
   negation_at: Size?,
   other_person_at: Size?,
 }
@@ -33,6 +35,7 @@ pub fn in_line(line: Str) -> Mentions {
   claim every hint in result.hints { not result.denials.has(hint) }
 
   statements = statements_in(line)
+  outright = said_outright(statements)
   var found = Mentions {}, is_list_denied = false
   for at, statement in statements {
     if statement.cues.is_empty() {
@@ -43,14 +46,20 @@ pub fn in_line(line: Str) -> Mentions {
     // The denial carries on in "I don't have kids, a dog or a cat", and back in "Kids? Never."
     is_carried = is_list_denied and not clauses.contains(statement.words, speakers)
     next = statements[at + 1..].first_where(later => not later.cues.is_empty())
-    is_list_denied = found.note(statement, is_carried, next)
+    is_list_denied = found.note(statement, is_carried, next, outright)
   }
 
-  outright = said_outright(statements)
   losses = statements.filter(statement => statement.tells_of_a_loss())
   for hint in copy found.hints {
     if is_someone(hint) and losses.any(loss => not (outright.has(hint) and loss.spares(hint))) {
       found.denials.push_unique(hint)
+    }
+  }
+
+  // A hint that's denied is dropped, but what it denied stays denied.
+  for hint in copy found.hints {
+    if outright.has(hint) and found.denials.has(hint) and hint.opposite() is some(opposite) {
+      found.denials.push_unique(opposite)
     }
   }
 
@@ -61,11 +70,16 @@ pub fn in_line(line: Str) -> Mentions {
 }
 
 // Returns whether the statement negated something. `next` is the next one that has any cues.
-fn Mentions.note(edit self, statement: Statement, is_carried: Bool, next: read Statement?) -> Bool {
+fn Mentions.note(
+  edit self,
+  statement: Statement,
+  is_carried: Bool,
+  next: read Statement?,
+  outright: [Detail],
+) -> Bool {
   var has_negated = false
   for cue in statement.cues {
-    is_negated = is_carried
-      or (not cue.is_outright and (statement.is_rebuffed(cue, next) or statement.negates(cue)))
+    is_negated = is_carried or statement.is_rebuffed(cue, next) or statement.negates(cue)
     match cue.meaning {
       :negation | :idiom => continue
       :deniable(detail) => if is_negated { @denials.push_unique(detail) }
@@ -73,7 +87,9 @@ fn Mentions.note(edit self, statement: Statement, is_carried: Bool, next: read S
         for member in group.members { @denials.push_unique(member) }
       }
       :detail(detail) => if is_negated {
-        @denials.push_unique(detail)
+        if not (outright.has(detail) and statement.is_trapping(cue)) {
+          @denials.push_unique(detail)
+        }
       } else if not statement.is_about_others(cue) or can_be_secondhand(detail) {
         @hints.push_unique(detail)
       }
@@ -86,17 +102,22 @@ fn Mentions.note(edit self, statement: Statement, is_carried: Bool, next: read S
 }
 
 fn statements_in(line: Str) -> List<Statement> {
-  var statements = List<Statement>()
+  var statements = List<Statement>(), is_listed = false
   for clause in clauses.split(line) {
     for words in clause.words.split_where(word => word == "and") {
-      statements.push(Statement.new(words, is_question: clause.pause is '?'))
+      statement = Statement.new(words, is_question: clause.pause is '?', is_listed: is_listed)
+      is_listed =
+        statement.negation_at is none and (is_listed or clauses.contains(words, am_or_have))
+      statements.push(statement)
     }
+
+    if clause.pause is not ',' { is_listed = false }
   }
 
   statements
 }
 
-fn Statement.new(words: [Text], is_question: Bool) -> Statement {
+fn Statement.new(words: [Text], is_question: Bool, is_listed: Bool) -> Statement {
   found = cues_in(words)
   negation_at = found.first_where(cue => cue.meaning is :negation)?.at
   named_at = found.first_where(cue => cue.meaning is :detail(who) and is_someone(who))?.at
@@ -105,6 +126,7 @@ fn Statement.new(words: [Text], is_question: Bool) -> Statement {
     words: copy words,
     cues: found,
     is_question,
+    is_listed,
     negation_at,
     other_person_at,
   }
@@ -128,7 +150,8 @@ fn cues_in(words: [Text]) -> List<Cue> {
       else panic("the vocabulary is empty")
     size = longest_match(words[at..], phrases)
     if size > 0 and not is_interjection(words[at..]) {
-      found.push(Cue { meaning, at, end: at + size })
+      subject_at = subject_before(words, found.last()?.end else 0, at)
+      found.push(Cue { meaning, at, end: at + size, subject_at })
     }
 
     at += max(size, 1)
@@ -152,6 +175,7 @@ fn Statement.comes_before(self, cue: Cue, distance: Int, phrases: Str) -> Bool {
 // "I don't see my son" and "the kids won't sleep" admit to them. "It's not my son" doesn't, and
 // nor does "the money isn't a problem".
 fn Statement.negates(self, cue: Cue) -> Bool {
+  if cue.is_outright { return false }
   if cue.at == 1 and @comes_before(cue, 1, "what") { return true }
   negation_at = @negation_at else return false
   if cue.meaning is :detail(detail) and is_concern(detail) { return true }
@@ -165,6 +189,7 @@ fn Statement.negates(self, cue: Cue) -> Bool {
 fn Statement.is_rebuffed(self, cue: Cue, next: read Statement?) -> Bool {
   later = next else return false
   if cue.at > 1 or not later.cues.all(other => other.meaning is :negation) { return false }
+  if @is_left_standing(cue, later) { return false }
   if @comes_before(cue, 1, owners) { return clauses.contains(later.words, "one, any") }
   cue.at == 0 or @comes_before(cue, 1, "a, an, any, the")
 }
@@ -175,7 +200,7 @@ fn Statement.tells_of_a_loss(self) -> Bool {
 
 // In "my sister has kids", the sister is the passenger's and the kids aren't.
 fn Statement.is_about_others(self, cue: Cue) -> Bool {
-  if @comes_before(cue, 1, owners) { return false }
+  if @comes_before(cue, 1, owners) or @starts_afresh(cue) { return false }
   @other_person_at is some(at) and at < cue.at
 }
 

@@ -18,84 +18,96 @@ fn heard(line: Str) -> Text {
 }
 
 test heard {
-  "yes"                                     => ""
-  "The airport, to meet my sister"          => "+journey +sister"
-  "no, but my daughter does"                => "+daughter"
-  "I want to go to the airport"             => "+journey"
-  "no I have a dog"                         => "+dog"
-  "I don't see my son much"                 => "+son"
-  "the kids won't sleep"                    => "+parent"
-  "I don't like my job"                     => "+worn_out"
-  "I can't pay the rent"                    => "+money"
-  "my ex-wife would agree"                  => "+former_love"
-  "my sister has kids"                      => "+sister"
-  "my friend's dog"                         => ""
-  "my dad is ill"                           => "+father +illness"
-  "my kids, they don't sleep"               => "+parent"
-  "I'll say"                                => ""
-  "I'll never tell"                         => ""
-  "I'm sick of the rain"                    => ""
-  "no kids"                                 => "-parent"
-  "I don't think I have a brother"          => "-brother"
-  "I'm not married"                         => "-marriage"
-  "I have a dog and no cat"                 => "+dog -cat"
-  "no cat, but a dog"                       => "+dog -cat"
-  "I don't have kids, a dog, or a boss"     => "-parent -dog -boss"
-  "no kids and I love my job"               => "+content_at_work -parent"
-  "Children? God, no."                      => "-parent"
-  "A husband? Never had one."               => "-husband"
-  "it's not my mother, it's my father"      => "+father -mother"
-  "I wish I had a dog"                      => "-dog"
-  "I used to have a cat"                    => "-cat"
-  "I'm an only child"                       => "-sister -brother"
-  "no pets"                                 => "-dog -cat"
-  "no money worries"                        => "-money"
-  "I don't work for myself"                 => "-own_boss"
-  "I haven't worked in years"               => "-earning"
-  "I don't work"                            => "-earning"
-  "I have a dog. Well, I don't have a dog." => "-dog"
-  "It's my wife. She died in May."          => "+grief -wife"
-  "It isn't about the money"                => "-money"
-  "My job? I don't have one."               => "-earning"
-  "I have 0 kids"                           => "-parent"
-  "do I look like I have kids?"             => "-parent"
-  "I'm too young to be retired"             => "-retired"
-  "my dog isn't real"                       => "-dog"
-  "I quit my job"                           => "+between_jobs"
-  "not really I have two kids"              => "+parent"
-  "nobody died"                             => "-grief"
-  "nothing to do with money"                => "-money"
-  "the money isn't a problem"               => "-money"
-  "I'm not worried about my rent"           => "-money"
-  "the dog isn't mine"                      => "-dog"
-  "I lied about the dog"                    => "-dog"
-  "What dog?"                               => "-dog"
-  "my son is no longer with us"             => "-son"
-  "my mother isn't on my mind"              => "-mother"
-  "yes, every single day"                   => ""
-  "right on the money"                      => ""
-  "my late husband"                         => "-husband"
-  "single with no kids"                     => "+single -parent"
-  "I'm 45 and single no kids"               => "+single -parent"
-  "Single with no kids, I don't go out"     => "+single -parent"
-  "I'm single not married"                  => "+single -marriage"
-  "I have a dog that doesn't bark"          => "+dog"
-  "I'm retired believe it or not"           => "+retired"
-  "I'm married no longer"                   => "-marriage"
-  "I have a dog no I don't"                 => "-dog"
-  "I'm married not widowed"                 => "+marriage -grief"
-  "I have a dog. He died."                  => "+grief -dog"
-  "I have a dog but it isn't mine"          => "-dog"
-  "I have a dog that isn't mine"            => "-dog"
-  "no kids, we're retired"                  => "+retired -parent"
-  "I have no kids and am single"            => "+single -parent"
-  "Retired, so I don't go out much"         => "+retired"
-  "kids no pets no"                         => "-parent -dog -cat"
-  "Kids are out because I can't"            => "-parent"
-  "A job with no pay? No."                  => "-earning"
-  "when I'm retired I won't go out"         => "-retired"
-  "I'd like a dog with no fleas"            => "-dog"
-  "I have a mortgage that isn't a problem"  => "-money"
+  "yes"                                         => ""
+  "The airport, to meet my sister"              => "+journey +sister"
+  "no, but my daughter does"                    => "+daughter"
+  "I want to go to the airport"                 => "+journey"
+  "no I have a dog"                             => "+dog"
+  "I don't see my son much"                     => "+son"
+  "the kids won't sleep"                        => "+parent"
+  "I don't like my job"                         => "+worn_out"
+  "I can't pay the rent"                        => "+money"
+  "my ex-wife would agree"                      => "+former_love"
+  "my sister has kids"                          => "+sister"
+  "my friend's dog"                             => ""
+  "my dad is ill"                               => "+father +illness"
+  "my kids, they don't sleep"                   => "+parent"
+  "I'll say"                                    => ""
+  "I'll never tell"                             => ""
+  "I'm sick of the rain"                        => ""
+  "no kids"                                     => "-parent"
+  "I don't think I have a brother"              => "-brother"
+  "I'm not married"                             => "-marriage"
+  "I have a dog and no cat"                     => "+dog -cat"
+  "no cat, but a dog"                           => "+dog -cat"
+  "I don't have kids, a dog, or a boss"         => "-parent -dog -boss"
+  "no kids and I love my job"                   => "+content_at_work -parent"
+  "Children? God, no."                          => "-parent"
+  "A husband? Never had one."                   => "-husband"
+  "it's not my mother, it's my father"          => "+father -mother"
+  "I wish I had a dog"                          => "-dog"
+  "I used to have a cat"                        => "-cat"
+  "I'm an only child"                           => "-sister -brother"
+  "no pets"                                     => "-dog -cat"
+  "no money worries"                            => "-money"
+  "I don't work for myself"                     => "-own_boss"
+  "I haven't worked in years"                   => "-earning"
+  "I don't work"                                => "-earning"
+  "I have a dog. Well, I don't have a dog."     => "-dog"
+  "It's my wife. She died in May."              => "+grief -wife"
+  "It isn't about the money"                    => "-money"
+  "My job? I don't have one."                   => "-earning"
+  "I have 0 kids"                               => "-parent"
+  "do I look like I have kids?"                 => "-parent"
+  "I'm too young to be retired"                 => "-retired"
+  "my dog isn't real"                           => "-dog"
+  "I quit my job"                               => "+between_jobs"
+  "not really I have two kids"                  => "+parent"
+  "nobody died"                                 => "-grief"
+  "nothing to do with money"                    => "-money"
+  "the money isn't a problem"                   => "-money"
+  "I'm not worried about my rent"               => "-money"
+  "the dog isn't mine"                          => "-dog"
+  "I lied about the dog"                        => "-dog"
+  "What dog?"                                   => "-dog"
+  "my son is no longer with us"                 => "-son"
+  "my mother isn't on my mind"                  => "-mother"
+  "yes, every single day"                       => ""
+  "right on the money"                          => ""
+  "my late husband"                             => "-husband"
+  "single with no kids"                         => "+single -parent"
+  "I'm 45 and single no kids"                   => "+single -parent"
+  "Single with no kids, I don't go out"         => "+single -parent"
+  "I'm single not married"                      => "+single -marriage"
+  "I have a dog that doesn't bark"              => "+dog"
+  "I'm retired believe it or not"               => "+retired"
+  "I'm married no longer"                       => "-marriage"
+  "I have a dog no I don't"                     => "-dog"
+  "I'm married not widowed"                     => "+marriage -grief"
+  "I have a dog. He died."                      => "+grief -dog"
+  "I have a dog but it isn't mine"              => "-dog"
+  "I have a dog that isn't mine"                => "-dog"
+  "no kids, we're retired"                      => "+retired -parent"
+  "I have no kids and am single"                => "+single -parent"
+  "Retired, so I don't go out much"             => "+retired"
+  "I have a mortgage. No, I don't have a mortgage." => "-money"
+  "I'm single. Well, I'm not single."           => "-single -coupled"
+  "it's not because I'm married"                => "-marriage"
+  "I wish I was retired so I could have a dog"  => "-retired -dog"
+  "I'm single, and kids, I can't stand them"    => "+single -parent"
+  "I'm single, and kids? I never saw the point" => "+single -parent"
+  "I'm 45 and single though I don't mind"       => "+single"
+  "I'm 45 and single life isn't for me"         => "-single"
+  "I'm sort of retired I don't go out"          => "+retired"
+  "I'm 60, retired, I wish"                     => "-retired"
+  "I'd say I'm single with no kids"             => "+single -parent"
+  "You think I'm single? I'm not single."       => "-single"
+  "kids no pets no"                             => "-parent -dog -cat"
+  "Kids are out because I can't"                => "-parent"
+  "A job with no pay? No."                      => "-earning"
+  "when I'm retired I won't go out"             => "-retired"
+  "I'd like a dog with no fleas"                => "-dog"
+  "I have a mortgage that isn't a problem"      => "-money"
 }
 
 test "every cue is a hint by itself, and a denial after a negation" {

@@ -2,18 +2,20 @@
 part of mentions
 
 // These say that the speaker is or has whatever comes next, apart from any modifiers.
-const subjects = "im, i am, am, ive, i have, were, we are, weve, we have, i, we"
+const am_or_have = "im, i am, ive, i have, we are, weve, we have"
+const subjects = "{am_or_have}, am, were, i, we"
 
 const modifiers = """
   a, an, my, our, some, one, two, three, four, five, six, been, got, still, now, just, also,
   already, very, quite, both, all, long, semi, young, old, little, small, big, new, good, great,
-  happy, proud, full, part, time
+  happy, proud, full, part, time, pretty, much, sort, kind, of, year, thirty, forty, fifty, sixty,
+  seventy
   """
 
 // What comes after one of these is only supposed: "when I'm retired I won't go out".
 const supposings = """
   if, when, once, until, unless, before, whether, suppose, imagine, id, would, hope, looking for,
-  need, do i, am i, have i, you think, you said
+  need, do i, am i, have i, you think
   """
 
 // These start a new clause, as a comma would.
@@ -21,6 +23,9 @@ const joiners = """
   because, cos, since i, so i, so im, so ive, so we, so its, so theres, so no, so not really,
   so never, so nobody, so nothing, so dont, so cant
   """
+
+// An "I'm" after one of these starts afresh, whatever came before: "I don't because I'm retired".
+const fresh_starts = "because, cos, since, as, so, though, although, actually, honestly, sorry"
 
 const verbs = "is, are, was, were, isnt, arent, wasnt, werent"
 
@@ -30,13 +35,16 @@ const bare_words = """
   anymore, yet, way, god, thanks
   """
 
+// These point back as well: "kids, I can't stand them".
+const references = "them, they, theyre, one, for me"
+
 // These deny a concern even to somebody who has it: "I have a mortgage that isn't a problem".
 const worries = "problem, problems, worry, worried, worries, issue, bother, concern"
 
-// Marks the cues that are said to be so, whatever the statement goes on to deny.
+// Marks the cues that are said to be so, whatever else the statement denies.
 fn Statement.mark_outright(edit self) {
   negation_at = @negation_at else @words.size
-  supposed_from = min(negation_at, clauses.find(@words, supposings) else negation_at)
+  supposed_from = clauses.find(@words, supposings) else @words.size
   has_worry = clauses.contains(@words[negation_at..], worries)
 
   // Going backward, this is whether the cue could be the subject of a denial that's further on.
@@ -49,16 +57,23 @@ fn Statement.mark_outright(edit self) {
     }
 
     until = cue.at
-    if cue.meaning is :negation and not @has_own_object(index) { could_be_subject = true }
-    if cue.at >= supposed_from { continue }
-    if has_worry and cue.meaning is :detail(detail) and is_concern(detail) { continue }
-    is_stated = @subject_of(cue) is not none
-    @cues[index].is_outright = if @negation_at is none {
-      is_stated
-    } else {
-      (is_stated and not is_bare(@words[cue.end..])) or not (could_be_subject or @is_question)
+    if cue.meaning is :negation {
+      if not @has_own_object(index) { could_be_subject = true }
+      continue
     }
+
+    if cue.at > negation_at and not @starts_afresh(cue) { continue }
+    if has_worry and cue.meaning is :detail(detail) and is_concern(detail) { continue }
+    is_set_apart = @negation_at is not none and not could_be_subject and not @is_question
+    @cues[index].is_outright = @states(cue) or (is_set_apart and cue.at < supposed_from)
   }
+}
+
+// Whether the passenger says that they are or have this, and doesn't take it straight back.
+fn Statement.states(self, cue: Cue) -> Bool {
+  if is_bare_denial(@words[cue.end..]) { return false }
+  at = cue.subject_at else return @shares_subject(cue)
+  not [1, 2].any(back => at >= back and longest_match(@words[at - back..], supposings) >= back)
 }
 
 // Whether this negation is plainly about what follows it, as in "with no kids" and "dogs not cats".
@@ -71,27 +86,62 @@ fn Statement.has_own_object(self, index: Size) -> Bool {
 }
 
 // Where the "I'm" is in "I'm newly married". There's none in "I'm afraid marriage isn't for me".
-fn Statement.subject_of(self, cue: Cue) -> Size? {
-  for at in reverse 0..cue.at {
-    if at > 0 and longest_match(@words[at - 1..], subjects) == 2 { return at - 1 }
-    if longest_match(@words[at..], subjects) > 0 { return at }
-    word = @words[at]
-    is_modifier = longest_match(@words[at..], modifiers) > 0
-      or word.ends_with("ly")
-      or word.to_int() is not none
+fn subject_before(words: [Text], start: Size, end: Size) -> Size? {
+  for at in reverse start..end {
+    if at > 0 and longest_match(words[at - 1..], subjects) == 2 { return at - 1 }
+    if longest_match(words[at..], subjects) > 0 { return at }
+    is_modifier = longest_match(words[at..], modifiers) > 0
+      or words[at].ends_with("ly")
+      or words[at].to_int() is not none
     if not is_modifier { break }
   }
 
   none
 }
 
-fn is_bare(words: [Text]) -> Bool { words.all(word => longest_match([word], bare_words) > 0) }
+// "I'm 45 and single" says that I'm single. "I'm single and kids" could go on in any way.
+fn Statement.shares_subject(self, cue: Cue) -> Bool {
+  @is_listed
+    and not @is_question
+    and cue.at == 0
+    and cue.meaning is :detail(detail)
+    and detail.opposite() is not none
+    and longest_match(@words[cue.end..], "life, {verbs}") == 0
+}
 
-// The details that a line says outright.
+// "It's not because I'm married" may well be a denial.
+fn Statement.starts_afresh(self, cue: Cue) -> Bool {
+  at = cue.subject_at else return false
+  at >= 1
+    and longest_match(@words[at - 1..], fresh_starts) > 0
+    and not (at >= 2 and @words[at - 2] is "not" | "isnt")
+}
+
+fn is_bare_denial(words: [Text]) -> Bool {
+  words.all(word => longest_match([word], bare_words) > 0)
+    and clauses.contains(words, cues.negations)
+}
+
+// Whether a later denial is about something new, as the last one is in "Single with no kids, don't
+// ask", in "Retired, so I don't go out" and in "I have a wife and kids, I don't go out".
+fn Statement.is_left_standing(self, cue: Cue, later: Statement) -> Bool {
+  if @is_question { return false }
+  if cue.is_outright and @negation_at is not none { return true }
+  if longest_match(later.words, joiners) > 0 { return true }
+  @is_listed and not is_bare_denial(later.words) and not clauses.contains(later.words, references)
+}
+
+// "I'm retired with no pension" denies the pension, and leaves me retired.
+fn Statement.is_trapping(self, cue: Cue) -> Bool {
+  longest_match(@words[cue.at..], cues.trappings) > 0 or @comes_before(cue, 1, "a single")
+}
+
+// The details that a line says outright, and not just by way of their trappings.
 fn said_outright(statements: [Statement]) -> List<Detail> {
   var said = List<Detail>()
   for statement in statements {
     for cue in statement.cues {
+      if statement.is_trapping(cue) { continue }
       if cue.is_outright and cue.meaning is :detail(detail) { said.push_unique(detail) }
     }
   }
