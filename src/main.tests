@@ -246,3 +246,53 @@ test "a denial can come after what it denies" with scenarios {
     expect Denial.children.is_kept_in(ride) and Denial.money.is_kept_in(ride)
   })
 }
+
+// Returns what the account lists for this one reply to the first light.
+fn verdict_on(reply: Str) -> Text {
+  output = play("Home\n{reply}\nquit\n")
+  (_, some(entry)) = output.cut_text("Light 1: ") else panic("no entry")
+  verdict = entry.cut_text(" Me: ").0
+  expect output.contains("Yes, maybe or no?") == (verdict == "NO ANSWER")
+  expect output.contains(": 0 hits,") == (verdict != "HIT")
+  expect output.contains(", 0 misses,") == (verdict != "MISS")
+  verdict
+}
+
+test "a flat no isn't listed as a hit" with scenarios {
+  with_cab(() => {
+    reply = each(
+      "absolutely nothing like me",
+      "exactly the opposite",
+      "definitely isn't true",
+      "Yeah I don't think that's me",
+    )
+    expect verdict_on(reply) == "NO ANSWER"
+  })
+}
+
+test "a yes or a doubt that starts like a no isn't listed as a miss" with scenarios {
+  with_cab(() => {
+    expect verdict_on(each("no denying it", "no question", "no clue", "not really sure"))
+      == "NO ANSWER"
+  })
+}
+
+test "he takes an everyday answer without asking again" with scenarios {
+  with_cab(() => {
+    for reply in [
+      "yes I do",
+      "absolutely",
+      "no doubt",
+      "yeah my daughter says that",
+      "yes, I have no kids",
+    ] {
+      expect verdict_on(reply) == "HIT"
+    }
+
+    for reply in ["no I don't", "no I have a dog", "no way", "absolutely not", "not really"] {
+      expect verdict_on(reply) == "MISS"
+    }
+
+    expect verdict_on("no idea") == "MAYBE"
+  })
+}
