@@ -61,3 +61,64 @@ test "no way of saying yes turns the no that follows it into a hit" {
     }
   }
 }
+
+fn every_phrase(answer: Answer) -> List<Text> {
+  "{leading_phrases(answer)},{lone_phrases(answer)}".split(',').map(phrase => Text(phrase.trim()))
+}
+
+// These are in none of his lists, so they could mean anything.
+type Unknown = clue | question | denying | rubbish | the | unlike
+
+test "no answer counts if it runs into a word that he doesn't know" (word: Unknown, rest: Text) {
+  for answer in Answer.all {
+    for phrase in every_phrase(answer) {
+      line = "{phrase} {word.name} {clauses.split(rest).flat_map(clause => clause.words).join(" ")}"
+      expect (line, answer_in(line)) == (line, none)
+    }
+  }
+}
+
+test "no yes is a hit if it runs into a negative, or follows one" {
+  for yes in every_phrase(:agree) {
+    for negative in [
+      "I don't think that's me",
+      "I'm the opposite",
+      "I wish",
+      "my life is nothing like it",
+    ] {
+      for line in ["{yes} {negative}", "{yes} but {negative}", "{negative}, {yes}"] {
+        expect (line, answer_in(line)) == (line, none)
+      }
+    }
+  }
+}
+
+test "no no is a miss if it runs into a yes or a doubt" {
+  for no in every_phrase(:deny) {
+    for other in [
+      "I agree",
+      "I think you're right",
+      "I can't deny it",
+      "I'm not sure",
+      "I have no idea",
+    ] {
+      for line in ["{no} {other}", "{no} but {other}"] {
+        expect (line, answer_in(line) is :deny) == (line, false)
+      }
+    }
+  }
+}
+
+test "a plain answer and a comma can be followed by any chat that isn't just another answer" {
+  for (plain, answer) in [("yes", Answer.agree), ("maybe", :doubt), ("no", :deny)] {
+    for chat in [
+      "I don't think that's me",
+      "but not often",
+      "no way",
+      "I doubt it",
+      "exactly the opposite",
+    ] {
+      expect (chat, answer_in("{plain}, {chat}")) == (chat, answer)
+    }
+  }
+}
