@@ -23,6 +23,8 @@
 6. Every ride ends with a fortune and then the account, whatever I type and whenever I leave.
 7. Once I've said outright that I'm single, retired or the like, he never asserts the opposite.
    Going on to deny something else doesn't undo that.
+8. The account lists a hit or a miss only for a reply that README.md's rule reads as a yes or a no.
+   Where the rule can't tell, he asks again.
 
 ## Other rules
 - If a line has no clear answer, or contradicts itself, he asks again at the same light. Its hints

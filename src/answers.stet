@@ -1,8 +1,9 @@
 // Reads agreement, doubt or denial from the passenger's own words.
 import ./clauses { Clause, longest_match }
 import ./conversation { Answer }
+import ./cues
 
-// Phrases that answer whatever follows them, as in "yes I suppose I do".
+// Phrases that look like an answer wherever they are. `is_clear` says whether one counts.
 table leading_phrases(answer: Answer) -> Str {
   :agree => """
     yes, yeah, yep, yup, yea, aye, correct, exactly, absolutely, definitely, indeed, agree, agreed,
@@ -46,12 +47,21 @@ const lead_ins = """
   thats, youre
   """
 
-// These begin like an answer and aren't one.
-const false_starts = "no one, never mind"
+// These only round an answer off, as in "no way" and "I doubt it".
+const tags = "way, so, it, that, about it, about that, at all, actually"
 
-data Found { answer: Answer, is_whole_clause: Bool }
+// Only a plain answer can run on, and only into a speaker: "no I have a dog".
+const plain_answers = "yes, yeah, yep, yup, yea, aye, maybe, perhaps, no, nope, nah"
+const speakers = "i, im, ive, id, my, we, were, weve"
 
-// Returns none if the line has no answer, or takes its answer back, so that he asks again and
+// Words that point away from a yes or a no, apart from the other answers themselves.
+const against_yes = "{cues.negations}, opposite, reverse, hardly, barely, rarely, seldom, nowhere"
+const against_no = "deny, argue, disagree"
+
+// `rest` is what's left of the clause after the answer.
+data Found { answer: Answer, is_plain: Bool, rest: [Text] }
+
+// Returns none if the line has no clear answer, or takes its answer back, so that he asks again and
 // doesn't put words in the passenger's mouth.
 pub fn answer_in(line: Str) -> Answer? {
   all = clauses.split(line)
@@ -59,10 +69,14 @@ pub fn answer_in(line: Str) -> Answer? {
   // "Hmm" is a doubt by itself, but in "hmm, no" it's only a pause.
   spoken =
     all.filter(clause => all.size == 1 or longest_match(clause.words, fillers) < clause.words.size)
-  found = spoken.filter_map(clause => found_in(clause))
-  var answer = (try found.first()).answer
-  for later in found[1..] {
-    if not later.is_whole_clause or later.answer == answer { continue }
+  at = try spoken.find_where(clause => found_in(clause) is not none)
+  first = try found_in(spoken[at])
+  if not first.is_clear() or is_undercut(first.answer, spoken, at) { return none }
+
+  var answer = first.answer
+  for clause in spoken[at + 1..] {
+    later = found_in(clause) else continue
+    if not later.rest.is_empty() or later.answer == answer { continue }
     if answer is :deny or later.answer is :deny { return none }
     answer = :doubt
   }
@@ -70,29 +84,55 @@ pub fn answer_in(line: Str) -> Answer? {
   answer
 }
 
-fn found_in(clause: Clause) -> Found? {
-  var words = clause.words[..]
-  while longest_match(words, false_starts) == 0 {
-    lead_in = longest_match(words, lead_ins)
-    if at_start(words[lead_in..]) is some(found) and found.is_whole_clause { return found }
-    if at_start(words) is some(found) { return found }
-    if longest_match(words, fillers) == 0 { break }
-    words = words[1..]
-  }
-
-  none
+// Whether the rest of the clause leaves the answer meaning what it seems to. It doesn't in "no
+// question" or "exactly the opposite".
+fn Found.is_clear(self) -> Bool {
+  if longest_match(@rest, tags) == @rest.size { return true }
+  if not @is_plain { return false }
+  is_repeated = phrase_size(@rest, @answer) == @rest.size
+    or @rest.all(word => phrase_size([word], @answer) == 1)
+  is_repeated or (longest_match(@rest, speakers) > 0 and not points_away(@rest, @answer))
 }
 
-// A yes that runs straight into a no, as in "yes not really", isn't an answer.
+// Whether the answer in clause `at` is at odds with what came before it, as in "nothing like me,
+// right?", or with a "but" that it runs straight into.
+fn is_undercut(answer: Answer, spoken: [Clause], at: Size) -> Bool {
+  for index, clause in spoken {
+    if index != at and points_away(clause.words, answer) { return true }
+    if index >= at and clause.pause is not none { break }
+  }
+
+  false
+}
+
+// A maybe leaves room for anything.
+fn points_away(words: [Text], answer: Answer) -> Bool {
+  if answer is :doubt { return false }
+  for at in 0..words.size {
+    if Answer.all.any(other => other != answer and phrase_size(words[at..], other) > 0) {
+      return true
+    }
+  }
+
+  clauses.contains(words, if answer is :agree { against_yes } else { against_no })
+}
+
+fn found_in(clause: Clause) -> Found? {
+  var words = clause.words[..]
+  loop {
+    lead_in = longest_match(words, lead_ins)
+    if at_start(words[lead_in..]) is some(found) and found.rest.is_empty() { return found }
+    if at_start(words) is some(found) { return found }
+    if longest_match(words, fillers) == 0 { return none }
+    words = words[1..]
+  }
+}
+
 fn at_start(words: [Text]) -> Found? {
   answer = try Answer.all.max_by(answer => phrase_size(words, answer))
   size = phrase_size(words, answer)
   if size == 0 { return none }
-
-  rest = words[size..]
-  is_taken_back = phrase_size(rest, :deny) > 0 or longest_match(rest, "not") > 0
-  if answer is :agree and is_taken_back { return none }
-  Found { answer, is_whole_clause: rest.is_empty() }
+  Found { answer, is_plain: longest_match(words, plain_answers) == size, rest: words[size..] }
 }
 
 fn phrase_size(words: [Text], answer: Answer) -> Size {

@@ -25,7 +25,7 @@ pub fn add_line(edit reply: Reply, line: Str, guessed: Detail) {
   }
 }
 
-// "No kids" starts with a no, but it agrees with "you're child-free". He asks again.
+// "No, no kids" starts with a no, but it agrees with "you're child-free". He asks again.
 fn is_at_odds(answer: Answer, found: Mentions, guessed: Detail) -> Bool {
   match answer {
     :agree => found.denials.has(guessed)

@@ -17,8 +17,13 @@ test "a denial in a line that had no answer isn't forgotten" {
 }
 
 test "an answer that the rest of the line contradicts isn't taken" {
-  expect reply_to(:fact(:childless), ["no kids"]).answer is none
-  expect reply_to(:fact(:childless), ["no kids", "yes"]).answer is :agree
-  expect reply_to(:probe(:parent), ["no kids"]).answer is :deny
+  expect reply_to(:fact(:childless), ["no, no kids"]).answer is none
+  expect reply_to(:fact(:childless), ["no, no kids", "yes"]).answer is :agree
+  expect reply_to(:probe(:parent), ["no, no kids"]).answer is :deny
   expect reply_to(:probe(:parent), ["yeah, I never had kids"]).answer is none
+}
+
+test "a bare \"no kids\" is a denial, and he asks again for the answer" {
+  expect reply_to(:probe(:parent), ["no kids"])
+    == Reply { words: "no kids", denials: [:probe(:parent)] }
 }
