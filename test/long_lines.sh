@@ -13,3 +13,5 @@ answer_with 'dog'
 answer_with 'so,'
 answer_with 'um'
 answer_with "$(printf '\377\033')"
+answer_with 'a family'
+answer_with 'actually I no'
