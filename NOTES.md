@@ -35,6 +35,8 @@
 - What I say outright that I am or have is a hint even when I go on to deny something else, with or
   without a comma: "I'm single with no kids", "I'm retired with no pension". A denial that comes
   after the very thing it denies is still a denial: "kids aren't for me".
+- It's a hint straight after a finished denial too: "I'm not married I'm single", "no mate I'm
+  single". A denial that could reach into it is a denial of it: "I don't think I'm married".
 - A hint waits at least three lights. One that he has no light left for may come back at the curb.
 - The ride ends early if the passenger has denied everything that he could say.
 - The fortune has up to three facts that he gives at least 60%, and one line that everybody gets.

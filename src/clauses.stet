@@ -8,8 +8,8 @@ pub data Clause { words: List<Text>, pause: Char? = none }
 pub fn split(line: Str) -> List<Clause> {
   var clauses = List<Clause>()
 
-  // Without its apostrophe, "I'll" would be an illness.
-  lower = unicode.lower(line).replace("’", "'").replace("i'll", "i will")
+  // Without its apostrophe, "I'll" would be an illness, and "we're" would be in the past.
+  lower = unicode.lower(line).replace("’", "'").replace("i'll", "i will").replace("we're", "we are")
   plain = lower.replace("'", "").replace(" - ", ",")
   pauses = plain.char_list().filter(is_pause)
   for at, piece in unicode.split_where(plain, is_pause) {

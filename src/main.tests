@@ -231,6 +231,24 @@ test "I'm still retired if I don't go out much" with scenarios {
   })
 }
 
+test "I'm single if I say so straight after a denial" with scenarios {
+  with_cab(() => {
+    greeting = each("I'm not married I'm single", "no mate I'm single")
+    (ride, receipt) = ride_and_receipt(greeting, each("maybe", "yes"))
+    expect Denial.partner.is_kept_in(ride)
+    expect is_credited(receipt, "You're on your own, romantically", greeting)
+  })
+}
+
+test "I'm retired if I say so straight after a denial" with scenarios {
+  with_cab(() => {
+    greeting = "no I don't I'm retired"
+    (ride, receipt) = ride_and_receipt(greeting, each("maybe", "yes"))
+    expect Denial.job.is_kept_in(ride)
+    expect is_credited(receipt, "You're retired", greeting)
+  })
+}
+
 test "married with no kids is still married" with scenarios {
   with_cab(() => {
     greeting = "Home. I'm married with no kids"

@@ -69,7 +69,7 @@ pub fn in_line(line: Str) -> Mentions {
   }
 }
 
-// Returns whether the statement negated something. `next` is the next one that has any cues.
+// Returns whether the statement ends in a denial. `next` is the next one that has any cues.
 fn Mentions.note(
   edit self,
   statement: Statement,
@@ -98,7 +98,7 @@ fn Mentions.note(
     has_negated = has_negated or is_negated
   }
 
-  has_negated
+  has_negated and not statement.ends_afresh()
 }
 
 fn statements_in(line: Str) -> List<Statement> {
@@ -106,8 +106,8 @@ fn statements_in(line: Str) -> List<Statement> {
   for clause in clauses.split(line) {
     for words in clause.words.split_where(word => word == "and") {
       statement = Statement.new(words, is_question: clause.pause is '?', is_listed: is_listed)
-      is_listed =
-        statement.negation_at is none and (is_listed or clauses.contains(words, am_or_have))
+      is_listed = statement.ends_afresh()
+        or (statement.negation_at is none and (is_listed or clauses.contains(words, am_or_have)))
       statements.push(statement)
     }
 

@@ -108,6 +108,14 @@ test heard {
   "when I'm retired I won't go out"             => "-retired"
   "I'd like a dog with no fleas"                => "-dog"
   "I have a mortgage that isn't a problem"      => "-money"
+  "I'm not married I'm single"                  => "+single -marriage"
+  "no I don't I'm retired"                      => "+retired"
+  "I'm not single I'm married"                  => "+marriage -single"
+  "I'm not married I'm old and single"          => "+single -marriage"
+  "I have no cat I have a dog and a son"        => "+dog +son -cat"
+  "I have no cat I have no dog, or a son"       => "-cat -dog -son"
+  "we never were married"                       => "-marriage"
+  "I wish I were single"                        => "-single"
 }
 
 test "every cue is a hint by itself, and a denial after a negation" {
@@ -182,6 +190,40 @@ fn expect_both_to_count(first: Str, second: Str) {
 test "what I say of myself and what I go on to deny both count, as each does alone" {
   for first in ways_i_am.split(';') {
     for second in denials_of_other_things.split(';') { expect_both_to_count(first, second) }
+  }
+}
+
+const denials_that_run_on = """
+  no mate; no I don't; I'm not; not me; I haven't got a cat; I have no pets; I never had one;
+  I don't go out much; I don't have to; I used to; no we're not; I'm not worried about the hospital
+  """
+
+test "a denial that runs into what I say of myself counts as it would with a comma" {
+  for first in denials_that_run_on.split(';') {
+    for second in ways_i_am.split(';') {
+      line = "{first} {second}"
+      expect (line, in_line(line).hints) == (line, in_line(second).hints)
+      expect (line, heard(line)) == (line, heard("{first}, {second}"))
+    }
+  }
+}
+
+test "a denial that reaches into an \"I'm\" or an \"I have\" is still a denial" {
+  for opening in [
+    "I don't think",
+    "I don't recall",
+    "it isn't true that",
+    "it's not as if",
+    "I never claimed",
+    "no way",
+    "neither",
+  ] {
+    for second in ways_i_am.replace("Well", "").split(';') {
+      line = "{opening} {second}"
+      found = in_line(line)
+      expect (line, found.hints.size) == (line, 0)
+      expect in_line(second).hints.all(hint => found.denials.has(hint))
+    }
   }
 }
 

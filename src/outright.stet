@@ -27,6 +27,15 @@ const joiners = """
 // An "I'm" after one of these starts afresh, whatever came before: "I don't because I'm retired".
 const fresh_starts = "because, cos, since, as, so, though, although, actually, honestly, sorry"
 
+// So does one after a denial that ends on one of these: "no mate I'm single".
+const closings = """
+  no, nope, nah, me, it, one, any, anyone, anybody, anything, anymore, more, much, out, to, all,
+  now, yet, well, really, either, ever, thanks, mate, pal, man, sir, driver, love, dear
+  """
+
+// These negations reach into an "I'm" that comes straight after them.
+const openings = "nor, neither, wish, want, wanted, look"
+
 const verbs = "is, are, was, were, isnt, arent, wasnt, werent"
 
 // A denial that's made of these alone names nothing, so it's about what came just before it.
@@ -45,7 +54,7 @@ const worries = "problem, problems, worry, worried, worries, issue, bother, conc
 fn Statement.mark_outright(edit self) {
   negation_at = @negation_at else @words.size
   supposed_from = clauses.find(@words, supposings) else @words.size
-  has_worry = clauses.contains(@words[negation_at..], worries)
+  last_worry_at = @words.find_last_where(word => longest_match([word], worries) > 0) else 0
 
   // Going backward, this is whether the cue could be the subject of a denial that's further on.
   var could_be_subject = false, until = @words.size
@@ -63,6 +72,7 @@ fn Statement.mark_outright(edit self) {
     }
 
     if cue.at > negation_at and not @starts_afresh(cue) { continue }
+    has_worry = last_worry_at > max(negation_at, cue.at)
     if has_worry and cue.meaning is :detail(detail) and is_concern(detail) { continue }
     is_set_apart = @negation_at is not none and not could_be_subject and not @is_question
     @cues[index].is_outright = @states(cue) or (is_set_apart and cue.at < supposed_from)
@@ -73,7 +83,12 @@ fn Statement.mark_outright(edit self) {
 fn Statement.states(self, cue: Cue) -> Bool {
   if is_bare_denial(@words[cue.end..]) { return false }
   at = cue.subject_at else return @shares_subject(cue)
-  not [1, 2].any(back => at >= back and longest_match(@words[at - back..], supposings) >= back)
+  not @follows(at, supposings)
+}
+
+// Whether one of the phrases runs up to the word at this position, or into it.
+fn Statement.follows(self, at: Size, phrases: Str) -> Bool {
+  [1, 2, 3].any(back => at >= back and longest_match(@words[at - back..], phrases) >= back)
 }
 
 // Whether this negation is plainly about what follows it, as in "with no kids" and "dogs not cats".
@@ -109,12 +124,23 @@ fn Statement.shares_subject(self, cue: Cue) -> Bool {
     and longest_match(@words[cue.end..], "life, {verbs}") == 0
 }
 
-// "It's not because I'm married" may well be a denial.
 fn Statement.starts_afresh(self, cue: Cue) -> Bool {
-  at = cue.subject_at else return false
-  at >= 1
-    and longest_match(@words[at - 1..], fresh_starts) > 0
-    and not (at >= 2 and @words[at - 2] is "not" | "isnt")
+  cue.subject_at is some(at) and @is_fresh_start(at)
+}
+
+// Whether the subject at this position starts a new sentence, as it would after a comma.
+fn Statement.is_fresh_start(self, at: Size) -> Bool {
+  // "It's not because I'm married" may well be a denial, and "we never were married" is one.
+  if @follows(at, fresh_starts) { return not @follows(at - 1, "not, isnt") }
+  if @words[at] is "am" | "were" or @follows(at, openings) { return false }
+  @follows(at, closings) or @cues.get(@cues.partition_point(cue => cue.end < at))?.end == at
+}
+
+// Whether its denials are over by the end, as in "I'm not married I'm old", so that an "and single"
+// would carry on from the "I'm".
+fn Statement.ends_afresh(self) -> Bool {
+  from = @cues.last_where(cue => cue.meaning is :negation)?.end else return false
+  clauses.find(@words[from..], am_or_have) is some(at) and @is_fresh_start(from + at)
 }
 
 fn is_bare_denial(words: [Text]) -> Bool {
