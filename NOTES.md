@@ -37,6 +37,8 @@
   after the very thing it denies is still a denial: "kids aren't for me".
 - It's a hint straight after a finished denial too: "I'm not married I'm single", "no mate I'm
   single". A denial that could reach into it is a denial of it: "I don't think I'm married".
+- Where he can't tell whether I stated or denied being single, retired or the like, he asserts
+  neither that nor its opposite: "I don't drive I'm retired", "never married, single".
 - A hint waits at least three lights. One that he has no light left for may come back at the curb.
 - The ride ends early if the passenger has denied everything that he could say.
 - The fortune has up to three facts that he gives at least 60%, and one line that everybody gets.

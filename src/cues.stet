@@ -41,13 +41,13 @@ pub table for_detail(detail: Detail) -> Str {
   :fact(:worn_out)          => "hate my job, cant stand my job, dont like my job, burned out, burnt out"
   :fact(:content_at_work)   => "love my job, love my work, like my job, like my work"
   :fact(:own_boss)          => """
-    self employed, freelance, freelancer, own business, own boss, work for myself
+    self employed, freelance, freelancer, own business, own boss, work for myself, i work for myself
     """
   :fact(:between_jobs)      => """
     unemployed, out of work, between jobs, laid off, lost my job, looking for a job,
-    looking for work, need a job, job hunting, job interview, quit my job
+    looking for work, need a job, job hunting, job interview, quit my job, out of a job, jobless
     """
-  :fact(:retired)           => "retired, pension"
+  :fact(:retired)           => "retired, pension, pensioner"
   :fact(:single)            => "single"
   :fact(:new_love)          => "a date, new girlfriend, new boyfriend, new partner, met someone"
   :fact(:settled)           => "anniversary"

@@ -1,6 +1,6 @@
 // Finds what a line gives away. Where the wording could be read either way, it's read as a denial:
 // to miss a hint costs the driver little, but he must never assert what was denied.
-part outright
+part outright, standings
 
 import ./clauses { longest_match }
 import ./cues { Group }
@@ -57,10 +57,9 @@ pub fn in_line(line: Str) -> Mentions {
   }
 
   // A hint that's denied is dropped, but what it denied stays denied.
-  for hint in copy found.hints {
-    if outright.has(hint) and found.denials.has(hint) and hint.opposite() is some(opposite) {
-      found.denials.push_unique(opposite)
-    }
+  for stated in found.hints.filter(hint => outright.has(hint)) + standings_in(statements) {
+    is_kept = found.hints.has(stated) and not found.denials.has(stated)
+    if not is_kept and stated.opposite() is some(opposite) { found.denials.push_unique(opposite) }
   }
 
   Mentions {

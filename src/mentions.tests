@@ -114,6 +114,14 @@ test heard {
   "I'm not married I'm old and single"          => "+single -marriage"
   "I have no cat I have a dog and a son"        => "+dog +son -cat"
   "I have no cat I have no dog, or a son"       => "-cat -dog -son"
+  "I don't drive I'm retired"                   => "-retired -earning"
+  "never married, single"                       => "-marriage -single -coupled"
+  "I'm retired no I don't"                      => "-retired -earning"
+  "no I don't I work for myself"                => "-own_boss -boss"
+  "I don't think I'm single"                    => "-single"
+  "I'm not married, single or retired"          => "-marriage -single -retired"
+  "I'm out of a job"                            => "+between_jobs"
+  "I work for myself"                           => "+own_boss"
   "we never were married"                       => "-marriage"
   "I wish I were single"                        => "-single"
 }
@@ -299,6 +307,58 @@ test "no denial that I go on to make lets him assert the opposite of what I said
         talk = Conversation.new(Reply { hints: found.hints, denials: found.denials })
         expect (line, talk.has_denied(opposite)) == (line, true)
       }
+    }
+  }
+}
+
+fn Standing.expect_to_hold_in(self, line: Str) {
+  found = in_line(line)
+  talk = Conversation.new(Reply { hints: found.hints, denials: found.denials })
+  opposite = @detail.opposite() else panic("each has an opposite")
+  expect (line, talk.has_denied(opposite)) == (line, true)
+}
+
+// All that he listens for, and a few words that he doesn't know.
+const chatter: List<Text> = (
+  vocabulary.map(entry => entry.1) + [
+    cues.deaths,
+    cues.disownings,
+    other_people,
+    "I, I'm, it's, my, a, the, drive, know, and, but, so",
+  ]
+)
+  .flat_map(phrases => phrases.split(',').map(phrase => Text(phrase.trim())))
+  .filter(phrase => not phrase.is_empty())
+
+test "no phrase that comes before or after what I said I am lets him assert the opposite" {
+  standing = each(Standing.all)
+  for phrase in chatter {
+    standing.expect_to_hold_in("{phrase} {standing.words}")
+    standing.expect_to_hold_in("I'm not {phrase} {standing.words}")
+    standing.expect_to_hold_in("{standing.words} {phrase}")
+  }
+}
+
+type Chatter = List<(u16, Bool)> where it.size <= 5
+
+fn chat(picks: Chatter) -> Text {
+  picks
+    .map(
+      ((pick, has_comma)) => chatter[Int(pick) * 97 % chatter.size]
+        + if has_comma { "," } else { "" }
+    )
+    .join(" ")
+}
+
+test "nor does any jumble of them" (before: Chatter, standing: Standing, after: Chatter) {
+  standing.expect_to_hold_in("{chat(before)} {standing.words} {chat(after)}")
+  standing.expect_to_hold_in("I don't {chat(before)} {standing.words} not {chat(after)}")
+}
+
+test "to deny that I'm single or the like doesn't deny the opposite too" {
+  for standing in Standing.all {
+    for line in [standing.words.replace("I'm", "I'm not"), "no I don't think {standing.words}"] {
+      expect (line, in_line(line)) == (line, Mentions { denials: [standing.detail] })
     }
   }
 }

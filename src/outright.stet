@@ -9,7 +9,7 @@ const modifiers = """
   a, an, my, our, some, one, two, three, four, five, six, been, got, still, now, just, also,
   already, very, quite, both, all, long, semi, young, old, little, small, big, new, good, great,
   happy, proud, full, part, time, pretty, much, sort, kind, of, year, thirty, forty, fifty, sixty,
-  seventy
+  seventy, always
   """
 
 // What comes after one of these is only supposed: "when I'm retired I won't go out".
@@ -105,13 +105,14 @@ fn subject_before(words: [Text], start: Size, end: Size) -> Size? {
   for at in reverse start..end {
     if at > 0 and longest_match(words[at - 1..], subjects) == 2 { return at - 1 }
     if longest_match(words[at..], subjects) > 0 { return at }
-    is_modifier = longest_match(words[at..], modifiers) > 0
-      or words[at].ends_with("ly")
-      or words[at].to_int() is not none
-    if not is_modifier { break }
+    if not is_modifier(words[at]) { break }
   }
 
   none
+}
+
+fn is_modifier(word: Text) -> Bool {
+  longest_match([word], modifiers) > 0 or word.ends_with("ly") or word.to_int() is not none
 }
 
 // "I'm 45 and single" says that I'm single. "I'm single and kids" could go on in any way.

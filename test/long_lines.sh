@@ -15,3 +15,4 @@ answer_with 'um'
 answer_with "$(printf '\377\033')"
 answer_with 'a family'
 answer_with 'actually I no'
+answer_with "not married I'm single retired"
