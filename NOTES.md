@@ -39,6 +39,8 @@
   single". A denial that could reach into it is a denial of it: "I don't think I'm married".
 - Where he can't tell whether I stated or denied being single, retired or the like, he asserts
   neither that nor its opposite: "I don't drive I'm retired", "never married, single".
+- He takes no hint from what may be somebody else's, past, wished for or a figure of speech: "my
+  uncle has a dog", "I was married", "I'd like a cat", "thanks boss".
 - A hint waits at least three lights. One that he has no light left for may come back at the curb.
 - The ride ends early if the passenger has denied everything that he could say.
 - The fortune has up to three facts that he gives at least 60%, and one line that everybody gets.

@@ -142,5 +142,10 @@ pub const trappings = """
 // These contain a cue, and give nothing away.
 pub const idioms = """
   every single, single day, single thing, on the money, son of a, oh brother, hot dog, working on it,
-  want to go, want to get to
+  want to go, want to get to, mother in law, father in law, sister in law, brother in law,
+  son in law, daughter in law, mother of god, mother nature, mother tongue, mums the word,
+  father christmas, business partner, dog person, cat person, dog lover, cat lover, dog walker,
+  dog tired, single ticket, single malt, post office, pension plan, pension fund, phone died,
+  battery died, car died, rubber band, flight of stairs, far from here, home from here,
+  left me cold, you decide
   """

@@ -1,6 +1,6 @@
 // Finds what a line gives away. Where the wording could be read either way, it's read as a denial:
 // to miss a hint costs the driver little, but he must never assert what was denied.
-part outright, standings
+part outright, ownership, standings
 
 import ./clauses { longest_match }
 import ./cues { Group }
@@ -9,8 +9,12 @@ import ./details { Detail }
 const owners = "my, our"
 const speakers = "i, im, am, ive, we, were, weve, my, our, just, only, but"
 
-const other_people =
-  "he, she, they, hes, shes, his, her, their, friend, friends, neighbor, neighbors"
+const other_people = """
+  he, she, they, hes, shes, theyre, his, her, their, friend, friends, neighbor, neighbors,
+  neighbour, neighbours, colleague, colleagues, flatmate, flatmates, roommate, roommates, parents,
+  aunt, aunts, uncle, uncles, cousin, cousins, niece, nieces, nephew, nephews, grandma, grandpa,
+  grandmother, grandfather, in law, in laws
+  """
 
 pub data Mentions { hints: List<Detail> = [], denials: List<Detail> = [] }
 
@@ -21,12 +25,14 @@ type Meaning = detail(Detail) | deniable(Detail) | group(Group) | negation | idi
 data Cue { meaning: Meaning, at: Size, end: Size, subject_at: Size?, is_outright: Bool = false }
 
 // The two positions are those of the first negation, and the first mention of another person. A
-// statement is listed if it carries on from an "I'm" or an "I have" in the same sentence.
+// statement is listed if it carries on from an "I'm" or an "I have" in the same sentence, and
+// an aside if it carries on about somebody else.
 data Statement {
   words: List<Text>,
   cues: List<Cue>,
   is_question: Bool,
   is_listed: Bool,
+  is_aside: Bool,
   negation_at: Size?,
   other_person_at: Size?,
 }
@@ -89,8 +95,13 @@ fn Mentions.note(
         if not (outright.has(detail) and statement.is_trapping(cue)) {
           @denials.push_unique(detail)
         }
-      } else if not statement.is_about_others(cue) or can_be_secondhand(detail) {
-        @hints.push_unique(detail)
+      } else if not statement.is_about_others(cue) or statement.is_shared(detail) {
+        if not statement.casts_doubt(cue, detail) {
+          @hints.push_unique(detail)
+        } else if cue.subject_at is none and detail.opposite() is some(opposite) {
+          // I may have meant it of myself after all.
+          @denials.push_unique(opposite)
+        }
       }
     }
 
@@ -101,31 +112,37 @@ fn Mentions.note(
 }
 
 fn statements_in(line: Str) -> List<Statement> {
-  var statements = List<Statement>(), is_listed = false
+  var statements = List<Statement>(), is_listed = false, is_same_sentence = false
   for clause in clauses.split(line) {
     for words in clause.words.split_where(word => word == "and") {
-      statement = Statement.new(words, is_question: clause.pause is '?', is_listed: is_listed)
+      is_aside = is_same_sentence
+        and statements.last() is some(last)
+        and (last.leads_aside(words) or (is_address(clause.words) and not is_listed))
+      statement = Statement.new(words, is_listed, is_aside, is_question: clause.pause is '?')
       is_listed = statement.ends_afresh()
         or (statement.negation_at is none and (is_listed or clauses.contains(words, am_or_have)))
       statements.push(statement)
+      is_same_sentence = true
     }
 
-    if clause.pause is not ',' { is_listed = false }
+    is_same_sentence = clause.pause is ','
+    if not is_same_sentence { is_listed = false }
   }
 
   statements
 }
 
-fn Statement.new(words: [Text], is_question: Bool, is_listed: Bool) -> Statement {
+fn Statement.new(words: [Text], is_listed: Bool, is_aside: Bool, is_question: Bool) -> Statement {
   found = cues_in(words)
   negation_at = found.first_where(cue => cue.meaning is :negation)?.at
-  named_at = found.first_where(cue => cue.meaning is :detail(who) and is_someone(who))?.at
+  named_at = found.first_where(cue => names_someone(words, cue))?.at
   other_person_at = [named_at, clauses.find(words, other_people)].filter_map(at => at).min()
   var statement = Statement {
     words: copy words,
     cues: found,
     is_question,
     is_listed,
+    is_aside,
     negation_at,
     other_person_at,
   }
@@ -197,10 +214,11 @@ fn Statement.tells_of_a_loss(self) -> Bool {
   clauses.contains(@words, cues.deaths) or clauses.contains(@words, cues.disownings)
 }
 
-// In "my sister has kids", the sister is the passenger's and the kids aren't.
-fn Statement.is_about_others(self, cue: Cue) -> Bool {
-  if @comes_before(cue, 1, owners) or @starts_afresh(cue) { return false }
-  @other_person_at is some(at) and at < cue.at
+// There's nobody else in "married with kids" for the kids to belong to.
+fn names_someone(words: [Text], cue: Cue) -> Bool {
+  cue.meaning is :detail(who)
+    and is_someone(who)
+    and words[cue.at] is not "married" | "divorced" | "teenage"
 }
 
 table is_someone(detail: Detail) -> Bool {
@@ -213,9 +231,4 @@ table is_someone(detail: Detail) -> Bool {
 fn is_concern(detail: Detail) -> Bool {
   (detail is :fact(fact) and fact.facet is :worry)
     or detail is :particular(:hospital | :journey | :music)
-}
-
-// These are the passenger's own concern even when they happen to somebody else.
-fn can_be_secondhand(detail: Detail) -> Bool {
-  detail is :fact(:illness | :grief | :heartbroken) | :particular(:hospital)
 }

@@ -362,3 +362,83 @@ test "to deny that I'm single or the like doesn't deny the opposite too" {
     }
   }
 }
+
+test "what's somebody else's, or only wished for, is no hint" {
+  for opening in [
+    "my uncle has",
+    "my colleague has a van and",
+    "do you have",
+    "I'd like",
+    "I'm going to get",
+    "if I had",
+    "when I have",
+    "I'm looking for",
+    "my neighbour's got",
+  ] {
+    for thing in ["a dog", "a tabby cat", "two kids", "a girlfriend", "a baby", "a good boss"] {
+      line = "{opening} {thing}"
+      expect "{line}: {hinted(line)}" == "{line}: "
+      expect (thing, in_line("I have {thing}").hints.size) == (thing, 1)
+    }
+  }
+}
+
+test "what somebody else is, or I once was or will be, is no hint" {
+  for opening in [
+    "John is", "are you", "you're", "my aunt is old and", "I was", "we were", "I hope to be",
+    "I'm nearly", "once I'm",
+  ] {
+    for state in ["single", "married", "retired", "separated", "a student", "self-employed"] {
+      line = "{opening} {state}"
+      expect "{line}: {hinted(line)}" == "{line}: "
+      expect (state, in_line("we're {state}").hints.size) == (state, 1)
+    }
+  }
+}
+
+test "a figure of speech is no hint" {
+  for line in [
+    "home, boss",
+    "thanks brother",
+    "yes baby",
+    "I love dogs",
+    "I'm allergic to cats",
+    "I'm a dog person",
+    "I teach children",
+    "my mother-in-law",
+    "my business partner",
+    "mum's the word",
+    "my phone died",
+    "keep moving",
+    "the post office",
+    "a single ticket",
+    "it's far from here",
+    "how's your wife",
+  ] {
+    expect (line, heard(line)) == (line, "")
+  }
+}
+
+// He could keep every hint honest by taking none, so these are hints that he mustn't lose.
+fn hinted(line: Str) -> Text { in_line(line).hints.map(hint => name(hint)).join(" ") }
+
+test hinted {
+  "Home, to feed the cat"                => "cat"
+  "off to see Mum"                       => "mother"
+  "I'm picking up the kids"              => "parent"
+  "my eldest son"                        => "son"
+  "I have two teenage daughters"         => "teenagers daughter"
+  "my lazy ginger cat"                   => "cat"
+  "married with kids"                    => "marriage parent"
+  "I have a wife and son"                => "wife son"
+  "my wife and son"                      => "wife son"
+  "I'd like my wife to hear that"        => "wife"
+  "I'd like the airport"                 => "journey"
+  "how did you know about the dog?"      => "dog"
+  "we just had a baby"                   => "small_children"
+  "I was laid off"                       => "between_jobs"
+  "I'm glad to be single"                => "single"
+  "I'm seeing someone"                   => "coupled"
+  "my girlfriend dumped me"              => "coupled heartbroken"
+  "my sister has a dog and I have a cat" => "sister cat"
+}

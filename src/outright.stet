@@ -9,7 +9,7 @@ const modifiers = """
   a, an, my, our, some, one, two, three, four, five, six, been, got, still, now, just, also,
   already, very, quite, both, all, long, semi, young, old, little, small, big, new, good, great,
   happy, proud, full, part, time, pretty, much, sort, kind, of, year, thirty, forty, fifty, sixty,
-  seventy, always
+  seventy, always, teenage, baby
   """
 
 // What comes after one of these is only supposed: "when I'm retired I won't go out".

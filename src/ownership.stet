@@ -1,0 +1,95 @@
+// Whether what a line names is really mine. He credits a hint to my own words, so one that's in
+// doubt is dropped.
+part of mentions
+
+const articles = "a, an, the"
+
+// What comes after one of these is wished for, still to come, or the driver's own.
+const not_yet_mine = """
+  id like, id love, would like, would love, if i had, if i was, if i have, when i have, need,
+  looking for, hope to be, hope to have, like to be, like to have, going to be, going to get,
+  going to have, will be, will have, will get, getting, almost, work with, you, youre, youve,
+  your, you are, you have
+  """
+
+// These describe whoever is the subject, who needn't be me: "John is single", "it's working".
+const descriptions = """
+  single, married, divorced, separated, retired, unemployed, childless, employed, self employed,
+  student, studying, working, moving, tired, exhausted
+  """
+
+// After one of these, a description isn't of me as I am now.
+const not_me_now = "is, its, thats, are, was, we were, get, keep"
+
+// These need no "my" or "the" in front.
+const names = "mum, mums, mom, moms, dad, dads, hubby, seeing"
+
+// The most words that can describe one thing, as in "a very proud stay at home dad".
+const longest_description = 6
+
+// Whether this may be somebody else's, or not so now, or a figure of speech.
+fn Statement.casts_doubt(self, cue: Cue, detail: Detail) -> Bool {
+  start = @phrase_start(cue)
+  leading = @words[start..cue.at]
+  if is_concern(detail) or clauses.contains(@words[start..cue.end], owners) { return false }
+  if @is_aside or @follows(start, not_yet_mine) or leading.has("nearly") { return true }
+  if cue.subject_at is some(at) and @follows(at, supposings) { return true }
+  if longest_match(@words[cue.at..], descriptions) > 0 {
+    return @follows(start, not_me_now) and not @follows(start, "we are")
+  }
+
+  if not is_someone(detail) and detail is not :probe(:parent) { return false }
+  if @follows(start, "had") {
+    return detail is not :fact(:small_children) | :probe(:parent)
+  }
+
+  // Nobody has the dogs in "I love dogs", or the boss in "thanks boss".
+  is_bare = leading.is_empty() and longest_match(@words[cue.at..], "{articles}, {names}") == 0
+  is_bare and start > 0 and cue.subject_at is none and not @follows(start, "with, but")
+}
+
+// Where the cue starts, with its modifiers: at the "a" of "I'd like a big dog".
+fn Statement.phrase_start(self, cue: Cue) -> Size {
+  var start = cue.at
+  while start > max(cue.at - longest_description, 0) {
+    if not is_modifier(@words[start - 1]) and @words[start - 1] != "the" { break }
+    start -= 1
+  }
+
+  if start < cue.at or @words[cue.at] == "a" { return start }
+
+  // He needn't know the words between in "a tabby cat" or "my lazy ginger cat".
+  if @comes_before(cue, 2, "{articles}, {owners}, your") { return cue.at - 2 }
+  if @comes_before(cue, 3, owners) { cue.at - 3 } else { cue.at }
+}
+
+// Whether the next words carry on about somebody else, as in "my sister has a dog and a cat".
+fn Statement.leads_aside(self, next: [Text]) -> Bool {
+  if clauses.contains(next, speakers) { return false }
+  if @is_aside { return true }
+  rest = @words[(@other_person_at else return false)..]
+  clauses.contains(rest, "is, has, got, hes, shes") and not clauses.contains(rest, subjects)
+}
+
+// After a comma, these are what I call the driver: "home, boss".
+fn is_address(words: [Text]) -> Bool {
+  words is ["boss" | "brother" | "son" | "baby" | "sweetheart"]
+}
+
+// In "my sister has kids", the sister is the passenger's and the kids aren't.
+fn Statement.is_about_others(self, cue: Cue) -> Bool {
+  if @comes_before(cue, 1, owners) or @starts_afresh(cue) { return false }
+  @other_person_at is some(at) and at < cue.at
+}
+
+const partners = "he, she, hes, shes, ex, wife, husband, hubby, {cues.for_detail(:probe(:coupled))}"
+
+// Whether this is my own concern even though it happened to somebody else. A breakup is if it's my
+// girlfriend's, and not if it's my sister's.
+fn Statement.is_shared(self, detail: Detail) -> Bool {
+  if detail is not :fact(:heartbroken) {
+    return detail is :fact(:illness | :grief) | :particular(:hospital)
+  }
+
+  @other_person_at is some(at) and longest_match(@words[at..], partners) > 0
+}
