@@ -41,6 +41,8 @@
   neither that nor its opposite: "I don't drive I'm retired", "never married, single".
 - He takes no hint from what may be somebody else's, past, wished for or a figure of speech: "my
   uncle has a dog", "I was married", "I'd like a cat", "thanks boss".
+- What I say that I am isn't somebody that I have. "I'm a single mum" hints at a child, "I'm a good
+  husband" at a marriage, and "I'm the boss" at nobody.
 - A hint waits at least three lights. One that he has no light left for may come back at the curb.
 - The ride ends early if the passenger has denied everything that he could say.
 - The fortune has up to three facts that he gives at least 60%, and one line that everybody gets.

@@ -16,8 +16,13 @@ pub table for_detail(detail: Detail) -> Str {
   :particular(:former_love) => """
     ex, exs, ex wife, ex husband, ex girlfriend, ex boyfriend, ex partner, divorced
     """
-  :particular(:mother)      => "mother, mothers, mom, moms, mum, mums"
-  :particular(:father)      => "father, fathers, dad, dads"
+  :particular(:mother)      => """
+    mother, mothers, mom, moms, mum, mums, have a mother, have a mom, have a mum, got a mother,
+    got a mom, got a mum
+    """
+  :particular(:father)      => """
+    father, fathers, dad, dads, have a father, have a dad, got a father, got a dad
+    """
   :particular(:sister)      => "sister, sisters"
   :particular(:brother)     => "brother, brothers"
   :particular(:dog)         => "dog, dogs, puppy"

@@ -249,6 +249,16 @@ test "I'm retired if I say so straight after a denial" with scenarios {
   })
 }
 
+test "a single mum has told him of a child, and not of her mother" with scenarios {
+  with_cab(() => {
+    greeting = "I'm a single mum"
+    (ride, receipt) = ride_and_receipt(greeting, "maybe")
+    expect not ride.contains("Your mother") and not receipt.contains("Your mother")
+    expect Denial.partner.is_kept_in(ride)
+    expect is_credited(receipt, "a child of your own", greeting)
+  })
+}
+
 test "married with no kids is still married" with scenarios {
   with_cab(() => {
     greeting = "Home. I'm married with no kids"

@@ -1,6 +1,6 @@
 // Finds what a line gives away. Where the wording could be read either way, it's read as a denial:
 // to miss a hint costs the driver little, but he must never assert what was denied.
-part outright, ownership, standings
+part outright, ownership, roles, standings
 
 import ./clauses { longest_match }
 import ./cues { Group }
@@ -24,15 +24,17 @@ type Meaning = detail(Detail) | deniable(Detail) | group(Group) | negation | idi
 // up to it. If it's said outright, its statement's negations are about something else.
 data Cue { meaning: Meaning, at: Size, end: Size, subject_at: Size?, is_outright: Bool = false }
 
+// How a statement carries on from the last: about somebody else, or with more of what I am.
+type Sequel = other | aside | description
+
 // The two positions are those of the first negation, and the first mention of another person. A
-// statement is listed if it carries on from an "I'm" or an "I have" in the same sentence, and
-// an aside if it carries on about somebody else.
+// statement is listed if it carries on from an "I'm" or an "I have" in the same sentence.
 data Statement {
   words: List<Text>,
   cues: List<Cue>,
   is_question: Bool,
   is_listed: Bool,
-  is_aside: Bool,
+  sequel: Sequel,
   negation_at: Size?,
   other_person_at: Size?,
 }
@@ -96,8 +98,8 @@ fn Mentions.note(
           @denials.push_unique(detail)
         }
       } else if not statement.is_about_others(cue) or statement.is_shared(detail) {
-        if not statement.casts_doubt(cue, detail) {
-          @hints.push_unique(detail)
+        if statement.hint_from(cue, detail) is some(hint) {
+          @hints.push_unique(hint)
         } else if cue.subject_at is none and detail.opposite() is some(opposite) {
           // I may have meant it of myself after all.
           @denials.push_unique(opposite)
@@ -115,10 +117,16 @@ fn statements_in(line: Str) -> List<Statement> {
   var statements = List<Statement>(), is_listed = false, is_same_sentence = false
   for clause in clauses.split(line) {
     for words in clause.words.split_where(word => word == "and") {
-      is_aside = is_same_sentence
-        and statements.last() is some(last)
-        and (last.leads_aside(words) or (is_address(clause.words) and not is_listed))
-      statement = Statement.new(words, is_listed, is_aside, is_question: clause.pause is '?')
+      var sequel = Sequel.other
+      if is_same_sentence and statements.last() is some(last) {
+        sequel = if is_address(clause.words) and not is_listed {
+          :aside
+        } else {
+          last.leads_to(words)
+        }
+      }
+
+      statement = Statement.new(words, is_listed, sequel, is_question: clause.pause is '?')
       is_listed = statement.ends_afresh()
         or (statement.negation_at is none and (is_listed or clauses.contains(words, am_or_have)))
       statements.push(statement)
@@ -132,7 +140,7 @@ fn statements_in(line: Str) -> List<Statement> {
   statements
 }
 
-fn Statement.new(words: [Text], is_listed: Bool, is_aside: Bool, is_question: Bool) -> Statement {
+fn Statement.new(words: [Text], is_listed: Bool, sequel: Sequel, is_question: Bool) -> Statement {
   found = cues_in(words)
   negation_at = found.first_where(cue => cue.meaning is :negation)?.at
   named_at = found.first_where(cue => names_someone(words, cue))?.at
@@ -142,7 +150,7 @@ fn Statement.new(words: [Text], is_listed: Bool, is_aside: Bool, is_question: Bo
     cues: found,
     is_question,
     is_listed,
-    is_aside,
+    sequel,
     negation_at,
     other_person_at,
   }

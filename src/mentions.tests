@@ -122,6 +122,16 @@ test heard {
   "I'm not married, single or retired"          => "-marriage -single -retired"
   "I'm out of a job"                            => "+between_jobs"
   "I work for myself"                           => "+own_boss"
+  "I don't have a mother"                       => "-mother"
+  "I have a mother"                             => "+mother"
+  "I'm not a mother"                            => "-parent"
+  "I'm a single mum"                            => "+single +parent"
+  "mum of two"                                  => "+parent"
+  "I'm a dog mum"                               => ""
+  "Home, single dad"                            => "+single +parent"
+  "I'm a wife and mother"                       => "+marriage"
+  "I have a mum and a dad"                      => "+mother"
+  "I slept like a baby"                         => ""
   "we never were married"                       => "-marriage"
   "I wish I were single"                        => "-single"
 }
@@ -396,6 +406,26 @@ test "what somebody else is, or I once was or will be, is no hint" {
   }
 }
 
+test "what I say that I am is never somebody that I have" {
+  for (roles, implied) in [
+    ("mum, mom, mother, dad, father", "parent"),
+    ("wife, husband", "marriage"),
+    ("daughter, son, sister, brother, grandson, boss, manager, partner, teenager, kid", ""),
+  ] {
+    for role in roles.split(',') {
+      for kind in ["a", "a new", "a very proud", "a stay-at-home", "a 40 year old", "the"] {
+        for opening in ["I'm", "I am", "I'm just", "I'm also", "I'm 40 and", "yes, I love being"] {
+          line = "{opening} {kind} {role}"
+          expect "{line}: {hinted(line)}" == "{line}: {implied}"
+        }
+
+        line = "when I was {kind} {role}"
+        expect "{line}: {hinted(line)}" == "{line}: "
+      }
+    }
+  }
+}
+
 test "a figure of speech is no hint" {
   for line in [
     "home, boss",
@@ -423,22 +453,33 @@ test "a figure of speech is no hint" {
 fn hinted(line: Str) -> Text { in_line(line).hints.map(hint => name(hint)).join(" ") }
 
 test hinted {
-  "Home, to feed the cat"                => "cat"
-  "off to see Mum"                       => "mother"
-  "I'm picking up the kids"              => "parent"
-  "my eldest son"                        => "son"
-  "I have two teenage daughters"         => "teenagers daughter"
-  "my lazy ginger cat"                   => "cat"
-  "married with kids"                    => "marriage parent"
-  "I have a wife and son"                => "wife son"
-  "my wife and son"                      => "wife son"
-  "I'd like my wife to hear that"        => "wife"
-  "I'd like the airport"                 => "journey"
-  "how did you know about the dog?"      => "dog"
-  "we just had a baby"                   => "small_children"
-  "I was laid off"                       => "between_jobs"
-  "I'm glad to be single"                => "single"
-  "I'm seeing someone"                   => "coupled"
-  "my girlfriend dumped me"              => "coupled heartbroken"
-  "my sister has a dog and I have a cat" => "sister cat"
+  "Home, to feed the cat"                    => "cat"
+  "off to see Mum"                           => "mother"
+  "I'm picking up the kids"                  => "parent"
+  "I'm visiting Mum"                         => "mother"
+  "I'm a bit worried about Dad"              => "father"
+  "I'm a nurse with two kids"                => "parent"
+  "I'm just like my mother"                  => "mother"
+  "I have a son of three"                    => "son"
+  "I'm visiting Mum and Dad"                 => "mother father"
+  "I'm meeting my wife and daughter"         => "wife daughter"
+  "I'm late, the kids were slow"             => "parent"
+  "I do have kids"                           => "parent"
+  "my wife and I are retired"                => "wife retired"
+  "my boss is a pain and the kids are worse" => "boss parent"
+  "my eldest son"                            => "son"
+  "I have two teenage daughters"             => "teenagers daughter"
+  "my lazy ginger cat"                       => "cat"
+  "married with kids"                        => "marriage parent"
+  "I have a wife and son"                    => "wife son"
+  "my wife and son"                          => "wife son"
+  "I'd like my wife to hear that"            => "wife"
+  "I'd like the airport"                     => "journey"
+  "how did you know about the dog?"          => "dog"
+  "we just had a baby"                       => "small_children"
+  "I was laid off"                           => "between_jobs"
+  "I'm glad to be single"                    => "single"
+  "I'm seeing someone"                       => "coupled"
+  "my girlfriend dumped me"                  => "coupled heartbroken"
+  "my sister has a dog and I have a cat"     => "sister cat"
 }

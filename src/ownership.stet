@@ -8,8 +8,8 @@ const articles = "a, an, the"
 const not_yet_mine = """
   id like, id love, would like, would love, if i had, if i was, if i have, when i have, need,
   looking for, hope to be, hope to have, like to be, like to have, going to be, going to get,
-  going to have, will be, will have, will get, getting, almost, work with, you, youre, youve,
-  your, you are, you have
+  going to have, will be, will have, will get, getting, almost, work with, are you, you got, youre,
+  youve, your, you are, you have
   """
 
 // These describe whoever is the subject, who needn't be me: "John is single", "it's working".
@@ -32,10 +32,10 @@ fn Statement.casts_doubt(self, cue: Cue, detail: Detail) -> Bool {
   start = @phrase_start(cue)
   leading = @words[start..cue.at]
   if is_concern(detail) or clauses.contains(@words[start..cue.end], owners) { return false }
-  if @is_aside or @follows(start, not_yet_mine) or leading.has("nearly") { return true }
+  if @sequel is :aside or @follows(start, not_yet_mine) or leading.has("nearly") { return true }
   if cue.subject_at is some(at) and @follows(at, supposings) { return true }
   if longest_match(@words[cue.at..], descriptions) > 0 {
-    return @follows(start, not_me_now) and not @follows(start, "we are")
+    return @follows(start, not_me_now) and not @follows(start, "we are, i are")
   }
 
   if not is_someone(detail) and detail is not :probe(:parent) { return false }
@@ -45,7 +45,7 @@ fn Statement.casts_doubt(self, cue: Cue, detail: Detail) -> Bool {
 
   // Nobody has the dogs in "I love dogs", or the boss in "thanks boss".
   is_bare = leading.is_empty() and longest_match(@words[cue.at..], "{articles}, {names}") == 0
-  is_bare and start > 0 and cue.subject_at is none and not @follows(start, "with, but")
+  is_bare and start > 0 and cue.subject_at is none and not @follows(start, "with, have, but")
 }
 
 // Where the cue starts, with its modifiers: at the "a" of "I'd like a big dog".
@@ -63,12 +63,21 @@ fn Statement.phrase_start(self, cue: Cue) -> Size {
   if @comes_before(cue, 3, owners) { cue.at - 3 } else { cue.at }
 }
 
-// Whether the next words carry on about somebody else, as in "my sister has a dog and a cat".
-fn Statement.leads_aside(self, next: [Text]) -> Bool {
-  if clauses.contains(next, speakers) { return false }
-  if @is_aside { return true }
-  rest = @words[(@other_person_at else return false)..]
-  clauses.contains(rest, "is, has, got, hes, shes") and not clauses.contains(rest, subjects)
+// "My sister has a dog and a cat" ends in an aside, and "I'm 40 and a manager" in a description.
+fn Statement.leads_to(self, next: [Text]) -> Sequel {
+  if clauses.contains(next, "{speakers}, {verbs}") { return :other }
+  rest = @words[(@other_person_at else @words.size)..]
+  if clauses.contains(rest, "is, has, got, hes, shes") and not clauses.contains(rest, subjects) {
+    return :aside
+  }
+
+  if @sequel is :aside { return :aside }
+  has_someone = @cues.any(cue => names_someone(@words, cue) and @role_start(cue) is none)
+  if has_someone or clauses.contains(@words, "{owners}, ive, weve, have, got, with, to") {
+    return :other
+  }
+
+  if clauses.contains(@words, being) { :description } else { @sequel }
 }
 
 // After a comma, these are what I call the driver: "home, boss".

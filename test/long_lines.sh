@@ -16,3 +16,4 @@ answer_with "$(printf '\377\033')"
 answer_with 'a family'
 answer_with 'actually I no'
 answer_with "not married I'm single retired"
+answer_with "a mum and"
