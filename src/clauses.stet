@@ -32,6 +32,9 @@ fn is_pause(c: Char) -> Bool {
 // How many of the first words make up the longest of the phrases, or 0 if they start with none. The
 // phrases are separated by commas.
 pub fn longest_match(words: [Text], phrases: Str) -> Size {
+  // Most words are in no list, and this finds that out much sooner than the loop does.
+  if words.is_empty() or not phrases.contains(words[0]) { return 0 }
+
   var longest: Size = 0
   for phrase in phrases.split(',') {
     var size: Size = 0, is_match = true
