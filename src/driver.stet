@@ -28,6 +28,42 @@ pub fn next_guess(talk: Conversation) -> Guess? uses nothing {
 
   claim if talk.turns.size > lights { result is none }
 
+  // He only gives up early if he has no opener and no probe left.
+  claim if result is none and talk.turns.size <= lights {
+    (every opener: Opener { not is_unspent(talk, :opener(opener)) })
+      and (every probe: Probe { not is_unspent(talk, :probe(probe)) })
+  }
+
+  // His first two remarks fit almost anyone.
+  claim if talk.turns.size <= 2 and any opener: Opener { is_unspent(talk, :opener(opener)) } {
+    result?.detail is :opener(_)
+  }
+
+  // The method that the account will own up to suits the remark.
+  claim if result is some(guess) {
+    match guess.method {
+      :stock => guess.detail is :opener(_)
+      :fishing => guess.detail is :probe(_)
+      :deduction => guess.detail is :fact(_) and (talk.turns.size == 9 or talk.turns.size >= 14)
+      :echo(_) => true
+    }
+  }
+
+  // After the opening, he doesn't fall back on a stock line while he could fish.
+  claim if result?.method is :stock and talk.turns.size > 2 {
+    every probe: Probe { not is_unspent(talk, :probe(probe)) }
+  }
+
+  // When he fishes, no probe that he could have used would teach him more.
+  claim if result is some(guess) and guess.method is :fishing {
+    odds = Odds.after(talk.turns)
+    every probe: Probe {
+      if is_unspent(talk, :probe(probe)) {
+        not (odds.expected_bits(:probe(probe)) > odds.expected_bits(guess.detail))
+      }
+    }
+  }
+
   // Whatever `was_denied` comes to mean, nobody who has said "no children" hears about their child.
   claim if talk.turns.any(turn => turn.reply.denials.has(:probe(:parent))) {
     result?.detail is not :particular(:daughter | :son)
@@ -52,12 +88,22 @@ pub fn next_guess(talk: Conversation) -> Guess? uses nothing {
   best_probe(talk, odds) else stock_line(talk)
 }
 
+spec fn is_unspent(talk: Conversation, detail: Detail) -> Bool {
+  not was_denied(talk.turns, detail) and every turn in talk.turns { turn.guess?.detail != detail }
+}
+
 fn may_say(talk: Conversation, detail: Detail) -> Bool {
+  claim result == is_unspent(talk, detail)
+
   not talk.has_denied(detail) and not talk.has_guessed(detail)
 }
 
 // Where he starts in his stock depends on the greeting, so rides differ without any dice.
 fn stock_line(talk: Conversation) -> Guess? {
+  claim if result is none {
+    every opener: Opener { not is_unspent(talk, :opener(opener)) }
+  }
+
   unused = Opener.all.filter(opener => may_say(talk, :opener(opener)))
   if unused.is_empty() { return none }
   greeting = try talk.turns.first()
@@ -66,9 +112,19 @@ fn stock_line(talk: Conversation) -> Guess? {
 }
 
 fn best_probe(talk: Conversation, odds: Odds) -> Guess? {
+  claim every probe: Probe {
+    if is_unspent(talk, :probe(probe)) {
+      result is some(guess)
+        and not (odds.expected_bits(:probe(probe)) > odds.expected_bits(guess.detail))
+    }
+  }
+
   unused = Probe.all.filter(probe => may_say(talk, :probe(probe)))
-  best = try unused.max_by(probe => odds.expected_bits(:probe(probe)))
-  Guess { detail: :probe(best), method: :fishing }
+  bits = unused.map(probe => odds.expected_bits(:probe(probe)))
+  best = try bits.find_max_by(taught => taught)
+  prove every at in 0..bits.size { not (bits[at] > bits[best]) }
+  prove every at, probe in unused { identical(bits[at], odds.expected_bits(:probe(probe))) }
+  Guess { detail: :probe(unused[best]), method: :fishing }
 }
 
 // Returns an unused hint that's at least `age` lights old. A name for somebody or something makes a

@@ -1,4 +1,6 @@
 import ./conversation { Answer, Reply }
+import ./cues
+import ./listening
 import ./lives
 import ./rides
 
@@ -6,6 +8,17 @@ test "he opens with two stock lines, and only then starts fishing" {
   guesses = rides.guesses(rides.always_answering(each(Answer.all)))
   expect guesses[..2].all(guess => guess.detail is :opener(_) and guess.method is :stock)
   expect guesses[2].method is :fishing
+}
+
+// The claim about his opening needs an opener that hasn't been denied.
+test "no words of mine can deny an opener before he has said it" {
+  phrases = details.all.map(detail => "{cues.for_detail(detail)},{cues.for_denial(detail)}")
+    + cues.Group.all.map(group => Text(group.phrases))
+  greeting = listening.greeting(phrases.join(",").replace(",", ". Not "))
+  expect greeting.denials.size > 40 and not greeting.denials.any(denied => denied is :opener(_))
+
+  guesses = rides.guesses(rides.ride(greeting, (_, _) => Reply { answer: :deny }))
+  expect guesses[..2].all(guess => guess.detail is :opener(_))
 }
 
 test "another greeting gets another opener" {
