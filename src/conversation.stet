@@ -106,7 +106,7 @@ spec fn was_crossed_off(turns: [Turn], fact: Fact) -> Bool {
   }
 }
 
-spec fn says_no_to(turn: Turn, detail: Detail) -> Bool {
+pub spec fn says_no_to(turn: Turn, detail: Detail) -> Bool {
   turn.reply.denials.has(detail)
     or (any hint in turn.reply.hints { hint.opposite() == detail })
     or (turn.guess is some(guess) and match turn.reply.answer {

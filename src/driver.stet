@@ -1,4 +1,5 @@
 // How the driver chooses what to say next. He's given the conversation and nothing else.
+import ./contradictions { contradicts }
 import ./conversation { Conversation, Guess, was_denied }
 import ./details { Detail, Opener, Probe }
 import ./lives { Facet, Fact }
@@ -20,6 +21,7 @@ const lights_to_forget = 3
 // Returns none when the ride is over, or if the passenger has left him nothing to say.
 pub fn next_guess(talk: Conversation) -> Guess? uses nothing {
   claim if result is some(guess) { not was_denied(talk.turns, guess.detail) }
+  claim if result is some(guess) { not contradicts(talk.turns, guess.detail) }
   claim if result is some(guess) { not talk.has_guessed(guess.detail) }
   claim if result is some(guess) and guess.method is :echo(source) {
     source + lights_to_forget <= talk.turns.size
@@ -70,6 +72,7 @@ pub fn next_guess(talk: Conversation) -> Guess? uses nothing {
       | :fact(:small_children | :teenagers | :grown_children)
   }
 
+  proof contradictions.are_denied(talk.turns)
   light = talk.turns.size
   if light > lights { return none }
   if light <= opening_lights and stock_line(talk) is some(guess) { return guess }

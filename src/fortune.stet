@@ -1,4 +1,5 @@
 // The fortune that he gives at the curb.
+import ./contradictions { contradicts }
 import ./conversation { Conversation, Guess, was_denied }
 import ./driver
 import ./lives { Fact }
@@ -14,6 +15,8 @@ pub data Fortune { facts: List<Fact>, parting_shot: Guess? }
 pub fn choose(talk: Conversation) -> Fortune uses nothing {
   claim every fact in result.facts { not was_denied(talk.turns, :fact(fact)) }
   claim if result.parting_shot is some(guess) { not was_denied(talk.turns, guess.detail) }
+  claim every fact in result.facts { not contradicts(talk.turns, :fact(fact)) }
+  claim if result.parting_shot is some(guess) { not contradicts(talk.turns, guess.detail) }
   claim if result.parting_shot is some(guess) {
     guess.method is :echo(source)
       and source < talk.turns.size
@@ -29,6 +32,16 @@ pub fn choose(talk: Conversation) -> Fortune uses nothing {
     }
   }
 
+  // It has up to three facts that he gives at least 60%, and only leaves one out for want of room.
+  claim result.facts.size <= 3
+  claim every fact in result.facts { Odds.after(talk.turns).of(fact) >= 0.6 }
+  claim every fact: Fact {
+    if Odds.after(talk.turns).of(fact) >= 0.6 and not was_denied(talk.turns, :fact(fact)) {
+      result.facts.has(fact) or result.facts.size == 3
+    }
+  }
+
+  proof contradictions.are_denied(talk.turns)
   odds = Odds.after(talk.turns)
   var facts =
     Fact.all.filter(fact => odds.of(fact) >= least_chance and not talk.has_denied(:fact(fact)))

@@ -1,0 +1,89 @@
+// What he must never say to whom, written out from the passenger's side. The lists use none
+// of the tables in details.stet, so a slip in one of those can't pass for a rule.
+import ./conversation { Turn, says_no_to, was_denied }
+import ./details { Detail }
+
+// Whether to assert this would go against anything that the passenger has said.
+pub spec fn contradicts(turns: [Turn], asserted: Detail) -> Bool {
+  any turn in turns {
+    any said: Detail {
+      (denies(turn, said) and is_lost_without(said, asserted))
+        or (states(turn, said) and is_opposed(said, asserted))
+    }
+  }
+}
+
+spec fn denies(turn: Turn, said: Detail) -> Bool {
+  turn.reply.denials.has(said) or (turn.guess?.detail == said and turn.reply.answer is :deny)
+}
+
+spec fn states(turn: Turn, said: Detail) -> Bool {
+  turn.reply.hints.has(said) or (turn.guess?.detail == said and turn.reply.answer is :agree)
+}
+
+spec fn is_lost_without(denied: Detail, asserted: Detail) -> Bool {
+  denied == asserted or match denied {
+    :probe(:coupled) => gives_a_partner(asserted)
+    :probe(:parent) => gives_a_child(asserted)
+    :probe(:earning) => gives_a_job(asserted)
+    :particular(:marriage) => asserted is :particular(:wife | :husband)
+    :particular(:former_love) => asserted is :fact(:heartbroken)
+    else => false
+  }
+}
+
+spec fn is_opposed(stated: Detail, asserted: Detail) -> Bool {
+  match stated {
+    :fact(:single) => gives_a_partner(asserted)
+    :fact(:heartbroken) => gives_a_long_partner(asserted)
+    :fact(:childless) => gives_a_child(asserted)
+    :fact(:retired | :between_jobs) => gives_a_job(asserted)
+    :fact(:own_boss) => asserted is :particular(:boss)
+    else => false
+  }
+}
+
+spec fn gives_a_long_partner(asserted: Detail) -> Bool {
+  asserted is :probe(:side_of_bed)
+    | :fact(:settled | :strained)
+    | :particular(:wife | :husband | :marriage)
+}
+
+spec fn gives_a_partner(asserted: Detail) -> Bool {
+  gives_a_long_partner(asserted) or asserted is :probe(:coupled | :lucky) | :fact(:new_love)
+}
+
+spec fn gives_a_child(asserted: Detail) -> Bool {
+  asserted is :probe(:parent | :full_house | :letting_go)
+    | :fact(:small_children | :teenagers | :grown_children)
+    | :particular(:daughter | :son | :grandchild)
+}
+
+spec fn gives_a_job(asserted: Detail) -> Bool {
+  asserted is :probe(:earning | :proud)
+    | :fact(:new_job | :worn_out | :content_at_work | :own_boss)
+    | :particular(:boss)
+}
+
+pub proof fn are_denied(turns: [Turn]) {
+  claim every asserted: Detail {
+    if contradicts(turns, asserted) { was_denied(turns, asserted) }
+  } by {
+    is_denied(turns, asserted)
+  }
+}
+
+proof fn is_denied(turns: [Turn], asserted: Detail) {
+  claim if contradicts(turns, asserted) { was_denied(turns, asserted) }
+
+  if gives_a_long_partner(asserted) { rules_out(turns, :probe(:side_of_bed), asserted) }
+  if gives_a_partner(asserted) { rules_out(turns, :probe(:coupled), asserted) }
+  if gives_a_child(asserted) { rules_out(turns, :probe(:parent), asserted) }
+  if gives_a_job(asserted) { rules_out(turns, :probe(:earning), asserted) }
+}
+
+proof fn rules_out(turns: [Turn], denied: Detail, asserted: Detail) {
+  require asserted.needs().size > 0 and every fact in asserted.needs() { denied.covers().has(fact) }
+
+  claim if any turn in turns { says_no_to(turn, denied) } { was_denied(turns, asserted) }
+}
