@@ -1,7 +1,9 @@
 // The ride itself: the driver speaks, the passenger replies, and it all goes on the record.
-import ./conversation { Conversation, Guess, Reply, was_denied }
+import ./answers
+import ./conversation { Conversation, Guess, Reply, Turn, was_denied }
 import ./driver
 import ./listening
+import ./mentions
 import ./page
 import ./passenger { Passenger }
 import ./patter
@@ -22,6 +24,16 @@ const instructions = """
 const arrival = "The last light turns green. He rolls to the curb, and switches off the wipers."
 
 pub fn ride(edit passenger: Passenger) -> Conversation {
+  // Each guess is chosen from a record of all that I've typed so far, and so is the fortune.
+  claim before driver.next_guess(talk) { has_all_that_was_typed(talk.turns) }
+  claim if succeeds { has_all_that_was_typed(result.turns) }
+
+  // The record has the turn from each light, and nothing else adds to it.
+  claim never uses Conversation.record except [stop_at_light]
+  claim if succeeds {
+    every stop_at_light(talk, _, _) returned _ { talk.turns.is_prefix_of(result.turns) }
+  }
+
   Console.print(page.heading("The taxi rank"))
   Console.print(page.paragraph(scene))
   Console.print(page.speech("Evening. Where to, and what's got you out on a night like this?"))
@@ -31,6 +43,11 @@ pub fn ride(edit passenger: Passenger) -> Conversation {
   Console.print(page.speech(boast))
   Console.print(page.paragraph(instructions))
   while not passenger.has_left and driver.next_guess(talk) is some(guess) {
+    invariant has_all_that_was_typed(talk.turns)
+    invariant every stop_at_light(earlier, _, _) returned _ {
+      earlier.turns.is_prefix_of(talk.turns)
+    }
+
     stop_at_light(edit talk, guess, edit passenger)
   }
 
@@ -40,6 +57,12 @@ pub fn ride(edit passenger: Passenger) -> Conversation {
 
 fn stop_at_light(edit talk: Conversation, guess: Guess, edit passenger: Passenger) {
   proved require not was_denied(talk.turns, guess.detail)
+  claim if succeeds {
+    talk.turns.last() is some(turn)
+      and talk.turns == old talk.turns + [turn]
+      and turn.guess == guess
+      and is_faithful(turn.reply)
+  }
 
   light = talk.turns.size
   Console.print(page.heading("Light {light} of {driver.lights}: {patter.street(light)}"))
@@ -55,12 +78,52 @@ fn stop_at_light(edit talk: Conversation, guess: Guess, edit passenger: Passenge
 
 // Asks until there's a clear answer, or the passenger leaves.
 fn await_reply(guess: Guess, edit passenger: Passenger) -> Reply {
+  claim if succeeds { is_faithful(result) }
+
   var reply = Reply {}
   while passenger.next_line() is some(line) {
+    invariant is_faithful(reply) and reply.answer is none
+
     listening.add_line(edit reply, line, guess.detail)
     if reply.answer is not none { break }
     Console.print(page.speech("The engine's loud up here. Was I right? Yes, maybe or no?"))
   }
 
   reply
+}
+
+// Whether a reply is true to the lines that have been read: its answer is the last line's, it has
+// every hint and denial in any of them, and it has no others. Its words have the line that gave
+// each hint.
+spec fn is_faithful(reply: Reply) -> Bool {
+  (if reply.answer is some(answer) {
+    last Passenger.next_line returned some(line) and answers.answer_in(line) == answer
+  })
+    and (every Passenger.next_line returned typed {
+      if typed is some(line) {
+        (every hint in mentions.in_line(line).hints { reply.hints.has(hint) })
+          and (every denied in mentions.in_line(line).denials { reply.denials.has(denied) })
+      }
+    })
+    and (every hint in reply.hints {
+      any Passenger.next_line returned some(line) {
+        mentions.in_line(line).hints.has(hint) and reply.words.contains(line)
+      }
+    })
+    and (every denied in reply.denials {
+      any Passenger.next_line returned some(line) { mentions.in_line(line).denials.has(denied) }
+    })
+}
+
+spec fn has_all_that_was_typed(turns: [Turn]) -> Bool {
+  every Passenger.next_line returned typed {
+    if typed is some(line) {
+      (every hint in mentions.in_line(line).hints {
+        any turn in turns { turn.reply.hints.has(hint) }
+      })
+        and (every denied in mentions.in_line(line).denials {
+          any turn in turns { turn.reply.denials.has(denied) }
+        })
+    }
+  }
 }

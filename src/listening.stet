@@ -6,6 +6,10 @@ import ./mentions { Mentions }
 
 // Nothing is being guessed yet, so there's no answer to look for.
 pub fn greeting(line: Str) -> Reply {
+  claim result.words == line and result.answer is none
+  claim result.hints == mentions.in_line(line).hints
+  claim result.denials == mentions.in_line(line).denials
+
   found = mentions.in_line(line)
   Reply { words: line, hints: found.hints, denials: found.denials }
 }
@@ -13,6 +17,27 @@ pub fn greeting(line: Str) -> Reply {
 // Adds a line to a reply that has no answer yet. What the earlier lines gave away still counts.
 pub fn add_line(edit reply: Reply, line: Str, guessed: Detail) {
   claim every denied in old reply.denials { reply.denials.has(denied) }
+
+  // It adds what this line gave away, and nothing else.
+  claim every detail: Detail {
+    reply.hints.has(detail)
+      == ((old reply.hints).has(detail) or mentions.in_line(line).hints.has(detail))
+  }
+
+  claim every detail: Detail {
+    reply.denials.has(detail)
+      == ((old reply.denials).has(detail) or mentions.in_line(line).denials.has(detail))
+  }
+
+  claim reply.words.starts_with(old reply.words) and reply.words.ends_with(line)
+
+  // The answer is this line's. He only sets one aside if the line denies the guess or its opposite.
+  claim if reply.answer is not none { reply.answer == answers.answer_in(line) }
+  claim if reply.answer != answers.answer_in(line) {
+    any denied in mentions.in_line(line).denials {
+      denied == guessed or guessed.opposite() == denied
+    }
+  }
 
   found = mentions.in_line(line)
   for hint in found.hints { reply.hints.push_unique(hint) }
