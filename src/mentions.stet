@@ -42,6 +42,14 @@ data Statement {
 pub fn in_line(line: Str) -> Mentions {
   claim every hint in result.hints { not result.denials.has(hint) }
 
+  // Once it's found that I may have said I'm single or the like, nothing else in the line undoes
+  // it.
+  claim every stated in standings_in(statements_in(line)) {
+    if stated.opposite() is some(opposite) {
+      result.hints.has(stated) or result.denials.has(opposite)
+    }
+  }
+
   statements = statements_in(line)
   outright = said_outright(statements)
   var found = Mentions {}, is_list_denied = false
@@ -64,16 +72,33 @@ pub fn in_line(line: Str) -> Mentions {
     }
   }
 
-  // A hint that's denied is dropped, but what it denied stays denied.
-  for stated in found.hints.filter(hint => outright.has(hint)) + standings_in(statements) {
-    is_kept = found.hints.has(stated) and not found.denials.has(stated)
-    if not is_kept and stated.opposite() is some(opposite) { found.denials.push_unique(opposite) }
+  found.settled(found.hints.filter(hint => outright.has(hint)) + standings_in(statements))
+}
+
+// A hint that's denied is dropped, but the opposite of what I stated stays denied.
+fn Mentions.settled(self, stated: [Detail]) -> Mentions {
+  claim every hint in result.hints { @hints.has(hint) and not result.denials.has(hint) }
+  claim every denied in @denials { result.denials.has(denied) }
+  claim every standing in stated {
+    if standing.opposite() is some(opposite) {
+      result.hints.has(standing) or result.denials.has(opposite)
+    }
   }
 
-  Mentions {
-    hints: found.hints.filter(hint => not found.denials.has(hint)),
-    denials: found.denials,
+  var denials = @denials
+  for at, standing in stated {
+    invariant every denied in denials { @denials.has(denied) or denied.opposite() is none }
+    invariant every done in stated[..at] {
+      if done.opposite() is some(opposite) {
+        (@hints.has(done) and not @denials.has(done)) or denials.has(opposite)
+      }
+    }
+
+    is_kept = @hints.has(standing) and not @denials.has(standing)
+    if not is_kept and standing.opposite() is some(opposite) { denials.push_unique(opposite) }
   }
+
+  Mentions { hints: @hints.filter(hint => not denials.has(hint)), denials }
 }
 
 // Returns whether the statement ends in a denial. `next` is the next one that has any cues.
