@@ -130,3 +130,55 @@ test "a plain answer and a comma can be followed by any chat that isn't just ano
     }
   }
 }
+
+// A small language, in which README.md's rule can be tried on every short line.
+table Token | text: Str | answer: Answer? | is_plain: Bool {
+  yes       | "yes"     | :agree          | true
+  correct   | "correct" | :agree          | false
+  maybe     | "maybe"   | :doubt          | true
+  no        | "no"      | :deny           | true
+  wrong     | "wrong"   | :deny           | false
+  speaker   | "my"      | none            | false
+  negative  | "don't"   | none            | false
+  noun      | "taxi"    | none            | false
+  but       | "but"     | none            | false
+  comma     | ","       | none            | false
+}
+
+// Whether the rule lets this line be listed as a yes or a no. It shares no code with `answer_in`.
+fn rule_allows(line: [Token], answer: Answer) -> Bool {
+  starts = List.filled_by(line.size, at => at).filter(at => at == 0 or line[at - 1] is :comma)
+  at = starts.first_where(start => line[start].answer is not none) else return false
+  if line[at].answer != answer { return false }
+
+  rest = line[at + 1..]
+  sentence = rest[..(rest.find(:comma) else rest.size)]
+  for token in sentence {
+    if token.answer is some(other) and other != answer { return false }
+    if token is :negative and answer is :agree { return false }
+  }
+
+  clause = sentence[..(sentence.find(:but) else sentence.size)]
+  if clause.is_empty() { return true }
+  line[at].is_plain and (clause[0] is :speaker or clause.all(token => token.answer == answer))
+}
+
+test "in every line of up to five words, a yes or a no counts only by README.md's rule" {
+  var lines: List<List<Token>> = [[]]
+  for _ in 0..5 {
+    lines = lines.flat_map(line => Token.all.map(token => line + [token]))
+    for line in lines {
+      text = line.map(token => token.text).join(" ")
+      heard = answer_in(text)
+      for answer in [Answer.agree, :deny] {
+        if heard == answer { expect (text, rule_allows(line, answer)) == (text, true) }
+
+        // He can't get by with asking again: the rule's answer counts if it opens the line, and
+        // there's no different one after it.
+        is_sole =
+          line[0].answer == answer and line.all(token => (token.answer else answer) == answer)
+        if is_sole and rule_allows(line, answer) { expect (text, heard) == (text, answer) }
+      }
+    }
+  }
+}

@@ -27,3 +27,13 @@ test "a bare \"no kids\" is a denial, and he asks again for the answer" {
   expect reply_to(:probe(:parent), ["no kids"])
     == Reply { words: "no kids", denials: [:probe(:parent)] }
 }
+
+test "a plain answer counts, whatever the guess, and gives nothing else away" {
+  for guessed in details.all {
+    for (lines, answer) in [("yes y", Answer.agree), ("maybe m", :doubt), ("no n", :deny)] {
+      for line in lines.words() {
+        expect reply_to(guessed, [line]) == Reply { words: line, answer }
+      }
+    }
+  }
+}
