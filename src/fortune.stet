@@ -54,7 +54,15 @@ pub fn choose(talk: Conversation) -> Fortune uses nothing {
 }
 
 pub fn Fortune.speeches(self) -> List<Text> {
-  var speeches: List<Text> = ["Here we are. Sit a moment. This part's not on the meter."]
+  // There's a prophecy for each fact that he chose, in order, and for no other.
+  claim result.size == @facts.size + if @parting_shot is none { 2 } else { 3 }
+  claim result[0] == opening and result[@facts.size + 1] == for_anyone
+  claim every at, fact in @facts { result[at + 1] == prophecy(fact) }
+  claim if @parting_shot is some(guess) {
+    result[@facts.size + 2] == "Oh, and one more thing. " + script.for_detail(guess.detail).line
+  }
+
+  var speeches: List<Text> = [opening]
   for fact in @facts { speeches.push(prophecy(fact)) }
   speeches.push(for_anyone)
   if @parting_shot is some(guess) {
@@ -63,6 +71,8 @@ pub fn Fortune.speeches(self) -> List<Text> {
 
   speeches
 }
+
+const opening = "Here we are. Sit a moment. This part's not on the meter."
 
 const for_anyone = """
   Before the month is out, something small will turn up in a pocket just when it's wanted. When it
