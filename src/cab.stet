@@ -11,6 +11,8 @@ import ./script
 
 const scene = "Rain, and one cab with its light on. The driver finds you in the mirror."
 
+const welcome = "Evening. Where to, and what's got you out on a night like this?"
+
 const boast = """
   Right you are. That's {driver.lights} sets of lights. I read people, you know. It's a sort of
   gift. I'll have your whole life before the last one turns green.
@@ -21,12 +23,26 @@ const instructions = """
   early.)
   """
 
+const asking_again = "The engine's loud up here. Was I right? Yes, maybe or no?"
 const arrival = "The last light turns green. He rolls to the curb, and switches off the wipers."
 
 pub fn ride(edit passenger: Passenger) -> Conversation {
   // Each guess is chosen from a record of all that I've typed so far, and so is the fortune.
   claim before driver.next_guess(talk) { has_all_that_was_typed(talk.turns) }
   claim if succeeds { has_all_that_was_typed(result.turns) }
+
+  // He stops at a light only with the guess that he chose. All else that's printed is fixed.
+  claim before stop_at_light(talk, guess, _) {
+    last driver.next_guess(known) returned chosen and known == talk and chosen == guess
+  }
+
+  claim before Console.print(text) {
+    is_scenery(text)
+      or (last driver.next_guess(talk) returned some(guess)
+        and is_said_at(talk.turns.size, guess, text))
+  }
+
+  claim never uses Stdout except [Console.print]
 
   // The record has the turn from each light, and nothing else adds to it.
   claim never uses Conversation.record except [stop_at_light]
@@ -36,7 +52,7 @@ pub fn ride(edit passenger: Passenger) -> Conversation {
 
   Console.print(page.heading("The taxi rank"))
   Console.print(page.paragraph(scene))
-  Console.print(page.speech("Evening. Where to, and what's got you out on a night like this?"))
+  Console.print(page.speech(welcome))
   var talk = Conversation.new(listening.greeting(passenger.next_line() else ""))
   if passenger.has_left { return talk }
 
@@ -64,8 +80,18 @@ fn stop_at_light(edit talk: Conversation, guess: Guess, edit passenger: Passenge
       and is_faithful(turn.reply)
   }
 
+  // I've been shown the guess by the time that I answer it.
+  claim before Passenger.next_line(_) {
+    Console.print(page.speech(script.for_detail(guess.detail).line)) called
+  }
+
+  claim before Console.print(text) { is_said_at((old talk.turns).size, guess, text) }
+  claim before patter.reaction(_, answer, _) {
+    last await_reply returned given and given.answer == answer
+  }
+
   light = talk.turns.size
-  Console.print(page.heading("Light {light} of {driver.lights}: {patter.street(light)}"))
+  Console.print(light_heading(light))
   Console.print(page.speech(script.for_detail(guess.detail).line))
   reply = await_reply(guess, edit passenger)
   if reply.answer is some(answer) {
@@ -74,6 +100,10 @@ fn stop_at_light(edit talk: Conversation, guess: Guess, edit passenger: Passenge
   }
 
   talk.record(guess, reply)
+}
+
+fn light_heading(light: Size) -> Text {
+  page.heading("Light {light} of {driver.lights}: {patter.street(light)}")
 }
 
 // Asks until there's a clear answer, or the passenger leaves.
@@ -86,7 +116,7 @@ fn await_reply(guess: Guess, edit passenger: Passenger) -> Reply {
 
     listening.add_line(edit reply, line, guess.detail)
     if reply.answer is not none { break }
-    Console.print(page.speech("The engine's loud up here. Was I right? Yes, maybe or no?"))
+    Console.print(page.speech(asking_again))
   }
 
   reply
@@ -126,4 +156,24 @@ spec fn has_all_that_was_typed(turns: [Turn]) -> Bool {
         })
     }
   }
+}
+
+spec fn is_scenery(text: Str) -> Bool {
+  text == page.heading("The taxi rank")
+    or text == page.paragraph(scene)
+    or text == page.speech(welcome)
+    or text == page.speech(boast)
+    or text == page.paragraph(instructions)
+    or text == "\nHe pulls over."
+    or text == "\n{page.paragraph(arrival)}"
+}
+
+// All that he may say at a light: the line for its guess, a reaction, or that he didn't hear.
+spec fn is_said_at(light: Size, guess: Guess, text: Str) -> Bool {
+  text == light_heading(light)
+    or text == page.speech(script.for_detail(guess.detail).line)
+    or text == page.speech(asking_again)
+    or any patter.reaction(about, _, _) returned said {
+      about == guess and text == page.speech(said)
+    }
 }

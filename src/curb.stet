@@ -16,6 +16,7 @@ pub fn finish(talk: Conversation, edit passenger: Passenger) {
   }
 
   claim never uses Console except [tell_fortune, pause, give_account]
+  claim never uses Stdout except [Console.print]
 
   told = fortune.choose(talk)
   tell_fortune(told)

@@ -2,7 +2,9 @@
 import cli
 import ./cab
 import ./character
+import ./conversation { Conversation }
 import ./curb
+import ./lives { Life }
 import ./passenger { Passenger }
 
 // Takes you on a taxi ride with a driver who seems to read your life. Type a line to answer him.
@@ -19,15 +21,29 @@ fn main() -> u8 {
 
   claim if succeeds and cli.read returned _ { cab.ride.calls.size == 1 }
 
+  // Nothing else speaks for him.
+  claim never uses Stdout except [
+    cli.read,
+    cli.report,
+    show_title,
+    character.choose,
+    cab.ride,
+    curb.finish,
+    show_card,
+  ]
+
   _ = cli.read<Options>("cabbie") catch e { return cli.report(e) }
   var passenger = Passenger.new()
-  Console.print("THE CABBIE READS YOUR FORTUNE")
+  show_title()
   card = character.choose(edit passenger)
   talk = cab.ride(edit passenger)
   curb.finish(talk, edit passenger)
-  if card is some(life) {
-    for line in character.compare(life, talk) { Console.print(line) }
-  }
-
+  if card is some(life) { show_card(life, talk) }
   0
+}
+
+fn show_title() { Console.print("THE CABBIE READS YOUR FORTUNE") }
+
+fn show_card(card: Life, talk: Conversation) {
+  for line in character.compare(card, talk) { Console.print(line) }
 }

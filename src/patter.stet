@@ -32,6 +32,10 @@ pub fn street(light: Int) -> Str { streets[light - 1] }
 
 // `earlier` is how often the passenger has given this answer before, so that he varies his reply.
 pub fn reaction(guess: Guess, answer: Answer, earlier: Size) -> Text {
+  // He never crows over a miss, or passes it off with another guess's excuse.
+  claim if answer is :deny { result == script.for_detail(guess.detail).recovery }
+  claim if answer is not :deny { after_a_hit.has(result) or after_a_doubt.has(result) }
+
   match answer {
     :agree => after_a_hit[earlier % after_a_hit.size]
     :doubt => after_a_doubt[earlier % after_a_doubt.size]
