@@ -44,6 +44,7 @@ pub fn totals(talk: Conversation) -> Totals {
   claim result.hits == talk.turns[1..].count(turn => turn.reply.answer is :agree)
   claim result.maybes == talk.turns[1..].count(turn => turn.reply.answer is :doubt)
   claim result.misses == talk.turns[1..].count(turn => turn.reply.answer is :deny)
+  claim result.unanswered == talk.turns[1..].count(turn => turn.reply.answer is none)
   claim result.guesses == talk.turns.size - 1
   claim result.guesses == result.hits + result.maybes + result.misses + result.unanswered
 
