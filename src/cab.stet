@@ -73,6 +73,7 @@ pub fn ride(edit passenger: Passenger) -> Conversation {
 
 fn stop_at_light(edit talk: Conversation, guess: Guess, edit passenger: Passenger) {
   proved require not was_denied(talk.turns, guess.detail)
+  proved require conversation.is_rightly_credited(talk.turns, guess)
   claim if succeeds {
     talk.turns.last() is some(turn)
       and talk.turns == old talk.turns + [turn]

@@ -17,7 +17,7 @@ spec fn denies(turn: Turn, said: Detail) -> Bool {
   turn.reply.denials.has(said) or (turn.guess?.detail == said and turn.reply.answer is :deny)
 }
 
-spec fn states(turn: Turn, said: Detail) -> Bool {
+pub spec fn states(turn: Turn, said: Detail) -> Bool {
   turn.reply.hints.has(said) or (turn.guess?.detail == said and turn.reply.answer is :agree)
 }
 

@@ -31,12 +31,18 @@ pub type Conversation { pub readonly turns: List<Turn> }
     if turn.guess is some(guess) { not was_denied(@turns[..at], guess.detail) }
   }
 
+  // What he credits to my own words is a hint from that earlier turn.
+  claim every at, turn in @turns {
+    if turn.guess is some(guess) { is_rightly_credited(@turns[..at], guess) }
+  }
+
 pub fn Conversation.new(take greeting: Reply) -> Conversation {
   Conversation { turns: [Turn { guess: none, reply: greeting }] }
 }
 
 pub fn Conversation.record(edit self, guess: Guess, take reply: Reply) {
   proved require not was_denied(@turns, guess.detail)
+  proved require is_rightly_credited(@turns, guess)
   claim @turns == old @turns + [Turn { guess, reply }]
 
   @turns.push(Turn { guess, reply })
@@ -90,6 +96,12 @@ pub fn Conversation.has_guessed(self, detail: Detail) -> Bool {
 
 pub fn Conversation.has_admitted(self, detail: Detail) -> Bool {
   @turns.any(turn => turn.admissions().has(detail))
+}
+
+pub spec fn is_rightly_credited(turns: [Turn], guess: Guess) -> Bool {
+  if guess.method is :echo(source) {
+    source < turns.size and turns[source].reply.hints.has(guess.detail)
+  }
 }
 
 // A detail is denied if the passenger said no to it, to its premise, or to every fact that could

@@ -136,6 +136,39 @@ test "the account has every guess, my answer to it, and the right totals" (typin
   with_cab(() => check_account(typing))
 }
 
+// Each line lets one thing slip, or seems to. `remark` ends the only echo that it may give.
+table Slip   | line: Str                    | remark: Str? {
+  nothing    | "maybe"                      | none
+  dog        | "yes, my dog agrees"         | "You have a dog."
+  mum        | "no, I'm a proud mum"        | "a child of your own."
+  mother     | "maybe, ask Mum"             | "Your mother's been on your mind."
+  manager    | "yes, I'm a manager"         | none
+  uncles_cat | "no, my uncle has a cat"     | none
+  retired    | "maybe, I don't I'm retired" | "the alarm would have."
+}
+
+test "all that he credits to my words is what I meant by them, where he says that I said it" (
+  slips: [Slip; 17],
+) with scenarios {
+  with_cab(() => {
+    output = play(slips.map(slip => "{slip.line}\n").join(""))
+    (_, some(receipt)) = output.cut_text("-- The receipt") else panic("no receipt")
+    entries = receipt.cut_text("The fortune (").0.split_text("Light ").list()
+    for light, entry in entries {
+      (head, some(credit)) = entry.cut_text("How: You told me yourself, ") else continue
+      (place, some(quote)) = credit.cut(':') else panic("no quote")
+      source = if place == "as you got in" {
+        0
+      } else {
+        place.trim_prefix("at light ").to_int() else panic("no light")
+      }
+
+      expect source < light and quote.starts_with(" \"{slips[source].line}\"")
+      expect slips[source].remark is some(remark) and head.contains("{remark} You: ")
+    }
+  })
+}
+
 test "a guess that he had to ask about twice is counted once" with scenarios {
   with_cab(() => {
     typing: Typing = [:yes, :yes, :yes, :yes, :no_and_more, :maybe, :yes, :yes, :no_and_more]

@@ -1,5 +1,6 @@
 // Explains how each guess was made, by replaying the driver's odds over the conversation.
 import printf
+import ./contradictions
 import ./conversation { Conversation, Guess }
 import ./lives { Fact }
 import ./odds { Odds }
@@ -11,6 +12,8 @@ const least_shift = 0.05
 pub type Workings { talk: Conversation, odds: List<Odds> }
 
 pub fn Workings.new(take talk: Conversation) -> Workings {
+  claim result.talk == talk
+
   var current = Odds.new(), odds: List<Odds> = [current]
   for turn in talk.turns {
     current.learn(turn)
@@ -22,6 +25,14 @@ pub fn Workings.new(take talk: Conversation) -> Workings {
 
 // How he came by a guess that he made at this light. The curb counts as one more light.
 pub fn Workings.of_guess(self, guess: Guess, light: Size) -> Text {
+  // He only says that I told him if it's an echo, and then he quotes the turn that it came from.
+  claim if guess.method is :echo(source) {
+    quoted = printf.replace_control_chars(@talk.turns[source].reply.words)
+    result.starts_with("You told me yourself, {place(source)}: \"{quoted}\"")
+  } else {
+    not result.starts_with("You told me")
+  }
+
   match guess.method {
     :stock => "A stock line. It fits nearly everybody, and it's there to get you nodding."
     :fishing => {
@@ -39,6 +50,14 @@ pub fn Workings.of_guess(self, guess: Guess, light: Size) -> Text {
 
 // Names the turn before this light that gave a fact away, or the one or two that did most to.
 pub fn Workings.of_fact(self, fact: Fact, light: Size) -> Text {
+  // He only says that I'd told him so if I'd hinted at this very fact, or said yes to it.
+  claim if result.starts_with("A safe bet") {
+    any at, turn in @talk.turns[..light] {
+      contradictions.states(turn, :fact(fact))
+        and result == "A safe bet, since you'd told me so {place(at)}."
+    }
+  }
+
   if @talk.turns[..light].find_where(turn => turn.admissions().has(:fact(fact))) is some(turn) {
     return "A safe bet, since you'd told me so {place(turn)}."
   }
