@@ -31,3 +31,40 @@ test "he doesn't use the same fact twice at the curb" {
   told = choose(Conversation.new(Reply { hints: [:fact(:retired)] }))
   expect told.facts.has(:retired) and told.parting_shot is none
 }
+
+// The words with which each prophecy takes its fact for granted.
+table gist(fact: Fact) -> Str {
+  :studying        => "studying"
+  :new_job         => "newer than you"
+  :worn_out        => "That job"
+  :content_at_work => "piece of work"
+  :own_boss        => "customer"
+  :between_jobs    => "The work will come"
+  :retired         => "the days are your own"
+  :single          => "both sides of the bed"
+  :new_love        => "This new one"
+  :settled         => "all these years"
+  :strained        => "two of you"
+  :heartbroken     => "won't think of them"
+  :childless       => "no children"
+  :small_children  => "little one"
+  :teenagers       => "teenager"
+  :grown_children  => "grown child"
+  :newcomer        => "have arrived"
+  :rooted          => "all your life"
+  :leaving         => "that move"
+  :far_from_home   => "place you came from"
+  :money           => "money"
+  :illness         => "diagnoses"
+  :grief           => "you lost"
+  :quarrel         => "quarrel"
+  :decision        => "decision"
+  :untroubled      => "This calm"
+}
+
+test "each fact is taken for granted by its own prophecy, and by no other" {
+  for fact in Fact.all {
+    expect Fact.all.filter(other => prophecy(other).replace("\n", " ").contains(gist(fact)))
+      == [fact]
+  }
+}
