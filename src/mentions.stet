@@ -42,8 +42,7 @@ data Statement {
 pub fn in_line(line: Str) -> Mentions {
   claim every hint in result.hints { not result.denials.has(hint) }
 
-  // Once it's found that I may have said I'm single or the like, nothing else in the line undoes
-  // it.
+  // If I may have said that I'm single or the like, nothing else in the line undoes it.
   claim every stated in standings_in(statements_in(line)) {
     if stated.opposite() is some(opposite) {
       result.hints.has(stated) or result.denials.has(opposite)
@@ -52,7 +51,7 @@ pub fn in_line(line: Str) -> Mentions {
 
   statements = statements_in(line)
   outright = said_outright(statements)
-  var found = Mentions {}, is_list_denied = false
+  var found = Mentions {}, doubted = List<Detail>(), is_list_denied = false
   for at, statement in statements {
     if statement.cues.is_empty() {
       is_list_denied = false
@@ -62,13 +61,13 @@ pub fn in_line(line: Str) -> Mentions {
     // The denial carries on in "I don't have kids, a dog or a cat", and back in "Kids? Never."
     is_carried = is_list_denied and not clauses.contains(statement.words, speakers)
     next = statements[at + 1..].first_where(later => not later.cues.is_empty())
-    is_list_denied = found.note(statement, is_carried, next, outright)
+    is_list_denied = found.note(statement, is_carried, next, outright, edit doubted)
   }
 
   losses = statements.filter(statement => statement.tells_of_a_loss())
-  for hint in copy found.hints {
-    if is_someone(hint) and losses.any(loss => not (outright.has(hint) and loss.spares(hint))) {
-      found.denials.push_unique(hint)
+  for named in found.hints + doubted {
+    if is_someone(named) and losses.any(loss => not (outright.has(named) and loss.spares(named))) {
+      found.denials.push_unique(named)
     }
   }
 
@@ -102,12 +101,14 @@ fn Mentions.settled(self, stated: [Detail]) -> Mentions {
 }
 
 // Returns whether the statement ends in a denial. `next` is the next one that has any cues.
+// `doubted` gains what's named and may be mine, but gives no hint.
 fn Mentions.note(
   edit self,
   statement: Statement,
   is_carried: Bool,
   next: read Statement?,
   outright: [Detail],
+  edit doubted: List<Detail>,
 ) -> Bool {
   var has_negated = false
   for cue in statement.cues {
@@ -125,9 +126,12 @@ fn Mentions.note(
       } else if not statement.is_about_others(cue) or statement.is_shared(detail) {
         if statement.hint_from(cue, detail) is some(hint) {
           @hints.push_unique(hint)
-        } else if cue.subject_at is none and detail.opposite() is some(opposite) {
+        } else {
           // I may have meant it of myself after all.
-          @denials.push_unique(opposite)
+          doubted.push_unique(detail)
+          if cue.subject_at is none and detail.opposite() is some(opposite) {
+            @denials.push_unique(opposite)
+          }
         }
       }
     }

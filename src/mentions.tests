@@ -132,6 +132,9 @@ test heard {
   "I'm a wife and mother"                       => "+marriage"
   "I have a mum and a dad"                      => "+mother"
   "I slept like a baby"                         => ""
+  "I had a wife, she died"                      => "+grief -wife"
+  "I told you before I'm retired"               => "-earning"
+  "I was married once I'm single now"           => "-coupled"
   "we never were married"                       => "-marriage"
   "I wish I were single"                        => "-single"
 }
@@ -334,6 +337,7 @@ const chatter: List<Text> = (
     cues.deaths,
     cues.disownings,
     other_people,
+    "before, once, suppose, would, hope, need, your, was, like",
     "I, I'm, it's, my, a, the, drive, know, and, but, so",
   ]
 )
@@ -396,7 +400,7 @@ test "what's somebody else's, or only wished for, is no hint" {
 test "what somebody else is, or I once was or will be, is no hint" {
   for opening in [
     "John is", "are you", "you're", "my aunt is old and", "I was", "we were", "I hope to be",
-    "I'm nearly", "once I'm",
+    "I'm nearly", "I'm hardly", "formerly", "once I'm",
   ] {
     for state in ["single", "married", "retired", "separated", "a student", "self-employed"] {
       line = "{opening} {state}"

@@ -3,10 +3,13 @@
 // standing and he hasn't taken it as a hint, he rules out the opposite all the same.
 part of mentions
 
+// An "I'm" after one of these plainly states nothing. One after "before" or "once" may.
+const conditions = "if, unless, whether, when im, when i am, am i, do i, have i"
+
 // A denial plainly takes in an "I'm" that comes after one of these.
 const denied_reports = """
   dont think, not think, dont believe, wouldnt say, never said, not saying, doesnt mean,
-  its not that, its not like, if, whether, unless, am i, do i, have i
+  its not that, its not like
   """
 
 // The standings that a line states, or may.
@@ -54,5 +57,5 @@ fn Statement.may_state(self, index: Size, follows_denial: Bool) -> Bool {
 fn Statement.only_supposes(self, at: Size) -> Bool {
   if @words[at] == "were" and @follows(at, "i, we, you, they, never") { return true }
   is_negated = @negation_at is some(negation_at) and negation_at < at
-  @follows(at, if is_negated { denied_reports } else { supposings })
+  @follows(at, conditions) or @follows(at, if is_negated { denied_reports } else { "you think" })
 }
