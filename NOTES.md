@@ -9,6 +9,9 @@
 - What is "single, retired or the like"? Here it's single, separated, child-free, retired, out of
   work and self-employed, which each deny something. "I'm married" or "I have kids" only moves his
   odds, so later answers that contradict it can still lead him to guess the opposite.
+- How sure must he be that my words meant a hint? Here he drops one that his word lists show to be
+  in doubt, and keeps the rest. A figure of speech that's in none of them can still be credited to
+  me.
 - Must every guess be the one that teaches most? Here that holds when he fishes. The openers, the
   revelations and up to four outright deductions are chosen for effect.
 - Who invents the character? Here either the player or the program can.
@@ -29,8 +32,8 @@
 ## Other rules
 - If a line has no clear answer, or contradicts itself, he asks again at the same light. Its hints
   and denials still count.
-- Wording that could be a hint or a denial is taken as a denial. So is a wish, a "used to", or a
-  person who is named in the same line as a death.
+- Wording that could be a hint or a denial is taken as a denial. So is an "I wish", an "I want", a
+  "used to", or a person who is named in the same line as a death.
 - To say "I'm single", "I'm retired" and the like denies the opposite, even if it's taken back.
 - What I say outright that I am or have is a hint even when I go on to deny something else, with or
   without a comma: "I'm single with no kids", "I'm retired with no pension". A denial that comes
@@ -48,6 +51,6 @@
 - The fortune has up to three facts that he gives at least 60%, and one line that everybody gets.
   The account explains it, but doesn't score it.
 - A guess that the passenger walks out on is listed and totaled as unanswered. The end of the input
-  is the same as `quit`.
+  is the same as `quit`. Input that the system can't read ends the program with an error.
 - The same words always get the same ride. Only a dealt character is random, and its card is set
   beside his beliefs after the account.
