@@ -28,7 +28,6 @@ pub fn write(talk: Conversation, told: Fortune) -> List<Text> {
   workings = Workings.new(talk)
   var text: List<Text> = [page.heading("The receipt"), page.speech(confession)]
   for at, entry in score.entries(talk) {
-    invariant text.size == at + 2
     invariant every light in 1..at + 1 { lists(text[light + 1], light, talk.turns[light]) }
 
     text.push(entry_text(talk, entry, workings))

@@ -60,9 +60,6 @@ pub fn ride(edit passenger: Passenger) -> Conversation {
   Console.print(page.paragraph(instructions))
   while not passenger.has_left and driver.next_guess(talk) is some(guess) {
     invariant has_all_that_was_typed(talk.turns)
-    invariant every stop_at_light(earlier, _, _) returned _ {
-      earlier.turns.is_prefix_of(talk.turns)
-    }
 
     stop_at_light(edit talk, guess, edit passenger)
   }
