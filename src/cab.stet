@@ -44,7 +44,8 @@ pub fn ride(edit passenger: Passenger) -> Conversation {
 
   claim never uses Stdout except [Console.print]
 
-  // The record has the turn from each light, and nothing else adds to it.
+  // The record has my greeting and the turn from each light, and nothing else adds to it.
+  claim before Conversation.new(greeting) { is_faithful(greeting) }
   claim never uses Conversation.record except [stop_at_light]
   claim if succeeds {
     every stop_at_light(talk, _, _) returned _ { talk.turns.is_prefix_of(result.turns) }
@@ -53,7 +54,8 @@ pub fn ride(edit passenger: Passenger) -> Conversation {
   Console.print(page.heading("The taxi rank"))
   Console.print(page.paragraph(scene))
   Console.print(page.speech(welcome))
-  var talk = Conversation.new(listening.greeting(passenger.next_line() else ""))
+  greeting = if passenger.next_line() is some(line) { listening.greeting(line) } else { Reply {} }
+  var talk = Conversation.new(greeting)
   if passenger.has_left { return talk }
 
   Console.print(page.speech(boast))
