@@ -357,3 +357,17 @@ test "he takes an everyday answer without asking again" with scenarios {
     expect verdict_on("no idea") == "MAYBE"
   })
 }
+
+// However I answer him after this greeting, the remark is in no guess and no prophecy.
+fn expect_never_to_hear(greeting: Str, remark: Str) {
+  for answer in ["yes", "maybe", "no"] {
+    (ride, _) = ride_and_receipt(greeting, answer)
+    expect (greeting, ride.contains(remark)) == (greeting, false)
+  }
+}
+
+test "a denial counts whichever key I use for an apostrophe" with scenarios {
+  with_cab(() => {
+    expect_never_to_hear(each("I don´t have kids", "I don t have kids"), "a child of your own")
+  })
+}
