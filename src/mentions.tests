@@ -487,3 +487,21 @@ test hinted {
   "my girlfriend dumped me"                  => "coupled heartbroken"
   "my sister has a dog and I have a cat"     => "sister cat"
 }
+
+test "every \"n't\" denies what \"not\" does, however its apostrophe is typed" {
+  for verb in "do does did have has had is are was were could would should must need".words() {
+    for mark in ["'", "’", "‘", "`", "´", "ʼ", "′", "＇", "\"", ";", " ", ""] {
+      line = "{verb}n{mark}t married"
+      expect (line, heard(line)) == (line, heard("{verb} not married"))
+    }
+  }
+}
+
+test "a line means the same with anything that looks like an apostrophe" {
+  for line in "{ways_i_am}; {denials_that_run_on}; I'm a mum; you're single".split(';') {
+    for mark in ["’", "‘", "`", "´", "ʼ", "′", "＇"] {
+      typed = line.replace("'", mark)
+      expect (typed, heard(typed)) == (typed, heard(line))
+    }
+  }
+}
