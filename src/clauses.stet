@@ -9,7 +9,8 @@ pub fn split(line: Str) -> List<Clause> {
   var clauses = List<Clause>()
 
   // Without its apostrophe, "I'll" would be an illness, and "we're" would be in the past.
-  lower = unicode.lower(line).replace("’", "'").replace("i'll", "i will").replace("we're", "we are")
+  lower =
+    with_plain_apostrophes(unicode.lower(line)).replace("i'll", "i will").replace("we're", "we are")
   plain = lower.replace("'", "").replace(" - ", ",")
   pauses = plain.char_list().filter(is_pause)
   for at, piece in unicode.split_where(plain, is_pause) {
@@ -23,6 +24,20 @@ pub fn split(line: Str) -> List<Clause> {
   }
 
   clauses.filter(clause => not clause.words.is_empty())
+}
+
+// Keyboards have several apostrophes. In "don;t" and "don t", any other key stands for one too.
+fn with_plain_apostrophes(lower: Str) -> Text {
+  chars = lower.char_list()
+  var plain = ""
+  for at, c in chars {
+    is_slip = (chars.get(at - 1), chars.get(at + 1)) is ('n', 't')
+      and not unicode.is_letter(c)
+      and not unicode.is_letter(chars.get(at + 2) else ' ')
+    plain.push_char(if is_slip or c is '’' | '‘' | '`' | '´' | 'ʼ' | '′' | '＇' { '\'' } else { c })
+  }
+
+  plain
 }
 
 fn is_pause(c: Char) -> Bool {

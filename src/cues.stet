@@ -117,7 +117,7 @@ pub table Group | needs_negating: Bool | phrases: Str                          |
 pub const negations = """
   no, not, never, none, nor, neither, nobody, nobodys, nothing, without, zero, 0, dont, doesnt,
   didnt, havent, hasnt, hadnt, isnt, arent, wasnt, werent, aint, cant, cannot, couldnt, wont,
-  wouldnt, wish, want, wanted, used to, too young, too old, do i look
+  wouldnt, shouldnt, mustnt, neednt, wish, want, wanted, used to, too young, too old, do i look
   """
 
 // Whoever is named alongside one of these may be gone.
