@@ -371,3 +371,12 @@ test "a denial counts whichever key I use for an apostrophe" with scenarios {
     expect_never_to_hear(each("I don´t have kids", "I don t have kids"), "a child of your own")
   })
 }
+
+test "a denial isn't cut short by a list or a pause" with scenarios {
+  with_cab(() => {
+    expect_never_to_hear("I don't have a car, a dog or kids", "You have a dog")
+    expect_never_to_hear("I don't work or have kids", "a child of your own")
+    expect_never_to_hear("I have never, ever been married", "You're married")
+    expect_never_to_hear("I'm not, sadly, retired", "You're retired")
+  })
+}
