@@ -505,3 +505,55 @@ test "a line means the same with anything that looks like an apostrophe" {
     }
   }
 }
+
+// Every phrase that gives a hint, with the detail that it hints at.
+fn every_cue() -> List<(Text, Detail)> {
+  details.all
+    .flat_map(detail => cues.for_detail(detail).split(',').map(cue => (Text(cue.trim()), detail)))
+    .filter(((cue, _)) => not cue.is_empty())
+}
+
+// Puts each cue in place of the _. One with a speaker of its own, as "I work" has, wouldn't fit.
+fn expect_to_deny_anything(frame: Str) {
+  for (cue, detail) in every_cue() {
+    if clauses.contains(clauses.split(cue)[0].words, speakers) { continue }
+    line = frame.replace("_", cue)
+    expect (line, in_line(line).denials.has(detail)) == (line, true)
+  }
+}
+
+test "a denial covers its whole list, whether or not he knows the other things in it" {
+  expect_to_deny_anything(
+    each(
+      "I don't have a car, _ or a boat",
+      "I haven't got a car, a boat, _",
+      "I never had a house and _",
+      "no car, boat or _",
+      "I'm not rich, famous, or _",
+      "I don't work or have _",
+      "I have no money worries, boat or _",
+    )
+  )
+}
+
+test "a denial that breaks off covers what it goes on to name" {
+  expect_to_deny_anything(
+    each(
+      "I'm not, sadly, _",
+      "I'm not... _",
+      "I don't have, um, _",
+      "I do not (thank god) have _",
+      "I have never, ever been _",
+      "I'm not, and never have been, _",
+    )
+  )
+}
+
+test "a finished denial leaves what comes next alone" {
+  for first in ["no,", "no I don't,", "not really,", "no, sadly,", "I don't have a car."] {
+    for second in ["two kids", "married", "a dog or two", "I have a cat"] {
+      line = "{first} {second}"
+      expect (line, heard(line)) == (line, heard(second))
+    }
+  }
+}
