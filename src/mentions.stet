@@ -1,6 +1,6 @@
 // Finds what a line gives away. Where the wording could be read either way, it's read as a denial:
 // to miss a hint costs the driver little, but he must never assert what was denied.
-part outright, ownership, roles, standings
+part outright, ownership, reach, roles, standings
 
 import ./clauses { longest_match }
 import ./cues { Group }
@@ -27,16 +27,19 @@ data Cue { meaning: Meaning, at: Size, end: Size, subject_at: Size?, is_outright
 // How a statement carries on from the last: about somebody else, or with more of what I am.
 type Sequel = other | aside | description
 
-// The two positions are those of the first negation, and the first mention of another person. A
-// statement is listed if it carries on from an "I'm" or an "I have" in the same sentence.
+// A statement is listed if it carries on from an "I'm" or an "I have" in the same sentence.
 data Statement {
   words: List<Text>,
   cues: List<Cue>,
   is_question: Bool,
   is_listed: Bool,
+  ends_sentence: Bool,
   sequel: Sequel,
-  negation_at: Size?,
-  other_person_at: Size?,
+  negation_at: Size?,  // the first negation
+  other_person_at: Size?,  // the first mention of another person
+  denial: Cue?,  // the first cue that is a negation or starts with one, as "no money" does
+  or_at: Size?,  // the first "or" after that
+  reach: Reach,
 }
 
 pub fn in_line(line: Str) -> Mentions {
@@ -51,6 +54,7 @@ pub fn in_line(line: Str) -> Mentions {
 
   statements = statements_in(line)
   outright = said_outright(statements)
+  reached = reached_from_before(statements)
   var found = Mentions {}, doubted = List<Detail>(), is_list_denied = false
   for at, statement in statements {
     if statement.cues.is_empty() {
@@ -59,7 +63,7 @@ pub fn in_line(line: Str) -> Mentions {
     }
 
     // The denial carries on in "I don't have kids, a dog or a cat", and back in "Kids? Never."
-    is_carried = is_list_denied and not clauses.contains(statement.words, speakers)
+    is_carried = reached[at] or (is_list_denied and not statement.has_own_speaker())
     next = statements[at + 1..].first_where(later => not later.cues.is_empty())
     is_list_denied = found.note(statement, is_carried, next, outright, edit doubted)
   }
@@ -145,7 +149,8 @@ fn Mentions.note(
 fn statements_in(line: Str) -> List<Statement> {
   var statements = List<Statement>(), is_listed = false, is_same_sentence = false
   for clause in clauses.split(line) {
-    for words in clause.words.split_where(word => word == "and") {
+    pieces = clause.words.split_where(word => word == "and")
+    for at, words in pieces {
       var sequel = Sequel.other
       if is_same_sentence and statements.last() is some(last) {
         sequel = if is_address(clause.words) and not is_listed {
@@ -155,7 +160,8 @@ fn statements_in(line: Str) -> List<Statement> {
         }
       }
 
-      statement = Statement.new(words, is_listed, sequel, is_question: clause.pause is '?')
+      pause = if at == pieces.size - 1 { clause.pause } else { none }
+      statement = Statement.new(words, pause, is_listed, sequel, is_question: clause.pause is '?')
       is_listed = statement.ends_afresh()
         or (statement.negation_at is none and (is_listed or clauses.contains(words, am_or_have)))
       statements.push(statement)
@@ -169,19 +175,34 @@ fn statements_in(line: Str) -> List<Statement> {
   statements
 }
 
-fn Statement.new(words: [Text], is_listed: Bool, sequel: Sequel, is_question: Bool) -> Statement {
+fn Statement.new(
+  words: [Text],
+  pause: Char?,
+  is_listed: Bool,
+  sequel: Sequel,
+  is_question: Bool,
+) -> Statement {
   found = cues_in(words)
   negation_at = found.first_where(cue => cue.meaning is :negation)?.at
   named_at = found.first_where(cue => names_someone(words, cue))?.at
   other_person_at = [named_at, clauses.find(words, other_people)].filter_map(at => at).min()
+  denial = found.first_where(cue => {
+    cue.meaning is not :idiom and longest_match(words[cue.at..], cues.negations) > 0
+  })
+
+  from = denial?.at else words.size
   var statement = Statement {
     words: copy words,
     cues: found,
     is_question,
     is_listed,
+    ends_sentence: pause is '.' | '!' | '?' | ';' | ':',
     sequel,
     negation_at,
     other_person_at,
+    denial,
+    or_at: clauses.find(words[from..], "or").map(at => from + at),
+    reach: reach_of(words[from..], pause),
   }
 
   statement.mark_outright()
@@ -220,6 +241,16 @@ fn is_interjection(words: [Text]) -> Bool {
     or (words[0] == "no" and longest_match(words[1..], "my, our, just, only, a, the") > 0)
 }
 
+// Its words, with those of these cues left blank.
+fn Statement.words_outside(self, skipped: [Cue]) -> List<Text> {
+  var words = @words
+  for cue in skipped {
+    for at in cue.at..cue.end { words[at] = "" }
+  }
+
+  words
+}
+
 // Whether the word that's `distance` words before the cue is one of these.
 fn Statement.comes_before(self, cue: Cue, distance: Int, phrases: Str) -> Bool {
   cue.at >= distance and longest_match(@words[cue.at - distance..], phrases) > 0
@@ -230,7 +261,7 @@ fn Statement.comes_before(self, cue: Cue, distance: Int, phrases: Str) -> Bool {
 fn Statement.negates(self, cue: Cue) -> Bool {
   if cue.is_outright { return false }
   if cue.at == 1 and @comes_before(cue, 1, "what") { return true }
-  negation_at = @negation_at else return false
+  negation_at = @negation_at else return @shares_denial(cue)
   if cue.meaning is :detail(detail) and is_concern(detail) { return true }
   if @comes_before(cue, 1, "the") { return negation_at < cue.at }
   if not @comes_before(cue, 1, owners) { return true }

@@ -457,35 +457,38 @@ test "a figure of speech is no hint" {
 fn hinted(line: Str) -> Text { in_line(line).hints.map(hint => name(hint)).join(" ") }
 
 test hinted {
-  "Home, to feed the cat"                    => "cat"
-  "off to see Mum"                           => "mother"
-  "I'm picking up the kids"                  => "parent"
-  "I'm visiting Mum"                         => "mother"
-  "I'm a bit worried about Dad"              => "father"
-  "I'm a nurse with two kids"                => "parent"
-  "I'm just like my mother"                  => "mother"
-  "I have a son of three"                    => "son"
-  "I'm visiting Mum and Dad"                 => "mother father"
-  "I'm meeting my wife and daughter"         => "wife daughter"
-  "I'm late, the kids were slow"             => "parent"
-  "I do have kids"                           => "parent"
-  "my wife and I are retired"                => "wife retired"
-  "my boss is a pain and the kids are worse" => "boss parent"
-  "my eldest son"                            => "son"
-  "I have two teenage daughters"             => "teenagers daughter"
-  "my lazy ginger cat"                       => "cat"
-  "married with kids"                        => "marriage parent"
-  "I have a wife and son"                    => "wife son"
-  "my wife and son"                          => "wife son"
-  "I'd like my wife to hear that"            => "wife"
-  "I'd like the airport"                     => "journey"
-  "how did you know about the dog?"          => "dog"
-  "we just had a baby"                       => "small_children"
-  "I was laid off"                           => "between_jobs"
-  "I'm glad to be single"                    => "single"
-  "I'm seeing someone"                       => "coupled"
-  "my girlfriend dumped me"                  => "coupled heartbroken"
-  "my sister has a dog and I have a cat"     => "sister cat"
+  "Home, to feed the cat"                     => "cat"
+  "off to see Mum"                            => "mother"
+  "I'm picking up the kids"                   => "parent"
+  "I'm visiting Mum"                          => "mother"
+  "I'm a bit worried about Dad"               => "father"
+  "I'm a nurse with two kids"                 => "parent"
+  "I'm just like my mother"                   => "mother"
+  "I have a son of three"                     => "son"
+  "I'm visiting Mum and Dad"                  => "mother father"
+  "I'm meeting my wife and daughter"          => "wife daughter"
+  "I'm late, the kids were slow"              => "parent"
+  "I do have kids"                            => "parent"
+  "my wife and I are retired"                 => "wife retired"
+  "my boss is a pain and the kids are worse"  => "boss parent"
+  "my eldest son"                             => "son"
+  "I have two teenage daughters"              => "teenagers daughter"
+  "my lazy ginger cat"                        => "cat"
+  "married with kids"                         => "marriage parent"
+  "I have a wife and son"                     => "wife son"
+  "my wife and son"                           => "wife son"
+  "I'd like my wife to hear that"             => "wife"
+  "I'd like the airport"                      => "journey"
+  "how did you know about the dog?"           => "dog"
+  "we just had a baby"                        => "small_children"
+  "I was laid off"                            => "between_jobs"
+  "I'm glad to be single"                     => "single"
+  "I'm seeing someone"                        => "coupled"
+  "my girlfriend dumped me"                   => "coupled heartbroken"
+  "my sister has a dog and I have a cat"      => "sister cat"
+  "I don't have a minute, the kids see to it" => "parent"
+  "not sure, money or something"              => "money"
+  "I can't pay the rent or the bills"         => "money"
 }
 
 test "every \"n't\" denies what \"not\" does, however its apostrophe is typed" {
@@ -530,7 +533,7 @@ test "a denial covers its whole list, whether or not he knows the other things i
       "I never had a house and _",
       "no car, boat or _",
       "I'm not rich, famous, or _",
-      "I don't work or have _",
+      "I don't work or have any _",
       "I have no money worries, boat or _",
     )
   )
@@ -542,7 +545,7 @@ test "a denial that breaks off covers what it goes on to name" {
       "I'm not, sadly, _",
       "I'm not... _",
       "I don't have, um, _",
-      "I do not (thank god) have _",
+      "I do not (thank god) have any _",
       "I have never, ever been _",
       "I'm not, and never have been, _",
     )
