@@ -380,3 +380,12 @@ test "a denial isn't cut short by a list or a pause" with scenarios {
     expect_never_to_hear("I'm not, sadly, retired", "You're retired")
   })
 }
+
+test "what I raise and then knock down is denied" with scenarios {
+  with_cab(() => {
+    expect_never_to_hear("Kids? Nope", "a child of your own")
+    expect_never_to_hear("Me married? Never", "You're married")
+    expect_never_to_hear("A wife and kids? No.", "Your wife")
+    expect_never_to_hear("I'm married. Well, not any more.", "You're married")
+  })
+}
