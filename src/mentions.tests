@@ -1,3 +1,4 @@
+import ./answers
 import ./conversation { Conversation, Reply }
 import ./lives { Fact }
 
@@ -558,5 +559,32 @@ test "a finished denial leaves what comes next alone" {
       line = "{first} {second}"
       expect (line, heard(line)) == (line, heard(second))
     }
+  }
+}
+
+test "whatever he'd count as a miss denies the question that it answers" {
+  question = each("_?", "Me with _?", "_ and a boat?", "You think _? Me?")
+  for no in ["Nope", "Nah", "Ha! Wrong.", "Hardly", "Oh, way off", "No I have a van", "Never"] {
+    expect answers.answer_in(no) is :deny
+    expect_to_deny_anything("{question} {no}")
+  }
+}
+
+test "whatever I take straight back is denied" {
+  pause = each(",", ".", " but")
+  for retraction in ["no I'm not", "well, not any more", "actually I don't", "just kidding"] {
+    expect_to_deny_anything("I'm _{pause} {retraction}")
+  }
+}
+
+test "a no that's about something else takes nothing back" {
+  for line in [
+    "Kids? Two. A boat? No.",
+    "Kids? Yes. A boat? Nope.",
+    "How did you know I have kids? No way!",
+    "I have kids, no",
+    "my kids think so, I don't",
+  ] {
+    expect (line, heard(line)) == (line, "+parent")
   }
 }
