@@ -38,7 +38,7 @@ table lone_phrases(answer: Answer) -> Str {
     """
 }
 
-const fillers =
+pub const fillers =
   "well, oh, ah, um, uh, er, erm, hm, hmm, ha, haha, wow, ok, okay, actually, honestly, sorry"
 
 // These only lead up to the answer when one follows, as in "absolutely wrong" and "yeah nah".

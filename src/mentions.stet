@@ -2,6 +2,7 @@
 // to miss a hint costs the driver little, but he must never assert what was denied.
 part outright, ownership, reach, roles, standings
 
+import ./answers
 import ./clauses { longest_match }
 import ./cues { Group }
 import ./details { Detail }
@@ -54,7 +55,7 @@ pub fn in_line(line: Str) -> Mentions {
 
   statements = statements_in(line)
   outright = said_outright(statements)
-  reached = reached_from_before(statements)
+  (from_before, from_after) = (reached_from_before(statements), reached_from_after(statements))
   var found = Mentions {}, doubted = List<Detail>(), is_list_denied = false
   for at, statement in statements {
     if statement.cues.is_empty() {
@@ -63,9 +64,9 @@ pub fn in_line(line: Str) -> Mentions {
     }
 
     // The denial carries on in "I don't have kids, a dog or a cat", and back in "Kids? Never."
-    is_carried = reached[at] or (is_list_denied and not statement.has_own_speaker())
-    next = statements[at + 1..].first_where(later => not later.cues.is_empty())
-    is_list_denied = found.note(statement, is_carried, next, outright, edit doubted)
+    is_carried = from_before[at] or (is_list_denied and not statement.has_own_speaker())
+    next = statements[at + 1..].first_where(later => later.is_question or not later.cues.is_empty())
+    is_list_denied = found.note(statement, is_carried, from_after[at], next, outright, edit doubted)
   }
 
   losses = statements.filter(statement => statement.tells_of_a_loss())
@@ -104,19 +105,23 @@ fn Mentions.settled(self, stated: [Detail]) -> Mentions {
   Mentions { hints: @hints.filter(hint => not denials.has(hint)), denials }
 }
 
-// Returns whether the statement ends in a denial. `next` is the next one that has any cues.
-// `doubted` gains what's named and may be mine, but gives no hint.
+// Returns whether the statement ends in a denial. `next` is the next one that's a question or has
+// any cues. `doubted` gains what's named and may be mine, but gives no hint.
 fn Mentions.note(
   edit self,
   statement: Statement,
   is_carried: Bool,
+  is_knocked_down: Bool,
   next: read Statement?,
   outright: [Detail],
   edit doubted: List<Detail>,
 ) -> Bool {
   var has_negated = false
   for cue in statement.cues {
-    is_negated = is_carried or statement.is_rebuffed(cue, next) or statement.negates(cue)
+    is_negated = is_carried
+      or (is_knocked_down and not statement.takes_for_granted(cue))
+      or statement.is_rebuffed(cue, next)
+      or statement.negates(cue)
     match cue.meaning {
       :negation | :idiom => continue
       :deniable(detail) => if is_negated { @denials.push_unique(detail) }
@@ -150,7 +155,8 @@ fn statements_in(line: Str) -> List<Statement> {
   var statements = List<Statement>(), is_listed = false, is_same_sentence = false
   for clause in clauses.split(line) {
     pieces = clause.words.split_where(word => word == "and")
-    for at, words in pieces {
+    for at, piece in pieces {
+      words: List<Text> = if piece is ["nope" | "nah"] { ["no"] } else { copy piece }
       var sequel = Sequel.other
       if is_same_sentence and statements.last() is some(last) {
         sequel = if is_address(clause.words) and not is_listed {
@@ -272,7 +278,8 @@ fn Statement.negates(self, cue: Cue) -> Bool {
 // "My job? I don't have one" do.
 fn Statement.is_rebuffed(self, cue: Cue, next: read Statement?) -> Bool {
   later = next else return false
-  if cue.at > 1 or not later.cues.all(other => other.meaning is :negation) { return false }
+  if cue.at > 1 or later.cues.is_empty() { return false }
+  if not later.cues.all(other => other.meaning is :negation) { return false }
   if @is_left_standing(cue, later) { return false }
   if @comes_before(cue, 1, owners) { return clauses.contains(later.words, "one, any") }
   cue.at == 0 or @comes_before(cue, 1, "a, an, any, the")

@@ -103,6 +103,7 @@ test heard {
   "I'm 60, retired, I wish"                     => "-retired"
   "I'd say I'm single with no kids"             => "+single -parent"
   "You think I'm single? I'm not single."       => "-single"
+  "kids, nope"                                  => "-parent"
   "kids no pets no"                             => "-parent -dog -cat"
   "Kids are out because I can't"                => "-parent"
   "A job with no pay? No."                      => "-earning"
@@ -573,7 +574,7 @@ test "whatever he'd count as a miss denies the question that it answers" {
 test "whatever I take straight back is denied" {
   pause = each(",", ".", " but")
   for retraction in ["no I'm not", "well, not any more", "actually I don't", "just kidding"] {
-    expect_to_deny_anything("I'm _{pause} {retraction}")
+    expect_to_deny_anything("I am _{pause} {retraction}")
   }
 }
 
@@ -584,6 +585,7 @@ test "a no that's about something else takes nothing back" {
     "How did you know I have kids? No way!",
     "I have kids, no",
     "my kids think so, I don't",
+    "maybe the kids do, I don't",
   ] {
     expect (line, heard(line)) == (line, "+parent")
   }

@@ -67,3 +67,38 @@ fn Statement.shares_denial(self, cue: Cue) -> Bool {
   if @denial?.meaning == cue.meaning or @comes_before(cue, 1, "the, {owners}") { return false }
   @or_at is some(at) and at < cue.at
 }
+
+const retractions = """
+  not, im not, i am not, we are not, i dont, i do not, i havent, not anymore, not any more,
+  no longer, kidding, just kidding, only kidding, joking, just joking, only joking, i lied
+  """
+
+const hesitations = "{answers.fillers}, god, but, wait"
+
+// For each statement, whether what follows knocks it down: "Me, married? Nope", or "I'm married.
+// Well, not any more".
+fn reached_from_after(statements: [Statement]) -> List<Bool> {
+  var reached = List.filled(statements.size, false), is_no = false, is_retracted = false
+  for at, statement in reverse statements {
+    // "How did you know I have kids? No way!" is only surprise.
+    reached[at] =
+      is_retracted or (is_no and statement.is_question and not statement.words.has("how"))
+
+    words = without_leading(statement.words, hesitations)
+    if words.is_empty() or statement.is_question { continue }
+    is_no = answers.answer_in(words.join(" ")) is :deny or is_bare_denial(words)
+    rest = without_leading(words, "no, nope, nah, {hesitations}")
+    if not rest.is_empty() { is_retracted = longest_match(rest, retractions) == rest.size }
+  }
+
+  reached
+}
+
+// "My wife thinks so, I don't" doesn't take back the wife.
+fn Statement.takes_for_granted(self, cue: Cue) -> Bool {
+  @comes_before(cue, 1, owners) or (@comes_before(cue, 1, "the") and not @is_question)
+}
+
+fn without_leading(words: [Text], skipped: Str) -> [Text] {
+  words[(words.find_where(word => longest_match([word], skipped) == 0) else words.size)..]
+}
