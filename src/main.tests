@@ -389,3 +389,12 @@ test "what I raise and then knock down is denied" with scenarios {
     expect_never_to_hear("I'm married. Well, not any more.", "You're married")
   })
 }
+
+test "no money worries isn't a money worry, and far from retired isn't retired" with scenarios {
+  with_cab(() => {
+    expect_never_to_hear("I don't have any money worries", "It's money.")
+    expect_never_to_hear("I'm debt-free", "It's money.")
+    expect_never_to_hear("I'm far from retired", "You're retired")
+    expect_never_to_hear("the kids aren't mine", "a child of your own")
+  })
+}
