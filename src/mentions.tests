@@ -590,3 +590,30 @@ test "a no that's about something else takes nothing back" {
     expect (line, heard(line)) == (line, "+parent")
   }
 }
+
+test "a denial needs no \"not\" of its own" {
+  expect_to_deny_anything(
+    each(
+      "I am far from _",
+      "I am nowhere near _",
+      "I am anything but _",
+      "I am hardly _",
+      "I have yet to be _",
+      "I lied about being _",
+      "I was joking about the _",
+      "you're wrong about the _",
+      "I am _-free",
+      "the _ aren't mine",
+    )
+  )
+}
+
+test "to have no trouble with something is never a hint of that trouble" {
+  denial = each("no", "I have no", "I don't have any", "I haven't any")
+  for trouble in "worries problems troubles trouble issues concerns".words() {
+    for subject in ["money", "debt", "mortgage", "rent"] {
+      line = "{denial} {subject} {trouble}"
+      expect (line, heard(line)) == (line, "-money")
+    }
+  }
+}
