@@ -11,7 +11,10 @@ pub fn split(line: Str) -> List<Clause> {
   // Without its apostrophe, "I'll" would be an illness, and "we're" would be in the past.
   lower =
     with_plain_apostrophes(unicode.lower(line)).replace("i'll", "i will").replace("we're", "we are")
-  plain = lower.replace("'", "").replace(" - ", ",").replace("...", "…")
+  var plain = lower.replace("'", "").replace(" - ", ",").replace("...", "…")
+
+  // This "but" starts no clause.
+  for verb in ["im", "am", "are"] { plain = plain.replace("{verb} anything but ", "{verb} not ") }
   pauses = plain.char_list().filter(is_pause)
   for at, piece in unicode.split_where(plain, is_pause) {
     var words = List<Text>()

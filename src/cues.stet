@@ -120,6 +120,15 @@ pub const negations = """
   wouldnt, shouldnt, mustnt, neednt, wish, want, wanted, used to, too young, too old, do i look
   """
 
+// These deny only the cue that comes straight after them.
+pub const denials_before = """
+  far from, nowhere near, hardly, non, yet to, yet to be, yet to have, yet to get, lied about,
+  lying about, joking about, kidding about, wrong about
+  """
+
+// And these deny the one straight before them.
+pub const denials_after = "free, isnt mine, arent mine, is not mine, are not mine"
+
 // Whoever is named alongside one of these may be gone.
 pub const deaths = """
   died, dead, death, passed away, funeral, widow, widowed, widower, my late, our late, lost my,

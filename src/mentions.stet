@@ -265,6 +265,7 @@ fn Statement.comes_before(self, cue: Cue, distance: Int, phrases: Str) -> Bool {
 // "I don't see my son" and "the kids won't sleep" admit to them. "It's not my son" doesn't, and
 // nor does "the money isn't a problem".
 fn Statement.negates(self, cue: Cue) -> Bool {
+  if @is_reversed(cue) { return true }
   if cue.is_outright { return false }
   if cue.at == 1 and @comes_before(cue, 1, "what") { return true }
   negation_at = @negation_at else return @shares_denial(cue)
@@ -272,6 +273,17 @@ fn Statement.negates(self, cue: Cue) -> Bool {
   if @comes_before(cue, 1, "the") { return negation_at < cue.at }
   if not @comes_before(cue, 1, owners) { return true }
   @comes_before(cue, 2, "not, isnt, arent, wasnt, have, got, had")
+}
+
+// Whether the words beside a cue turn it around: "far from retired", "debt-free".
+fn Statement.is_reversed(self, cue: Cue) -> Bool {
+  start = if @comes_before(cue, 1, "{articles}, being, having") { cue.at - 1 } else { cue.at }
+  if @follows(start, cues.denials_before) { return true }
+
+  // In "no money troubles", the cue's own "no" goes with the troubles.
+  rest = @words[cue.end..]
+  if @denial?.at == cue.at and longest_match(rest, worries) > 0 { return true }
+  longest_match(rest, cues.denials_after) > 0 and not @comes_before(cue, 1, owners)
 }
 
 // Whether the statement raises the cue only for the next one to knock it down, as "A job? No" and

@@ -523,6 +523,7 @@ fn expect_to_deny_anything(frame: Str) {
   for (cue, detail) in every_cue() {
     if clauses.contains(clauses.split(cue)[0].words, speakers) { continue }
     line = frame.replace("_", cue)
+    if line == "I am child-free" { continue }  // That's a cue itself, whose opposite is a child.
     expect (line, in_line(line).denials.has(detail)) == (line, true)
   }
 }
@@ -594,7 +595,7 @@ test "a no that's about something else takes nothing back" {
 test "a denial needs no \"not\" of its own" {
   expect_to_deny_anything(
     each(
-      "I am far from _",
+      "I am far from being _",
       "I am nowhere near _",
       "I am anything but _",
       "I am hardly _",

@@ -48,7 +48,10 @@ const bare_words = """
 const references = "them, they, theyre, one, for me"
 
 // These deny a concern even to somebody who has it: "I have a mortgage that isn't a problem".
-const worries = "problem, problems, worry, worried, worries, issue, bother, concern"
+const worries = """
+  problem, problems, worry, worried, worries, issue, issues, bother, concern, concerns, trouble,
+  troubles
+  """
 
 // Marks the cues that are said to be so, whatever else the statement denies.
 fn Statement.mark_outright(edit self) {
@@ -112,6 +115,7 @@ fn subject_before(words: [Text], start: Size, end: Size) -> Size? {
 }
 
 fn is_modifier(word: Text) -> Bool {
+  if word == "hardly" { return false }
   longest_match([word], modifiers) > 0 or word.ends_with("ly") or word.to_int() is not none
 }
 

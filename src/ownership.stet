@@ -33,7 +33,7 @@ fn Statement.casts_doubt(self, cue: Cue, detail: Detail) -> Bool {
   leading = @words[start..cue.at]
   if is_concern(detail) or clauses.contains(@words[start..cue.end], owners) { return false }
   if @sequel is :aside or @follows(start, not_yet_mine) { return true }
-  if clauses.contains(leading, "nearly, hardly, formerly, previously") { return true }
+  if clauses.contains(leading, "nearly, formerly, previously") { return true }
   if cue.subject_at is some(at) and @follows(at, supposings) { return true }
   if longest_match(@words[cue.at..], descriptions) > 0 {
     return @follows(start, not_me_now) and not @follows(start, "we are, i are")
