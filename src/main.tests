@@ -398,3 +398,14 @@ test "no money worries isn't a money worry, and far from retired isn't retired" 
     expect_never_to_hear("the kids aren't mine", "a child of your own")
   })
 }
+
+test "I can deny a remark before he makes it" with scenarios {
+  with_cab(() => {
+    expect_never_to_hear("I'm not proud of my job", "really proud of")
+    expect_never_to_hear("I have no youngster at home", "a youngster at home")
+    expect_never_to_hear("I have no work", "earning a living")
+    for padding in 0..7 {
+      expect_never_to_hear("I have no talent" + ".".repeat(padding), "a talent")
+    }
+  })
+}
