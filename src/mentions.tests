@@ -1,5 +1,6 @@
 import ./answers
 import ./conversation { Conversation, Reply }
+import ./details { Opener, Probe }
 import ./lives { Fact }
 
 fn name(detail: Detail) -> Str {
@@ -184,6 +185,77 @@ table plain_denial(fact: Fact) -> Str {
 test "every fact can be denied in plain words" {
   for fact in Fact.all {
     expect in_line(plain_denial(fact)).denials.any(denied => denied.covers().has(fact))
+  }
+}
+
+table denial_of_opener(opener: Opener) -> Str {
+  :self_critic   => "I'm not hard on myself"
+  :two_sides     => "I'm never the life of the party"
+  :unused_talent => "I have no talents"
+  :rehearsing    => "I don't go back over conversations"
+  :keepsake      => "I don't have keepsakes"
+  :wary          => "I've never trusted anybody"
+  :other_road    => "I never wonder what might have been"
+}
+
+table denial_of_probe(probe: Probe) -> Str {
+  :earning     => "I don't earn a living"
+  :sized_up    => "nobody is sizing me up"
+  :own_hours   => "I don't set my own hours"
+  :proud       => "I'm not proud of what I do"
+  :job_ads     => "I haven't been looking at job ads"
+  :old_hand    => "I never stuck to one line of work"
+  :coupled     => "I'm not with anyone"
+  :busy_heart  => "I don't think about love"
+  :bruised     => "I've never had my heart broken"
+  :side_of_bed => "I don't share a bed"
+  :lucky       => "nobody is in love with me"
+  :parent      => "I have no offspring"
+  :full_house  => "there's no youngster at home"
+  :letting_go  => "I never raised anybody"
+  :boxes       => "I've had no change of address"
+  :back_home   => "I'm not from far away"
+  :one_face    => "I don't miss anybody"
+  :lying_awake => "I'm not lying awake"
+  :unsaid      => "there's nobody I'd like to talk to"
+  :bad_news    => "I'm not expecting bad news"
+  :beginning   => "I'm not starting anything"
+  :ending      => "nothing has ended"
+  :tired       => "I'm not sleepy"
+  :crossroads  => "I'm not at a crossroads"
+  :eggshells   => "I never have to pick my words"
+  :meter       => "I'm not watching what I spend"
+}
+
+test "so can every opener and every probe" {
+  for opener in Opener.all { expect heard(denial_of_opener(opener)) == "-{opener.name}" }
+  for probe in Probe.all { expect heard(denial_of_probe(probe)) == "-{probe.name}" }
+}
+
+test "a denial counts in another form of the same word" {
+  for (cue, detail) in every_cue().filter(((cue, _)) => not cue.contains(" ")) {
+    expect (cue, in_line("I haven't any {cue}s").denials.has(detail)) == (cue, true)
+  }
+
+  for (form, cue) in [
+    ("babies", "baby"),
+    ("puppies", "puppy"),
+    ("wives", "wife"),
+    ("exes", "ex"),
+    ("little ones", "little one"),
+    ("marry", "married"),
+    ("retire", "retired"),
+    ("break up", "broke up"),
+    ("broken up", "broke up"),
+    ("fall out", "fell out"),
+    ("lose anyone", "lost anyone"),
+    ("lost someone", "lost anyone"),
+    ("musical", "music"),
+    ("grow up around here", "grew up here"),
+    ("travelling", "trip"),
+    ("financial", "money"),
+  ] {
+    expect (form, heard("never {form}")) == (form, heard("never {cue}"))
   }
 }
 
