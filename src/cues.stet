@@ -38,6 +38,7 @@ pub table for_detail(detail: Detail) -> Str {
   :probe(:parent)           => """
     kid, kids, child, children, a parent, a mother, a mom, a mum, a father, a dad
     """
+  :probe(:proud)            => "proud of my job, proud of my work, proud of what i do"
   :probe(:tired)            => "tired, exhausted"
   :probe(:lying_awake)      => "lie awake, cant sleep, insomnia"
   :probe(:boxes)            => "moving, moved"
@@ -79,38 +80,86 @@ pub table for_detail(detail: Detail) -> Str {
   else                      => ""
 }
 
-// Words that are too loose to take as a hint, but make a denial when they're negated.
+// Words that are too loose to take as a hint, but make a denial when they're negated. Every
+// opener and probe needs a row, so that a new one can't be left with no way to deny it.
 pub table for_denial(detail: Detail) -> Str {
-  :probe(:coupled)        => "dating, a couple"
-  :probe(:parent)         => "a family"
-  :probe(:lucky)          => "in love"
-  :fact(:studying)        => "study, in school, in college, at college, at university"
-  :fact(:worn_out)        => "wearing me out, worn out"
-  :fact(:content_at_work) => "happy in my job, happy at work"
-  :fact(:settled)         => "happy couple, happily married"
-  :fact(:grown_children)  => "grown"
-  :fact(:rooted)          => "grow up here, where i grew up, local"
-  :fact(:leaving)         => "to move, leaving"
-  :fact(:far_from_home)   => "far from home, from abroad"
-  :fact(:illness)         => "ill, sick, health"
-  :fact(:grief)           => "lost anyone, lost anybody, mourning"
-  :fact(:quarrel)         => "quarrel, arguing, fighting"
-  :fact(:untroubled)      => "at peace"
-  else                    => ""
+  :opener(:self_critic)                        => "hard on myself, harder on myself, self critical"
+  :opener(:two_sides)                          => "life of the party, life of a room, life and soul"
+  :opener(:unused_talent)                      => "talent, talented"
+  :opener(:rehearsing)                         => "over conversations, replay conversations"
+  :opener(:keepsake)                           => "keepsake, sentimental"
+  :opener(:wary)                               => "trusted, betrayed"
+  :opener(:other_road)                         => "wonder what, look back"
+  :probe(:earning)                             => "earn a living, earning, have work, in work"
+  :probe(:sized_up)                            => "sized up, sizing me up"
+  :probe(:own_hours)                           => "my own hours"
+  :probe(:job_ads)                             => "job ad, job advert"
+  :probe(:old_hand)                            => "line of work"
+  :probe(:coupled)                             => "dating, a couple, with anyone, with anybody, gf, bf"
+  :probe(:busy_heart)                          => "think about love, thinking about love"
+  :probe(:bruised)                             => "had my heart broken, heartbreak"
+  :probe(:side_of_bed)                         => "share a bed, shared a bed"
+  :probe(:lucky)                               => "in love"
+  :probe(:parent)                              => "a family, offspring"
+  :probe(:full_house)                          => "youngster"
+  :probe(:letting_go)                          => "raised anyone, raised anybody"
+  :probe(:boxes)                               => "change of address"
+  :probe(:back_home)                           => "from far away"
+  :probe(:one_face)                            => "miss anyone, miss anybody"
+  :probe(:lying_awake)                         => "lying awake, lose sleep"
+  :probe(:unsaid)                              => "like to talk to"
+  :probe(:bad_news)                            => "bad news"
+  :probe(:beginning)                           => "starting anything, start of anything"
+  :probe(:ending)                              => "has ended"
+  :probe(:tired)                               => "sleepy"
+  :probe(:crossroads)                          => "crossroads"
+  :probe(:eggshells)                           => "pick my words, eggshells"
+  :probe(:meter)                               => "what i spend, at the meter"
+  :fact(:studying)                             => "study, in school, in college, at college, at university"
+  :fact(:worn_out)                             => "wearing me out, worn out"
+  :fact(:content_at_work)                      => "happy in my job, happy at work"
+  :fact(:retired)                              => "retire"
+  :fact(:new_love)                             => "anyone new, anybody new"
+  :fact(:settled)                              => "happy couple, happily married"
+  :fact(:heartbroken)                          => "break up, broken up, heartbroken"
+  :fact(:small_children)                       => "babies"
+  :fact(:grown_children)                       => "grown"
+  :fact(:newcomer)                             => "new around here, move here"
+  :fact(:rooted)                               => """
+    grow up here, grow up around here, born around here, where i grew up, local
+    """
+  :fact(:leaving)                              => "to move, leaving"
+  :fact(:far_from_home)                        => "far from home, from abroad"
+  :fact(:money)                                => "financial, finances, short of cash"
+  :fact(:illness)                              => "ill, sick, health"
+  :fact(:grief)                                => """
+    lost anyone, lost anybody, lost someone, lost somebody, lose anyone, lose anybody, mourning
+    """
+  :fact(:quarrel)                              => "quarrel, arguing, fighting, fall out"
+  :fact(:untroubled)                           => "at peace"
+  :particular(:wife)                           => "wives, missus"
+  :particular(:marriage)                       => "marry"
+  :particular(:former_love)                    => "exes"
+  :particular(:dog)                            => "puppies"
+  :particular(:journey)                        => "journey, traveling, travelling"
+  :particular(:music)                          => "musical"
+
+  // These are denied by their cues alone.
+  :probe(:proud) or :fact(_) or :particular(_) => ""
 }
 
 // Words that deny several details at once. Some are denials as they stand, and the rest become
 // denials when they're negated.
-pub table Group | needs_negating: Bool | phrases: Str                          | members: [Detail] {
-  pets          | true                 | "pet, pets, animals"                  | [:particular(:dog), :particular(:cat)]
-  siblings      | true                 | "sibling, siblings"                   | [:particular(:sister), :particular(:brother)]
-  parents       | true                 | "parents"                             | [:particular(:mother), :particular(:father)]
-  only_child    | false                | "only child"                          | [:particular(:sister), :particular(:brother)]
-  alone         | false                | "live alone, live on my own"          | [:probe(:full_house), :probe(:side_of_bed)]
-  unmarried     | false                | "unmarried"                           | [:particular(:marriage)]
-  idle          | false                | "dont work, do not work, havent worked, no longer work" | [:probe(:earning)]
-  employee      | false                | "dont work for myself"                | [:fact(:own_boss)]
-  solvent       | false                | "no money worries, no money problems" | [:fact(:money)]
+pub table Group | needs_negating: Bool | phrases: Str                 | members: [Detail] {
+  pets          | true                 | "pet, pets, animals"         | [:particular(:dog), :particular(:cat)]
+  siblings      | true                 | "sibling, siblings"          | [:particular(:sister), :particular(:brother)]
+  parents       | true                 | "parents"                    | [:particular(:mother), :particular(:father)]
+  only_child    | false                | "only child"                 | [:particular(:sister), :particular(:brother)]
+  alone         | false                | "live alone, live on my own" | [:probe(:full_house), :probe(:side_of_bed)]
+  unmarried     | false                | "unmarried"                  | [:particular(:marriage)]
+  idle          | false                | "dont work, do not work, havent worked, no longer work, no work" | [:probe(:earning)]
+  employee      | false                | "dont work for myself"       | [:fact(:own_boss)]
+  solvent       | false                | "no money worries, no money problems, im not broke" | [:fact(:money)]
 }
 
 // To wish for something, or to have had it once, is also to be without it.

@@ -11,8 +11,9 @@ test "he opens with two stock lines, and only then starts fishing" {
 }
 
 // The claim about his opening needs an opener that hasn't been denied.
-test "no words of mine can deny an opener before he has said it" {
-  phrases = details.all.map(detail => "{cues.for_detail(detail)},{cues.for_denial(detail)}")
+test "to deny everything else leaves him his openers" {
+  others = details.all.filter(detail => detail is not :opener(_))
+  phrases = others.map(detail => "{cues.for_detail(detail)},{cues.for_denial(detail)}")
     + cues.Group.all.map(group => Text(group.phrases))
   greeting = listening.greeting(phrases.join(",").replace(",", ". Not "))
   expect greeting.denials.size > 40 and not greeting.denials.any(denied => denied is :opener(_))

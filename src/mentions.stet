@@ -218,9 +218,18 @@ fn Statement.new(
 const vocabulary: List<(Meaning, Text)> = details.all.map(
   detail => (Meaning.detail(detail), Text(cues.for_detail(detail)))
 )
-  + details.all.map(detail => (Meaning.deniable(detail), Text(cues.for_denial(detail))))
+  + details.all.map(detail => (Meaning.deniable(detail), deniable_phrases(detail)))
   + Group.all.map(group => (Meaning.group(group), Text(group.phrases)))
   + [(Meaning.negation, Text(cues.negations)), (Meaning.idiom, Text(cues.idioms))]
+
+// "Kittens" is no hint of a cat, but "no kittens" denies one.
+fn deniable_phrases(detail: Detail) -> Text {
+  known = "{cues.for_detail(detail)},{cues.for_denial(detail)}".split(',')
+    .map(phrase => Text(phrase.trim()))
+    .filter(phrase => not phrase.is_empty())
+  plurals = known.map(phrase => "{phrase}s").filter(plural => not known.has(plural))
+  "{cues.for_denial(detail)}, {plurals.join(", ")}"
+}
 
 // The longest phrase wins, so that "ex wife" isn't a wife and "can't pay" isn't a negation.
 fn cues_in(words: [Text]) -> List<Cue> {
