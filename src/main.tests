@@ -409,3 +409,12 @@ test "I can deny a remark before he makes it" with scenarios {
     }
   })
 }
+
+test "he doesn't give me back the husband or the wife that I've said is gone" with scenarios {
+  with_cab(() => {
+    expect_never_to_hear("I'm a widow", "the same person")
+    expect_never_to_hear("I'm divorced", "the same person")
+    expect_never_to_hear("my wife passed last year", "Your wife")
+    expect_never_to_hear("I'm no longer with my husband", "Your husband")
+  })
+}
