@@ -690,3 +690,44 @@ test "to have no trouble with something is never a hint of that trouble" {
     }
   }
 }
+
+fn rules_out(line: Str, detail: Detail) -> Bool {
+  found = in_line(line)
+  Conversation.new(Reply { hints: found.hints, denials: found.denials }).has_denied(detail)
+}
+
+test "every way to say that a marriage is over rules out what \"I'm separated\" does" {
+  for line in [
+    "I'm divorced",
+    "no, divorced",
+    "we got divorced",
+    "I'm a widow",
+    "I'm a widower",
+    "I was widowed in May",
+    "my husband and I are divorced",
+    "I don't drive I'm divorced",
+    "I'm no longer with my wife",
+    "I'm not with my husband any more",
+  ] {
+    for detail in details.all.filter(detail => rules_out("I'm separated", detail)) {
+      expect (line, rules_out(line, detail)) == (line, true)
+    }
+  }
+
+  for line in ["my sister is divorced", "I'm not divorced", "I'm not with my wife tonight"] {
+    expect (line, rules_out(line, :particular(:marriage))) == (line, false)
+  }
+}
+
+test "whoever I say has died is denied, however gently I put it" {
+  for who in ["wife", "husband", "mum", "dad", "son", "sister", "dog", "cat"] {
+    for how in [
+      "passed", "passed on", "has passed", "passed last year", "was killed", "is deceased",
+    ] {
+      line = "my {who} {how}"
+      expect (line, in_line(line).denials) == (line, in_line("my {who} died").denials)
+    }
+
+    expect in_line("my {who} passed the test").denials.is_empty()
+  }
+}
