@@ -181,8 +181,14 @@ pub const denials_after = "free, isnt mine, arent mine, is not mine, are not min
 // Whoever is named alongside one of these may be gone.
 pub const deaths = """
   died, dead, death, passed away, funeral, widow, widowed, widower, my late, our late, lost my,
-  lost our, no longer with us
+  lost our, no longer with us, passed, was killed, deceased
   """
+
+// Nobody has died in these.
+pub const mock_deaths = "passed the, passed my, passed his, passed her, passed it"
+
+// Each of these is a cue, and also says that a marriage is over.
+pub const ended_marriages = "divorced, widow, widowed, widower"
 
 pub const no_deaths = """
   nobody died, nobody has died, nobodys died, no one died, no one has died, not dead, not widowed,

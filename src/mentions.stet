@@ -76,6 +76,10 @@ pub fn in_line(line: Str) -> Mentions {
     }
   }
 
+  if statements.any(statement => statement.cues.any(cue => statement.ends_a_marriage(cue))) {
+    found.denials.push_unique(:probe(:side_of_bed))
+  }
+
   found.settled(found.hints.filter(hint => outright.has(hint)) + standings_in(statements))
 }
 
@@ -307,7 +311,18 @@ fn Statement.is_rebuffed(self, cue: Cue, next: read Statement?) -> Bool {
 }
 
 fn Statement.tells_of_a_loss(self) -> Bool {
-  clauses.contains(@words, cues.deaths) or clauses.contains(@words, cues.disownings)
+  @tells_of_a_death() or clauses.contains(@words, cues.disownings)
+}
+
+fn Statement.tells_of_a_death(self) -> Bool {
+  var at: Size = 0
+  while at < @words.size {
+    mock = longest_match(@words[at..], cues.mock_deaths)
+    if mock == 0 and longest_match(@words[at..], cues.deaths) > 0 { return true }
+    at += max(mock, 1)
+  }
+
+  false
 }
 
 // There's nobody else in "married with kids" for the kids to belong to.

@@ -145,7 +145,9 @@ test heard {
 test "every cue is a hint by itself, and a denial after a negation" {
   for detail in details.all {
     for phrase in cues.for_detail(detail).split(',').filter(phrase => not phrase.is_empty()) {
-      expect in_line(phrase) == Mentions { hints: [detail] }
+      is_over = phrase.trim() is "divorced" | "widow" | "widowed" | "widower"
+      denials: List<Detail> = if is_over { [:probe(:side_of_bed)] } else { [] }
+      expect in_line(phrase) == Mentions { hints: [detail], denials }
       for negated in ["not {phrase}", "I haven't got any {phrase}", "{phrase}? No."] {
         expect in_line(negated).denials.has(detail)
       }
