@@ -418,3 +418,18 @@ test "he doesn't give me back the husband or the wife that I've said is gone" wi
     expect_never_to_hear("I'm no longer with my husband", "Your husband")
   })
 }
+
+test "he doesn't insist on a guess that my reply has just denied" with scenarios {
+  with_cab(() => {
+    for answer in ["Not exactly", "yes"] {
+      (plain, denying) = (reaction_to(answer), reaction_to("{answer}, I don't have kids"))
+      expect plain != denying
+    }
+  })
+}
+
+// What he says to this reply, when he has just guessed that I have a son.
+fn reaction_to(reply: Str) -> Text {
+  (_, some(rest)) = play("my son\nn\nn\n{reply}\n").cut_text("Your son. ") else panic("no son")
+  rest.cut_text("-- Light").0
+}
