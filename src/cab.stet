@@ -90,6 +90,13 @@ fn stop_at_light(edit talk: Conversation, guess: Guess, edit passenger: Passenge
     last await_reply returned given and given.answer == answer
   }
 
+  // If my reply leaves the guess denied, he can only back away from it.
+  claim if succeeds and was_denied(talk.turns, guess.detail) {
+    every patter.reaction returned said {
+      said == script.for_detail(guess.detail).recovery or said == patter.letting_it_drop
+    }
+  }
+
   light = talk.turns.size
   Console.print(light_heading(light))
   Console.print(page.speech(script.for_detail(guess.detail).line))

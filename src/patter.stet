@@ -28,6 +28,8 @@ const after_a_doubt: List<Text> = [
   "No hurry. Some of these land after you've paid.",
 ]
 
+pub const letting_it_drop = "Fair enough. I'll say no more about that one."
+
 pub fn street(light: Int) -> Str { streets[light - 1] }
 
 // `earlier` is how often the passenger has given this answer before, so that he varies his reply.
