@@ -50,7 +50,7 @@ fn entry_text(talk: Conversation, entry: Entry, workings: Workings) -> Text {
   words = printf.replace_control_chars(talk.turns[entry.light].reply.words)
   var how: List<Text> = [workings.of_guess(entry.guess, entry.light)]
   if entry.verdict is :miss { how.push(said.dodge.confession) }
-  if entry.verdict is :maybe { how.push("I talked as if you'd said yes.") }
+  if entry.verdict is :maybe { how.push("I was careful not to call it a miss.") }
   if workings.of_reply(entry.light) is some(learned) { how.push(learned) }
 
   var text = "\nLight {entry.light}: {entry.verdict.label}\n{page.hanging("  Me:  ", said.line)}\n"

@@ -86,7 +86,7 @@ fn stop_at_light(edit talk: Conversation, guess: Guess, edit passenger: Passenge
   }
 
   claim before Console.print(text) { is_said_at((old talk.turns).size, guess, text) }
-  claim before patter.reaction(_, answer, _) {
+  claim before patter.reaction(_, answer, _, _) {
     last await_reply returned given and given.answer == answer
   }
 
@@ -101,12 +101,13 @@ fn stop_at_light(edit talk: Conversation, guess: Guess, edit passenger: Passenge
   Console.print(light_heading(light))
   Console.print(page.speech(script.for_detail(guess.detail).line))
   reply = await_reply(guess, edit passenger)
-  if reply.answer is some(answer) {
-    earlier = talk.turns.count(turn => turn.reply.answer == answer)
-    Console.print(page.speech(patter.reaction(guess, answer, earlier)))
-  }
-
+  heard = reply.answer
+  earlier = talk.turns.count(turn => turn.reply.answer == heard)
   talk.record(guess, reply)
+  if heard is some(answer) {
+    is_denied = talk.has_denied(guess.detail)
+    Console.print(page.speech(patter.reaction(guess, answer, is_denied, earlier)))
+  }
 }
 
 fn light_heading(light: Size) -> Text {
@@ -180,7 +181,7 @@ spec fn is_said_at(light: Size, guess: Guess, text: Str) -> Bool {
   text == light_heading(light)
     or text == page.speech(script.for_detail(guess.detail).line)
     or text == page.speech(asking_again)
-    or any patter.reaction(about, _, _) returned said {
+    or any patter.reaction(about, _, _, _) returned said {
       about == guess and text == page.speech(said)
     }
 }

@@ -33,12 +33,16 @@ pub const letting_it_drop = "Fair enough. I'll say no more about that one."
 pub fn street(light: Int) -> Str { streets[light - 1] }
 
 // `earlier` is how often the passenger has given this answer before, so that he varies his reply.
-pub fn reaction(guess: Guess, answer: Answer, earlier: Size) -> Text {
+// Even a yes or a maybe can come with a denial of the guess: "not exactly, I have no kids".
+pub fn reaction(guess: Guess, answer: Answer, is_denied: Bool, earlier: Size) -> Text {
   // He never crows over a miss, or passes it off with another guess's excuse.
   claim if answer is :deny { result == script.for_detail(guess.detail).recovery }
-  claim if answer is not :deny { after_a_hit.has(result) or after_a_doubt.has(result) }
+  claim if answer is not :deny and is_denied { result == letting_it_drop }
+  claim if answer is :agree and not is_denied { after_a_hit.has(result) }
+  claim if answer is :doubt and not is_denied { after_a_doubt.has(result) }
 
   match answer {
+    :agree | :doubt if is_denied => letting_it_drop
     :agree => after_a_hit[earlier % after_a_hit.size]
     :doubt => after_a_doubt[earlier % after_a_doubt.size]
     :deny => script.for_detail(guess.detail).recovery
