@@ -433,3 +433,16 @@ fn reaction_to(reply: Str) -> Text {
   (_, some(rest)) = play("my son\nn\nn\n{reply}\n").cut_text("Your son. ") else panic("no son")
   rest.cut_text("-- Light").0
 }
+
+test "a plain hint comes back, and isn't taken for a denial" with scenarios {
+  with_cab(() => {
+    for (greeting, remark) in [
+      ("Home, I can't wait to see the kids", "a child of your own"),
+      ("I'm dead tired, the baby was up all night", "a little one at home"),
+      ("I lost my job and my wife is worried", "Your wife"),
+      ("I'm happily married", "you'd pick them again"),
+    ] {
+      expect is_credited(ride_and_receipt(greeting, "maybe").1, remark, greeting)
+    }
+  })
+}
