@@ -733,3 +733,23 @@ test "whoever I say has died is denied, however gently I put it" {
     expect in_line("my {who} passed the test").denials.is_empty()
   }
 }
+
+test "no idiom, and no cue but a bereavement, buries the person that I name next" {
+  harmless = every_cue().filter(((_, detail)) => detail is not :fact(:grief)).map(((cue, _)) => cue)
+  for phrase in "{harmless.join(",")}, {cues.idioms}, dead right, dead tired, I lost my keys".split(
+    ','
+  ) {
+    line = "{phrase}. Ask my wife."
+    expect (line, in_line(line).hints.has(:particular(:wife))) == (line, true)
+  }
+}
+
+test "to be keen to see somebody is to have them" {
+  for keen in ["I can't wait to", "I want to", "I just want to"] {
+    for plan in ["see the kids", "get home to the dog", "see the grandchildren"] {
+      expect heard("{keen} {plan}") == heard("I'm going to {plan}")
+    }
+
+    expect heard("{keen} have kids") == "-parent"
+  }
+}
