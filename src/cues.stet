@@ -56,7 +56,7 @@ pub table for_detail(detail: Detail) -> Str {
   :fact(:retired)           => "retired, pension, pensioner"
   :fact(:single)            => "single"
   :fact(:new_love)          => "a date, new girlfriend, new boyfriend, new partner, met someone"
-  :fact(:settled)           => "anniversary"
+  :fact(:settled)           => "anniversary, happily married"
   :fact(:strained)          => "rough patch, on the rocks"
   :fact(:heartbroken)       => "breakup, broke up, split up, dumped, left me, divorce, separated"
   :fact(:childless)         => "childless, child free, childfree"
@@ -120,7 +120,7 @@ pub table for_denial(detail: Detail) -> Str {
   :fact(:content_at_work)                      => "happy in my job, happy at work"
   :fact(:retired)                              => "retire"
   :fact(:new_love)                             => "anyone new, anybody new"
-  :fact(:settled)                              => "happy couple, happily married"
+  :fact(:settled)                              => "happy couple"
   :fact(:heartbroken)                          => "break up, broken up, heartbroken"
   :fact(:small_children)                       => "babies"
   :fact(:grown_children)                       => "grown"
@@ -185,7 +185,10 @@ pub const deaths = """
   """
 
 // Nobody has died in these.
-pub const mock_deaths = "passed the, passed my, passed his, passed her, passed it"
+pub const mock_deaths = """
+  {idioms}, passed the, passed my, passed his, passed her, passed it, lost my job, lost my keys,
+  lost my phone, lost my way, dead right, dead wrong, dead tired, dead end
+  """
 
 // Each of these is a cue, and also says that a marriage is over.
 pub const ended_marriages = "divorced, widow, widowed, widower"
@@ -216,5 +219,5 @@ pub const idioms = """
   father christmas, business partner, dog person, cat person, dog lover, cat lover, dog walker,
   dog tired, single ticket, single malt, post office, pension plan, pension fund, phone died,
   battery died, car died, rubber band, flight of stairs, far from here, home from here,
-  left me cold, you decide
+  left me cold, you decide, want to see, want to get home, cant wait to see, cant wait to get home
   """

@@ -15,7 +15,7 @@ const not_yet_mine = """
 // These describe whoever is the subject, who needn't be me: "John is single", "it's working".
 const descriptions = """
   single, married, divorced, separated, retired, unemployed, childless, employed, self employed,
-  student, studying, working, moving, tired, exhausted
+  student, studying, working, moving, tired, exhausted, happily married
   """
 
 // After one of these, a description isn't of me as I am now.
