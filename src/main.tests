@@ -446,3 +446,17 @@ test "a plain hint comes back, and isn't taken for a denial" with scenarios {
     }
   })
 }
+
+test "he doesn't say that I told him what I said of somebody or something else" with scenarios {
+  with_cab(() => {
+    for greeting in [
+      "my mate has a dog",
+      "Sarah's single",
+      "my tooth fell out",
+      "It's raining cats and dogs",
+    ] {
+      (_, receipt) = ride_and_receipt(greeting, "maybe")
+      expect (greeting, receipt.contains("You told me yourself")) == (greeting, false)
+    }
+  })
+}
