@@ -524,6 +524,11 @@ test "a figure of speech is no hint" {
     "a single ticket",
     "it's far from here",
     "how's your wife",
+    "good job",
+    "I pay into a pension",
+    "it's two miles from here",
+    "it's raining cats and dogs",
+    "my former boss",
   ] {
     expect (line, heard(line)) == (line, "")
   }
@@ -753,3 +758,21 @@ test "to be keen to see somebody is to have them" {
     expect heard("{keen} have kids") == "-parent"
   }
 }
+
+test "what's said of somebody that he has no word for is no hint" (who: Stranger) {
+  for thing in ["a dog", "two kids", "a new job", "a girlfriend"] {
+    for line in ["{who.name} has {thing}", "my {who.name}'s got {thing}"] {
+      expect "{line}: {hinted(line)}" == "{line}: "
+    }
+  }
+
+  for state in ["single", "retired", "married", "moved", "fell out", "got laid off", "broke up"] {
+    for line in ["{who.name}'s {state}", "my {who.name} {state}", "the {who.name} {state}"] {
+      expect "{line}: {hinted(line)}" == "{line}: "
+    }
+
+    expect (state, in_line("yes we {state}").hints.size) == (state, 1)
+  }
+}
+
+type Stranger = mate | sarah | landlord | team | tooth
