@@ -219,5 +219,6 @@ pub const idioms = """
   father christmas, business partner, dog person, cat person, dog lover, cat lover, dog walker,
   dog tired, single ticket, single malt, post office, pension plan, pension fund, phone died,
   battery died, car died, rubber band, flight of stairs, far from here, home from here,
-  left me cold, you decide, want to see, want to get home, cant wait to see, cant wait to get home
+  left me cold, you decide, want to see, want to get home, cant wait to see, cant wait to get home,
+  into a pension, miles from here, minutes from here, away from here
   """

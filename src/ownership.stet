@@ -18,6 +18,9 @@ const descriptions = """
   student, studying, working, moving, tired, exhausted, happily married
   """
 
+// So do these happen to whoever is the subject: "my tooth fell out".
+const events = "fell out, fallen out, laid off, moved, broke up, split up"
+
 // After one of these, a description isn't of me as I am now.
 const not_me_now = "is, its, thats, are, was, we were, get, keep"
 
@@ -31,8 +34,11 @@ const longest_description = 6
 fn Statement.casts_doubt(self, cue: Cue, detail: Detail) -> Bool {
   start = @phrase_start(cue)
   leading = @words[start..cue.at]
+  if @has_other_subject(cue) or @comes_before(cue, 1, "former, previous") { return true }
   if is_concern(detail) or clauses.contains(@words[start..cue.end], owners) { return false }
   if @sequel is :aside or @follows(start, not_yet_mine) { return true }
+  if @follows(start, "has") or (leading is ["got", ..] and @follows_an_is(start)) { return true }
+  if @words is ["good" | "great" | "nice", "job"] { return true }
   if clauses.contains(leading, "nearly, formerly, previously") { return true }
   if cue.subject_at is some(at) and @follows(at, supposings) { return true }
   if longest_match(@words[cue.at..], descriptions) > 0 {
@@ -47,6 +53,21 @@ fn Statement.casts_doubt(self, cue: Cue, detail: Detail) -> Bool {
   // Nobody has the dogs in "I love dogs", or the boss in "thanks boss".
   is_bare = leading.is_empty() and longest_match(@words[cue.at..], "{articles}, {names}") == 0
   is_bare and start > 0 and cue.subject_at is none and not @follows(start, "with, have, but")
+}
+
+// Whether it's said of somebody that he has no word for: "Sarah's single", "my mate got laid off".
+fn Statement.has_other_subject(self, cue: Cue) -> Bool {
+  if cue.subject_at is not none { return false }
+  if longest_match(@words[cue.at..], "{descriptions}, {events}") == 0 { return false }
+  at = if @comes_before(cue, 1, "got") { cue.at - 1 } else { cue.at }
+  @follows_an_is(at) or (at > 0 and @follows(at - 1, "{owners}, the"))
+}
+
+// With its apostrophe gone, all that's left of the "is" or "has" in "Sarah's" is an s.
+fn Statement.follows_an_is(self, at: Size) -> Bool {
+  @words.get(at - 1) is some(word)
+    and word.ends_with("s")
+    and word is not "yes" | "was" | "always" | "perhaps" | "sometimes" | "years"
 }
 
 // Where the cue starts, with its modifiers: at the "a" of "I'd like a big dog".
@@ -66,6 +87,7 @@ fn Statement.phrase_start(self, cue: Cue) -> Size {
 
 // "My sister has a dog and a cat" ends in an aside, and "I'm 40 and a manager" in a description.
 fn Statement.leads_to(self, next: [Text]) -> Sequel {
+  if @words is [.., "raining", "cats"] { return :aside }
   if clauses.contains(next, "{speakers}, {verbs}") { return :other }
   rest = @words[(@other_person_at else @words.size)..]
   if clauses.contains(rest, "is, has, got, hes, shes") and not clauses.contains(rest, subjects) {
