@@ -31,6 +31,9 @@ pub fn ride(edit passenger: Passenger) -> Conversation {
   claim before driver.next_guess(talk) { has_all_that_was_typed(talk.turns) }
   claim if succeeds { has_all_that_was_typed(result.turns) }
 
+  // The ride goes on until I leave or he has no guess left.
+  claim if succeeds { passenger.has_left or last driver.next_guess returned none }
+
   // He stops at a light only with the guess that he chose. All else that's printed is fixed.
   claim before stop_at_light(talk, guess, _) {
     last driver.next_guess(known) returned chosen and known == talk and chosen == guess
@@ -117,6 +120,9 @@ fn light_heading(light: Size) -> Text {
 // Asks until there's a clear answer, or the passenger leaves.
 fn await_reply(guess: Guess, edit passenger: Passenger) -> Reply {
   claim if succeeds { is_faithful(result) }
+
+  // A guess only goes unanswered if I leave.
+  claim if succeeds and result.answer is none { passenger.has_left }
 
   var reply = Reply {}
   while passenger.next_line() is some(line) {

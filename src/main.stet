@@ -19,6 +19,7 @@ fn main() -> u8 {
     after cab.ride(_) returned _ { curb.finish returned _ }
   }
 
+  claim if succeeds { cli.read called }
   claim if succeeds and cli.read returned _ { cab.ride.calls.size == 1 }
 
   // Nothing else speaks for him.

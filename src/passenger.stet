@@ -9,6 +9,8 @@ pub fn Passenger.new() -> Passenger { Passenger { input: io.stdin() } }
 
 // Returns none once the player has asked to get out, or the input has ended.
 pub fn Passenger.next_line(edit self) -> Text? {
+  claim if succeeds { (result is none) == @has_left }
+
   if @has_left { return none }
   if @input.read_line() is some(bytes) {
     line: Text = bytes.utf8_lossy().trim()
