@@ -776,3 +776,18 @@ test "what's said of somebody that he has no word for is no hint" (who: Stranger
 }
 
 type Stranger = mate | sarah | landlord | team | tooth
+
+test "what only looks like a retraction, a list or a loss denies nothing" {
+  for line in [
+    "I'm retired, no kidding",
+    "I live far from the kids",
+    "the kids free me up",
+    "I don't have a car, going to work",
+    "we passed a park, my wife loves it",
+    "Sarah's divorced",
+  ] {
+    expect (line, in_line(line).denials.size) == (line, 0)
+  }
+
+  expect not rules_out("I'm not divorced, separated or widowed", :particular(:marriage))
+}
