@@ -176,7 +176,7 @@ pub const denials_before = """
   """
 
 // And these deny the one straight before them.
-pub const denials_after = "free, isnt mine, arent mine, is not mine, are not mine"
+pub const denials_after = "isnt mine, arent mine, is not mine, are not mine"
 
 // Whoever is named alongside one of these may be gone.
 pub const deaths = """
@@ -187,7 +187,8 @@ pub const deaths = """
 // Nobody has died in these.
 pub const mock_deaths = """
   {idioms}, passed the, passed my, passed his, passed her, passed it, lost my job, lost my keys,
-  lost my phone, lost my way, dead right, dead wrong, dead tired, dead end
+  lost my phone, lost my way, dead right, dead wrong, dead tired, dead end, i passed, we passed,
+  time has passed
   """
 
 // Each of these is a cue, and also says that a marriage is over.

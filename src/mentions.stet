@@ -76,8 +76,10 @@ pub fn in_line(line: Str) -> Mentions {
     }
   }
 
-  if statements.any(statement => statement.cues.any(cue => statement.ends_a_marriage(cue))) {
-    found.denials.push_unique(:probe(:side_of_bed))
+  for statement in statements {
+    if statement.cues.any(cue => statement.ends_a_marriage(cue, found.denials)) {
+      found.denials.push_unique(:probe(:side_of_bed))
+    }
   }
 
   found.settled(found.hints.filter(hint => outright.has(hint)) + standings_in(statements))
@@ -290,12 +292,14 @@ fn Statement.negates(self, cue: Cue) -> Bool {
 
 // Whether the words beside a cue turn it around: "far from retired", "debt-free".
 fn Statement.is_reversed(self, cue: Cue) -> Bool {
-  start = if @comes_before(cue, 1, "{articles}, being, having") { cue.at - 1 } else { cue.at }
+  has_link = @follows(cue.at, "a, an, being, having, about the")
+  start = if has_link { cue.at - 1 } else { cue.at }
   if @follows(start, cues.denials_before) { return true }
 
   // In "no money troubles", the cue's own "no" goes with the troubles.
   rest = @words[cue.end..]
   if @denial?.at == cue.at and longest_match(rest, worries) > 0 { return true }
+  if rest is ["free", ..] { return not @comes_before(cue, 1, "the, {owners}") }
   longest_match(rest, cues.denials_after) > 0 and not @comes_before(cue, 1, owners)
 }
 

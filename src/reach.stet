@@ -4,7 +4,7 @@ part of mentions
 // After a negation, these start a list that needs no "or": "I don't have a house and kids".
 const having = "have a, have an, have any, got a, got an, got any, had a, had an, had any"
 
-const sentence_words = "{verbs}, the, its, he, hes, she, shes, they, theyre, so, because"
+const sentence_words = "{verbs}, the, its, he, hes, she, shes, they, theyre, so, because, going"
 
 // For each statement, whether a denial from earlier in its sentence takes it in.
 fn reached_from_before(statements: [Statement]) -> List<Bool> {
@@ -70,7 +70,7 @@ fn Statement.shares_denial(self, cue: Cue) -> Bool {
 
 const retractions = """
   not, im not, i am not, we are not, i dont, i do not, i havent, not anymore, not any more,
-  no longer, kidding, just kidding, only kidding, joking, just joking, only joking, i lied
+  no longer, just kidding, only kidding, just joking, only joking, i lied
   """
 
 const hesitations = "{answers.fillers}, god, but, wait"

@@ -61,7 +61,7 @@ fn Statement.only_supposes(self, at: Size) -> Bool {
 }
 
 // To be divorced or widowed rules out what being separated does, though he hears no fresh breakup.
-fn Statement.ends_a_marriage(self, cue: Cue) -> Bool {
+fn Statement.ends_a_marriage(self, cue: Cue, denials: [Detail]) -> Bool {
   if cue.meaning is :detail(:particular(:wife | :husband) | :probe(:coupled)) {
     is_over = longest_match(@words[cue.end..], "any more, anymore") > 0
     return @follows(cue.at, "longer with my") or (is_over and @follows(cue.at, "not with my"))
@@ -69,5 +69,6 @@ fn Statement.ends_a_marriage(self, cue: Cue) -> Bool {
 
   if longest_match(@words[cue.at..], cues.ended_marriages) == 0 { return false }
   if cue.subject_at is some(at) { return not @only_supposes(at) }
-  not @is_question and not @negates(cue) and not @is_about_others(cue)
+  if cue.meaning is :detail(detail) and denials.has(detail) { return false }
+  not @is_question and not @is_about_others(cue) and not @has_other_subject(cue)
 }
