@@ -6,19 +6,28 @@
 - How far does a denial reach? Here it covers the remark, every situation that the remark stood for,
   and anything that needs one of those: after "no children" there's no daughter either. It lasts for
   the whole ride, even if the passenger later says the opposite.
-- What is "single, retired or the like"? Here it's single, separated, child-free, retired, out of
-  work and self-employed, which each deny something. "I'm married" or "I have kids" only moves his
-  odds, so later answers that contradict it can still lead him to guess the opposite.
+- What is "single, retired or the like"? Here it's single, separated, divorced, widowed, child-free,
+  retired, out of work and self-employed, which each deny something. "I'm married" or "I have kids"
+  only moves his odds, so he can still guess the opposite. Should those deny "single" and
+  "child-free"?
+- Should a denial that he isn't sure of move his odds? Here it counts as much as a plain one, and
+  beats a hint in the same line. So "my sister has no kids" can get "You're child-free", and "I
+  don't have a girlfriend, I have a wife" can get "You're on your own". It could instead only stop
+  him from asserting the thing.
+- Is "yes, that's nothing like me" a hit? Here it is, by README.md's rule, and "no, you're
+  absolutely right" is a miss. He could instead ask again, but then he would for "yes, I have no
+  kids" too.
 - How sure must he be that my words meant a hint? Here he drops one that his word lists show to be
   in doubt, and keeps the rest. A figure of speech that's in none of them can still be credited to
-  me.
+  me, and "I'm job hunting" counts as being out of work.
 - Must every guess be the one that teaches most? Here that holds when he fishes. The openers, the
   revelations and up to four outright deductions are chosen for effect.
 - Who invents the character? Here either the player or the program can.
 
 ## Rules that must always hold
 1. He knows only what I've said in the cab. He never sees my character.
-2. Once I've flatly denied something, he never tells me that it's so, in a guess or in the fortune.
+2. Once I've flatly denied something, he never tells me that it's so, in a guess, in his
+   reaction to my reply or in the fortune.
 3. The closing account lists every guess with the answer that I gave, and its totals match.
 4. He starts with remarks that fit almost anyone, and when he fishes, he picks the remark that
    should teach him the most.
@@ -34,6 +43,11 @@
   and denials still count.
 - Wording that could be a hint or a denial is taken as a denial. So is an "I wish", an "I want", a
   "used to", or a person who is named in the same line as a death.
+- A denial covers the rest of its list, and carries on past an aside: "I don't have a car, a dog or
+  kids", "I'm not, sadly, retired". It needs no "not": "far from retired", "debt-free".
+- What I ask and then say no to, or take straight back, is denied: "Kids? Nope", "I'm married, just
+  kidding".
+- To be separated, divorced or widowed rules out a spouse and a long partner, but not a new love.
 - To say "I'm single", "I'm retired" and the like denies the opposite, even if it's taken back.
 - What I say outright that I am or have is a hint even when I go on to deny something else, with or
   without a comma: "I'm single with no kids", "I'm retired with no pension". A denial that comes

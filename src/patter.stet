@@ -1,4 +1,4 @@
-// What the driver says around his guesses. None of it says anything about the passenger's life.
+// What the driver says around his guesses. At most, it stands by the guess that he has just made.
 import ./conversation { Answer, Guess }
 import ./driver
 import ./script
