@@ -17,4 +17,4 @@ answer_with 'a family'
 answer_with 'actually I no'
 answer_with "not married I'm single retired"
 answer_with "a mum and"
-answer_with "no car, kids? nope,"
+answer_with "no car, kids? just kidding,"
