@@ -13,6 +13,9 @@ data Options {}
 Options is cli.Cli
 
 fn main() -> u8 {
+  // No failure, wherever it starts, cuts the evening short.
+  claim succeeds
+
   // Every ride ends at the curb, with the record of that ride.
   claim before curb.finish(talk, _) { last cab.ride returned ridden and ridden == talk }
   claim if succeeds {
