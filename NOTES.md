@@ -65,6 +65,6 @@
 - The fortune has up to three facts that he gives at least 60%, and one line that everybody gets.
   The account explains it, but doesn't score it.
 - A guess that the passenger walks out on is listed and totaled as unanswered. The end of the input
-  is the same as `quit`. Input that the system can't read ends the program with an error.
+  is the same as `quit`. So is input that can't be read, and the reason goes to standard error.
 - The same words always get the same ride. Only a dealt character is random, and its card is set
   beside his beliefs after the account.

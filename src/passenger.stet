@@ -7,12 +7,17 @@ pub unique type Passenger { input: io.Reader, pub readonly has_left: Bool = fals
 
 pub fn Passenger.new() -> Passenger { Passenger { input: io.stdin() } }
 
-// Returns none once the player has asked to get out, or the input has ended.
+// Returns none once the player has asked to get out, or the input has ended or can't be read.
 pub fn Passenger.next_line(edit self) -> Text? {
-  claim if succeeds { (result is none) == @has_left }
+  claim (result is none) == @has_left
 
   if @has_left { return none }
-  if @input.read_line() is some(bytes) {
+  typed = @input.read_line() catch e {
+    Log.line("cabbie: {e}")
+    none
+  }
+
+  if typed is some(bytes) {
     line: Text = bytes.utf8_lossy().trim()
     if not ways_out.has(line.lower_ascii().trim_chars(ascii_set(".!"))) { return line }
   }
