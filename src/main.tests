@@ -460,3 +460,15 @@ test "he doesn't say that I told him what I said of somebody or something else" 
     }
   })
 }
+
+test "he hears a denial at either end of a long line, and quotes all of it" with scenarios {
+  with_cab(() => {
+    padding = each("Home. ", "home, ", "home and ", "home ").repeat(50)
+    for line in ["{padding}I have no kids", "I have no kids. {padding.trim()}"] {
+      expect Denial.children.is_kept_in(ride_and_receipt(line, "maybe").0)
+
+      (ride, receipt) = ride_and_receipt("my kids\nmaybe, {line}", "maybe")
+      expect Denial.children.is_kept_in(ride) and receipt.contains("You: maybe, {line} How:")
+    }
+  })
+}

@@ -18,3 +18,8 @@ answer_with 'actually I no'
 answer_with "not married I'm single retired"
 answer_with "a mum and"
 answer_with "no car, kids? just kidding,"
+
+# He reads to the very end of one, too.
+{ printf '1\nmy cat, my dog. '; yes 'Home.' | head -n 100000 | tr '\n' ' '; echo 'I have no cat'; } > input
+timeout 60 "$PROGRAM" < input > output
+tr -s ' \n' ' ' < output | grep -q 'one more thing\. Somebody hears you .* You have a dog\.'
