@@ -1,6 +1,7 @@
 import ./conversation { Reply }
 import ./lives { Life }
 import ./rides
+import ./wording
 
 test "an honest passenger's fortune is about their own life" {
   life = Life { facts: [:retired, :settled, :grown_children, :rooted, :grief] }
@@ -67,4 +68,10 @@ test "each fact is taken for granted by its own prophecy, and by no other" {
     expect Fact.all.filter(other => prophecy(other).replace("\n", " ").contains(gist(fact)))
       == [fact]
   }
+}
+
+test "no prophecy names anything that could be denied without its own fact" {
+  for fact in Fact.all { wording.expect_to_assert_only(:fact(fact), prophecy(fact)) }
+  wording.expect_to_assert_nothing(opening)
+  wording.expect_to_assert_nothing(for_anyone)
 }

@@ -472,3 +472,10 @@ test "he hears a denial at either end of a long line, and quotes all of it" with
     }
   })
 }
+
+test "his excuse for the dog gives me no child" with scenarios {
+  with_cab(() => {
+    (ride, receipt) = ride_and_receipt("I have a dog. I have no kids\nmaybe\nmaybe\nno", "maybe")
+    expect receipt.contains("You have a dog. You: no How:") and Denial.children.is_kept_in(ride)
+  })
+}

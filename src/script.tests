@@ -1,4 +1,5 @@
 import ./details
+import ./wording
 
 test "he never uses the same line or the same excuse for two details" {
   scripts = details.all.map(detail => for_detail(detail))
@@ -95,5 +96,11 @@ test "each detail is asserted by its own line, and by no other" {
     }
 
     expect details.all.filter(other => for_detail(other).line.contains(gist)) == [detail]
+  }
+}
+
+test "no line names anything that could be denied without its own detail" {
+  for detail in details.all {
+    wording.expect_to_assert_only(detail, for_detail(detail).line)
   }
 }
