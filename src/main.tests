@@ -479,3 +479,23 @@ test "his excuse for the dog gives me no child" with scenarios {
     expect receipt.contains("You have a dog. You: no How:") and Denial.children.is_kept_in(ride)
   })
 }
+
+// A word from the guess and from the prophecy for each.
+const on_my_own: List<Text> = ["You're on your own", "both sides of the bed"]
+const child_free: List<Text> = ["You're child-free", "no children to leave it to"]
+
+fn expect_none_in(ride: Str, remarks: [Text]) {
+  expect remarks.filter(remark => ride.contains(remark)) == []
+}
+
+test "once I've said that I have kids, no run of answers makes me child-free" with scenarios {
+  with_cab(() => expect_none_in(ride_and_receipt("I have kids", "no").0, child_free))
+}
+
+test "if I say that I'm married and that I'm single, he asserts neither" with scenarios {
+  with_cab(() => {
+    (ride, _) = ride_and_receipt("I'm married\nmaybe, I'm single", "maybe")
+    expect Denial.partner.is_kept_in(ride) and not ride.contains("You're married")
+    expect_none_in(ride, on_my_own)
+  })
+}
