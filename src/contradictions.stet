@@ -39,7 +39,8 @@ spec fn is_opposed(stated: Detail, asserted: Detail) -> Bool {
     :fact(:childless) => gives_a_child(asserted)
     :fact(:retired | :between_jobs) => gives_a_job(asserted)
     :fact(:own_boss) => asserted is :particular(:boss)
-    else => false
+    else => (gives_a_partner(stated) and asserted is :fact(:single))
+      or (gives_a_child(stated) and asserted is :fact(:childless))
   }
 }
 
