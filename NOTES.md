@@ -6,10 +6,6 @@
 - How far does a denial reach? Here it covers the remark, every situation that the remark stood for,
   and anything that needs one of those: after "no children" there's no daughter either. It lasts for
   the whole ride, even if the passenger later says the opposite.
-- What is "single, retired or the like"? Here it's single, separated, divorced, widowed, child-free,
-  retired, out of work and self-employed, which each deny something. "I'm married" or "I have kids"
-  only moves his odds, so he can still guess the opposite. Should those deny "single" and
-  "child-free"?
 - Should a denial that he isn't sure of move his odds? Here it counts as much as a plain one, and
   beats a hint in the same line. So "my sister has no kids" can get "You're child-free", and "I
   don't have a girlfriend, I have a wife" can get "You're on your own". It could instead only stop
@@ -37,6 +33,8 @@
    Going on to deny something else doesn't undo that.
 8. The account lists a hit or a miss only for a reply that README.md's rule reads as a yes or a no.
    Where the rule can't tell, he asks again.
+9. Once I've told him that I have a partner or a child, he never tells me that I'm single or
+   child-free, in a guess or in the fortune.
 
 ## Other rules
 - If a line has no clear answer, or contradicts itself, he asks again at the same light. Its hints
@@ -48,7 +46,10 @@
 - What I ask and then say no to, or take straight back, is denied: "Kids? Nope", "I'm married, just
   kidding".
 - To be separated, divorced or widowed rules out a spouse and a long partner, but not a new love.
-- To say "I'm single", "I'm retired" and the like denies the opposite, even if it's taken back.
+- To say "I'm single", "I'm retired" and the like denies the opposite, even if it's taken back. The
+  like are separated, divorced, widowed, child-free, out of work and self-employed.
+- A hint or a yes that gives me a partner or a child counts as telling him, for the whole ride. If
+  I've also said that I'm single or child-free, he asserts neither.
 - What I say outright that I am or have is a hint even when I go on to deny something else, with or
   without a comma: "I'm single with no kids", "I'm retired with no pension". A denial that comes
   after the very thing it denies is still a denial: "kids aren't for me".

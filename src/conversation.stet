@@ -65,7 +65,7 @@ pub fn Turn.admissions(self) -> List<Detail> {
 fn Turn.denials(self) -> List<Detail> {
   claim every detail: Detail { result.has(detail) == says_no_to(self, detail) }
 
-  stated = @reply.denials + @admissions().filter_map(detail => detail.opposite())
+  stated = @reply.denials + @admissions().filter_map(detail => detail.rules_out())
   if @guess is some(guess) and @reply.answer is :deny { stated + [guess.detail] } else { stated }
 }
 
@@ -120,10 +120,10 @@ spec fn was_crossed_off(turns: [Turn], fact: Fact) -> Bool {
 
 pub spec fn says_no_to(turn: Turn, detail: Detail) -> Bool {
   turn.reply.denials.has(detail)
-    or (any hint in turn.reply.hints { hint.opposite() == detail })
+    or (any hint in turn.reply.hints { hint.rules_out() == detail })
     or (turn.guess is some(guess) and match turn.reply.answer {
       :deny => guess.detail == detail
-      :agree => guess.detail.opposite() == detail
+      :agree => guess.detail.rules_out() == detail
       else => false
     })
 }

@@ -51,3 +51,18 @@ test "a plain no to a marriage rules out a wife and a husband, and not the other
 test "no ex means no breakup" {
   expect after(:particular(:former_love), :deny).has_denied(:fact(:heartbroken))
 }
+
+test "a partner rules out being single, and a child being child-free, and nothing else" {
+  for (had, lack) in [(Detail.particular(:wife), Fact.single), (:probe(:full_house), :childless)] {
+    for talk in [after(had, :agree), Conversation.new(Reply { hints: [had] })] {
+      expect details.all.filter(detail => talk.has_denied(detail)) == [Detail.fact(lack)]
+    }
+
+    expect not after(had, :doubt).has_denied(:fact(lack))
+  }
+}
+
+test "a yes that needn't mean a partner or a child rules nothing out" {
+  talk = after(:probe(each(:busy_heart, :tired, :eggshells, :earning)), :agree)
+  expect not details.all.any(detail => talk.has_denied(detail))
+}

@@ -105,6 +105,30 @@ pub table Detail.opposite(self) -> Detail? {
   else                                    => none
 }
 
+// What a passenger either has or lacks. `whole` asserts it in any form, and `lacks` are the ways to
+// be without it.
+pub table Tie | whole: Probe | lacks: [Fact] {
+  partner     | :coupled     | [:single]
+  child       | :parent      | [:childless]
+  job         | :earning     | [:retired, :between_jobs]
+}
+
+// What the passenger must have for this to be true: a wife is a partner, and a boss means a job.
+pub fn Detail.tie(self) -> Tie? {
+  needs = @needs()
+  if needs.is_empty() { return none }
+  Tie.all.first_where(tie => needs.all(fact => tie.whole.facts.has(fact)))
+}
+
+// What the passenger denies by saying that this is so.
+pub fn Detail.rules_out(self) -> Detail? {
+  match @tie() {
+    :partner => :fact(:single)
+    :child => :fact(:childless)
+    :job | none => @opposite()
+  }
+}
+
 pub const all: List<Detail> = Opener.all.map(opener => Detail.opener(opener))
   + Probe.all.map(probe => Detail.probe(probe))
   + Fact.all.map(fact => Detail.fact(fact))

@@ -69,6 +69,7 @@ pub fn in_line(line: Str) -> Mentions {
     is_list_denied = found.note(statement, is_carried, from_after[at], next, outright, edit doubted)
   }
 
+  taken_back = found.hints.filter(hint => found.denials.has(hint))
   losses = statements.filter(statement => statement.tells_of_a_loss())
   for named in found.hints + doubted {
     if is_someone(named) and losses.any(loss => not (outright.has(named) and loss.spares(named))) {
@@ -80,6 +81,12 @@ pub fn in_line(line: Str) -> Mentions {
     if statement.cues.any(cue => statement.ends_a_marriage(cue, found.denials)) {
       found.denials.push_unique(:probe(:side_of_bed))
     }
+  }
+
+  // If I've said both that I have somebody and that I haven't, he's to assert neither.
+  for hint in found.hints {
+    is_disputed = taken_back.has(hint) or (outright.has(hint) and found.denials.has(hint))
+    if is_disputed and hint.rules_out() is :fact(lack) { found.denials.push_unique(:fact(lack)) }
   }
 
   found.settled(found.hints.filter(hint => outright.has(hint)) + standings_in(statements))
