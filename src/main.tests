@@ -484,6 +484,13 @@ test "his excuse for the dog gives me no child" with scenarios {
 const on_my_own: List<Text> = ["You're on your own", "both sides of the bed"]
 const child_free: List<Text> = ["You're child-free", "no children to leave it to"]
 
+const without_a_job: List<Text> = [
+  "You're retired",
+  "the days are your own",
+  "You're between jobs",
+  "The work will come",
+]
+
 fn expect_none_in(ride: Str, remarks: [Text]) {
   expect remarks.filter(remark => ride.contains(remark)) == []
 }
@@ -497,5 +504,37 @@ test "if I say that I'm married and that I'm single, he asserts neither" with sc
     (ride, _) = ride_and_receipt("I'm married\nmaybe, I'm single", "maybe")
     expect Denial.partner.is_kept_in(ride) and not ride.contains("You're married")
     expect_none_in(ride, on_my_own)
+  })
+}
+
+test "a doubtful denial of kids makes me neither a parent nor child-free" with scenarios {
+  with_cab(() => {
+    greeting = each(
+      "No kids tonight, they're with the babysitter",
+      "my sister has no kids",
+      "I have two kids. My sister has no kids",
+    )
+    (ride, _) = ride_and_receipt(greeting, "maybe")
+    expect Denial.children.is_kept_in(ride)
+    expect_none_in(ride, child_free)
+  })
+}
+
+test "a day off isn't retirement, and no girlfriend needn't mean nobody" with scenarios {
+  with_cab(() => {
+    (ride, _) = ride_and_receipt("I'm not working today", "maybe")
+    expect Denial.job.is_kept_in(ride)
+    expect_none_in(ride, without_a_job)
+
+    (married, _) = ride_and_receipt("I don't have a girlfriend, I have a wife", "maybe")
+    expect_none_in(married, on_my_own)
+  })
+}
+
+test "a sure denial of kids makes me child-free" with scenarios {
+  with_cab(() => {
+    (ride, receipt) = ride_and_receipt(each("I have no kids", "no kids", "Kids? Nope"), "maybe")
+    expect receipt.contains("Light 9: MAYBE Me: You're child-free")
+    expect ride.contains("You've no children to leave it to")
   })
 }
