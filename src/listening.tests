@@ -1,3 +1,7 @@
+import ./conversation { Conversation, Guess, Turn }
+import ./lives { Fact }
+import ./odds { Odds }
+
 fn reply_to(guessed: Detail, lines: [Str]) -> Reply {
   var reply = Reply {}
   for line in lines { add_line(edit reply, line, guessed) }
@@ -35,5 +39,96 @@ test "a plain answer counts, whatever the guess, and gives nothing else away" {
         expect reply_to(guessed, [line]) == Reply { words: line, answer }
       }
     }
+  }
+}
+
+table Thing  | words: Str     | detail: Detail         | opposites: [Fact] {
+  kids       | "kids"         | :probe(:parent)        | [:childless]
+  child      | "a child"      | :probe(:parent)        | [:childless]
+  baby       | "a baby"       | :fact(:small_children) | [:childless]
+  son        | "a son"        | :particular(:son)      | [:childless]
+  partner    | "a partner"    | :probe(:coupled)       | [:single]
+  girlfriend | "a girlfriend" | :probe(:coupled)       | [:single]
+  wife       | "a wife"       | :particular(:wife)     | [:single]
+  job        | "a job"        | :probe(:earning)       | [:retired, :between_jobs]
+  debts      | "debts"        | :fact(:money)          | []
+  insomnia   | "insomnia"     | :probe(:lying_awake)   | []
+}
+
+// Puts the thing in place of the _.
+fn Thing.said_in(self, frame: Str) -> Conversation {
+  Conversation.new(greeting(frame.replace("_", @words).replace("no a ", "no ")))
+}
+
+test "a denial that's narrowed or somebody else's keeps him off both sides, and teaches him nothing" {
+  frame = each(
+    "no _ tonight",
+    "Tonight, I have no _",
+    "I don't have _ with me",
+    "I don't have _ at home",
+    "I don't have _ to speak of",
+    "I don't have _, at weekends",
+    "I don't have _. Not until Monday.",
+    "I don't have _, sometimes",
+    "I don't always have _",
+    "I didn't have _",
+    "I had no _",
+    "I don't want _",
+    "I wish I had no _",
+    "if I had no _",
+    "I'm never without _",
+    "no _?",
+    "_? Not tonight",
+    "_? Not sure",
+    "my sister has no _",
+    "I have a sister with no _",
+    "Sister never had _",
+    "Sam doesn't have _",
+    "Sam? no _",
+    "Does Sam have _? No.",
+    "you have no _",
+    "they don't have _",
+  )
+  for thing in Thing.all {
+    talk = thing.said_in(frame)
+    line = talk.turns[0].reply.words
+    hinted = Conversation.new(Reply { hints: talk.turns[0].reply.hints })
+    expect (line, Odds.after(talk.turns) == Odds.after(hinted.turns)) == (line, true)
+    expect (line, talk.has_denied(thing.detail)) == (line, true)
+    expect (line, thing.opposites.all(fact => talk.has_denied(:fact(fact)))) == (line, true)
+  }
+}
+
+test "nor does it undo what a hint in the same line teaches him" {
+  thing = each(Thing.all)
+  expect Odds.after(thing.said_in("I have _. Sam has no _").turns)
+    == Odds.after(thing.said_in("I have _").turns)
+}
+
+// He could pass those two by doubting everything.
+test "a plain denial teaches him as much as a no to his guess, and leaves him the opposite" {
+  frame = each(
+    "no _",
+    "I have no _",
+    "I don't have _",
+    "we haven't got _",
+    "I've never had _",
+    "I don't have _ any more",
+    "_? Nope",
+    "_? God, no.",
+    "Home. I have no _.",
+    "Sam has no _. I have no _",
+    "maybe, I have no _",
+    "Hmm, not really, and I don't have _",
+    "no I don't have _",
+    "I don't have a dog or _",
+  )
+  for thing in Thing.all {
+    talk = thing.said_in(frame)
+    line = talk.turns[0].reply.words
+    guess = Guess { detail: thing.detail, method: :fishing }
+    after_a_no = Odds.after([Turn { guess, reply: Reply { answer: :deny } }])
+    expect (line, Odds.after(talk.turns) == after_a_no) == (line, true)
+    expect (line, thing.opposites.any(fact => talk.has_denied(:fact(fact)))) == (line, false)
   }
 }
