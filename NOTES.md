@@ -6,10 +6,6 @@
 - How far does a denial reach? Here it covers the remark, every situation that the remark stood for,
   and anything that needs one of those: after "no children" there's no daughter either. It lasts for
   the whole ride, even if the passenger later says the opposite.
-- Should a denial that he isn't sure of move his odds? Here it counts as much as a plain one, and
-  beats a hint in the same line. So "my sister has no kids" can get "You're child-free", and "I
-  don't have a girlfriend, I have a wife" can get "You're on your own". It could instead only stop
-  him from asserting the thing.
 - Is "yes, that's nothing like me" a hit? Here it is, by README.md's rule, and "no, you're
   absolutely right" is a miss. He could instead ask again, but then he would for "yes, I have no
   kids" too.
@@ -22,8 +18,8 @@
 
 ## Rules that must always hold
 1. He knows only what I've said in the cab. He never sees my character.
-2. Once I've flatly denied something, he never tells me that it's so, in a guess, in his
-   reaction to my reply or in the fortune.
+2. Once I've denied something, whether he's sure of the denial or not, he never tells me that it's
+   so, in a guess, in his reaction to my reply or in the fortune.
 3. The closing account lists every guess with the answer that I gave, and its totals match.
 4. He starts with remarks that fit almost anyone, and when he fishes, he picks the remark that
    should teach him the most.
@@ -35,6 +31,7 @@
    Where the rule can't tell, he asks again.
 9. Once I've told him that I have a partner or a child, he never tells me that I'm single or
    child-free, in a guess or in the fortune.
+10. A denial that he isn't sure of only keeps him quiet. It never moves his odds.
 
 ## Other rules
 - If a line has no clear answer, or contradicts itself, he asks again at the same light. Its hints

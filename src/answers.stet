@@ -84,6 +84,13 @@ pub fn answer_in(line: Str) -> Answer? {
   answer
 }
 
+// The answer that these words give, if they say nothing more.
+pub fn lone_answer(words: [Text]) -> Answer? {
+  clause = Clause { words }
+  found = try found_in(clause)
+  if longest_match(found.rest, tags) == found.rest.size { found.answer } else { none }
+}
+
 // Whether the rest of the clause leaves the answer meaning what it seems to. It doesn't in "no
 // question" or "exactly the opposite".
 fn Found.is_clear(self) -> Bool {

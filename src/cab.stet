@@ -147,6 +147,7 @@ spec fn is_faithful(reply: Reply) -> Bool {
       if typed is some(line) {
         (every hint in mentions.in_line(line).hints { reply.hints.has(hint) })
           and (every denied in mentions.in_line(line).denials { reply.denials.has(denied) })
+          and (every sure in mentions.in_line(line).sure_denials { reply.sure_denials.has(sure) })
       }
     })
     and (every hint in reply.hints {
@@ -156,6 +157,9 @@ spec fn is_faithful(reply: Reply) -> Bool {
     })
     and (every denied in reply.denials {
       any Passenger.next_line returned some(line) { mentions.in_line(line).denials.has(denied) }
+    })
+    and (every sure in reply.sure_denials {
+      any Passenger.next_line returned some(line) { mentions.in_line(line).sure_denials.has(sure) }
     })
 }
 

@@ -11,7 +11,8 @@ pub data Reply {
   words: Text = "",
   answer: Answer? = none,
   hints: List<Detail> = [],
-  denials: List<Detail> = [],
+  denials: List<Detail> = [],  // sure or doubtful
+  sure_denials: List<Detail> = [],
 }
 
 // How the driver came by a guess. An echo holds the number of the turn that gave him the hint.

@@ -16,7 +16,8 @@ test "a passenger who says nothing still gets a fortune, with no details in it" 
 }
 
 test "a denied fact is left out, however likely he thinks it" {
-  var talk = Conversation.new(Reply { denials: [:fact(:childless)] })
+  var talk =
+    Conversation.new(Reply { denials: [:fact(:childless)], sure_denials: [:fact(:childless)] })
   talk.record(Guess { detail: :probe(:parent), method: :fishing }, Reply { answer: :deny })
   talk.record(Guess { detail: :fact(:studying), method: :deduction }, Reply { answer: :agree })
   expect Odds.after(talk.turns).of(:childless) > least_chance

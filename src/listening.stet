@@ -9,9 +9,15 @@ pub fn greeting(line: Str) -> Reply {
   claim result.words == line and result.answer is none
   claim result.hints == mentions.in_line(line).hints
   claim result.denials == mentions.in_line(line).denials
+  claim result.sure_denials == mentions.in_line(line).sure_denials
 
   found = mentions.in_line(line)
-  Reply { words: line, hints: found.hints, denials: found.denials }
+  Reply {
+    words: line,
+    hints: found.hints,
+    denials: found.denials,
+    sure_denials: found.sure_denials,
+  }
 }
 
 // Adds a line to a reply that has no answer yet. What the earlier lines gave away still counts.
@@ -29,6 +35,11 @@ pub fn add_line(edit reply: Reply, line: Str, guessed: Detail) {
       == ((old reply.denials).has(detail) or mentions.in_line(line).denials.has(detail))
   }
 
+  claim every detail: Detail {
+    reply.sure_denials.has(detail)
+      == ((old reply.sure_denials).has(detail) or mentions.in_line(line).sure_denials.has(detail))
+  }
+
   claim reply.words.starts_with(old reply.words) and reply.words.ends_with(line)
 
   // The answer is this line's. He only sets one aside if the line denies the guess or its opposite.
@@ -42,6 +53,7 @@ pub fn add_line(edit reply: Reply, line: Str, guessed: Detail) {
   found = mentions.in_line(line)
   for hint in found.hints { reply.hints.push_unique(hint) }
   for denied in found.denials { reply.denials.push_unique(denied) }
+  for denied in found.sure_denials { reply.sure_denials.push_unique(denied) }
   if not reply.words.is_empty() and not line.is_empty() { reply.words.add(" / ") }
   reply.words.add(line)
   reply.answer = none

@@ -17,6 +17,7 @@ test "a denial in a line that had no answer isn't forgotten" {
     answer: :agree,
     hints: [:particular(:son)],
     denials: [:particular(:dog)],
+    sure_denials: [:particular(:dog)],
   }
 }
 
@@ -29,7 +30,7 @@ test "an answer that the rest of the line contradicts isn't taken" {
 
 test "a bare \"no kids\" is a denial, and he asks again for the answer" {
   expect reply_to(:probe(:parent), ["no kids"])
-    == Reply { words: "no kids", denials: [:probe(:parent)] }
+    == Reply { words: "no kids", denials: [:probe(:parent)], sure_denials: [:probe(:parent)] }
 }
 
 test "a plain answer counts, whatever the guess, and gives nothing else away" {

@@ -1,6 +1,6 @@
 // Finds what a line gives away. Where the wording could be read either way, it's read as a denial:
 // to miss a hint costs the driver little, but he must never assert what was denied.
-part outright, ownership, reach, roles, standings
+part outright, ownership, reach, roles, standings, sureness
 
 import ./answers
 import ./clauses { longest_match }
@@ -17,13 +17,26 @@ const other_people = """
   grandmother, grandfather, in law, in laws
   """
 
-pub data Mentions { hints: List<Detail> = [], denials: List<Detail> = [] }
+// `denials` has every denial, and those that aren't in `sure_denials` too are doubtful.
+pub data Mentions {
+  hints: List<Detail> = [],
+  denials: List<Detail> = [],
+  sure_denials: List<Detail> = [],
+}
 
 type Meaning = detail(Detail) | deniable(Detail) | group(Group) | negation | idiom
 
 // A known phrase, which is the words at..end, and the position of any "I'm" or "I have" that leads
 // up to it. If it's said outright, its statement's negations are about something else.
 data Cue { meaning: Meaning, at: Size, end: Size, subject_at: Size?, is_outright: Bool = false }
+
+fn Cue.details(self) -> List<Detail> {
+  match @meaning {
+    :detail(detail) | :deniable(detail) => [detail]
+    :group(group) => copy group.members
+    :negation | :idiom => []
+  }
+}
 
 // How a statement carries on from the last: about somebody else, or with more of what I am.
 type Sequel = other | aside | description
@@ -35,6 +48,7 @@ data Statement {
   is_question: Bool,
   is_listed: Bool,
   ends_sentence: Bool,
+  has_full_stop: Bool,
   sequel: Sequel,
   negation_at: Size?,  // the first negation
   other_person_at: Size?,  // the first mention of another person
@@ -44,7 +58,9 @@ data Statement {
 }
 
 pub fn in_line(line: Str) -> Mentions {
-  claim every hint in result.hints { not result.denials.has(hint) }
+  claim every denied in result.sure_denials {
+    result.denials.has(denied) and not result.hints.has(denied)
+  }
 
   // If I may have said that I'm single or the like, nothing else in the line undoes it.
   claim every stated in standings_in(statements_in(line)) {
@@ -57,6 +73,7 @@ pub fn in_line(line: Str) -> Mentions {
   outright = said_outright(statements)
   (from_before, from_after) = (reached_from_before(statements), reached_from_after(statements))
   var found = Mentions {}, doubted = List<Detail>(), is_list_denied = false
+  var denied_by = List.filled(statements.size, List<Detail>())
   for at, statement in statements {
     if statement.cues.is_empty() {
       is_list_denied = false
@@ -66,56 +83,68 @@ pub fn in_line(line: Str) -> Mentions {
     // The denial carries on in "I don't have kids, a dog or a cat", and back in "Kids? Never."
     is_carried = from_before[at] or (is_list_denied and not statement.has_own_speaker())
     next = statements[at + 1..].first_where(later => later.is_question or not later.cues.is_empty())
-    is_list_denied = found.note(statement, is_carried, from_after[at], next, outright, edit doubted)
+    var own = Mentions {}
+    is_list_denied = own.note(statement, is_carried, from_after[at], next, outright, edit doubted)
+    for hint in own.hints { found.hints.push_unique(hint) }
+    for denied in own.denials { found.denials.push_unique(denied) }
+
+    // Without an "or", the list may have ended: "no job, a wife and kids".
+    if not is_carried or statement.denial is not none or statement.words.has("or") {
+      denied_by[at] = own.denials
+    }
   }
 
-  taken_back = found.hints.filter(hint => found.denials.has(hint))
+  stated = found.hints.filter(hint => outright.has(hint))
   losses = statements.filter(statement => statement.tells_of_a_loss())
   for named in found.hints + doubted {
     if is_someone(named) and losses.any(loss => not (outright.has(named) and loss.spares(named))) {
-      found.denials.push_unique(named)
+      found.withdraw(named)
     }
   }
 
-  for statement in statements {
+  for at, statement in statements {
     if statement.cues.any(cue => statement.ends_a_marriage(cue, found.denials)) {
       found.denials.push_unique(:probe(:side_of_bed))
+      denied_by[at].push(:probe(:side_of_bed))
     }
   }
 
-  // If I've said both that I have somebody and that I haven't, he's to assert neither.
-  for hint in found.hints {
-    is_disputed = taken_back.has(hint) or (outright.has(hint) and found.denials.has(hint))
-    if is_disputed and hint.rules_out() is :fact(lack) { found.denials.push_unique(:fact(lack)) }
+  var plain = List<Detail>()
+  for denials in denied_by[plain_from(statements, found.denials)..] {
+    for denied in denials { plain.push_unique(denied) }
   }
 
-  found.settled(found.hints.filter(hint => outright.has(hint)) + standings_in(statements))
+  found.settled(plain, stated, standings_in(statements))
 }
 
-// A hint that's denied is dropped, but the opposite of what I stated stays denied.
-fn Mentions.settled(self, stated: [Detail]) -> Mentions {
-  claim every hint in result.hints { @hints.has(hint) and not result.denials.has(hint) }
+// For what was only named as something that's gone, and so was no hint after all.
+fn Mentions.withdraw(edit self, gone: Detail) {
+  @hints.retain(hint => hint != gone)
+  @denials.push_unique(gone)
+}
+
+// A hint that's plainly denied is dropped, but what it ruled out stays denied, if I stated it or it
+// gave me a partner or a child.
+fn Mentions.settled(self, plain: [Detail], stated: [Detail], standings: [Detail]) -> Mentions {
+  claim every hint in result.hints { @hints.has(hint) }
   claim every denied in @denials { result.denials.has(denied) }
-  claim every standing in stated {
-    if standing.opposite() is some(opposite) {
-      result.hints.has(standing) or result.denials.has(opposite)
-    }
+  claim every denied in result.sure_denials {
+    result.denials.has(denied) and not result.hints.has(denied)
   }
 
+  claim every said in stated + standings {
+    if said.rules_out() is some(other) { result.hints.has(said) or result.denials.has(other) }
+  }
+
+  hints = @hints.filter(hint => not plain.has(hint))
   var denials = @denials
-  for at, standing in stated {
-    invariant every denied in denials { @denials.has(denied) or denied.opposite() is none }
-    invariant every done in stated[..at] {
-      if done.opposite() is some(opposite) {
-        (@hints.has(done) and not @denials.has(done)) or denials.has(opposite)
-      }
-    }
-
-    is_kept = @hints.has(standing) and not @denials.has(standing)
-    if not is_kept and standing.opposite() is some(opposite) { denials.push_unique(opposite) }
+  for said in stated + standings + @hints.filter(hint => hint.tie() is :partner | :child) {
+    if not hints.has(said) and said.rules_out() is some(other) { denials.push_unique(other) }
   }
 
-  Mentions { hints: @hints.filter(hint => not denials.has(hint)), denials }
+  sure_denials =
+    denials.filter(denied => plain.has(denied) and not is_disputed(denied, hints, standings))
+  Mentions { hints, denials, sure_denials }
 }
 
 // Returns whether the statement ends in a denial. `next` is the next one that's a question or has
@@ -216,6 +245,7 @@ fn Statement.new(
     is_question,
     is_listed,
     ends_sentence: pause is '.' | '!' | '?' | ';' | ':',
+    has_full_stop: pause is '.' | '!',
     sequel,
     negation_at,
     other_person_at,

@@ -147,7 +147,7 @@ test "every cue is a hint by itself, and a denial after a negation" {
     for phrase in cues.for_detail(detail).split(',').filter(phrase => not phrase.is_empty()) {
       is_over = phrase.trim() is "divorced" | "widow" | "widowed" | "widower"
       denials: List<Detail> = if is_over { [:probe(:side_of_bed)] } else { [] }
-      expect in_line(phrase) == Mentions { hints: [detail], denials }
+      expect in_line(phrase) == Mentions { hints: [detail], denials, sure_denials: denials }
       for negated in ["not {phrase}", "I haven't got any {phrase}", "{phrase}? No."] {
         expect in_line(negated).denials.has(detail)
       }
@@ -448,7 +448,7 @@ test "nor does any jumble of them" (before: Chatter, standing: Standing, after: 
 test "to deny that I'm single or the like doesn't deny the opposite too" {
   for standing in Standing.all {
     for line in [standing.words.replace("I'm", "I'm not"), "no I don't think {standing.words}"] {
-      expect (line, in_line(line)) == (line, Mentions { denials: [standing.detail] })
+      expect (line, heard(line)) == (line, "-{name(standing.detail)}")
     }
   }
 }
@@ -804,4 +804,42 @@ test "if one line says both that I have somebody and that I haven't, he can asse
       }
     }
   }
+}
+
+fn surely_denied(line: Str) -> Text {
+  in_line(line).sure_denials.map(denied => name(denied)).join(" ")
+}
+
+test surely_denied {
+  "I'm married with no kids"                 => "parent"
+  "I'm single, but I have no kids"           => "parent"
+  "I have a dog. I have no kids"             => "parent"
+  "no kids, no job and no pets"              => "parent earning dog cat"
+  "Kids? No way"                             => "parent"
+  "I'm not a mother"                         => "parent"
+  "I'm not a student"                        => "studying"
+  "I'm not in a relationship"                => "coupled"
+  "I'm not single"                           => "single"
+  "I'm not working"                          => "earning"
+  "I don't work"                             => "earning"
+  "I'm divorced"                             => "side_of_bed"
+  "no job, a wife and kids"                  => "earning"
+  "No kids. They're with the babysitter"     => ""
+  "I don't have any more kids"               => ""
+  "I have no teenage kids"                   => ""
+  "I'm not a child"                          => ""
+  "I'm not at work"                          => ""
+  "I don't work well"                        => ""
+  "I'm not working with kids"                => ""
+  "I'm not working, I'm sick"                => ""
+  "I have no babysitter"                     => ""
+  "I don't have a girlfriend, I have a wife" => ""
+  "I don't have a girlfriend, I'm married"   => ""
+  "I don't drive I'm retired"                => ""
+  "no I don't I work for myself"             => ""
+  "my girlfriend's dog died"                 => ""
+
+  // README.md gives these two as the rule's limits.
+  "I have no kids. Take me home"             => ""
+  "My sister is lucky. No kids"              => "parent"
 }

@@ -41,6 +41,13 @@ pub fn Odds.after(turns: [Turn]) -> Odds uses nothing {
 }
 
 pub fn Odds.learn(edit self, turn: Turn) {
+  // He weighs nothing but my answer, my hints and the denials that he's sure of.
+  claim before Odds.weigh(_, detail, given) {
+    (turn.guess?.detail == detail and turn.reply.answer == given)
+      or (given is :agree and turn.reply.hints.has(detail))
+      or (given is :deny and turn.reply.sure_denials.has(detail))
+  }
+
   if turn.guess is some(guess) and turn.reply.answer is some(answer) {
     @weigh(guess.detail, answer)
   }
@@ -50,7 +57,7 @@ pub fn Odds.learn(edit self, turn: Turn) {
     if not turn.guessed(hint) { @weigh(hint, :agree) }
   }
 
-  for denied in turn.reply.denials {
+  for denied in turn.reply.sure_denials {
     if not turn.guessed(denied) { @weigh(denied, :deny) }
   }
 }

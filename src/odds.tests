@@ -26,7 +26,8 @@ test "an opener teaches him nothing" {
 
 test "a daughter means children, but no daughter doesn't mean none" {
   mentioned = Turn { guess: none, reply: Reply { hints: [:particular(:daughter)] } }
-  denied = Turn { guess: none, reply: Reply { denials: [:particular(:daughter)] } }
+  denials: List<Detail> = [:particular(:daughter)]
+  denied = Turn { guess: none, reply: Reply { denials, sure_denials: denials } }
   expect Odds.after([mentioned]).of(:childless) < 0.1
   expect Odds.after([denied]) == Odds.new()
 }
