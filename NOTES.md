@@ -38,6 +38,12 @@
   and denials still count.
 - Wording that could be a hint or a denial is taken as a denial. So is an "I wish", an "I want", a
   "used to", or a person who is named in the same line as a death.
+- After a doubtful denial of a child, a partner or work, in any form ("no son", "no wife", "no
+  boss"), he doesn't assert child-free, single, retired or out of work either. That ends if, earlier
+  or later, I surely deny the same thing or the whole of it, or state that very opposite, in so many
+  words or by a yes. "My pension" doesn't state that I'm retired.
+- A sure denial cancels a hint of the same thing in its line. A doubtful one leaves the hint to move
+  his odds.
 - A denial covers the rest of its list, and carries on past an aside: "I don't have a car, a dog or
   kids", "I'm not, sadly, retired". It needs no "not": "far from retired", "debt-free".
 - What I ask and then say no to, or take straight back, is denied: "Kids? Nope", "I'm married, just

@@ -48,7 +48,7 @@ pub fn ride(edit passenger: Passenger) -> Conversation {
   claim never uses Stdout except [Console.print]
 
   // The record has my greeting and the turn from each light, and nothing else adds to it.
-  claim before Conversation.new(greeting) { is_faithful(greeting) }
+  claim before Conversation.new(greeting) { is_faithful(greeting) and is_rightly_sure(greeting) }
   claim never uses Conversation.record except [stop_at_light]
   claim if succeeds {
     every stop_at_light(talk, _, _) returned _ { talk.turns.is_prefix_of(result.turns) }
@@ -81,6 +81,7 @@ fn stop_at_light(edit talk: Conversation, guess: Guess, edit passenger: Passenge
       and talk.turns == old talk.turns + [turn]
       and turn.guess == guess
       and is_faithful(turn.reply)
+      and is_rightly_sure(turn.reply)
   }
 
   // I've been shown the guess by the time that I answer it.
@@ -119,7 +120,8 @@ fn light_heading(light: Size) -> Text {
 
 // Asks until there's a clear answer, or the passenger leaves.
 fn await_reply(guess: Guess, edit passenger: Passenger) -> Reply {
-  claim if succeeds { is_faithful(result) }
+  claim is_faithful(result)
+  claim is_rightly_sure(result)
 
   // A guess only goes unanswered if I leave.
   claim if succeeds and result.answer is none { passenger.has_left }
@@ -127,6 +129,7 @@ fn await_reply(guess: Guess, edit passenger: Passenger) -> Reply {
   var reply = Reply {}
   while passenger.next_line() is some(line) {
     invariant is_faithful(reply) and reply.answer is none
+    invariant is_rightly_sure(reply)
 
     listening.add_line(edit reply, line, guess.detail)
     if reply.answer is not none { break }
@@ -147,7 +150,6 @@ spec fn is_faithful(reply: Reply) -> Bool {
       if typed is some(line) {
         (every hint in mentions.in_line(line).hints { reply.hints.has(hint) })
           and (every denied in mentions.in_line(line).denials { reply.denials.has(denied) })
-          and (every sure in mentions.in_line(line).sure_denials { reply.sure_denials.has(sure) })
       }
     })
     and (every hint in reply.hints {
@@ -158,8 +160,20 @@ spec fn is_faithful(reply: Reply) -> Bool {
     and (every denied in reply.denials {
       any Passenger.next_line returned some(line) { mentions.in_line(line).denials.has(denied) }
     })
+}
+
+// Whether a reply is sure of just the denials that its lines are, and states only what they do.
+spec fn is_rightly_sure(reply: Reply) -> Bool {
+  (every Passenger.next_line returned typed {
+    if typed is some(line) {
+      every sure in mentions.in_line(line).sure_denials { reply.sure_denials.has(sure) }
+    }
+  })
     and (every sure in reply.sure_denials {
       any Passenger.next_line returned some(line) { mentions.in_line(line).sure_denials.has(sure) }
+    })
+    and (every hint in reply.stated {
+      any Passenger.next_line returned some(line) { mentions.in_line(line).stated.has(hint) }
     })
 }
 

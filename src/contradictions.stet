@@ -9,12 +9,17 @@ pub spec fn contradicts(turns: [Turn], asserted: Detail) -> Bool {
     any said: Detail {
       (denies(turn, said) and is_lost_without(said, asserted))
         or (states(turn, said) and is_opposed(said, asserted))
+        or (turn.reply.denials.has(said) and presumes_on(turns, said, asserted))
     }
   }
 }
 
 spec fn denies(turn: Turn, said: Detail) -> Bool {
   turn.reply.denials.has(said) or (turn.guess?.detail == said and turn.reply.answer is :deny)
+}
+
+spec fn flatly_denies(turn: Turn, said: Detail) -> Bool {
+  turn.reply.sure_denials.has(said) or (turn.guess?.detail == said and turn.reply.answer is :deny)
 }
 
 pub spec fn states(turn: Turn, said: Detail) -> Bool {
@@ -41,6 +46,23 @@ spec fn is_opposed(stated: Detail, asserted: Detail) -> Bool {
     :fact(:own_boss) => asserted is :particular(:boss)
     else => (gives_a_partner(stated) and asserted is :fact(:single))
       or (gives_a_child(stated) and asserted is :fact(:childless))
+  }
+}
+
+// Whether this is the opposite of something that I denied, though he can't be sure that I did.
+spec fn presumes_on(turns: [Turn], denied: Detail, asserted: Detail) -> Bool {
+  whole: Detail = match asserted {
+    :fact(:single) if gives_a_partner(denied) => :probe(:coupled)
+    :fact(:childless) if gives_a_child(denied) => :probe(:parent)
+    :fact(:retired | :between_jobs) if gives_a_job(denied) => :probe(:earning)
+    else => return false
+  }
+
+  every turn in turns {
+    not flatly_denies(turn, denied)
+      and not flatly_denies(turn, whole)
+      and not turn.reply.stated.has(asserted)
+      and not (turn.guess?.detail == asserted and turn.reply.answer is :agree)
   }
 }
 

@@ -11,6 +11,7 @@ pub data Reply {
   words: Text = "",
   answer: Answer? = none,
   hints: List<Detail> = [],
+  stated: List<Detail> = [],   // the hints that were given in so many words
   denials: List<Detail> = [],  // sure or doubtful
   sure_denials: List<Detail> = [],
 }
@@ -77,6 +78,7 @@ pub fn Conversation.has_denied(self, detail: Detail) -> Bool {
   @has_said_no_to(detail)
     or (detail.premise() is some(premise) and @has_said_no_to(premise))
     or (not needs.is_empty() and needs.all(fact => @has_crossed_off(fact)))
+    or (detail is :fact(lack) and @has_left_in_doubt(lack))
 }
 
 fn Conversation.has_said_no_to(self, detail: Detail) -> Bool {
@@ -89,6 +91,27 @@ fn Conversation.has_crossed_off(self, fact: Fact) -> Bool {
   claim result == was_crossed_off(@turns, fact)
 
   @turns.any(turn => turn.denials().any(denied => denied.covers().has(fact)))
+}
+
+fn Conversation.has_left_in_doubt(self, lack: Fact) -> Bool {
+  claim result == was_left_in_doubt(@turns, lack)
+
+  if @turns.any(turn => turn.states_outright(:fact(lack))) { return false }
+  @turns.any(turn => turn.reply.denials.any(denied => {
+    denied.tie() is some(tie)
+      and tie.lacks.has(lack)
+      and not @turns.any(
+        other => other.surely_denies(denied) or other.surely_denies(:probe(tie.whole))
+      )
+  }))
+}
+
+fn Turn.states_outright(self, detail: Detail) -> Bool {
+  @reply.stated.has(detail) or (@guessed(detail) and @reply.answer is :agree)
+}
+
+fn Turn.surely_denies(self, detail: Detail) -> Bool {
+  @reply.sure_denials.has(detail) or (@guessed(detail) and @reply.answer is :deny)
 }
 
 pub fn Conversation.has_guessed(self, detail: Detail) -> Bool {
@@ -106,11 +129,23 @@ pub spec fn is_rightly_credited(turns: [Turn], guess: Guess) -> Bool {
 }
 
 // A detail is denied if the passenger said no to it, to its premise, or to every fact that could
-// make it true.
+// make it true. One that was left in doubt counts as denied too, since he has to keep off it.
 pub spec fn was_denied(turns: [Turn], detail: Detail) -> Bool {
   (any turn in turns { says_no_to(turn, detail) })
     or (detail.premise() is some(premise) and any turn in turns { says_no_to(turn, premise) })
     or (detail.needs().size > 0 and every fact in detail.needs() { was_crossed_off(turns, fact) })
+    or (detail is :fact(lack) and was_left_in_doubt(turns, lack))
+}
+
+// After "no kids tonight" he can't say that I'm child-free, unless I've settled it at some point.
+spec fn was_left_in_doubt(turns: [Turn], lack: Fact) -> Bool {
+  (every turn in turns { not turn.states_outright(:fact(lack)) }) and any turn in turns {
+    any denied in turn.reply.denials {
+      denied.tie() is some(tie) and tie.lacks.has(lack) and every other in turns {
+        not other.surely_denies(denied) and not other.surely_denies(:probe(tie.whole))
+      }
+    }
+  }
 }
 
 spec fn was_crossed_off(turns: [Turn], fact: Fact) -> Bool {

@@ -24,7 +24,8 @@ test "no children means no teenager and no daughter" {
 }
 
 test "no daughter leaves room for a son" {
-  talk = Conversation.new(Reply { denials: [:particular(:daughter)] })
+  denials: List<Detail> = [:particular(:daughter)]
+  talk = Conversation.new(Reply { denials, sure_denials: denials })
   expect details.all.filter(detail => talk.has_denied(detail)) == [Detail.particular(:daughter)]
 }
 
@@ -65,4 +66,15 @@ test "a partner rules out being single, and a child being child-free, and nothin
 test "a yes that needn't mean a partner or a child rules nothing out" {
   talk = after(:probe(each(:busy_heart, :tired, :eggshells, :earning)), :agree)
   expect not details.all.any(detail => talk.has_denied(detail))
+}
+
+test "a no to having children, or a yes to having none, leaves nothing to doubt" {
+  doubtful = Reply { denials: [:probe(:parent)] }
+  for (detail, settling) in [(Detail.probe(:parent), Answer.deny), (:fact(:childless), :agree)] {
+    for answer in [settling, :doubt] {
+      var talk = after(detail, answer)
+      talk.record(Guess { detail: :probe(:tired), method: :fishing }, doubtful)
+      expect talk.has_denied(:fact(:childless)) == (answer is :doubt)
+    }
+  }
 }

@@ -8,6 +8,7 @@ import ./mentions { Mentions }
 pub fn greeting(line: Str) -> Reply {
   claim result.words == line and result.answer is none
   claim result.hints == mentions.in_line(line).hints
+  claim result.stated == mentions.in_line(line).stated
   claim result.denials == mentions.in_line(line).denials
   claim result.sure_denials == mentions.in_line(line).sure_denials
 
@@ -15,6 +16,7 @@ pub fn greeting(line: Str) -> Reply {
   Reply {
     words: line,
     hints: found.hints,
+    stated: found.stated,
     denials: found.denials,
     sure_denials: found.sure_denials,
   }
@@ -31,6 +33,11 @@ pub fn add_line(edit reply: Reply, line: Str, guessed: Detail) {
   }
 
   claim every detail: Detail {
+    reply.stated.has(detail)
+      == ((old reply.stated).has(detail) or mentions.in_line(line).stated.has(detail))
+  }
+
+  claim every detail: Detail {
     reply.denials.has(detail)
       == ((old reply.denials).has(detail) or mentions.in_line(line).denials.has(detail))
   }
@@ -41,6 +48,10 @@ pub fn add_line(edit reply: Reply, line: Str, guessed: Detail) {
   }
 
   claim reply.words.starts_with(old reply.words) and reply.words.ends_with(line)
+  claim reply.words.contains(line)
+  claim every earlier: Text {
+    if (old reply.words).contains(earlier) { reply.words.contains(earlier) }
+  }
 
   // The answer is this line's. He only sets one aside if the line denies the guess or its opposite.
   claim if reply.answer is not none { reply.answer == answers.answer_in(line) }
@@ -52,6 +63,7 @@ pub fn add_line(edit reply: Reply, line: Str, guessed: Detail) {
 
   found = mentions.in_line(line)
   for hint in found.hints { reply.hints.push_unique(hint) }
+  for hint in found.stated { reply.stated.push_unique(hint) }
   for denied in found.denials { reply.denials.push_unique(denied) }
   for denied in found.sure_denials { reply.sure_denials.push_unique(denied) }
   if not reply.words.is_empty() and not line.is_empty() { reply.words.add(" / ") }

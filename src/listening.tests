@@ -8,14 +8,18 @@ fn reply_to(guessed: Detail, lines: [Str]) -> Reply {
   reply
 }
 
-expect greeting("no idea, the airport")
-  == Reply { words: "no idea, the airport", hints: [:particular(:journey)] }
+expect greeting("no idea, the airport") == Reply {
+  words: "no idea, the airport",
+  hints: [:particular(:journey)],
+  stated: [:particular(:journey)],
+}
 
 test "a denial in a line that had no answer isn't forgotten" {
   expect reply_to(:probe(:tired), ["I haven't got a dog", "", "yes, it's my son"]) == Reply {
     words: "I haven't got a dog / yes, it's my son",
     answer: :agree,
     hints: [:particular(:son)],
+    stated: [:particular(:son)],
     denials: [:particular(:dog)],
     sure_denials: [:particular(:dog)],
   }
@@ -131,5 +135,38 @@ test "a plain denial teaches him as much as a no to his guess, and leaves him th
     after_a_no = Odds.after([Turn { guess, reply: Reply { answer: :deny } }])
     expect (line, Odds.after(talk.turns) == after_a_no) == (line, true)
     expect (line, thing.opposites.any(fact => talk.has_denied(:fact(fact)))) == (line, false)
+  }
+}
+
+// Which of the opposites he could still assert, after a greeting and one reply.
+fn left_to_him(first: Str, second: Str) -> Text {
+  guess = Guess { detail: :opener(:wary), method: :stock }
+  var talk = Conversation.new(greeting(first))
+  talk.record(guess, reply_to(guess.detail, [second]))
+  [Fact.single, :childless, :retired, :between_jobs]
+    .filter(fact => not talk.has_denied(:fact(fact)))
+    .map(fact => fact.name)
+    .join(" ")
+}
+
+test "only the sure denial or the opposite itself settles a doubt, whichever comes first" {
+  doubts = "No wife, no kids and no job today"
+  for (line, left) in [
+    ("maybe", ""),
+    ("I have no kids", "childless"),
+    ("I'm child-free", "childless"),
+    ("I have no daughter", ""),
+    ("I have no wife", "single"),
+    ("I have no partner", "single"),
+    ("I'm single", "single"),
+    ("I have no job", "retired between_jobs"),
+    ("I'm retired", "retired"),
+    ("I was laid off", "between_jobs"),
+    ("it's about my pension", ""),
+    ("I have a job interview", ""),
+    ("I have a son. I have no kids", ""),
+  ] {
+    expect (line, left_to_him(doubts, line)) == (line, Text(left))
+    expect (line, left_to_him(line, doubts)) == (line, Text(left))
   }
 }

@@ -20,6 +20,7 @@ const other_people = """
 // `denials` has every denial, and those that aren't in `sure_denials` too are doubtful.
 pub data Mentions {
   hints: List<Detail> = [],
+  stated: List<Detail> = [],  // the hints that were given in so many words
   denials: List<Detail> = [],
   sure_denials: List<Detail> = [],
 }
@@ -94,7 +95,7 @@ pub fn in_line(line: Str) -> Mentions {
     }
   }
 
-  stated = found.hints.filter(hint => outright.has(hint))
+  insisted = found.hints.filter(hint => outright.has(hint))
   losses = statements.filter(statement => statement.tells_of_a_loss())
   for named in found.hints + doubted {
     if is_someone(named) and losses.any(loss => not (outright.has(named) and loss.spares(named))) {
@@ -114,7 +115,9 @@ pub fn in_line(line: Str) -> Mentions {
     for denied in denials { plain.push_unique(denied) }
   }
 
-  found.settled(plain, stated, standings_in(statements))
+  named = named_directly(statements)
+  settled = found.settled(plain, insisted, standings_in(statements))
+  Mentions { ..settled, stated: settled.hints.filter(hint => named.has(hint)) }
 }
 
 // For what was only named as something that's gone, and so was no hint after all.
@@ -123,22 +126,22 @@ fn Mentions.withdraw(edit self, gone: Detail) {
   @denials.push_unique(gone)
 }
 
-// A hint that's plainly denied is dropped, but what it ruled out stays denied, if I stated it or it
-// gave me a partner or a child.
-fn Mentions.settled(self, plain: [Detail], stated: [Detail], standings: [Detail]) -> Mentions {
+// A hint that's plainly denied is dropped, but what it ruled out stays denied, if I insisted on it
+// or it gave me a partner or a child.
+fn Mentions.settled(self, plain: [Detail], insisted: [Detail], standings: [Detail]) -> Mentions {
   claim every hint in result.hints { @hints.has(hint) }
   claim every denied in @denials { result.denials.has(denied) }
   claim every denied in result.sure_denials {
     result.denials.has(denied) and not result.hints.has(denied)
   }
 
-  claim every said in stated + standings {
+  claim every said in insisted + standings {
     if said.rules_out() is some(other) { result.hints.has(said) or result.denials.has(other) }
   }
 
   hints = @hints.filter(hint => not plain.has(hint))
   var denials = @denials
-  for said in stated + standings + @hints.filter(hint => hint.tie() is :partner | :child) {
+  for said in insisted + standings + @hints.filter(hint => hint.tie() is :partner | :child) {
     if not hints.has(said) and said.rules_out() is some(other) { denials.push_unique(other) }
   }
 

@@ -147,7 +147,8 @@ test "every cue is a hint by itself, and a denial after a negation" {
     for phrase in cues.for_detail(detail).split(',').filter(phrase => not phrase.is_empty()) {
       is_over = phrase.trim() is "divorced" | "widow" | "widowed" | "widower"
       denials: List<Detail> = if is_over { [:probe(:side_of_bed)] } else { [] }
-      expect in_line(phrase) == Mentions { hints: [detail], denials, sure_denials: denials }
+      found = in_line(phrase)
+      expect found.hints == [detail] and found.denials == denials and found.sure_denials == denials
       for negated in ["not {phrase}", "I haven't got any {phrase}", "{phrase}? No."] {
         expect in_line(negated).denials.has(detail)
       }

@@ -52,6 +52,19 @@ fn Statement.is_narrowed(self, cue: Cue) -> Bool {
     or cue.at < (@denial?.at else 0)
 }
 
+// What a line names outside a question, and not just by its trappings, as "my pension" does.
+fn named_directly(statements: [Statement]) -> List<Detail> {
+  var named = List<Detail>()
+  for statement in statements {
+    for cue in statement.cues {
+      if statement.is_question or statement.is_trapping(cue) { continue }
+      if cue.meaning is :detail(detail) { named.push_unique(detail) }
+    }
+  }
+
+  named
+}
+
 // Whether the line may say the reverse too: "I don't have a girlfriend, I'm married", or "never
 // married, single".
 fn is_disputed(denied: Detail, hints: [Detail], standings: [Detail]) -> Bool {
