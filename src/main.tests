@@ -538,3 +538,14 @@ test "a sure denial of kids makes me child-free" with scenarios {
     expect ride.contains("You've no children to leave it to")
   })
 }
+
+test "what I've left, given up or taken back isn't credited to me" with scenarios {
+  with_cab(() => {
+    expect Denial.job.is_kept_in(ride_and_receipt("I left my job", "maybe").0)
+    expect_never_to_hear("I no longer own my dog", "You have a dog")
+    expect_never_to_hear("I was joking about my dog", "You have a dog")
+
+    (ride, _) = ride_and_receipt("wife, kids, dog: none of them", "maybe")
+    expect [Denial.marriage, :children, :pets].all(denial => denial.is_kept_in(ride))
+  })
+}
