@@ -48,6 +48,9 @@
   kids", "I'm not, sadly, retired". It needs no "not": "far from retired", "debt-free".
 - What I ask and then say no to, or take straight back, is denied: "Kids? Nope", "I'm married, just
   kidding".
+- So is what I've given up, no longer own or only joked about, a job or a partner that I've left,
+  and all of a list that ends in "none of them". To leave somebody somewhere denies nothing: "I left
+  the kids with a babysitter".
 - To be separated, divorced or widowed rules out a spouse and a long partner, but not a new love.
 - To say "I'm single", "I'm retired" and the like denies the opposite, even if it's taken back. The
   like are separated, divorced, widowed, child-free, out of work and self-employed.

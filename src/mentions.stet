@@ -1,6 +1,6 @@
 // Finds what a line gives away. Where the wording could be read either way, it's read as a denial:
 // to miss a hint costs the driver little, but he must never assert what was denied.
-part outright, ownership, reach, roles, standings, sureness
+part outright, ownership, partings, reach, roles, standings, sureness
 
 import ./answers
 import ./clauses { longest_match }
@@ -53,6 +53,7 @@ data Statement {
   sequel: Sequel,
   negation_at: Size?,  // the first negation
   other_person_at: Size?,  // the first mention of another person
+  parting_at: Size?,  // the first "gave up", "no longer own" or the like
   denial: Cue?,  // the first cue that is a negation or starts with one, as "no money" does
   or_at: Size?,  // the first "or" after that
   reach: Reach,
@@ -102,6 +103,8 @@ pub fn in_line(line: Str) -> Mentions {
       found.withdraw(named)
     }
   }
+
+  for gone in given_up(statements) + struck_out(statements) { found.withdraw(gone) }
 
   for at, statement in statements {
     if statement.cues.any(cue => statement.ends_a_marriage(cue, found.denials)) {
@@ -252,6 +255,7 @@ fn Statement.new(
     sequel,
     negation_at,
     other_person_at,
+    parting_at: parting_in(words, negation_at),
     denial,
     or_at: clauses.find(words[from..], "or").map(at => from + at),
     reach: reach_of(words[from..], pause),

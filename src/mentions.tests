@@ -938,6 +938,7 @@ test "what I've only left somewhere, or didn't give up, is still mine" {
     ("I sold my van and my wife is glad", "+wife"),
     ("my wife, my kids: none of them like rain", "+wife +parent"),
     ("Off to see my wife. Dog or cat? Neither", "+wife -dog -cat"),
+    ("Married, kids: none", "+marriage -parent"),
     ("I'm retired, dog, cat: neither", "+retired -cat -dog"),
   ] {
     expect "{line}: {heard(line)}" == "{line}: {kept}"

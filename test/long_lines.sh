@@ -18,6 +18,7 @@ answer_with 'actually I no'
 answer_with "not married I'm single retired"
 answer_with "a mum and"
 answer_with "no car, kids? just kidding,"
+answer_with "sold my dog or wife: none,"
 
 # He reads to the very end of one, too.
 { printf '1\nmy cat, my dog. '; yes 'Home.' | head -n 100000 | tr '\n' ' '; echo 'I have no cat'; } > input
