@@ -75,7 +75,7 @@ pub fn in_line(line: Str) -> Mentions {
   outright = said_outright(statements)
   (from_before, from_after) = (reached_from_before(statements), reached_from_after(statements))
   var found = Mentions {}, doubted = List<Detail>(), is_list_denied = false
-  var denied_by = List.filled(statements.size, List<Detail>())
+  var denied_by = List.filled(statements.size, Denied {})
   for at, statement in statements {
     if statement.cues.is_empty() {
       is_list_denied = false
@@ -89,11 +89,7 @@ pub fn in_line(line: Str) -> Mentions {
     is_list_denied = own.note(statement, is_carried, from_after[at], next, outright, edit doubted)
     for hint in own.hints { found.hints.push_unique(hint) }
     for denied in own.denials { found.denials.push_unique(denied) }
-
-    // Without an "or", the list may have ended: "no job, a wife and kids".
-    if not is_carried or statement.denial is not none or statement.words.has("or") {
-      denied_by[at] = own.denials
-    }
+    denied_by[at] = Denied { details: own.denials, is_carried }
   }
 
   insisted = found.hints.filter(hint => outright.has(hint))
@@ -109,15 +105,11 @@ pub fn in_line(line: Str) -> Mentions {
   for at, statement in statements {
     if statement.cues.any(cue => statement.ends_a_marriage(cue, found.denials)) {
       found.denials.push_unique(:probe(:side_of_bed))
-      denied_by[at].push(:probe(:side_of_bed))
+      denied_by[at].details.push(:probe(:side_of_bed))
     }
   }
 
-  var plain = List<Detail>()
-  for denials in denied_by[plain_from(statements, found.denials)..] {
-    for denied in denials { plain.push_unique(denied) }
-  }
-
+  plain = plain_denials(statements, denied_by)
   named = named_directly(statements)
   settled = found.settled(plain, insisted, standings_in(statements))
   Mentions { ..settled, stated: settled.hints.filter(hint => named.has(hint)) }

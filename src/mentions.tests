@@ -816,6 +816,7 @@ test surely_denied {
   "I'm single, but I have no kids"           => "parent"
   "I have a dog. I have no kids"             => "parent"
   "no kids, no job and no pets"              => "parent earning dog cat"
+  "yeah I don't have kids"                   => "parent"
   "Kids? No way"                             => "parent"
   "I'm not a mother"                         => "parent"
   "I'm not a student"                        => "studying"
@@ -835,6 +836,7 @@ test surely_denied {
   "I'm not working, I'm sick"                => ""
   "I have no babysitter"                     => ""
   "I don't have a girlfriend, I have a wife" => ""
+  "I have no boyfriend, I have a girlfriend" => ""
   "I don't have a girlfriend, I'm married"   => ""
   "I don't drive I'm retired"                => ""
   "no I don't I work for myself"             => ""

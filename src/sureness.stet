@@ -8,10 +8,27 @@ const plain_words = """
   in a, of my own, or, with no, single, married, retired, {cues.ended_marriages}
   """
 
+// What one statement denies, and whether a denial carried on into it from an earlier one.
+data Denied { details: List<Detail> = [], is_carried: Bool = false }
+
+// `denied_by` has an entry for each statement.
+fn plain_denials(statements: [Statement], denied_by: [Denied]) -> List<Detail> {
+  var plain = List<Detail>()
+  for at in plain_from(statements, denied_by)..statements.size {
+    // Without an "or", the list may have ended: "no job, a wife and kids".
+    is_joined = statements[at].denial is not none or statements[at].words.has("or")
+    if denied_by[at].is_carried and not is_joined { continue }
+    for denied in denied_by[at].details { plain.push_unique(denied) }
+  }
+
+  plain
+}
+
 // The position of the first statement from which the line has nothing but plain denials. It comes
 // after a full stop, or after nothing but an answer.
-fn plain_from(statements: [Statement], denials: [Detail]) -> Size {
-  last = statements.find_last_where(statement => not statement.is_plain(denials)) else return 0
+fn plain_from(statements: [Statement], denied_by: [Denied]) -> Size {
+  is_plain = List.filled_by(statements.size, at => statements[at].is_plain(denied_by[at].details))
+  last = is_plain.find_last_where(plain => not plain) else return 0
   if statements[..last + 1].all(statement => statement.only_answers()) { return last + 1 }
   stop =
     statements[last..].find_where(statement => statement.has_full_stop) else return statements.size
@@ -22,7 +39,7 @@ fn Statement.only_answers(self) -> Bool {
   without_leading(@words, hesitations).is_empty() or answers.lone_answer(@words) is not none
 }
 
-// Whether it has only plain words, and things that the line denies.
+// Whether it has only plain words, and things that it denies.
 fn Statement.is_plain(self, denials: [Detail]) -> Bool {
   if @is_question and @denial is not none { return false }
   if answers.lone_answer(@words) is :deny { return true }
@@ -31,7 +48,7 @@ fn Statement.is_plain(self, denials: [Detail]) -> Bool {
   if things.any(cue => @is_narrowed(cue)) { return false }
 
   words = @words_outside(things)
-  var rest = without_leading(words, hesitations)
+  var rest = without_leading(words, "{hesitations}, yes, yeah, yep, yup, yea, aye")
   while not rest.is_empty() and rest is not ["any", "more"] {
     size = if rest[0].is_empty() { 1 } else { longest_match(rest, plain_words) }
     if size == 0 { return false }
