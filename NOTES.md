@@ -1,20 +1,9 @@
 # Notes
 
 ## Open questions about the spec
-- Is a doubt a hit or a miss? The spec's account has only those two. Here it's neither: the account
-  lists it as a "maybe", with a total of its own.
-- How far does a denial reach? Here it covers the remark, every situation that the remark stood for,
-  and anything that needs one of those: after "no children" there's no daughter either. It lasts for
-  the whole ride, even if the passenger later says the opposite.
-- Is "yes, that's nothing like me" a hit? Here it is, by README.md's rule, and "no, you're
-  absolutely right" is a miss. He could instead ask again, but then he would for "yes, I have no
-  kids" too.
-- How sure must he be that my words meant a hint? Here he drops one that his word lists show to be
-  in doubt, and keeps the rest. A figure of speech that's in none of them can still be credited to
-  me, and "I'm job hunting" counts as being out of work.
-- Must every guess be the one that teaches most? Here that holds when he fishes. The openers, the
-  revelations and up to four outright deductions are chosen for effect.
-- Who invents the character? Here either the player or the program can.
+- Have I told him of somebody whom I name in the same line as a death? Here it's a doubtful denial,
+  since he can't tell who died. So after "my wife is at a funeral", a later no to having a partner
+  lets him say that I'm single. "I have a wife" or "I'm married" in such a line does count for rule 9.
 
 ## Rules that must always hold
 1. He knows only what I've said in the cab. He never sees my character.
@@ -34,8 +23,14 @@
 10. A denial that he isn't sure of only keeps him quiet. It never moves his odds.
 
 ## Other rules
+- A doubt is neither a hit nor a miss. The account lists it as a "maybe", with a total of its own.
+- A denial lasts the whole ride, even if I later say the opposite. It covers the remark, every
+  situation that the remark stood for, and anything that needs one of those: after "no children"
+  there's no daughter either.
+- The openers, the revelations and up to four outright deductions are chosen for effect, and not for
+  what they'd teach him.
 - If a line has no clear answer, or contradicts itself, he asks again at the same light. Its hints
-  and denials still count.
+  and denials still count. Even a doubtful denial of his guess contradicts a yes.
 - Wording that could be a hint or a denial is taken as a denial. So is an "I wish", an "I want", a
   "used to", or a person who is named in the same line as a death.
 - After a doubtful denial of a child, a partner or work, in any form ("no son", "no wife", "no
@@ -64,7 +59,8 @@
 - Where he can't tell whether I stated or denied being single, retired or the like, he asserts
   neither that nor its opposite: "I don't drive I'm retired", "never married, single".
 - He takes no hint from what may be somebody else's, past, wished for or a figure of speech: "my
-  uncle has a dog", "I was married", "I'd like a cat", "thanks boss".
+  uncle has a dog", "I was married", "I'd like a cat", "thanks boss". "I'm job hunting" is a hint
+  of being out of work.
 - What I say that I am isn't somebody that I have. "I'm a single mum" hints at a child, "I'm a good
   husband" at a marriage, and "I'm the boss" at nobody.
 - A hint waits at least three lights. One that he has no light left for may come back at the curb.

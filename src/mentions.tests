@@ -842,7 +842,10 @@ test surely_denied {
   "no I don't I work for myself"             => ""
   "my girlfriend's dog died"                 => ""
 
-  // README.md gives these two as the rule's limits.
+  // README.md gives these, and the last three are the rule's limits.
+  "maybe, I'm married with no kids"          => "parent"
+  "I have a son. No kids"                    => ""
+  "Home, I have no kids"                     => ""
   "I have no kids. Take me home"             => ""
   "My sister is lucky. No kids"              => "parent"
 }
