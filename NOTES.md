@@ -3,7 +3,8 @@
 ## Open questions about the spec
 - Have I told him of somebody whom I name in the same line as a death? Here it's a doubtful denial,
   since he can't tell who died. So after "my wife is at a funeral", a later no to having a partner
-  lets him say that I'm single. "I have a wife" or "I'm married" in such a line does count for rule 9.
+  lets him say that I'm single. "I have a wife" or "I'm married" in such a line does count for rule
+  9.
 
 ## Rules that must always hold
 1. He knows only what I've said in the cab. He never sees my character.
