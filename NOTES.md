@@ -1,10 +1,7 @@
 # Notes
 
 ## Open questions about the spec
-- Have I told him of somebody whom I name in the same line as a death? Here it's a doubtful denial,
-  since he can't tell who died. So after "my wife is at a funeral", a later no to having a partner
-  lets him say that I'm single. "I have a wife" or "I'm married" in such a line does count for rule
-  9.
+None.
 
 ## Rules that must always hold
 1. He knows only what I've said in the cab. He never sees my character.
@@ -22,6 +19,8 @@
 9. Once I've told him that I have a partner or a child, he never tells me that I'm single or
    child-free, in a guess or in the fortune.
 10. A denial that he isn't sure of only keeps him quiet. It never moves his odds.
+11. He never gives me a name, a home town or a trade that I didn't type earlier in the ride.
+12. He never asserts one of those that I've denied, or whose person or job I've denied.
 
 ## Other rules
 - A doubt is neither a hit nor a miss. The account lists it as a "maybe", with a total of its own.
@@ -32,8 +31,11 @@
   what they'd teach him.
 - If a line has no clear answer, or contradicts itself, he asks again at the same light. Its hints
   and denials still count. Even a doubtful denial of his guess contradicts a yes.
-- Wording that could be a hint or a denial is taken as a denial. So is an "I wish", an "I want", a
-  "used to", or a person who is named in the same line as a death.
+- Wording that could be a hint or a denial is taken as a denial. So is an "I wish", an "I want" or a
+  "used to".
+- Somebody who is named in the same line as a death is doubtfully denied, since he can't tell who
+  died. So after "my wife is at a funeral", a later no to having a partner lets him say that I'm
+  single. "I have a wife" or "I'm married" in such a line does count for rule 9.
 - After a doubtful denial of a child, a partner or work, in any form ("no son", "no wife", "no
   boss"), he doesn't assert child-free, single, retired or out of work either. That ends if, earlier
   or later, I surely deny the same thing or the whole of it, or state that very opposite, in so many
@@ -65,8 +67,17 @@
 - What I say that I am isn't somebody that I have. "I'm a single mum" hints at a child, "I'm a good
   husband" at a marriage, and "I'm the boss" at nobody.
 - A hint waits at least three lights. One that he has no light left for may come back at the curb.
+- A name, a home town or a trade is a personal detail. Each comes back once, and waits as any hint
+  does. They go ahead of other hints, in the order that I said them.
+- A name replaces the plain revelation of its person, and a trade that of earning a living, even if
+  I go on to deny it. If he has already made the plain one, it still comes back.
+- A trade moves his odds as "I have a job" does, and a name only as its person does. A town moves
+  none, and nor does my answer to any of these revelations.
+- A no to a personal detail denies it alone. Whatever rules out the person or the job rules out the
+  name or the trade.
 - The ride ends early if the passenger has denied everything that he could say.
-- The fortune has up to three facts that he gives at least 60%, and one line that everybody gets.
+- The fortune has up to three facts that he gives at least 60%, then a prophecy on the first
+  personal detail that got a yes and is still undenied, if any, and one line that everybody gets.
   The account explains it, but doesn't score it.
 - A guess that the passenger walks out on is listed and totaled as unanswered. The end of the input
   is the same as `quit`. So is input that can't be read, and the reason goes to standard error.
