@@ -1,32 +1,54 @@
 // Breaks a typed line into clauses of plain words, so that "No, I DON'T!" is "no" and "i dont".
 import unicode
 
-// `pause` is the punctuation that ends it. There's none before a "but", or at the end of the line.
-pub data Clause { words: List<Text>, pause: Char? = none }
+// `starts` says where each word is in the typed line, in bytes. `pause` is the punctuation that
+// ends the clause. There's none before a "but", or at the end of the line.
+pub data Clause { words: List<Text> = [], starts: List<Size> = [], pause: Char? = none }
 
 // A clause ends at punctuation, and before "but".
 pub fn split(line: Str) -> List<Clause> {
-  var clauses = List<Clause>()
-
-  // Without its apostrophe, "I'll" would be an illness, and "we're" would be in the past.
-  lower =
-    with_plain_apostrophes(unicode.lower(line)).replace("i'll", "i will").replace("we're", "we are")
-  var plain = lower.replace("'", "").replace(" - ", ",").replace("...", "…")
-
-  // This "but" starts no clause.
-  for verb in ["im", "am", "are"] { plain = plain.replace("{verb} anything but ", "{verb} not ") }
-  pauses = plain.char_list().filter(is_pause)
-  for at, piece in unicode.split_where(plain, is_pause) {
-    var words = List<Text>()
-    for word in unicode.split_where(piece, c => not unicode.is_letter(c) and not c.is_digit()) {
-      if word == "but" { clauses.push(Clause { words: replace(edit words, []) }) }
-      if not word.is_empty() { words.push(word) }
+  offsets = unicode.char_indices(line).map(pair => pair.0)
+  plain = simplified(line)
+  chars = plain.char_list()
+  var clauses = List<Clause>(), clause = Clause {}, at: Size = 0
+  for typed in unicode.split_where(plain, c => not is_in_a_word(c)) {
+    opening_quotes = typed.skip(0, "'")
+    for word in without_apostrophes(typed).words() {
+      if word == "but" { clauses.push(replace(edit clause, Clause {})) }
+      clause.words.push(word)
+      clause.starts.push(offsets[at + opening_quotes])
     }
 
-    clauses.push(Clause { words, pause: pauses.get(at) })
+    at += typed.char_count()
+    if chars.get(at) is some(next) and is_pause(next) {
+      clause.pause = next
+      clauses.push(replace(edit clause, Clause {}))
+    }
+
+    at += 1
   }
 
-  clauses.filter(clause => not clause.words.is_empty())
+  clauses.push(clause)
+  clauses.retain(kept => not kept.words.is_empty())
+  clauses
+}
+
+// This has one character for each of the line's, so that a word can be traced back to its place.
+fn simplified(line: Str) -> Text {
+  lower = with_plain_apostrophes(unicode.lower_simple(line))
+  var plain = lower.replace(" - ", ",  ").replace("...", "…  ")
+
+  // This "but" starts no clause.
+  for verb in ["i'm", "im", "am", "are", "we're"] {
+    plain = plain.replace("{verb} anything but ", "{verb} not          ")
+  }
+
+  plain
+}
+
+// Without its apostrophe, "I'll" would be an illness, and "we're" would be in the past.
+fn without_apostrophes(word: Str) -> Text {
+  word.replace("i'll", "i will").replace("we're", "we are").replace("'", "")
 }
 
 // Keyboards have several apostrophes. In "don;t" and "don t", any other key stands for one too.
@@ -37,11 +59,15 @@ fn with_plain_apostrophes(lower: Str) -> Text {
     is_slip = (chars.get(at - 1), chars.get(at + 1)) is ('n', 't')
       and not unicode.is_letter(c)
       and not unicode.is_letter(chars.get(at + 2) else ' ')
-    plain.push_char(if is_slip or c is '’' | '‘' | '`' | '´' | 'ʼ' | '′' | '＇' { '\'' } else { c })
+    plain.push_char(if is_slip or is_apostrophe(c) { '\'' } else { c })
   }
 
   plain
 }
+
+pub fn is_apostrophe(c: Char) -> Bool { c is '\'' | '’' | '‘' | '`' | '´' | 'ʼ' | '′' | '＇' }
+
+fn is_in_a_word(c: Char) -> Bool { unicode.is_letter(c) or c.is_digit() or c == '\'' }
 
 fn is_pause(c: Char) -> Bool {
   c is ',' | '.' | ';' | ':' | '!' | '?' | '(' | ')' | '—' | '…'
