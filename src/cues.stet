@@ -162,6 +162,23 @@ pub table Group | needs_negating: Bool | phrases: Str                 | members:
   solvent       | false                | "no money worries, no money problems, im not broke" | [:fact(:money)]
 }
 
+// None of these has a cue in it, so a trade tells him of nothing but a job.
+pub const trades = """
+  accountant, actor, actress, analyst, architect, artist, baker, banker, barber, barista, barrister,
+  bartender, bricklayer, builder, bus driver, butcher, cab driver, cabbie, care worker, carer,
+  caretaker, carpenter, cashier, chef, chemist, civil servant, cleaner, clerk, consultant, cook,
+  courier, decorator, delivery driver, dentist, designer, developer, doctor, driver, editor,
+  electrician, engineer, estate agent, farmer, firefighter, fireman, fisherman, florist, gardener,
+  graphic designer, hairdresser, janitor, joiner, journalist, lawyer, lecturer, librarian, lorry
+  driver, mechanic, midwife, musician, nanny, nurse, optician, painter, paramedic, pharmacist,
+  photographer, physiotherapist, pilot, plasterer, plumber, police officer, policeman, policewoman,
+  postman, priest, professor, programmer, psychologist, receptionist, roofer, sailor, salesman,
+  saleswoman, school teacher, scientist, secretary, security guard, shop assistant, shopkeeper,
+  social worker, software developer, software engineer, soldier, solicitor, surgeon, tailor, taxi
+  driver, teacher, technician, therapist, translator, truck driver, vet, waiter, waitress, welder,
+  writer
+  """
+
 // To wish for something, or to have had it once, is also to be without it.
 pub const negations = """
   no, not, never, none, nor, neither, nobody, nobodys, nothing, without, zero, 0, dont, doesnt,

@@ -1,6 +1,7 @@
 // Everything that the driver can assert about a passenger, and how it relates to the facts of a
 // life.
 import ./lives { Fact }
+import ./spelling
 
 pub type Detail = opener(Opener) | probe(Probe) | fact(Fact) | particular(Particular)
 
@@ -65,6 +66,36 @@ pub table Particular | needs: [Fact] {
   hospital           | []
   journey            | []
   music              | []
+}
+
+pub fn Particular.has_a_name(self) -> Bool {
+  self is :daughter | :son | :wife | :husband | :mother | :father | :sister | :brother | :boss
+    | :dog | :cat
+}
+
+pub type Kind = name(Particular) | town | trade
+
+// A name, a home town or a trade, as the passenger typed it. `phrase` is the same however it was
+// typed, and is what would follow a "not" to deny it: "rosie", "from leeds" or "a nurse".
+pub type Personal { pub readonly kind: Kind, pub readonly typed: Text, pub readonly phrase: Text }
+
+pub fn Personal.new(kind: Kind, typed: Str) -> Personal {
+  lead = match kind {
+    :name(_) => ""
+    :town => "from "
+    :trade => "a "
+  }
+
+  Personal { kind, typed, phrase: lead + spelling.key(typed) }
+}
+
+// What's left without the personal touch: the person who has the name, or the job.
+pub fn Personal.plain(self) -> Detail? {
+  match @kind {
+    :name(person) => :particular(person)
+    :town => none
+    :trade => :probe(:earning)
+  }
 }
 
 // The detail is false unless one of these facts holds. If there are none, it could be true of

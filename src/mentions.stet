@@ -1,11 +1,13 @@
 // Finds what a line gives away. Where the wording could be read either way, it's read as a denial:
 // to miss a hint costs the driver little, but he must never assert what was denied.
-part outright, ownership, partings, reach, roles, standings, sureness
+part namings, outright, ownership, partings, reach, roles, standings, sureness
 
+import unicode
 import ./answers
 import ./clauses { longest_match }
 import ./cues { Group }
-import ./details { Detail }
+import ./details { Detail, Kind, Personal }
+import ./spelling
 
 const owners = "my, our"
 const speakers = "i, im, am, ive, we, were, weve, my, our, just, only, but"
@@ -23,6 +25,7 @@ pub data Mentions {
   stated: List<Detail> = [],  // the hints that were given in so many words
   denials: List<Detail> = [],
   sure_denials: List<Detail> = [],
+  personal: List<Personal> = [],
 }
 
 type Meaning = detail(Detail) | deniable(Detail) | group(Group) | negation | idiom
@@ -45,7 +48,9 @@ type Sequel = other | aside | description
 // A statement is listed if it carries on from an "I'm" or an "I have" in the same sentence.
 data Statement {
   words: List<Text>,
+  starts: List<Size>,  // where each word is in the line
   cues: List<Cue>,
+  namings: List<Naming> = [],
   is_question: Bool,
   is_listed: Bool,
   ends_sentence: Bool,
@@ -92,6 +97,7 @@ pub fn in_line(line: Str) -> Mentions {
     denied_by[at] = Denied { details: own.denials, is_carried }
   }
 
+  personal = personal_in(line, statements, from_after)
   insisted = found.hints.filter(hint => outright.has(hint))
   losses = statements.filter(statement => statement.tells_of_a_loss())
   for named in found.hints + doubted {
@@ -112,7 +118,7 @@ pub fn in_line(line: Str) -> Mentions {
   plain = plain_denials(statements, denied_by)
   named = named_directly(statements)
   settled = found.settled(plain, insisted, standings_in(statements))
-  Mentions { ..settled, stated: settled.hints.filter(hint => named.has(hint)) }
+  Mentions { ..settled, stated: settled.hints.filter(hint => named.has(hint)), personal }
 }
 
 // For what was only named as something that's gone, and so was no hint after all.
@@ -195,7 +201,10 @@ fn statements_in(line: Str) -> List<Statement> {
   var statements = List<Statement>(), is_listed = false, is_same_sentence = false
   for clause in clauses.split(line) {
     pieces = clause.words.split_where(word => word == "and")
+    var first: Size = 0
     for at, piece in pieces {
+      starts = clause.starts[first..first + piece.size]
+      first += piece.size + 1
       words: List<Text> = if piece is ["nope" | "nah"] { ["no"] } else { copy piece }
       var sequel = Sequel.other
       if is_same_sentence and statements.last() is some(last) {
@@ -207,7 +216,9 @@ fn statements_in(line: Str) -> List<Statement> {
       }
 
       pause = if at == pieces.size - 1 { clause.pause } else { none }
-      statement = Statement.new(words, pause, is_listed, sequel, is_question: clause.pause is '?')
+      var statement =
+        Statement.new(words, starts, pause, is_listed, sequel, is_question: clause.pause is '?')
+      statement.namings = statement.find_namings(line)
       is_listed = statement.ends_afresh()
         or (statement.negation_at is none and (is_listed or clauses.contains(words, am_or_have)))
       statements.push(statement)
@@ -223,6 +234,7 @@ fn statements_in(line: Str) -> List<Statement> {
 
 fn Statement.new(
   words: [Text],
+  starts: [Size],
   pause: Char?,
   is_listed: Bool,
   sequel: Sequel,
@@ -239,6 +251,7 @@ fn Statement.new(
   from = denial?.at else words.size
   var statement = Statement {
     words: copy words,
+    starts: copy starts,
     cues: found,
     is_question,
     is_listed,
