@@ -79,11 +79,14 @@ pub type Kind = name(Particular) | town | trade
 // typed, and is what would follow a "not" to deny it: "rosie", "from leeds" or "a nurse".
 pub type Personal { pub readonly kind: Kind, pub readonly typed: Text, pub readonly phrase: Text }
 
+pub const town_lead = "from "
+pub const trade_lead = "a "
+
 pub fn Personal.new(kind: Kind, typed: Str) -> Personal {
   lead = match kind {
     :name(_) => ""
-    :town => "from "
-    :trade => "a "
+    :town => town_lead
+    :trade => trade_lead
   }
 
   Personal { kind, typed, phrase: lead + spelling.key(typed) }

@@ -1,6 +1,6 @@
 // Finds what a line gives away. Where the wording could be read either way, it's read as a denial:
 // to miss a hint costs the driver little, but he must never assert what was denied.
-part namings, outright, ownership, partings, reach, roles, standings, sureness
+part namings, outright, ownership, partings, reach, roles, standings, sureness, unnamings
 
 import unicode
 import ./answers
@@ -26,6 +26,7 @@ pub data Mentions {
   denials: List<Detail> = [],
   sure_denials: List<Detail> = [],
   personal: List<Personal> = [],
+  denied_phrases: Set<Text> = Set(),  // any personal detail with one of these is denied
 }
 
 type Meaning = detail(Detail) | deniable(Detail) | group(Group) | negation | idiom
@@ -98,6 +99,7 @@ pub fn in_line(line: Str) -> Mentions {
   }
 
   personal = personal_in(line, statements, from_after)
+  denied_phrases = denied_phrases_in(line, statements, from_before, from_after)
   insisted = found.hints.filter(hint => outright.has(hint))
   losses = statements.filter(statement => statement.tells_of_a_loss())
   for named in found.hints + doubted {
@@ -118,7 +120,12 @@ pub fn in_line(line: Str) -> Mentions {
   plain = plain_denials(statements, denied_by)
   named = named_directly(statements)
   settled = found.settled(plain, insisted, standings_in(statements))
-  Mentions { ..settled, stated: settled.hints.filter(hint => named.has(hint)), personal }
+  Mentions {
+    ..settled,
+    stated: settled.hints.filter(hint => named.has(hint)),
+    personal,
+    denied_phrases,
+  }
 }
 
 // For what was only named as something that's gone, and so was no hint after all.

@@ -1081,3 +1081,107 @@ test "a town or a trade is heard just where being married would be" {
     }
   }
 }
+
+// Which of a daughter, two towns and a trade the line denies.
+fn personal_denied(line: Str) -> Text {
+  known = [
+    Personal.new(:name(:daughter), "Rosie"),
+    Personal.new(:town, "New York"),
+    Personal.new(:town, "St. Albans"),
+    Personal.new(:trade, "nurse"),
+  ]
+  denied = in_line(line).denied_phrases
+  known.filter(personal => denied.has(personal.phrase)).map(personal => personal.typed).join(", ")
+}
+
+fn expect_to_deny(denied: Str, lines: [Str]) {
+  for line in lines {
+    for typed in [line.lower_ascii(), line.upper_ascii(), Text(line), "maybe, {line}. Go on"] {
+      expect "{typed}: {personal_denied(typed)}" == "{typed}: {denied}"
+    }
+  }
+}
+
+test "a name can be denied in many ways, and in any capitals" {
+  expect_to_deny("Rosie", [
+    "not Rosie",
+    "it isn't Rosie",
+    "her name isn´t 'Rosie' at all",
+    "my daughter is not called Rosie",
+    "Kate not Rosie",
+    "not Kate or Rosie",
+    "neither Kate nor Rosie",
+    "there's no Rosie",
+    "I never said Rosie",
+    "I don't think she's called Rosie",
+    "Rosie? Nope",
+    "Rosie isn't her name",
+    "I lied about Rosie",
+    "I was joking about Rosie",
+    "Rosie died",
+    "I'm going to Rosie's funeral",
+  ])
+  expect personal_denied("my daughter Rosie, just kidding") == "Rosie"
+}
+
+test "so can a town" {
+  town = each("New York", "St. Albans")
+  expect_to_deny(town, [
+    "not from {town}",
+    "not {town}",
+    "I don't come from {town}",
+    "I didn't grow up in {town}",
+    "I wasn't born in {town}",
+    "I'm not from Hull or {town}",
+    "I wish I was born in {town}",
+  ])
+  expect_to_deny("New York", [
+    "New York? No",
+    "I'm from New York, just kidding",
+    "New York isn't my home town",
+  ])
+  expect_to_deny("St. Albans", ["not from St Albans"])
+}
+
+test "so can a trade" {
+  expect_to_deny("nurse", [
+    "not a nurse",
+    "I'm not really a nurse",
+    "I'm no nurse",
+    "I'm no longer a nurse",
+    "I'm not a nurse any more",
+    "I used to be a nurse",
+    "I've never been a nurse",
+    "I wish I was a nurse",
+    "I'm far from being a nurse",
+    "I'm not, sadly, a nurse",
+    "I'm not a vet, a nurse or a cook",
+    "A nurse? No",
+    "I'm a nurse. Well, not any more",
+    "I don't feel I'm a nurse",
+  ])
+}
+
+test "a denial of something else leaves them alone" {
+  expect_to_deny("", [
+    "no, Rosie",
+    "not Kate, Rosie",
+    "no it's Rosie",
+    "no she's called Rosie",
+    "not Rosie's fault",
+    "Rosie isn't sleeping",
+    "I don't see Rosie much",
+    "I wish Rosie would sleep",
+    "not from Rosie",
+    "not from York",
+    "not from New Jersey",
+    "I don't live in New York",
+    "I'm far from New York",
+    "I haven't been to New York in years",
+    "a funeral in New York",
+    "I'm a nurse, not a doctor",
+    "no actually I'm a nurse",
+    "I'm not a doctor I'm a nurse",
+    "no I was born in New York",
+  ])
+}

@@ -3,7 +3,7 @@ import unicode
 import ./clauses { is_apostrophe }
 
 // A home town has up to three words, and no trade has more.
-const longest_run = 3
+pub const longest_run = 3
 
 // Jan, Mar, Jun and Sun are left out, since they're names and places too.
 const days_and_months = """
@@ -25,6 +25,17 @@ pub fn first_word(text: Str) -> Str {
   }
 
   text[..end]
+}
+
+pub fn words(text: Str) -> List<Str> {
+  var found = List<Str>(), rest = text
+  loop {
+    rest = unicode.split_prefix_where(rest, c => not is_spelled(c)).1
+    if rest.is_empty() { return found }
+    word = first_word(rest)
+    found.push(word)
+    rest = rest[word.size..]
+  }
 }
 
 // Whether the text stops partway through a word, supposing that a letter comes next.

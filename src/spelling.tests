@@ -54,3 +54,4 @@ expect not ["wife-", "wife & ", "sons' "].any(leads_straight_on)
 expect ["rex", "rex, he", "rex - he"].all(stops_after_a_word) and not stops_after_a_word("rex and")
 expect ["Mary-", "Rene\u{301}"].all(ends_inside_a_word)
 expect not ["", "'", "not ", "not '", "not--"].any(ends_inside_a_word)
+expect words("'Mary-Jane's dog--Rex!").join("|") == "Mary-Jane's|dog|Rex"
