@@ -1,6 +1,6 @@
 // What has been said in the cab. This is all that the driver ever knows, and the place where the
 // rule about denials is kept.
-import ./details { Detail }
+import ./details { Detail, Personal }
 import ./lives { Fact }
 
 pub type Answer = agree | doubt | deny
@@ -14,6 +14,8 @@ pub data Reply {
   stated: List<Detail> = [],   // the hints that were given in so many words
   denials: List<Detail> = [],  // sure or doubtful
   sure_denials: List<Detail> = [],
+  personal: List<Personal> = [],
+  denied_phrases: Set<Text> = Set(),  // any personal detail with one of these is denied
 }
 
 // How the driver came by a guess. An echo holds the number of the turn that gave him the hint.
@@ -51,7 +53,7 @@ pub fn Conversation.record(edit self, guess: Guess, take reply: Reply) {
 }
 
 pub fn Turn.guessed(self, detail: Detail) -> Bool {
-  @guess is some(guess) and guess.detail == detail
+  @guess is some(guess) and guess.detail.is_same_as(detail)
 }
 
 // What the passenger said was so in this turn.
@@ -73,6 +75,22 @@ fn Turn.denials(self) -> List<Detail> {
 
 pub fn Conversation.has_denied(self, detail: Detail) -> Bool {
   claim result == was_denied(@turns, detail)
+
+  if detail is :personal(personal) {
+    if @turns.any(turn => turn.disowns(personal)) { return true }
+    if personal.plain() is some(plain) and @has_ruled_out(plain) { return true }
+  }
+
+  @has_ruled_out(detail)
+}
+
+fn Turn.disowns(self, personal: Personal) -> Bool {
+  @reply.denied_phrases.has(personal.phrase)
+    or (@reply.answer is :deny and @guessed(:personal(personal)))
+}
+
+fn Conversation.has_ruled_out(self, detail: Detail) -> Bool {
+  claim result == was_ruled_out(@turns, detail)
 
   needs = detail.needs()
   @has_said_no_to(detail)
@@ -128,9 +146,17 @@ pub spec fn is_rightly_credited(turns: [Turn], guess: Guess) -> Bool {
   }
 }
 
-// A detail is denied if the passenger said no to it, to its premise, or to every fact that could
-// make it true. One that was left in doubt counts as denied too, since he has to keep off it.
+// A personal detail is denied in any spelling, and by whatever rules out its person or the job.
 pub spec fn was_denied(turns: [Turn], detail: Detail) -> Bool {
+  was_ruled_out(turns, detail)
+    or (detail is :personal(personal)
+      and ((any turn in turns { turn.disowns(personal) })
+        or (personal.plain() is some(plain) and was_ruled_out(turns, plain))))
+}
+
+// A detail is ruled out if the passenger said no to it, to its premise, or to every fact that could
+// make it true. One that was left in doubt counts too, since he has to keep off it.
+spec fn was_ruled_out(turns: [Turn], detail: Detail) -> Bool {
   (any turn in turns { says_no_to(turn, detail) })
     or (detail.premise() is some(premise) and any turn in turns { says_no_to(turn, premise) })
     or (detail.needs().size > 0 and every fact in detail.needs() { was_crossed_off(turns, fact) })

@@ -78,3 +78,28 @@ test "a no to having children, or a yes to having none, leaves nothing to doubt"
     }
   }
 }
+
+fn named(person: details.Particular, name: Str) -> Detail {
+  :personal(Personal.new(:name(person), name))
+}
+
+test "a no to a personal detail denies it in any spelling, and denies nothing else" {
+  for kind in [details.Kind.name(:daughter), :town, :trade] {
+    talk = after(:personal(Personal.new(kind, "Cook")), :deny)
+    expect talk.has_denied(:personal(Personal.new(kind, "COOK")))
+    expect not talk.has_denied(:personal(Personal.new(kind, "Baker")))
+    expect not talk.has_denied(named(:dog, "Cook"))
+    expect not details.all.any(detail => talk.has_denied(detail))
+  }
+}
+
+test "a name or a trade is ruled out by just what rules out its person or the job" {
+  pairs = details.Particular.all.map(person => (named(person, "Sam"), Detail.particular(person)))
+    + [(Detail.personal(Personal.new(:trade, "nurse")), Detail.probe(:earning))]
+  for said in details.all {
+    for talk in [after(said, :agree), after(said, :deny)] {
+      for (personal, plain) in pairs { expect talk.has_denied(personal) == talk.has_denied(plain) }
+      expect not talk.has_denied(:personal(Personal.new(:town, "Leeds")))
+    }
+  }
+}

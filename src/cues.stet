@@ -146,6 +146,9 @@ pub table for_denial(detail: Detail) -> Str {
 
   // These are denied by their cues alone.
   :probe(:proud) or :fact(_) or :particular(_) => ""
+
+  // And these by the passenger's own words for them.
+  :personal(_)                                 => ""
 }
 
 // Words that deny several details at once. Some are denials as they stand, and the rest become

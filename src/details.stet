@@ -3,7 +3,12 @@
 import ./lives { Fact }
 import ./spelling
 
-pub type Detail = opener(Opener) | probe(Probe) | fact(Fact) | particular(Particular)
+pub type Detail =
+  | opener(Opener)
+  | probe(Probe)
+  | fact(Fact)
+  | particular(Particular)
+  | personal(Personal)
 
 // Remarks that fit almost anyone.
 pub type Opener =
@@ -101,6 +106,15 @@ pub fn Personal.plain(self) -> Detail? {
   }
 }
 
+// "Biscuit" and "biscuit" are one dog.
+pub fn Detail.is_same_as(self, other: Detail) -> Bool {
+  match (self, other) {
+    (:personal(mine), :personal(theirs)) =>
+      mine.kind == theirs.kind and mine.phrase == theirs.phrase
+    else => self == other
+  }
+}
+
 // The detail is false unless one of these facts holds. If there are none, it could be true of
 // anyone.
 pub fn Detail.needs(self) -> List<Fact> {
@@ -109,6 +123,11 @@ pub fn Detail.needs(self) -> List<Fact> {
     :probe(probe) => copy probe.facts
     :fact(fact) => [fact]
     :particular(particular) => copy particular.needs
+    :personal(personal) => match personal.kind {
+      :name(person) => copy person.needs
+      :town => []
+      :trade => copy Probe.earning.facts
+    }
   }
 }
 
@@ -116,7 +135,7 @@ pub fn Detail.needs(self) -> List<Fact> {
 // none: someone who has no daughter may still have a son.
 pub fn Detail.covers(self) -> List<Fact> {
   match self {
-    :opener(_) | :particular(_) => []
+    :opener(_) | :particular(_) | :personal(_) => []
     :probe(probe) => copy probe.facts
     :fact(fact) => [fact]
   }
@@ -163,6 +182,7 @@ pub fn Detail.rules_out(self) -> Detail? {
   }
 }
 
+// All but the personal details, which only the passenger can supply.
 pub const all: List<Detail> = Opener.all.map(opener => Detail.opener(opener))
   + Probe.all.map(probe => Detail.probe(probe))
   + Fact.all.map(fact => Detail.fact(fact))

@@ -19,6 +19,8 @@ pub fn greeting(line: Str) -> Reply {
     stated: found.stated,
     denials: found.denials,
     sure_denials: found.sure_denials,
+    personal: found.personal,
+    denied_phrases: found.denied_phrases,
   }
 }
 
@@ -66,6 +68,8 @@ pub fn add_line(edit reply: Reply, line: Str, guessed: Detail) {
   for hint in found.stated { reply.stated.push_unique(hint) }
   for denied in found.denials { reply.denials.push_unique(denied) }
   for denied in found.sure_denials { reply.sure_denials.push_unique(denied) }
+  reply.personal += found.personal
+  reply.denied_phrases.add_all(found.denied_phrases)
   if not reply.words.is_empty() and not line.is_empty() { reply.words.add(" / ") }
   reply.words.add(line)
   reply.answer = none
@@ -77,7 +81,8 @@ pub fn add_line(edit reply: Reply, line: Str, guessed: Detail) {
 // "No, no kids" starts with a no, but it agrees with "you're child-free". He asks again.
 fn is_at_odds(answer: Answer, found: Mentions, guessed: Detail) -> Bool {
   match answer {
-    :agree => found.denials.has(guessed)
+    :agree =>
+      found.denials.has(guessed) or (guessed is :personal(personal) and found.denies(personal))
     :doubt => false
     :deny => guessed.opposite() is some(opposite) and found.denials.has(opposite)
   }

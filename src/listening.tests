@@ -8,10 +8,14 @@ fn reply_to(guessed: Detail, lines: [Str]) -> Reply {
   reply
 }
 
+// For all he knows, the word after a "no" is a name, a town or a trade.
+fn as_any_kind(word: Str) -> Set<Text> { Set.of([Text(word), "from {word}", "a {word}"]) }
+
 expect greeting("no idea, the airport") == Reply {
   words: "no idea, the airport",
   hints: [:particular(:journey)],
   stated: [:particular(:journey)],
+  denied_phrases: as_any_kind("idea"),
 }
 
 test "a denial in a line that had no answer isn't forgotten" {
@@ -33,8 +37,12 @@ test "an answer that the rest of the line contradicts isn't taken" {
 }
 
 test "a bare \"no kids\" is a denial, and he asks again for the answer" {
-  expect reply_to(:probe(:parent), ["no kids"])
-    == Reply { words: "no kids", denials: [:probe(:parent)], sure_denials: [:probe(:parent)] }
+  expect reply_to(:probe(:parent), ["no kids"]) == Reply {
+    words: "no kids",
+    denials: [:probe(:parent)],
+    sure_denials: [:probe(:parent)],
+    denied_phrases: as_any_kind("kids"),
+  }
 }
 
 test "a plain answer counts, whatever the guess, and gives nothing else away" {
@@ -169,4 +177,18 @@ test "only the sure denial or the opposite itself settles a doubt, whichever com
     expect (line, left_to_him(doubts, line)) == (line, Text(left))
     expect (line, left_to_him(line, doubts)) == (line, Text(left))
   }
+}
+
+test "a yes that denies the name or its person isn't taken" {
+  rosie: Detail = :personal(details.Personal.new(:name(:daughter), "Rosie"))
+  expect reply_to(rosie, ["yes, but she isn't rosie"]).answer is none
+  expect reply_to(rosie, ["yes, I have no daughter"]).answer is none
+  expect reply_to(rosie, ["yes, Rosie, not Kate"]).answer is :agree
+  expect reply_to(rosie, ["no, not Rosie"]).answer is :deny
+}
+
+test "a personal detail in a line that had no answer isn't forgotten, and nor is its denial" {
+  reply = reply_to(:probe(:tired), ["I'm a nurse, not a vet", "yes, I'm from Hull"])
+  expect reply.personal.map(personal => personal.phrase) == ["a nurse", "from hull"]
+  expect reply.denied_phrases.has("a vet")
 }

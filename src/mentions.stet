@@ -29,6 +29,11 @@ pub data Mentions {
   denied_phrases: Set<Text> = Set(),  // any personal detail with one of these is denied
 }
 
+// Whether the line denies this very detail, or its person or the job.
+pub fn Mentions.denies(self, personal: Personal) -> Bool {
+  @denied_phrases.has(personal.phrase) or (personal.plain() is some(plain) and @denials.has(plain))
+}
+
 type Meaning = detail(Detail) | deniable(Detail) | group(Group) | negation | idiom
 
 // A known phrase, which is the words at..end, and the position of any "I'm" or "I have" that leads

@@ -9,6 +9,7 @@ fn name(detail: Detail) -> Str {
     :probe(probe) => probe.name
     :fact(fact) => fact.name
     :particular(particular) => particular.name
+    :personal(personal) => personal.typed
   }
 }
 

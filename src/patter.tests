@@ -2,7 +2,7 @@ import ./details
 import ./wording
 
 test "no reaction or excuse asserts anything of its own" {
-  for detail in details.all {
+  for detail in details.all + wording.personal_samples {
     wording.expect_to_assert_nothing(script.for_detail(detail).recovery)
   }
 

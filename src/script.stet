@@ -1,8 +1,9 @@
 // The driver's words for each detail. A line asserts its own detail and no other, and is put
 // positively, so that "no" can only mean that he's wrong. A recovery says nothing about the
 // passenger's life, since it could be something that they've denied.
-import ./details { Detail, Opener, Particular, Probe }
+import ./details { Detail, Opener, Particular, Personal, Probe }
 import ./lives { Fact }
+import ./spelling { an_initial, with_article, with_capital }
 
 // The ways to pass off a miss, and how he owns up to each.
 pub table Dodge  | confession: Str {
@@ -12,7 +13,7 @@ pub table Dodge  | confession: Str {
   flattery       | "I covered by flattering you."
 }
 
-pub data Script { line: Str, dodge: Dodge, recovery: Str }
+pub data Script { line: Text, dodge: Dodge, recovery: Str }
 
 pub fn for_detail(detail: Detail) -> Script {
   match detail {
@@ -20,6 +21,28 @@ pub fn for_detail(detail: Detail) -> Script {
     :probe(probe) => for_probe(probe)
     :fact(fact) => for_fact(fact)
     :particular(particular) => for_particular(particular)
+    :personal(personal) => for_personal(personal)
+  }
+}
+
+fn for_personal(personal: Personal) -> Script {
+  typed = personal.typed
+  match personal.kind {
+    :name(person) => Script {
+      line: "I'm getting {an_initial(typed)}... {with_capital(typed)}. Your {person.name}.",
+      dodge: :crossed_signal,
+      recovery: "Ah, it's the name on my next booking. They come through early sometimes.",
+    }
+    :town => Script {
+      line: "There's a road sign, with {an_initial(typed)} on it... {typed}. That's where you're from.",
+      dodge: :crossed_signal,
+      recovery: "Then it's off the side of that truck. I must stop reading the traffic.",
+    }
+    :trade => Script {
+      line: "It's something in the hands. Wait, it's coming... You're {with_article(typed)}.",
+      dodge: :someone_else,
+      recovery: "That's my six o'clock fare, then. Talked shop the whole way, and it's still in the seats.",
+    }
   }
 }
 

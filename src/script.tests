@@ -2,7 +2,7 @@ import ./details
 import ./wording
 
 test "he never uses the same line or the same excuse for two details" {
-  scripts = details.all.map(detail => for_detail(detail))
+  scripts = (details.all + wording.personal_samples).map(detail => for_detail(detail))
   expect Set.of(scripts.map(script => "{script.line}")).size == scripts.size
   expect Set.of(scripts.map(script => "{script.recovery}")).size == scripts.size
 }
@@ -89,7 +89,7 @@ table gist_of_particular(particular: Particular) -> Str {
 test "each detail is asserted by its own line, and by no other" {
   for detail in details.all {
     gist = match detail {
-      :opener(_) => continue
+      :opener(_) | :personal(_) => continue
       :probe(probe) => gist_of_probe(probe)
       :fact(fact) => gist_of_fact(fact)
       :particular(particular) => gist_of_particular(particular)
@@ -100,7 +100,21 @@ test "each detail is asserted by its own line, and by no other" {
 }
 
 test "no line names anything that could be denied without its own detail" {
-  for detail in details.all {
+  for detail in details.all + wording.personal_samples {
     wording.expect_to_assert_only(detail, for_detail(detail).line)
+  }
+}
+
+test "he keeps my spelling, but gives a name its capital" {
+  for (kind, typed, ending) in [
+    (details.Kind.name(:daughter), "Rosie", "I'm getting an R... Rosie. Your daughter."),
+    (:name(:dog), "biscuit", "a B... Biscuit. Your dog."),
+    (:name(:cat), "éclair", "an É... Éclair. Your cat."),
+    (:name(:boss), "McDonald", "an M... McDonald. Your boss."),
+    (:town, "New York", "an N on it... New York. That's where you're from."),
+    (:trade, "nurse", "... You're a nurse."),
+    (:trade, "Engineer", "... You're an Engineer."),
+  ] {
+    expect for_personal(Personal.new(kind, typed)).line.ends_with(ending)
   }
 }

@@ -104,6 +104,25 @@ pub fn key(text: Str) -> Text {
   plain.words().list().join(" ")
 }
 
+pub fn with_capital(word: Str) -> Text {
+  first = word.chars.first() else return ""
+  "{unicode.title_char(first)}{word[first.utf8_size()..]}"
+}
+
+// "An R" and "a B" go by the sound of the letter's name.
+pub fn an_initial(word: Str) -> Text {
+  initial = with_capital(unicode.first_graphemes(word, 1))
+  if starts_with_any(initial, "aefhilmnorsx") { "an {initial}" } else { "a {initial}" }
+}
+
+pub fn with_article(noun: Str) -> Text {
+  if starts_with_any(noun, "aeiou") { "an {noun}" } else { "a {noun}" }
+}
+
+fn starts_with_any(word: Str, letters: Str) -> Bool {
+  key(word).get(0) is some(first) and letters.bytes.has(first)
+}
+
 fn is_spelled(c: Char) -> Bool {
   (unicode.is_letter(c) or c.is_digit() or is_accent(c)) and not is_apostrophe(c)
 }

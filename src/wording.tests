@@ -2,7 +2,14 @@
 import ./clauses { Clause }
 import ./conversation { Conversation, Reply }
 import ./cues { Group }
-import ./details { Detail }
+import ./details { Detail, Personal }
+
+// One of each kind.
+pub const personal_samples: List<Detail> = [
+  :personal(Personal.new(:name(:dog), "Rex")),
+  :personal(Personal.new(:town, "Leeds")),
+  :personal(Personal.new(:trade, "nurse")),
+]
 
 // These sound like a detail, or like news about the passenger, and are neither. Before you add one,
 // read it as a passenger would who has denied everything.
@@ -80,7 +87,7 @@ fn is_about_the_passenger(clause: Clause) -> Bool {
 
 // He may say this to anybody, whatever they've denied.
 pub fn expect_to_assert_nothing(speech: Str) {
-  expect "{speech} {named_in(speech)}" == "{speech} []"
+  expect (speech, named_in(speech)) == (speech, [])
   personal = clauses_of(speech).filter(is_about_the_passenger)
   expect personal.flat_map(clause => clause.words).join(" ") == ""
 }
@@ -91,5 +98,5 @@ pub fn expect_to_assert_only(own: Detail, speech: Str) {
     not Conversation.new(Reply { denials: [named] }).has_denied(own)
   })
 
-  expect "{speech} {others}" == "{speech} []"
+  expect (speech, others) == (speech, [])
 }
