@@ -18,6 +18,13 @@ pub data Reply {
   denied_phrases: Set<Text> = Set(),  // any personal detail with one of these is denied
 }
 
+pub spec fn Reply.gave_away(self, detail: Detail) -> Bool {
+  match detail {
+    :personal(personal) => @personal.has(personal)
+    else => @hints.has(detail)
+  }
+}
+
 // How the driver came by a guess. An echo holds the number of the turn that gave him the hint.
 pub type Method = stock | fishing | deduction | echo(Size)
 
@@ -142,7 +149,7 @@ pub fn Conversation.has_admitted(self, detail: Detail) -> Bool {
 
 pub spec fn is_rightly_credited(turns: [Turn], guess: Guess) -> Bool {
   if guess.method is :echo(source) {
-    source < turns.size and turns[source].reply.hints.has(guess.detail)
+    source < turns.size and turns[source].reply.gave_away(guess.detail)
   }
 }
 

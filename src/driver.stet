@@ -25,7 +25,7 @@ pub fn next_guess(talk: Conversation) -> Guess? uses nothing {
   claim if result is some(guess) { not talk.has_guessed(guess.detail) }
   claim if result is some(guess) and guess.method is :echo(source) {
     source + lights_to_forget <= talk.turns.size
-      and talk.turns[source].reply.hints.has(guess.detail)
+      and talk.turns[source].reply.gave_away(guess.detail)
   }
 
   claim if talk.turns.size > lights { result is none }
@@ -130,26 +130,38 @@ fn best_probe(talk: Conversation, odds: Odds) -> Guess? {
   Guess { detail: :probe(unused[best]), method: :fishing }
 }
 
-// Returns an unused hint that's at least `age` lights old. A name for somebody or something makes a
-// better revelation than a state of affairs does, so those go first, and then the oldest.
+// Returns an unused hint that's at least `age` lights old. Personal details go first, and among
+// hints of a kind, the oldest.
 pub fn saved_hint(talk: Conversation, age: Size) -> Guess? {
   claim if result is some(guess) {
     may_say(talk, guess.detail)
       and guess.method is :echo(source)
       and source + age <= talk.turns.size
       and source < talk.turns.size
-      and talk.turns[source].reply.hints.has(guess.detail)
+      and talk.turns[source].reply.gave_away(guess.detail)
   }
 
   var saved = List<Guess>()
   for source, turn in talk.turns {
     if source + age > talk.turns.size { break }
+    if turn.reply.personal.first_where(given => may_say(talk, :personal(given))) is some(personal) {
+      return Guess { detail: :personal(personal), method: :echo(source) }
+    }
+
     for hint in turn.reply.hints {
-      if may_say(talk, hint) { saved.push(Guess { detail: hint, method: :echo(source) }) }
+      if may_say(talk, hint) and not is_replaced(talk, hint) {
+        saved.push(Guess { detail: hint, method: :echo(source) })
+      }
     }
   }
 
+  // Somebody or something makes a better revelation than a state of affairs does.
   saved.min_by(guess => guess.detail is not :particular(_))
+}
+
+// Once he has heard of Rosie he has no use for "your daughter", whatever becomes of the name.
+fn is_replaced(talk: Conversation, hint: Detail) -> Bool {
+  talk.turns.any(turn => turn.reply.personal.any(personal => personal.plain() == hint))
 }
 
 // To name a fact right after asking about its facet would show how it's done.

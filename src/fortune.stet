@@ -20,7 +20,7 @@ pub fn choose(talk: Conversation) -> Fortune uses nothing {
   claim if result.parting_shot is some(guess) {
     guess.method is :echo(source)
       and source < talk.turns.size
-      and talk.turns[source].reply.hints.has(guess.detail)
+      and talk.turns[source].reply.gave_away(guess.detail)
   }
 
   // Whatever `was_denied` comes to mean, the fortune never builds on a guess that got a no.

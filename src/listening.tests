@@ -192,3 +192,23 @@ test "a personal detail in a line that had no answer isn't forgotten, and nor is
   expect reply.personal.map(personal => personal.phrase) == ["a nurse", "from hull"]
   expect reply.denied_phrases.has("a vet")
 }
+
+fn odds_after(line: Str) -> Odds { Odds.after(Conversation.new(greeting(line)).turns) }
+
+test "a trade moves his odds as a job does, a name as its person does, and a town not at all" {
+  for (personal, plain) in [
+    ("I'm a nurse", "I have a job"),
+    ("I work as a nurse. I'm a cook", "I have a job"),
+    ("I'm a nurse, not working today", "I have a job"),
+    ("I'm a nurse. I left my job", "I left my job"),
+    ("I'm a nurse. Well, not a nurse", "home"),
+    ("my daughter Rosie and my daughter Kate", "my daughter"),
+    ("my boss's name is Tom", "my boss"),
+    ("it's not my son Tom tonight", "home"),
+    ("my puppy's name is Money", "my puppy"),
+    ("I grew up in Leeds", "home"),
+    ("I'm from Money", "home"),
+  ] {
+    expect (personal, odds_after(personal) == odds_after(plain)) == (personal, true)
+  }
+}

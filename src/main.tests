@@ -549,3 +549,136 @@ test "what I've left, given up or taken back isn't credited to me" with scenario
     expect [Denial.marriage, :children, :pets].all(denial => denial.is_kept_in(ride))
   })
 }
+
+// `lights[n]` is all that he says at light n, and `lights[0]` at the rank.
+data Ride { lights: List<Text>, curb: Text, receipt: Text }
+
+// I say maybe at each light that has no reply of its own.
+fn Ride.new(greeting: Str, replies: [(Int, Str)] = []) -> Ride {
+  lines =
+    List.filled_by(16, at => Text(replies.first_where(reply => reply.0 == at + 1)?.1 else "maybe"))
+  output = play("{greeting}\n{lines.join("\n")}\n")
+  (ride, some(rest)) = output.cut_text("-- The curb") else panic("no curb")
+  (curb, some(receipt)) = rest.cut_text("-- The receipt") else panic("no receipt")
+  Ride { lights: ride.split_text("-- Light ").map(light => Text(light)), curb, receipt }
+}
+
+fn Ride.lights_with(self, words: Str) -> List<Int> {
+  List.filled_by(@lights.size, light => Int(light)).filter(light => @lights[light].contains(words))
+}
+
+fn Ride.never_has(self, words: Str) -> Bool {
+  @lights_with(words).is_empty() and not @curb.contains(words)
+}
+
+const plain_daughter = "I keep getting a girl"
+
+test "he gets my daughter's name" with scenarios {
+  with_cab(() => {
+    greeting = "My daughter Rosie kept me up"
+    ride = Ride(greeting, [(3, "yes")])
+    expect ride.lights_with("Rosie") == [3] and ride.never_has(plain_daughter)
+    expect ride.receipt.contains(
+      "Light 3: HIT Me: I'm getting an R... Rosie. Your daughter. You: yes How: You told me yourself, as you got in: \"{greeting}\""
+    )
+    expect ride.receipt.contains("16 guesses: 1 hit, 0 misses, 15 maybes.")
+  })
+}
+
+test "personal details go ahead of other hints, in the order that I said them" with scenarios {
+  with_cab(() => {
+    ride = Ride("Home, to feed the cat. I'm a nurse. I grew up in New York", [(5, "yes")])
+    expect ride.lights_with("You're a nurse") == [3] and ride.lights_with("New York") == [5]
+    expect ride.lights_with("You have a cat") == [7] and ride.never_has("earning a living")
+    entries = ride.receipt.split_text("Light ").list()
+    expect entries[4].contains("How: Fishing.") and entries[6].contains("How: Fishing.")
+  })
+}
+
+test "a no denies that name alone, and he doesn't fall back on the plain revelation"
+    with scenarios {
+  with_cab(() => {
+    ride = Ride("My daughter Rosie and my daughter Kate are waiting", [(3, "no"), (5, "yes")])
+    expect ride.lights_with("Rosie") == [3] and not ride.curb.contains("Rosie")
+    expect ride.receipt.contains("Light 3: MISS") and ride.never_has(plain_daughter)
+    expect ride.lights_with("Kate. Your daughter.") == [5]
+    expect Ride("I'm a nurse", [(3, "no")]).never_has("earning a living")
+  })
+}
+
+test "whatever rules out the person or the job rules out the name or the trade" with scenarios {
+  with_cab(() => {
+    expect Ride("My daughter Rosie kept me up", [(1, "maybe, I have no kids")]).never_has("Rosie")
+    expect Ride("I'm a nurse", [(1, "maybe, I'm retired")]).never_has("nurse")
+  })
+}
+
+test "I can deny a personal detail in words, earlier or later" with scenarios {
+  with_cab(() => {
+    for (given, denial, word) in [
+      ("my daughter Rosie", "it isn't ROSIE", "Rosie"),
+      ("I'm from Leeds", "I'm not from leeds", "Leeds"),
+      ("I'm a nurse", "I'm not a Nurse", "nurse"),
+    ] {
+      expect Ride("home", [(1, "maybe, {given}")]).lights_with(word) == [4]
+      expect Ride(denial, [(1, "maybe, {given}")]).never_has(word)
+      expect Ride(given, [(1, "maybe, {denial}")]).never_has(word)
+    }
+  })
+}
+
+test "a name may be his one more thing" with scenarios {
+  with_cab(() => {
+    ride = Ride("my dog is called biscuit", [(1, "quit")])
+    expect ride.curb.contains("one more thing. I'm getting a B... Biscuit. Your dog.")
+    expect ride.curb.contains("not on the meter. Cabbie: Before the month is out")
+    expect ride.receipt.contains(
+      "That one more thing? You told me yourself, as you got in: \"my dog is called biscuit\""
+    )
+  })
+}
+
+test "a name comes back once, however often and however I type it" with scenarios {
+  with_cab(() => {
+    ride = Ride("my dog is called biscuit", [
+      (1, "maybe, my dog Biscuit"),
+      (15, "maybe, my dog's name is BISCUIT"),
+    ])
+    expect ride.lights_with("dog") == [3] and not ride.curb.contains("dog")
+  })
+}
+
+test "a name replaces the plain revelation unless he has made it, and comes back either way"
+    with scenarios {
+  with_cab(() => {
+    early = Ride("my daughter", [(2, "maybe, my daughter Rosie")])
+    expect early.never_has(plain_daughter) and early.lights_with("Rosie") == [5]
+
+    late = Ride("my daughter", [(3, "yes, my daughter Rosie")])
+    expect late.lights_with(plain_daughter) == [3] and late.lights_with("Rosie") == [6]
+  })
+}
+
+test "he keeps my wife's accent, and leaves her out of the fortune without a yes" with scenarios {
+  with_cab(() => {
+    ride = Ride("My wife Zoë is waiting")
+    expect ride.lights_with("a Z... Zoë. Your wife.") == [3] and not ride.curb.contains("Zoë")
+  })
+}
+
+test "a near miss gets the ride of its plain hint" with scenarios {
+  with_cab(() => {
+    (greeting, plain) = each(
+      ("my daughter kept me up", "my daughter"),
+      ("I see my son Tuesday", "my son"),
+      ("MY WIFE IS WAITING", "my wife"),
+      ("my sister is a nurse", "my sister"),
+      ("I was a nurse", "home"),
+      ("My sister's dog Rex bit me", "my sister"),
+    )
+
+    // The two openers go by the greeting's letters.
+    (ride, expected) = (Ride(greeting), Ride(plain))
+    expect ride.lights[3..] == expected.lights[3..] and ride.curb == expected.curb
+  })
+}

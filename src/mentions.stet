@@ -103,8 +103,15 @@ pub fn in_line(line: Str) -> Mentions {
     denied_by[at] = Denied { details: own.denials, is_carried }
   }
 
-  personal = personal_in(line, statements, from_after)
+  // A personal detail moves his odds only by hinting at its person or at a job.
   denied_phrases = denied_phrases_in(line, statements, from_before, from_after)
+  var personal = personal_in(line, statements, from_after)
+  personal.retain(given => not denied_phrases.has(given.phrase))
+  for given in personal {
+    hint = given.plain() else continue
+    if given.kind is :trade or not found.denials.has(hint) { found.hints.push_unique(hint) }
+  }
+
   insisted = found.hints.filter(hint => outright.has(hint))
   losses = statements.filter(statement => statement.tells_of_a_loss())
   for named in found.hints + doubted {
@@ -125,6 +132,7 @@ pub fn in_line(line: Str) -> Mentions {
   plain = plain_denials(statements, denied_by)
   named = named_directly(statements)
   settled = found.settled(plain, insisted, standings_in(statements))
+  personal.retain(given => given.plain().map(hint => settled.hints.has(hint)) else true)
   Mentions {
     ..settled,
     stated: settled.hints.filter(hint => named.has(hint)),
@@ -190,6 +198,8 @@ fn Mentions.note(
         if not (outright.has(detail) and statement.is_trapping(cue)) {
           @denials.push_unique(detail)
         }
+      } else if statement.is_in_a_name(cue) and detail.rules_out() is none {
+        continue
       } else if not statement.is_about_others(cue) or statement.is_shared(detail) {
         if statement.hint_from(cue, detail) is some(hint) {
           @hints.push_unique(hint)

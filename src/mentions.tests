@@ -545,7 +545,7 @@ test hinted {
   "I'm picking up the kids"                   => "parent"
   "I'm visiting Mum"                          => "mother"
   "I'm a bit worried about Dad"               => "father"
-  "I'm a nurse with two kids"                 => "parent"
+  "I'm a nurse with two kids"                 => "parent earning"
   "I'm just like my mother"                   => "mother"
   "I have a son of three"                     => "son"
   "I'm visiting Mum and Dad"                  => "mother father"

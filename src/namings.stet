@@ -37,6 +37,13 @@ fn Statement.end_of(self, naming: Naming) -> Size {
   @starts.partition_point(start => start < @starts[naming.at] + naming.size)
 }
 
+// "I'm from Money" is no hint of a worry.
+fn Statement.is_in_a_name(self, cue: Cue) -> Bool {
+  @namings.get(@namings.partition_point(other => other.at <= cue.at) - 1) is some(naming)
+    and naming.has_verb
+    and cue.end <= @end_of(naming)
+}
+
 fn Statement.find_namings(self, line: Str) -> List<Naming> {
   var found = @cues.filter_map(cue => @name_after(cue, line))
   for at in 0..@words.size {

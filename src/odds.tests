@@ -57,3 +57,8 @@ test "the bits that he expects are the bits that he gains on average" {
     expect is_close(odds.expected_bits(:probe(probe)), gained)
   }
 }
+
+test "the answer to a personal detail teaches him nothing" {
+  personal = details.Personal.new(each(:name(:daughter), :town, :trade), "Cook")
+  expect Odds.after([answered(:personal(personal), each(Answer.all))]) == Odds.new()
+}
