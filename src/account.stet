@@ -1,6 +1,6 @@
 // The closing account, in which the driver owns up to how it was done.
 import printf
-import ./conversation { Answer, Conversation, Turn }
+import ./conversation { Answer, Conversation, Guess, Turn }
 import ./fortune { Fortune }
 import ./page
 import ./score { Entry }
@@ -60,6 +60,11 @@ fn entry_text(talk: Conversation, entry: Entry, workings: Workings) -> Text {
 
 fn fortune_text(told: Fortune, workings: Workings, curb: Size) -> Text {
   var notes = told.facts.map(fact => "I bet that {fact.label}. {workings.of_fact(fact, curb)}")
+  if told.confirmed is some(confirmed) {
+    echo = Guess { detail: :personal(confirmed.personal), method: :echo(confirmed.source) }
+    notes.push("The personal touch? {workings.of_guess(echo, curb)}")
+  }
+
   notes.push("I can't see the future. Everybody gets the pocket, since everybody has pockets.")
   if told.parting_shot is some(guess) {
     notes.push("That one more thing? {workings.of_guess(guess, curb)}")

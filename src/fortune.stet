@@ -1,16 +1,21 @@
 // The fortune that he gives at the curb.
 import ./contradictions { contradicts }
 import ./conversation { Conversation, Guess, was_denied }
+import ./details { Personal }
 import ./driver
 import ./lives { Fact }
 import ./odds { Odds }
 import ./script
+import ./spelling { with_article, with_capital }
 
 const most_facts = 3
 const least_chance = 0.6
 
+// A personal detail that got a yes, and the number of the turn that gave it away.
+pub data Confirmed { personal: Personal, source: Size }
+
 // `parting_shot` is a hint that he had no light left for.
-pub data Fortune { facts: List<Fact>, parting_shot: Guess? }
+pub data Fortune { facts: List<Fact>, confirmed: Confirmed? = none, parting_shot: Guess? }
 
 pub fn choose(talk: Conversation) -> Fortune uses nothing {
   claim every fact in result.facts { not was_denied(talk.turns, :fact(fact)) }
@@ -50,20 +55,37 @@ pub fn choose(talk: Conversation) -> Fortune uses nothing {
 
   var parting_shot = driver.saved_hint(talk, 0)
   if parting_shot?.detail is :fact(fact) and facts.has(fact) { parting_shot = none }
-  Fortune { facts, parting_shot }
+  Fortune { facts, confirmed: first_confirmed(talk), parting_shot }
+}
+
+fn first_confirmed(talk: Conversation) -> Confirmed? {
+  for turn in talk.turns {
+    some(Guess { detail: :personal(personal), method: :echo(source) }) = turn.guess else continue
+    if turn.reply.answer is :agree and not talk.has_denied(:personal(personal)) {
+      return Confirmed { personal, source }
+    }
+  }
+
+  none
 }
 
 pub fn Fortune.speeches(self) -> List<Text> {
-  // There's a prophecy for each fact that he chose, in order, and for no other.
-  claim result.size == @facts.size + if @parting_shot is none { 2 } else { 3 }
-  claim result[0] == opening and result[@facts.size + 1] == for_anyone
+  // There's a prophecy for each fact that he chose, in order, then any personal one, and no other.
+  claim result.size == @prophecy_count() + if @parting_shot is none { 2 } else { 3 }
+  claim result[0] == opening and result[@prophecy_count() + 1] == for_anyone
   claim every at, fact in @facts { result[at + 1] == prophecy(fact) }
+  claim if @confirmed is some(confirmed) {
+    result[@facts.size + 1] == personal_prophecy(confirmed.personal)
+  }
+
   claim if @parting_shot is some(guess) {
-    result[@facts.size + 2] == "Oh, and one more thing. " + script.for_detail(guess.detail).line
+    result[@prophecy_count() + 2]
+      == "Oh, and one more thing. " + script.for_detail(guess.detail).line
   }
 
   var speeches: List<Text> = [opening]
   for fact in @facts { speeches.push(prophecy(fact)) }
+  if @confirmed is some(confirmed) { speeches.push(personal_prophecy(confirmed.personal)) }
   speeches.push(for_anyone)
   if @parting_shot is some(guess) {
     speeches.push("Oh, and one more thing. {script.for_detail(guess.detail).line}")
@@ -72,12 +94,33 @@ pub fn Fortune.speeches(self) -> List<Text> {
   speeches
 }
 
+spec fn Fortune.prophecy_count(self) -> Int {
+  @facts.size + if @confirmed is none { 0 } else { 1 }
+}
+
 const opening = "Here we are. Sit a moment. This part's not on the meter."
 
 const for_anyone = """
   Before the month is out, something small will turn up in a pocket just when it's wanted. When it
   does, think of me.
   """
+
+fn personal_prophecy(personal: Personal) -> Text {
+  match personal.kind {
+    :name(_) => """
+      Keep an eye on {with_capital(personal.typed)}. There's a surprise coming from that quarter, and
+      it'll be a story for years.
+      """
+    :town => """
+      Somebody in a queue will turn out to know {personal.typed}, right down to the street. Let them
+      talk.
+      """
+    :trade => """
+      One evening soon, at a table full of strangers, it'll be a very good thing that you're
+      {with_article(personal.typed)}.
+      """
+  }
+}
 
 // Each takes its own fact for granted, and no other.
 table prophecy(fact: Fact) -> Str {

@@ -571,6 +571,11 @@ fn Ride.never_has(self, words: Str) -> Bool {
   @lights_with(words).is_empty() and not @curb.contains(words)
 }
 
+fn Ride.before_the_pocket(self) -> Str {
+  speeches = @curb.cut_text("Cabbie: Before the month is out").0
+  speeches.split_text("Cabbie: ").last() else panic("no fortune")
+}
+
 const plain_daughter = "I keep getting a girl"
 
 test "he gets my daughter's name" with scenarios {
@@ -580,6 +585,10 @@ test "he gets my daughter's name" with scenarios {
     expect ride.lights_with("Rosie") == [3] and ride.never_has(plain_daughter)
     expect ride.receipt.contains(
       "Light 3: HIT Me: I'm getting an R... Rosie. Your daughter. You: yes How: You told me yourself, as you got in: \"{greeting}\""
+    )
+    expect ride.before_the_pocket().contains("Rosie")
+    expect ride.receipt.contains(
+      "The personal touch? You told me yourself, as you got in: \"{greeting}\""
     )
     expect ride.receipt.contains("16 guesses: 1 hit, 0 misses, 15 maybes.")
   })
@@ -592,6 +601,7 @@ test "personal details go ahead of other hints, in the order that I said them" w
     expect ride.lights_with("You have a cat") == [7] and ride.never_has("earning a living")
     entries = ride.receipt.split_text("Light ").list()
     expect entries[4].contains("How: Fishing.") and entries[6].contains("How: Fishing.")
+    expect ride.before_the_pocket().contains("New York") and not ride.curb.contains("nurse")
   })
 }
 
@@ -602,6 +612,7 @@ test "a no denies that name alone, and he doesn't fall back on the plain revelat
     expect ride.lights_with("Rosie") == [3] and not ride.curb.contains("Rosie")
     expect ride.receipt.contains("Light 3: MISS") and ride.never_has(plain_daughter)
     expect ride.lights_with("Kate. Your daughter.") == [5]
+    expect ride.before_the_pocket().contains("Kate")
     expect Ride("I'm a nurse", [(3, "no")]).never_has("earning a living")
   })
 }
@@ -680,5 +691,25 @@ test "a near miss gets the ride of its plain hint" with scenarios {
     // The two openers go by the greeting's letters.
     (ride, expected) = (Ride(greeting), Ride(plain))
     expect ride.lights[3..] == expected.lights[3..] and ride.curb == expected.curb
+  })
+}
+
+test "a town that I deny after a yes stays a hit, and is left out of the fortune" with scenarios {
+  with_cab(() => {
+    ride = Ride("I'm from Leeds", [(3, "yes"), (10, "maybe, I'm not from leeds")])
+    expect ride.lights_with("Leeds") == [3] and not ride.curb.contains("Leeds")
+    expect ride.receipt.contains("Light 3: HIT") and not ride.receipt.contains("personal touch")
+  })
+}
+
+test "the prophecy is on the first personal detail that got a yes and still stands" with scenarios {
+  with_cab(() => {
+    replies: List<(Int, Str)> = [(1, "maybe, I'm a nurse"), (3, "yes"), (5, "yes")]
+    both = Ride("my dog is called biscuit", replies)
+    expect both.before_the_pocket().contains("Biscuit") and not both.curb.contains("nurse")
+
+    one = Ride("my dog is called biscuit", replies + [(16, "maybe, I have no pets")])
+    expect one.before_the_pocket().contains("you're a nurse") and not one.curb.contains("Biscuit")
+    expect one.receipt.contains("touch? You told me yourself, at light 1: \"maybe, I'm a nurse\"")
   })
 }
