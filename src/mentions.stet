@@ -104,8 +104,9 @@ pub fn in_line(line: Str) -> Mentions {
   }
 
   // A personal detail moves his odds only by hinting at its person or at a job.
-  denied_phrases = denied_phrases_in(line, statements, from_before, from_after)
-  var personal = personal_in(line, statements, from_after)
+  taken_back = taken_back_in(statements, from_after)
+  denied_phrases = denied_phrases_in(line, statements, from_before, taken_back)
+  var personal = personal_in(line, statements, taken_back)
   personal.retain(given => not denied_phrases.has(given.phrase))
   for given in personal {
     hint = given.plain() else continue
@@ -240,7 +241,7 @@ fn statements_in(line: Str) -> List<Statement> {
       pause = if at == pieces.size - 1 { clause.pause } else { none }
       var statement =
         Statement.new(words, starts, pause, is_listed, sequel, is_question: clause.pause is '?')
-      statement.namings = statement.find_namings(line)
+      statement.find_namings(line)
       is_listed = statement.ends_afresh()
         or (statement.negation_at is none and (is_listed or clauses.contains(words, am_or_have)))
       statements.push(statement)

@@ -1078,7 +1078,9 @@ test "a town or a trade is heard just where being married would be" {
     expect in_line(frame.replace("_", "I'm married")).hints.has(:particular(:marriage)) == is_meant
     for said in ["I'm a nurse", "I work as a nurse", "I'm from Leeds", "I was born in New York"] {
       line = frame.replace("_", said)
-      expect (line, in_line(line).personal.size == 1) == (line, is_meant)
+      found = in_line(line)
+      expect (line, found.personal.size == 1) == (line, is_meant)
+      expect (line, found.personal.any(personal => found.denies(personal))) == (line, false)
     }
   }
 }
@@ -1160,6 +1162,8 @@ test "so can a trade" {
     "A nurse? No",
     "I'm a nurse. Well, not any more",
     "I don't feel I'm a nurse",
+    "I'm a nurse, I wish",
+    "I'm a nurse. Well, not really",
   ])
 }
 
@@ -1186,3 +1190,5 @@ test "a denial of something else leaves them alone" {
     "no I was born in New York",
   ])
 }
+
+expect heard("I work as a nurse not a doctor") == "+earning"

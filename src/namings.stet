@@ -44,13 +44,20 @@ fn Statement.is_in_a_name(self, cue: Cue) -> Bool {
     and cue.end <= @end_of(naming)
 }
 
-fn Statement.find_namings(self, line: Str) -> List<Naming> {
+fn Statement.find_namings(edit self, line: Str) {
   var found = @cues.filter_map(cue => @name_after(cue, line))
   for at in 0..@words.size {
     if (@town_after(at, line) else @trade_after(at, line)) is some(naming) { found.push(naming) }
   }
 
-  found.sorted_by(naming => naming.at)
+  @namings = found.sorted_by(naming => naming.at)
+
+  // The "not" in "I work as a nurse not a doctor" doesn't deny that I work.
+  for naming in found {
+    if naming.kind is not :trade or @stance_on(naming, false) is not :meant { continue }
+    index = @cues.partition_point(cue => cue.at < naming.lead_at)
+    if @cues.get(index)?.at == naming.lead_at { @cues[index].is_outright = true }
+  }
 }
 
 fn Statement.name_after(self, cue: Cue, line: Str) -> Naming? {

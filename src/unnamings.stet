@@ -20,6 +20,18 @@ const corrections = """
   is not where im from, is wrong, was a lie, was a joke
   """
 
+// For each statement, whether it's knocked down, or is like "I'm a pilot, I wish".
+fn taken_back_in(statements: [Statement], knocked_down: [Bool]) -> List<Bool> {
+  var taken_back = copy knocked_down, is_next_a_shrug = false
+  for at, statement in reverse statements {
+    if is_next_a_shrug { taken_back[at] = true }
+    words = without_leading(statement.words, hesitations)
+    if not words.is_empty() { is_next_a_shrug = words is ["i", "wish"] | ["not", "really"] }
+  }
+
+  taken_back
+}
+
 // Returns the `phrase` of each personal detail that the line would deny.
 fn denied_phrases_in(
   line: Str,
