@@ -48,7 +48,10 @@ pub fn ride(edit passenger: Passenger) -> Conversation {
   claim never uses Stdout except [Console.print]
 
   // The record has my greeting and the turn from each light, and nothing else adds to it.
-  claim before Conversation.new(greeting) { is_faithful(greeting) and is_rightly_sure(greeting) }
+  claim before Conversation.new(greeting) {
+    is_faithful(greeting) and is_rightly_sure(greeting) and is_rightly_personal(greeting)
+  }
+
   claim never uses Conversation.record except [stop_at_light]
   claim if succeeds {
     every stop_at_light(talk, _, _) returned _ { talk.turns.is_prefix_of(result.turns) }
@@ -82,6 +85,7 @@ fn stop_at_light(edit talk: Conversation, guess: Guess, edit passenger: Passenge
       and turn.guess == guess
       and is_faithful(turn.reply)
       and is_rightly_sure(turn.reply)
+      and is_rightly_personal(turn.reply)
   }
 
   // I've been shown the guess by the time that I answer it.
@@ -122,6 +126,7 @@ fn light_heading(light: Size) -> Text {
 fn await_reply(guess: Guess, edit passenger: Passenger) -> Reply {
   claim is_faithful(result)
   claim is_rightly_sure(result)
+  claim is_rightly_personal(result)
 
   // A guess only goes unanswered if I leave.
   claim if succeeds and result.answer is none { passenger.has_left }
@@ -130,6 +135,7 @@ fn await_reply(guess: Guess, edit passenger: Passenger) -> Reply {
   while passenger.next_line() is some(line) {
     invariant is_faithful(reply) and reply.answer is none
     invariant is_rightly_sure(reply)
+    invariant is_rightly_personal(reply)
 
     listening.add_line(edit reply, line, guess.detail)
     if reply.answer is not none { break }
@@ -177,6 +183,23 @@ spec fn is_rightly_sure(reply: Reply) -> Bool {
     })
 }
 
+// Whether a reply has each denial of a personal detail that its lines have, and only personal
+// details that one of them gave. Its words have that line.
+spec fn is_rightly_personal(reply: Reply) -> Bool {
+  (every Passenger.next_line returned typed {
+    if typed is some(line) {
+      every phrase: Text {
+        if mentions.in_line(line).denied_phrases.has(phrase) { reply.denied_phrases.has(phrase) }
+      }
+    }
+  })
+    and (every personal in reply.personal {
+      any Passenger.next_line returned some(line) {
+        mentions.in_line(line).personal.has(personal) and reply.words.contains(line)
+      }
+    })
+}
+
 spec fn has_all_that_was_typed(turns: [Turn]) -> Bool {
   every Passenger.next_line returned typed {
     if typed is some(line) {
@@ -185,6 +208,11 @@ spec fn has_all_that_was_typed(turns: [Turn]) -> Bool {
       })
         and (every denied in mentions.in_line(line).denials {
           any turn in turns { turn.reply.denials.has(denied) }
+        })
+        and (every phrase: Text {
+          if mentions.in_line(line).denied_phrases.has(phrase) {
+            any turn in turns { turn.reply.denied_phrases.has(phrase) }
+          }
         })
     }
   }

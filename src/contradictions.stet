@@ -1,7 +1,7 @@
 // What he must never say to whom, written out from the passenger's side. The lists use none
 // of the tables in details.stet, so a slip in one of those can't pass for a rule.
 import ./conversation { Turn, says_no_to, was_denied }
-import ./details { Detail }
+import ./details { Detail, Personal }
 
 // Whether to assert this would go against anything that the passenger has said.
 pub spec fn contradicts(turns: [Turn], asserted: Detail) -> Bool {
@@ -12,6 +12,19 @@ pub spec fn contradicts(turns: [Turn], asserted: Detail) -> Bool {
         or (turn.reply.denials.has(said) and presumes_on(turns, said, asserted))
     }
   }
+}
+
+// Whether to give this would go against a denial of it, or of its person or the job.
+pub spec fn gives_what_was_denied(turns: [Turn], given: Personal) -> Bool {
+  (any turn in turns { turn.reply.denied_phrases.has(given.phrase) })
+    or (any turn in turns {
+      turn.reply.answer is :deny
+        and turn.guess?.detail is :personal(missed)
+        and missed.kind == given.kind
+        and missed.phrase == given.phrase
+    })
+    or (given.kind is :name(person) and contradicts(turns, :particular(person)))
+    or (given.kind is :trade and contradicts(turns, :probe(:earning)))
 }
 
 spec fn denies(turn: Turn, said: Detail) -> Bool {

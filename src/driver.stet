@@ -1,5 +1,5 @@
 // How the driver chooses what to say next. He's given the conversation and nothing else.
-import ./contradictions { contradicts }
+import ./contradictions { contradicts, gives_what_was_denied }
 import ./conversation { Conversation, Guess, was_denied }
 import ./details { Detail, Opener, Probe }
 import ./lives { Facet, Fact }
@@ -22,6 +22,7 @@ const lights_to_forget = 3
 pub fn next_guess(talk: Conversation) -> Guess? uses nothing {
   claim if result is some(guess) { not was_denied(talk.turns, guess.detail) }
   claim if result is some(guess) { not contradicts(talk.turns, guess.detail) }
+  claim if result?.detail is :personal(given) { not gives_what_was_denied(talk.turns, given) }
   claim if result is some(guess) { not talk.has_guessed(guess.detail) }
   claim if result is some(guess) and guess.method is :echo(source) {
     source + lights_to_forget <= talk.turns.size
@@ -92,7 +93,7 @@ pub fn next_guess(talk: Conversation) -> Guess? uses nothing {
 }
 
 spec fn is_unspent(talk: Conversation, detail: Detail) -> Bool {
-  not was_denied(talk.turns, detail) and every turn in talk.turns { turn.guess?.detail != detail }
+  not was_denied(talk.turns, detail) and every turn in talk.turns { not turn.guessed(detail) }
 }
 
 fn may_say(talk: Conversation, detail: Detail) -> Bool {
@@ -141,6 +142,21 @@ pub fn saved_hint(talk: Conversation, age: Size) -> Guess? {
       and talk.turns[source].reply.gave_away(guess.detail)
   }
 
+  // No other hint goes ahead of a personal detail, and nor does one from a later turn.
+  claim every at, turn in talk.turns {
+    if at + age <= talk.turns.size
+        and any given in turn.reply.personal { is_unspent(talk, :personal(given)) } {
+      result?.detail is :personal(_) and result?.method is :echo(source) and source <= at
+    }
+  }
+
+  // He never falls back on the plain revelation of somebody that I've named, or of my trade.
+  claim every turn in talk.turns {
+    every given in turn.reply.personal {
+      if result is some(guess) { given.plain() != guess.detail }
+    }
+  }
+
   var saved = List<Guess>()
   for source, turn in talk.turns {
     if source + age > talk.turns.size { break }
@@ -149,6 +165,8 @@ pub fn saved_hint(talk: Conversation, age: Size) -> Guess? {
     }
 
     for hint in turn.reply.hints {
+      // Only the personal details in `reply.personal` are known to be in my own words.
+      if hint is :personal(_) { continue }
       if may_say(talk, hint) and not is_replaced(talk, hint) {
         saved.push(Guess { detail: hint, method: :echo(source) })
       }

@@ -1,6 +1,6 @@
 // The fortune that he gives at the curb.
-import ./contradictions { contradicts }
-import ./conversation { Conversation, Guess, was_denied }
+import ./contradictions { contradicts, gives_what_was_denied }
+import ./conversation { Conversation, Guess, Turn, was_denied }
 import ./details { Personal }
 import ./driver
 import ./lives { Fact }
@@ -26,6 +26,15 @@ pub fn choose(talk: Conversation) -> Fortune uses nothing {
     guess.method is :echo(source)
       and source < talk.turns.size
       and talk.turns[source].reply.gave_away(guess.detail)
+  }
+
+  claim if result.parting_shot?.detail is :personal(given) {
+    not gives_what_was_denied(talk.turns, given)
+  }
+
+  claim result.confirmed == first_confirmed(talk)
+  claim if result.confirmed is some(confirmed) {
+    not gives_what_was_denied(talk.turns, confirmed.personal)
   }
 
   // Whatever `was_denied` comes to mean, the fortune never builds on a guess that got a no.
@@ -59,6 +68,21 @@ pub fn choose(talk: Conversation) -> Fortune uses nothing {
 }
 
 fn first_confirmed(talk: Conversation) -> Confirmed? {
+  claim if result is some(confirmed) {
+    not was_denied(talk.turns, :personal(confirmed.personal))
+      and confirmed.source < talk.turns.size
+      and talk.turns[confirmed.source].reply.personal.has(confirmed.personal)
+  }
+
+  claim match result {
+    some(confirmed) => any at, turn in talk.turns {
+      still_confirms(talk, turn)
+        and turn.guess?.detail == :personal(confirmed.personal)
+        and every earlier in talk.turns[..at] { not still_confirms(talk, earlier) }
+    }
+    none => every turn in talk.turns { not still_confirms(talk, turn) }
+  }
+
   for turn in talk.turns {
     some(Guess { detail: :personal(personal), method: :echo(source) }) = turn.guess else continue
     if turn.reply.answer is :agree and not talk.has_denied(:personal(personal)) {
@@ -67,6 +91,14 @@ fn first_confirmed(talk: Conversation) -> Confirmed? {
   }
 
   none
+}
+
+spec fn still_confirms(talk: Conversation, turn: Turn) -> Bool {
+  turn.guess is some(guess)
+    and guess.detail is :personal(_)
+    and guess.method is :echo(_)
+    and turn.reply.answer is :agree
+    and not was_denied(talk.turns, guess.detail)
 }
 
 pub fn Fortune.speeches(self) -> List<Text> {

@@ -1,7 +1,7 @@
 // Turns the lines that the passenger types into a reply.
 import ./answers
 import ./conversation { Answer, Reply }
-import ./details { Detail }
+import ./details { Detail, Personal }
 import ./mentions { Mentions }
 
 // Nothing is being guessed yet, so there's no answer to look for.
@@ -11,6 +11,8 @@ pub fn greeting(line: Str) -> Reply {
   claim result.stated == mentions.in_line(line).stated
   claim result.denials == mentions.in_line(line).denials
   claim result.sure_denials == mentions.in_line(line).sure_denials
+  claim result.personal == mentions.in_line(line).personal
+  claim result.denied_phrases == mentions.in_line(line).denied_phrases
 
   found = mentions.in_line(line)
   Reply {
@@ -49,6 +51,17 @@ pub fn add_line(edit reply: Reply, line: Str, guessed: Detail) {
       == ((old reply.sure_denials).has(detail) or mentions.in_line(line).sure_denials.has(detail))
   }
 
+  claim every personal: Personal {
+    reply.personal.has(personal)
+      == ((old reply.personal).has(personal) or mentions.in_line(line).personal.has(personal))
+  }
+
+  claim every phrase: Text {
+    reply.denied_phrases.has(phrase)
+      == ((old reply.denied_phrases).has(phrase)
+        or mentions.in_line(line).denied_phrases.has(phrase))
+  }
+
   claim reply.words.starts_with(old reply.words) and reply.words.ends_with(line)
   claim reply.words.contains(line)
   claim every earlier: Text {
@@ -58,9 +71,10 @@ pub fn add_line(edit reply: Reply, line: Str, guessed: Detail) {
   // The answer is this line's. He only sets one aside if the line denies the guess or its opposite.
   claim if reply.answer is not none { reply.answer == answers.answer_in(line) }
   claim if reply.answer != answers.answer_in(line) {
-    any denied in mentions.in_line(line).denials {
-      denied == guessed or guessed.opposite() == denied
-    }
+    (guessed is :personal(personal) and mentions.in_line(line).denies(personal))
+      or any denied in mentions.in_line(line).denials {
+        denied == guessed or guessed.opposite() == denied
+      }
   }
 
   found = mentions.in_line(line)

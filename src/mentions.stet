@@ -82,6 +82,12 @@ pub fn in_line(line: Str) -> Mentions {
     }
   }
 
+  // A personal detail is cut from the line itself, and comes with a hint of its person or of a job.
+  claim every given in result.personal { line.contains(given.typed) }
+  claim every given in result.personal {
+    if given.plain() is some(hint) { result.hints.has(hint) }
+  }
+
   statements = statements_in(line)
   outright = said_outright(statements)
   (from_before, from_after) = (reached_from_before(statements), reached_from_after(statements))

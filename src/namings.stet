@@ -15,6 +15,8 @@ type Stance = meant | denied | not_mine
 
 // The personal details that a line gives as mine, in the order that it gives them.
 fn personal_in(line: Str, statements: [Statement], knocked_down: [Bool]) -> List<Personal> {
+  claim every personal in result { line.contains(personal.typed) }
+
   var given = List<Personal>()
   for at, statement in statements {
     for naming in statement.namings {
@@ -28,6 +30,8 @@ fn personal_in(line: Str, statements: [Statement], knocked_down: [Bool]) -> List
 }
 
 fn Statement.personal(self, naming: Naming, line: Str) -> Personal {
+  claim line.contains(result.typed)
+
   start = @starts[naming.at]
   Personal.new(naming.kind, line[start..start + naming.size])
 }

@@ -63,8 +63,9 @@ pub fn Odds.learn(edit self, turn: Turn) {
 }
 
 fn Odds.weigh(edit self, detail: Detail, answer: Answer) {
-  if detail is :personal(_) { return }
+  claim if detail is :personal(_) { identical(self, old self) }
 
+  if detail is :personal(_) { return }
   facts = if answer is :agree { detail.needs() } else { detail.covers() }
   if facts.is_empty() { return }
 
