@@ -713,3 +713,45 @@ test "the prophecy is on the first personal detail that got a yes and still stan
     expect one.receipt.contains("touch? You told me yourself, at light 1: \"maybe, I'm a nurse\"")
   })
 }
+
+// Each line gives or denies one personal detail, or neither.
+table Remark  | line: Str                              | gives: Str | denies: Str {
+  yes         | "yes"                                  | ""         | ""
+  no          | "no"                                   | ""         | ""
+  rosie       | "yes, ask my daughter Rosie"           | "Rosie"    | ""
+  rosie_again | "maybe, my daughter is called rosie"   | "Rosie"    | ""
+  leeds       | "yes, I grew up in Leeds"              | "Leeds"    | ""
+  nurse       | "yes, I'm a nurse"                     | "nurse"    | ""
+  sister      | "yes, my sister is a nurse from Leeds" | ""         | ""
+  no_kids     | "maybe, I have no kids"                | ""         | "Rosie"
+  not_leeds   | "maybe, not from LEEDS"                | ""         | "Leeds"
+  not_nurse   | "maybe, I'm not a nurse"               | ""         | "nurse"
+}
+
+test "he gives only the personal details that I've typed and not denied, and lists each" (
+  remarks: [Remark; 17],
+) with scenarios {
+  with_cab(() => {
+    ride = Ride(remarks[0].line, List.filled_by(16, at => (at + 1, remarks[at + 1].line)))
+    entries = ride.receipt.split_text("Light ").list()
+    for word in ["Rosie", "Leeds", "nurse"] {
+      var is_typed = false, is_denied = false
+      for light, remark in remarks {
+        if ride.lights[light].contains(word) {
+          expect is_typed and not is_denied and entries[light].cut_text(" You: ").0.contains(word)
+          if remark is :no { is_denied = true }
+        }
+
+        if remark.gives == word { is_typed = true }
+        if remark.denies == word { is_denied = true }
+      }
+
+      expect ride.lights_with(word).size <= 1
+      expect (is_typed and not is_denied) or not ride.curb.contains(word)
+    }
+
+    hits = remarks[1..].count(remark => remark.line.starts_with("yes")).with_noun("hit", "hits")
+    misses = remarks[1..].count(remark => remark is :no).with_noun("miss", "misses")
+    expect ride.receipt.contains("16 guesses: {hits}, {misses},")
+  })
+}

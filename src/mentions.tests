@@ -1192,3 +1192,12 @@ test "a denial of something else leaves them alone" {
 }
 
 expect heard("I work as a nurse not a doctor") == "+earning"
+
+test "whatever he takes for a name or a town, a \"not\" denies it" (letters: Text) {
+  for line in ["my dog is called {letters}", "my son Jo{letters}", "I'm from Le{letters}"] {
+    for personal in in_line(line).personal {
+      expect in_line("not {personal.typed}").denies(personal)
+      expect not personal.typed.chars.any(c => c.is_unsafe_to_print())
+    }
+  }
+}

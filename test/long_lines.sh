@@ -19,6 +19,7 @@ answer_with "not married I'm single retired"
 answer_with "a mum and"
 answer_with "no car, kids? just kidding,"
 answer_with "sold my dog or wife: none,"
+answer_with "my son Tom not-Tim"
 
 # He reads to the very end of one, too.
 { printf '1\nmy cat, my dog. '; yes 'Home.' | head -n 100000 | tr '\n' ' '; echo 'I have no cat'; } > input
