@@ -75,6 +75,13 @@ None.
   none, and nor does my answer to any of these revelations.
 - A no to a personal detail denies it alone. Whatever rules out the person or the job rules out the
   name or the trade.
+- He may still fish with "earning a living" after a trade, if that would teach him most (rule 4).
+- Two spellings are one detail if they differ only in capitals, accents, hyphens or apostrophes. A
+  no to "Max. Your son." leaves a dog called Max, but "not Max" denies both, and so does a line with
+  both "Max" and a death.
+- A personal detail that's denied in its own line is never taken, so it replaces nothing.
+- A yes is contradicted by a denial of the personal detail, or of that very person or the job.
+- Of more than three capitalized words, the town is the first three. A manager isn't a trade.
 - The ride ends early if the passenger has denied everything that he could say.
 - The fortune has up to three facts that he gives at least 60%, then a prophecy on the first
   personal detail that got a yes and is still undenied, if any, and one line that everybody gets.
