@@ -84,12 +84,21 @@ pub fn add_line(edit reply: Reply, line: Str, guessed: Detail) {
   for denied in found.sure_denials { reply.sure_denials.push_unique(denied) }
   reply.personal += found.personal
   reply.denied_phrases.add_all(found.denied_phrases)
-  if not reply.words.is_empty() and not line.is_empty() { reply.words.add(" / ") }
-  reply.words.add(line)
+  add_words(edit reply.words, line)
   reply.answer = none
   if answers.answer_in(line) is some(answer) and not is_at_odds(answer, found, guessed) {
     reply.answer = answer
   }
+}
+
+fn add_words(edit words: Text, line: Str) {
+  claim words.starts_with(old words) and words.ends_with(line) and words.contains(line)
+  claim every earlier: Text {
+    if (old words).contains(earlier) { words.contains(earlier) }
+  }
+
+  if not words.is_empty() and not line.is_empty() { words.add(" / ") }
+  words.add(line)
 }
 
 // "No, no kids" starts with a no, but it agrees with "you're child-free". He asks again.
