@@ -1,13 +1,16 @@
 # Notes
 
 ## Open questions about the spec
-None.
+- Should "pardon" bring back a remark that I've just denied? Say he guesses "You have a dog", I type
+  "I have no dog", which is no answer, and then "pardon". To repeat it would break rule 2, and
+  likewise 7, 9 or 12, so for now he gives the line about the engine.
 
 ## Rules that must always hold
 1. He knows only what I've said in the cab. He never sees my character.
 2. Once I've denied something, whether he's sure of the denial or not, he never tells me that it's
    so, in a guess, in his reaction to my reply or in the fortune.
-3. The closing account lists every guess with the answer that I gave, and its totals match.
+3. The closing account lists every guess once, however often he said it, with the answer that I
+   gave, and its totals match.
 4. He starts with remarks that fit almost anyone, and when he fishes, he picks the remark that
    should teach him the most.
 5. When he says that he got something from my own words, I really did say it, earlier in the ride.
@@ -21,6 +24,8 @@ None.
 10. A denial that he isn't sure of only keeps him quiet. It never moves his odds.
 11. He never gives me a name, a home town or a trade that I didn't type earlier in the ride.
 12. He never asserts one of those that I've denied, or whose person or job I've denied.
+13. Asking to hear a remark again never uses up a light, and never changes his later guesses or my
+    fortune.
 
 ## Other rules
 - A doubt is neither a hit nor a miss. The account lists it as a "maybe", with a total of its own.
@@ -31,6 +36,9 @@ None.
   what they'd teach him.
 - If a line has no clear answer, or contradicts itself, he asks again at the same light. Its hints
   and denials still count. Even a doubtful denial of his guess contradicts a yes.
+- If I ask to hear a remark again, he repeats it, unless what I've said by then rules it out.
+- Spaces among the marks that end such a request don't matter: "pardon ?" is one. Any other mark
+  makes it an ordinary line: "pardon,", "...what", or "sorry…" with a one-character ellipsis.
 - Wording that could be a hint or a denial is taken as a denial. So is an "I wish", an "I want" or a
   "used to".
 - Somebody who is named in the same line as a death is doubtfully denied, since he can't tell who
