@@ -19,8 +19,8 @@ const boast = """
   """
 
 const instructions = """
-  (Answer yes, maybe or no, or y, m or n, and say as much more as you like. Type quit to get out
-  early.)
+  (Answer yes, maybe or no, or y, m or n, and say as much more as you like. Type pardon to hear a
+  remark again, or quit to get out early.)
   """
 
 const asking_again = "The engine's loud up here. Was I right? Yes, maybe or no?"
@@ -108,7 +108,7 @@ fn stop_at_light(edit talk: Conversation, guess: Guess, edit passenger: Passenge
   light = talk.turns.size
   Console.print(light_heading(light))
   Console.print(page.speech(script.for_detail(guess.detail).line))
-  reply = await_reply(guess, edit passenger)
+  reply = await_reply(edit talk, guess, edit passenger)
   heard = reply.answer
   earlier = talk.turns.count(turn => turn.reply.answer == heard)
   talk.record(guess, reply)
@@ -123,7 +123,9 @@ fn light_heading(light: Size) -> Text {
 }
 
 // Asks until there's a clear answer, or the passenger leaves.
-fn await_reply(guess: Guess, edit passenger: Passenger) -> Reply {
+fn await_reply(edit talk: Conversation, guess: Guess, edit passenger: Passenger) -> Reply {
+  proved require not was_denied(talk.turns, guess.detail)
+  proved require conversation.is_rightly_credited(talk.turns, guess)
   claim is_faithful(result)
   claim is_rightly_sure(result)
   claim is_rightly_personal(result)
@@ -139,7 +141,13 @@ fn await_reply(guess: Guess, edit passenger: Passenger) -> Reply {
 
     listening.add_line(edit reply, line, guess.detail)
     if reply.answer is not none { break }
-    Console.print(page.speech(asking_again))
+
+    // To repeat a guess is to assert it, and an earlier line at this light may have denied it.
+    if listening.is_pardon(line) and not talk.would_deny(guess, edit reply) {
+      Console.print(page.speech(script.for_detail(guess.detail).line))
+    } else {
+      Console.print(page.speech(asking_again))
+    }
   }
 
   reply

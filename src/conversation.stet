@@ -91,6 +91,20 @@ pub fn Conversation.has_denied(self, detail: Detail) -> Bool {
   @has_ruled_out(detail)
 }
 
+// Whether a guess that's still waiting for its answer is denied, counting the reply so far. The
+// reply goes on the record and comes off again, since to copy both each time would be slow.
+pub fn Conversation.would_deny(edit self, guess: Guess, edit reply: Reply) -> Bool {
+  proved require not was_denied(@turns, guess.detail)
+  proved require is_rightly_credited(@turns, guess)
+  claim identical(self, old self) and identical(reply, old reply)
+
+  @record(guess, replace(edit reply, Reply {}))
+  is_denied = @has_denied(guess.detail)
+  turn = @turns.pop() else panic("the turn was just recorded")
+  reply = take turn.reply
+  is_denied
+}
+
 fn Turn.disowns(self, personal: Personal) -> Bool {
   @reply.denied_phrases.has(personal.phrase)
     or (@reply.answer is :deny and @guessed(:personal(personal)))

@@ -4,6 +4,8 @@ import ./conversation { Answer, Reply }
 import ./details { Detail, Personal }
 import ./mentions { Mentions }
 
+const pardons: List<Text> = ["pardon", "sorry", "what", "come again", "say that again"]
+
 // Nothing is being guessed yet, so there's no answer to look for.
 pub fn greeting(line: Str) -> Reply {
   claim result.words == line and result.answer is none
@@ -89,6 +91,11 @@ pub fn add_line(edit reply: Reply, line: Str, guessed: Detail) {
   if answers.answer_in(line) is some(answer) and not is_at_odds(answer, found, guessed) {
     reply.answer = answer
   }
+}
+
+// Whether the line does nothing but ask to hear the remark again.
+pub fn is_pardon(line: Str) -> Bool {
+  pardons.has(line.trim_end_chars(ascii_set(".?! ")).lower_ascii())
 }
 
 fn add_words(edit words: Text, line: Str) {

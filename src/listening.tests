@@ -212,3 +212,30 @@ test "a trade moves his odds as a job does, a name as its person does, and a tow
     expect (personal, odds_after(personal) == odds_after(plain)) == (personal, true)
   }
 }
+
+type Mark = Char where it is '.' | '?' | '!' | ' '
+
+test "a pardon, in any capitals and with any marks at its end, adds only its words to my reply" (
+  capitals: [Bool; 14],
+  marks: List<Mark>,
+  guessed: Detail,
+) {
+  for phrase in ["pardon", "sorry", "what", "come again", "say that again"] {
+    var line = ""
+    for at in 0..phrase.size {
+      letter = phrase[at..at + 1]
+      line.add(if capitals[at] { letter.upper_ascii() } else { letter })
+    }
+
+    for mark in marks { line.push_char(mark) }
+    expect is_pardon(line) and reply_to(guessed, [line]) == Reply { words: line }
+  }
+}
+
+test "a line with anything more or less isn't a pardon" {
+  for line in [
+    "", "?", "eh?", "again", "pardon me", "sorry, what?", "whatever", "pardon,", "...what",
+  ] {
+    expect (line, is_pardon(line)) == (line, false)
+  }
+}
