@@ -872,3 +872,52 @@ test "he still repeats it after I've denied something else" with scenarios {
     expect ride.lights[3].count("You have a dog.") == 2 and ride.lights[3].count(engine) == 1
   })
 }
+
+table Pardons | lines: Str | count: Int {
+  silent      | ""         | 0
+  once        | "Sorry?\n" | 1
+  several     | "pardon\nwhat\nCOME AGAIN!\nsay that again...\n" | 4
+}
+
+// None of these is an answer, so I can ask again on either side of it.
+table Aside | line: Str {
+  nothing   | "banana"
+  dog       | "my dog Rex"
+  no_dog    | "I have no dog"
+  single    | "I'm single"
+  no_kids   | "no kids tonight"
+}
+
+type Letter = y | m | n
+
+data Exchange { before: Pardons, aside: Aside, after: Pardons, answer: Letter }
+
+fn ride_of(exchanges: [Exchange]) -> Ride {
+  typed = exchanges.map(e => "{e.before.lines}{e.aside.line}\n{e.after.lines}{e.answer.name}")
+  Ride("Home", List.filled_by(typed.size, at => (at + 1, typed[at][..])))
+}
+
+// The account quotes my words, pardons and all.
+fn Ride.receipt_without_pardons(self) -> Text {
+  var receipt = @receipt
+  for pardons in Pardons.all {
+    for line in pardons.lines.lines() { receipt = receipt.replace("{line} / ", "") }
+  }
+
+  receipt
+}
+
+test "pardons change no light, no guess, no fortune and no score" (exchanges: [Exchange; 16])
+    with scenarios {
+  with_cab(() => {
+    ride = ride_of(exchanges)
+    plain = ride_of(exchanges.map(e => Exchange { ..e, before: :silent, after: :silent }))
+    expect ride.lights.size == plain.lights.size and ride.curb == plain.curb
+    expect ride.receipt_without_pardons() == plain.receipt
+    for light in 1..plain.lights.size {
+      remark = "Cabbie: {plain.first_remark_at(light)} "
+      asked_first = remark.repeat(1 + exchanges[light - 1].before.count)
+      expect ride.lights[light].contains("- {asked_first}Cabbie: {engine}")
+    }
+  })
+}
