@@ -1,5 +1,6 @@
 // The ride itself: the driver speaks, the passenger replies, and it all goes on the record.
 import ./answers
+import ./contradictions { contradicts, gives_what_was_denied }
 import ./conversation { Conversation, Guess, Reply, Turn, was_denied }
 import ./driver
 import ./listening
@@ -133,8 +134,39 @@ fn await_reply(edit talk: Conversation, guess: Guess, edit passenger: Passenger)
   // A guess only goes unanswered if I leave.
   claim if succeeds and result.answer is none { passenger.has_left }
 
+  // However often I ask, no light is used up.
+  claim identical(talk, old talk)
+
+  // A pardon gets the remark again unless it's denied by now. Anything else gets the engine.
+  claim before Console.print(text) {
+    last Passenger.next_line returned some(line)
+      and last listening.add_line(so_far, _, _) returned _
+      and is_faithful(so_far)
+      and is_rightly_sure(so_far)
+      and is_rightly_personal(so_far)
+      and if listening.is_pardon(line)
+          and not was_denied((old talk.turns) + [Turn { guess, reply: so_far }], guess.detail) {
+            text == page.speech(script.for_detail(guess.detail).line)
+          } else {
+            text == page.speech(asking_again)
+          }
+  }
+
+  // Whatever `was_denied` comes to mean, he repeats nothing that goes against what I've said.
+  claim before Console.print(text) {
+    text == page.speech(asking_again)
+      or (last listening.add_line(so_far, _, _) returned _
+        and not goes_against((old talk.turns) + [Turn { guess, reply: so_far }], guess))
+  }
+
+  // He replies to each line before he waits for another.
+  claim before Passenger.next_line(_) {
+    after Passenger.next_line(_) returned _ { Console.print called }
+  }
+
   var reply = Reply {}
   while passenger.next_line() is some(line) {
+    invariant identical(talk, old talk)
     invariant is_faithful(reply) and reply.answer is none
     invariant is_rightly_sure(reply)
     invariant is_rightly_personal(reply)
@@ -144,6 +176,7 @@ fn await_reply(edit talk: Conversation, guess: Guess, edit passenger: Passenger)
 
     // To repeat a guess is to assert it, and an earlier line at this light may have denied it.
     if listening.is_pardon(line) and not talk.would_deny(guess, edit reply) {
+      proof contradictions.are_denied(talk.turns + [Turn { guess, reply }])
       Console.print(page.speech(script.for_detail(guess.detail).line))
     } else {
       Console.print(page.speech(asking_again))
@@ -151,6 +184,11 @@ fn await_reply(edit talk: Conversation, guess: Guess, edit passenger: Passenger)
   }
 
   reply
+}
+
+spec fn goes_against(turns: [Turn], guess: Guess) -> Bool {
+  contradicts(turns, guess.detail)
+    or (guess.detail is :personal(given) and gives_what_was_denied(turns, given))
 }
 
 // Whether a reply is true to the lines that have been read: its answer is the last line's, it has

@@ -97,6 +97,7 @@ pub fn Conversation.would_deny(edit self, guess: Guess, edit reply: Reply) -> Bo
   proved require not was_denied(@turns, guess.detail)
   proved require is_rightly_credited(@turns, guess)
   claim identical(self, old self) and identical(reply, old reply)
+  claim result == was_denied(@turns + [Turn { guess, reply }], guess.detail)
 
   @record(guess, replace(edit reply, Reply {}))
   is_denied = @has_denied(guess.detail)
