@@ -93,3 +93,85 @@ These fall in gaps that README.md or NOTES.md names, but could hurt a player.
   Your wife."
 - **A word is taken whatever is said of it.** `I'm out of debt` gets a bet that "you're worried about
   money. A safe bet, since you'd told me so". `I have no worries` doesn't stop "It's money."
+
+## 2027-01-08, second review, at f7904d3
+The code is as it was above, so those bugs are still open. I tried about 280 other inputs, mostly
+deaths, ordinary chat that looks like a hint or an answer, and two spellings of one detail. These
+found nothing wrong:
+- 1,000 rides of y, m and n, half truthful and half random, against a separate model of Bayes' rule
+  on the same tables. His odds on each guess, each "from ... to" and the closing "one out of" all
+  matched. A dealt card changed no ride, and its score added up.
+- Up to 200,000 lines at one light, among them 5,000 names and 5,000 pardons. None took a second.
+- Playing a line at a time through a terminal and through pipes, Ctrl-D, and unreadable input.
+
+### Bugs, worst first
+Inputs are written as above, and the numbers carry on.
+
+**9. He tells a widower that he's in a long, happy couple.**
+- Input: `My wife died. It's our anniversary` / `quit`.
+- Right: no living spouse. NOTES.md says that somebody named in the same line as a death is denied,
+  and he does hear this death. `I'm a widower. It's our anniversary` works.
+- Seen: the fortune opens "After all these years, that person of yours has one story left that you
+  haven't heard. Ask on a long drive." The account says "you're in a long, happy couple. A safe bet,
+  since you'd told me so", against rule 5.
+- Likewise `It's the anniversary of my wife's death`, or of `my dad's`. And with `My husband died` /
+  `Yes, married forty years` / `m` / `m` / `m`, light 5 ends "You're married."
+
+**10. A child's death is taken as a hint that I have a child.**
+- Input: `My child died`, and then `m` at all 16 lights.
+- Right: no hint of a child, and none asserted, by the same line of NOTES.md and rule 2. `My son
+  died last year` gives no hint of a son or a child.
+- Seen: light 3 is the revelation "You've sat up all night with a child of your own", light 6 is
+  "There's a youngster at home that you're forever picking up after", and light 16 is "Your children
+  are grown", which the account puts down partly to what I said as I got in.
+- `My kids died`, `We lost our child` and `My child passed away last year` get the same light 3.
+
+**11. A letter of an abbreviation is scored as my answer.**
+- Input: `Home` / `m` / `m` / `m` / `I work for the U.N.`, to "Most of your week goes on earning a
+  living."
+- Right: he asks again, since I gave no answer. The hits and misses must match the conversation
+  (SPEC.md).
+- Seen: light 4 is a MISS, and he takes "you're studying" from 28% to 57%.
+- Likewise `I'm an R.N.` is a MISS, and `I do a lot of D.I.Y.` is a HIT. `Yes, 9 a.m. to 5 p.m.` and
+  `Yes, until 3 a.m.` are each a MAYBE, though README.md says that my first answer counts. `Yes,
+  until 3am` is a HIT.
+
+**12. Asking what he means is scored as a hit.**
+- Input: `Home` / `What do you mean, exactly?` / `quit`.
+- Right: he asks again, since I agreed to nothing. README.md's rule lets this through, as "exactly"
+  stands alone, but no honest account would call it a hit.
+- Seen: light 1 is a HIT. At "a child of your own", the same line raises his odds of a child.
+- Likewise `Who, exactly?` and `Rubbish. You're just guessing, right?`
+
+**13. A sure denial of the very thing that he guessed doesn't move his odds.**
+- Input: `Home`, `m` six times, and then `Not exactly. I have no kids` / `quit`. Light 7 is "You've
+  sat up all night with a child of your own."
+- Right: he's nearly sure that I have no children. README.md says that a sure denial moves his odds,
+  and that "An answer in front does no harm". One light earlier, the same line takes "you have no
+  children" from 52% to 97%, and into the fortune.
+- Seen: the account has him learn nothing from it, and the fortune has no prophecy on it. So it is
+  with README.md's own `maybe, I'm married with no kids`.
+
+**14. A denied name comes back if one spelling has a hyphen.**
+- Input: `My daughter Jo-Anne` / `She's not called Joanne` / `m` / `m`.
+- Right: no name (rule 12). NOTES.md says that two spellings are one detail "if they differ only in
+  capitals, accents, hyphens or apostrophes". `not Jo Anne` works.
+- Seen: light 3 is "I'm getting a J... Jo-Anne. Your daughter."
+- Likewise, if I give both spellings and say no to "Jo-Anne", he tries "Joanne" two lights later.
+  And `I'm not from Wells next the Sea` doesn't deny `I'm from Wells-next-the-Sea`.
+
+### For the owner to decide
+- **A lost or hoped-for baby is a baby at home.** `We lost the baby` gets "There's a little one at
+  home", a fortune about "That little one", and "A safe bet, since you'd told me so". `I had a
+  miscarriage and lost the baby` and `We're trying for a baby` get the same remark and bet. `We lost
+  our baby` works. This was the most hurtful thing that I saw.
+- **A misheard phrase overrules what I said outright.** `I'm happily married. My wife left me a
+  note` gets "There's been a breakup", and the wife never comes back. `The bus left me behind` is a
+  breakup too, and `Just got out of work` gets "You're between jobs".
+- **The account says that I told him what he only inferred.** NOTES.md says that "my pension"
+  doesn't state that I'm retired. Yet `I'm paying into my pension` gets "I bet that you're retired.
+  A safe bet, since you'd told me so".
+- **Only the same words deny a detail.** After `I'm a school teacher` and `I'm not a teacher`, he
+  says "You're a school teacher." Nor does `I'm not from New York` deny New York City.
+- **A later maybe softens a yes.** `Yes, sometimes` and `Yes, eh?` are each a MAYBE. It looks
+  deliberate, but README.md says that the first answer counts.
