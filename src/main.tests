@@ -921,3 +921,28 @@ test "pardons change no light, no guess, no fortune and no score" (exchanges: [E
     }
   })
 }
+
+// A word from each guess and each prophecy that takes one of these for granted.
+const any_child: List<Text> = [
+  "child of your",
+  "youngster at home",
+  "you raised",
+  "little one",
+  "teenager",
+  "children are grown",
+]
+
+fn Ride.expect_none_from(self, light: Size, remarks: [Text]) {
+  expect_none_in(@lights[light..].join(" ") + @curb, remarks)
+}
+
+test "a child who has died is no hint of one, and doesn't make me child-free" with scenarios {
+  with_cab(() => {
+    greeting = each("My child died", "My kids died", "We lost our child")
+    ride = Ride(greeting)
+    ride.expect_none_from(1, any_child + child_free)
+    if greeting.ends_with("died") {
+      expect is_credited(ride.receipt, "You've lost somebody", greeting)
+    }
+  })
+}
