@@ -1201,3 +1201,64 @@ test "whatever he takes for a name or a town, a \"not\" denies it" (letters: Tex
     }
   }
 }
+
+// His words for somebody, with each remark that would hand one back.
+const words_for_somebody: List<(Text, Detail)> = [
+  ("child, children, kid, kids, only child, youngster", :probe(:parent)),
+  ("baby, babies, toddler, newborn, small child, little one", :fact(:small_children)),
+  ("teenager, teens", :fact(:teenagers)),
+  ("daughter, daughters, little girl, girls", :particular(:daughter)),
+  ("son, sons, little boy, boys", :particular(:son)),
+  ("grandchild, grandchildren, grandkid, grandson, granddaughter", :particular(:grandchild)),
+  ("wife, missus, spouse", :particular(:wife)),
+  ("husband, hubby, spouse", :particular(:husband)),
+  (
+    "partner, girlfriend, boyfriend, fiance, fiancée, sweetheart, gf, new partner",
+    :probe(:coupled),
+  ),
+  ("new girlfriend, new boyfriend, new partner", :fact(:new_love)),
+  ("ex, ex-wife, ex-boyfriend", :particular(:former_love)),
+  ("mother, mum, mom, parents", :particular(:mother)),
+  ("father, dad, parents", :particular(:father)),
+  ("sister, sibling", :particular(:sister)),
+  ("brother, siblings", :particular(:brother)),
+  ("boss, manager", :particular(:boss)),
+  ("dog, puppy, puppies, pet", :particular(:dog)),
+  ("cat, kitten, kittens, pets", :particular(:cat)),
+]
+
+// Puts each word for somebody in place of the _.
+fn expect_to_bury_anybody(frame: Str) {
+  for (words, person) in words_for_somebody {
+    for word in words.split(',') {
+      line = frame.replace("_", word.trim())
+      found = in_line(line)
+      expect (line, rules_out(line, person)) == (line, true)
+      expect (line, found.hints.filter(hint => hint is not :fact(:grief))) == (line, [])
+      expect (line, found.sure_denials) == (line, [])
+    }
+  }
+}
+
+test "whoever is named in a line with a death is doubtfully denied, and is no hint" {
+  expect_to_bury_anybody(
+    each(
+      "my _ died",
+      "I lost my _",
+      "my late _",
+      "it's my _'s funeral",
+      "It's about my _. There's been a death",
+      "my _ is no longer with us",
+    )
+  )
+}
+
+test "so is somebody that he'd otherwise take for another person's" {
+  expect rules_out("Mum died before Dad", :particular(:father))
+  expect rules_out("He was a good husband, and he died", :particular(:husband))
+}
+
+test "the child that I was, or the parent that I am, isn't somebody who died" {
+  expect heard("My dad died when I was a child") == "+grief -father"
+  expect heard("I'm a mum. My dad died") == "+parent +grief -father"
+}
