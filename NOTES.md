@@ -44,6 +44,8 @@
 - Somebody who is named in the same line as a death is doubtfully denied, since he can't tell who
   died. So after "my wife is at a funeral", a later no to having a partner lets him say that I'm
   single. "I have a wife" or "I'm married" in such a line does count for rule 9.
+- That goes for any of his words for a person or a pet, whoever's they seem to be: "my kids", "my
+  parents", "her dog". It doesn't go for what I am or was: "when I was a child".
 - After a doubtful denial of a child, a partner or work, in any form ("no son", "no wife", "no
   boss"), he doesn't assert child-free, single, retired or out of work either. That ends if, earlier
   or later, I surely deny the same thing or the whole of it, or state that very opposite, in so many

@@ -137,6 +137,8 @@ pub table for_denial(detail: Detail) -> Str {
     """
   :fact(:quarrel)                              => "quarrel, arguing, fighting, fall out"
   :fact(:untroubled)                           => "at peace"
+  :particular(:daughter)                       => "little girl"
+  :particular(:son)                            => "little boy"
   :particular(:wife)                           => "wives, missus"
   :particular(:marriage)                       => "marry"
   :particular(:former_love)                    => "exes"

@@ -173,6 +173,20 @@ pub fn Detail.tie(self) -> Tie? {
   Tie.all.first_where(tie => needs.all(fact => tie.whole.facts.has(fact)))
 }
 
+// The person or pet that this is about, as the detail that a word for them would hint at. A shared
+// bed is about a partner, and a youngster at home about a child.
+pub fn Detail.person(self) -> Detail? {
+  match self {
+    :particular(:hospital | :journey | :music) | :personal(_) => none
+    :particular(_) | :fact(:small_children | :teenagers) => self
+    else => match @tie() {
+      :partner => :probe(:coupled)
+      :child => :probe(:parent)
+      :job | none => none
+    }
+  }
+}
+
 // What the passenger denies by saying that this is so.
 pub fn Detail.rules_out(self) -> Detail? {
   match @tie() {

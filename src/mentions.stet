@@ -1,6 +1,6 @@
 // Finds what a line gives away. Where the wording could be read either way, it's read as a denial:
 // to miss a hint costs the driver little, but he must never assert what was denied.
-part namings, outright, ownership, partings, reach, roles, standings, sureness, unnamings
+part deaths, namings, outright, ownership, partings, reach, roles, standings, sureness, unnamings
 
 import unicode
 import ./answers
@@ -127,7 +127,9 @@ pub fn in_line(line: Str) -> Mentions {
     }
   }
 
-  for gone in given_up(statements) + struck_out(statements) { found.withdraw(gone) }
+  dead: List<Detail> = if tell_of_a_death(statements) { people_in(statements) } else { [] }
+  found.hints.retain(hint => not dead.any(person => hint.person() == person))
+  for gone in dead + given_up(statements) + struck_out(statements) { found.withdraw(gone) }
 
   for at, statement in statements {
     if statement.cues.any(cue => statement.ends_a_marriage(cue, found.denials)) {
@@ -393,18 +395,7 @@ fn Statement.is_rebuffed(self, cue: Cue, next: read Statement?) -> Bool {
 }
 
 fn Statement.tells_of_a_loss(self) -> Bool {
-  @tells_of_a_death() or clauses.contains(@words, cues.disownings)
-}
-
-fn Statement.tells_of_a_death(self) -> Bool {
-  var at: Size = 0
-  while at < @words.size {
-    mock = longest_match(@words[at..], cues.mock_deaths)
-    if mock == 0 and longest_match(@words[at..], cues.deaths) > 0 { return true }
-    at += max(mock, 1)
-  }
-
-  false
+  @mentions_death() or clauses.contains(@words, cues.disownings)
 }
 
 // There's nobody else in "married with kids" for the kids to belong to.

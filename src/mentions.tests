@@ -1231,9 +1231,12 @@ const words_for_somebody: List<(Text, Detail)> = [
 fn expect_to_bury_anybody(frame: Str) {
   for (words, person) in words_for_somebody {
     for word in words.split(',') {
-      line = frame.replace("_", word.trim())
+      line = frame.replace("_", word.trim()).replace("s's", "s'")
+
+      // His words for these are "my girls" and "my boys".
+      if word.trim() is "girls" | "boys" and not frame.contains("my _") { continue }
       found = in_line(line)
-      expect (line, rules_out(line, person)) == (line, true)
+      expect "{line}: {rules_out(line, person)}" == "{line}: true"
       expect (line, found.hints.filter(hint => hint is not :fact(:grief))) == (line, [])
       expect (line, found.sure_denials) == (line, [])
     }
@@ -1262,3 +1265,5 @@ test "the child that I was, or the parent that I am, isn't somebody who died" {
   expect heard("My dad died when I was a child") == "+grief -father"
   expect heard("I'm a mum. My dad died") == "+parent +grief -father"
 }
+
+expect heard("it's my kids's funeral") == "+grief -parent"

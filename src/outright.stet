@@ -182,7 +182,7 @@ fn said_outright(statements: [Statement]) -> List<Detail> {
 
 // "Nobody died" and "the dog isn't mine" deny something, but not that I'm married.
 fn Statement.spares(self, detail: Detail) -> Bool {
-  if @tells_of_a_death() { return clauses.contains(@words, cues.no_deaths) }
+  if @mentions_death() { return clauses.contains(@words, cues.no_deaths) }
   at = clauses.find(@words, cues.disownings) else return true
   disowned = @cues.last_where(cue => cue.at < at and cue.meaning is :detail(_))
     else @cues.first_where(cue => cue.meaning is :detail(_))

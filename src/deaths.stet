@@ -1,0 +1,53 @@
+// Finds whether a line tells of a death, and who it names. He can't tell which of them died.
+part of mentions
+
+// A cue that ends in one of these, with or without an s, is a word for somebody. "Married" and "a
+// couple" aren't.
+const nouns = """
+  daughter, girl, son, boy, grandchild, grandchildren, grandkid, grandson, granddaughter, wife,
+  wives, missus, husband, hubby, spouse, boss, manager, ex, exes, mother, mom, mum, father, dad,
+  parent, sister, brother, sibling, dog, puppy, puppies, cat, kitten, pet, animal, partner,
+  girlfriend, boyfriend, gf, bf, fiance, fiancee, fiancé, fiancée, sweetheart, kid, child, children,
+  offspring, youngster, baby, babies, toddler, newborn, one, teenager, teen
+  """
+
+const noun_stems: Set<Text> = Set.of(nouns.split(',').map(noun => Text(stem(noun.trim()))))
+
+fn stem(word: Str) -> Str { word.trim_end_chars("s") }
+
+fn tell_of_a_death(statements: [Statement]) -> Bool {
+  statements.any(statement => statement.has_a_death_outside("{cues.mock_deaths}, {cues.no_deaths}"))
+}
+
+// Even "nobody died" does.
+fn Statement.mentions_death(self) -> Bool { @has_a_death_outside(cues.mock_deaths) }
+
+fn Statement.has_a_death_outside(self, skipped: Str) -> Bool {
+  var at: Size = 0
+  while at < @words.size {
+    size = longest_match(@words[at..], skipped)
+    if size == 0 and longest_match(@words[at..], cues.deaths) > 0 { return true }
+    at += max(size, 1)
+  }
+
+  false
+}
+
+// Everybody that a line has a word for, whether or not they seem to be mine.
+fn people_in(statements: [Statement]) -> List<Detail> {
+  var people = List<Detail>()
+  for statement in statements {
+    for cue in statement.cues {
+      for person in statement.people_at(cue) { people.push_unique(person) }
+    }
+  }
+
+  people
+}
+
+fn Statement.people_at(self, cue: Cue) -> List<Detail> {
+  is_noun = noun_stems.has(stem(@words[cue.end - 1]))
+  if not is_noun or @words[cue.at] == "a" or @role_start(cue) is not none { return [] }
+  if cue.meaning is :group(:only_child) { return [:probe(:parent)] }
+  cue.details().filter_map(detail => detail.person())
+}
