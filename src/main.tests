@@ -946,3 +946,12 @@ test "a child who has died is no hint of one, and doesn't make me child-free" wi
     }
   })
 }
+
+test "he hears a death in other words" with scenarios {
+  with_cab(() => {
+    expect Ride("We lost the baby").never_has("little one")
+    expect Ride("I buried my husband last week").never_has("Your husband")
+    expect Ride("My dog was put to sleep").never_has("dog")
+    expect Ride("I put the baby to sleep and came out").lights[3].contains("a little one at home")
+  })
+}
