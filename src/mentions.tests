@@ -1267,3 +1267,35 @@ test "the child that I was, or the parent that I am, isn't somebody who died" {
 }
 
 expect heard("it's my kids's funeral") == "+grief -parent"
+
+test "he hears a death in each of its wordings, whoever it's told of" {
+  expect_to_bury_anybody(
+    each(
+      "my _ is dead",
+      "my _ passed",
+      "my _ passed away",
+      "my _ was killed",
+      "my _ is deceased",
+      "my _ is no longer alive",
+      "my _ was put to sleep",
+      "my _ was stillborn",
+      "my _. It was a miscarriage",
+      "our late _",
+      "we lost our _",
+      "I buried my _",
+      "we buried our _",
+    )
+  )
+}
+
+test "a baby or a child is lost with a \"the\" or an \"a\" too, and nothing else is" {
+  for article in ["the", "a"] {
+    for who in ["baby", "child"] {
+      expect heard("we lost {article} {who}") == heard("we lost our {who}")
+    }
+
+    expect heard("my wife lost {article} ticket") == "+wife"
+    expect heard("my dog buried {article} bone") == "+dog"
+    expect heard("my wife put {article} baby to sleep") == "+wife"
+  }
+}
