@@ -200,10 +200,12 @@ pub const denials_before = """
 // And these deny the one straight before them.
 pub const denials_after = "isnt mine, arent mine, is not mine, are not mine"
 
-// Whoever is named alongside one of these may be gone.
+// Whoever is named alongside one of these may be gone. README.md lists them.
 pub const deaths = """
   died, dead, death, passed away, funeral, widow, widowed, widower, my late, our late, lost my,
-  lost our, no longer with us, passed, was killed, deceased
+  lost our, no longer with us, passed, was killed, deceased, lost the baby, lost a baby,
+  lost the child, lost a child, miscarriage, stillborn, buried my, buried our, no longer alive,
+  put to sleep
   """
 
 // Nobody has died in these.
