@@ -955,3 +955,44 @@ test "he hears a death in other words" with scenarios {
     expect Ride("I put the baby to sleep and came out").lights[3].contains("a little one at home")
   })
 }
+
+const long_partner: List<Text> = [
+  "Your wife",
+  "Your husband",
+  "You're married",
+  "shared a bed",
+  "same person",
+  "person of yours",
+  "hard going",
+  "two of you",
+]
+
+test "after my wife or my husband has died, I have no long partner and I'm not single"
+    with scenarios {
+  with_cab(() => {
+    (greeting, reply) = each(
+      ("My wife died. It's our anniversary", "maybe"),
+      ("My wife died. It's our anniversary", "quit"),
+      ("My husband died", "Yes, married forty years"),
+      ("I buried my husband last week", "maybe"),
+      ("We were happily married until he died", "maybe"),
+    )
+    Ride(greeting, [(1, reply)]).expect_none_from(1, long_partner + on_my_own)
+  })
+}
+
+test "the anniversary of a death is no hint of a long, happy couple" with scenarios {
+  with_cab(() => {
+    ride = Ride("It's the anniversary of my dad's death", [(1, "quit")])
+    expect ride.never_has("person of yours") and not ride.receipt.contains("long, happy couple")
+    expect Ride("It's our anniversary", [(1, "quit")]).curb.contains("person of yours")
+  })
+}
+
+test "a son or a baby who has died doesn't come back as a youngster or a teenager" with scenarios {
+  with_cab(() => {
+    Ride("My teenage son", [(1, "maybe, my son died")]).expect_none_from(1, any_child + child_free)
+    Ride("We lost the baby").expect_none_from(1, any_child + child_free)
+    expect Ride("My daughter Rosie", [(1, "maybe, my son died")]).lights_with("Rosie") == [3]
+  })
+}
