@@ -10,6 +10,7 @@ pub spec fn contradicts(turns: [Turn], asserted: Detail) -> Bool {
       (denies(turn, said) and is_lost_without(said, asserted))
         or (states(turn, said) and is_opposed(said, asserted))
         or (turn.reply.denials.has(said) and presumes_on(turns, said, asserted))
+        or (turn.reply.dead.has(said) and speaks_of(said, asserted))
     }
   }
 }
@@ -48,6 +49,16 @@ spec fn is_lost_without(denied: Detail, asserted: Detail) -> Bool {
     :particular(:former_love) => asserted is :fact(:heartbroken)
     else => false
   }
+}
+
+// Whether the passenger could take this to be about somebody who has died.
+spec fn speaks_of(dead: Detail, asserted: Detail) -> Bool {
+  is_lost_without(dead, asserted)
+    or (gives_a_partner(dead) and gives_a_long_partner(asserted))
+    or (gives_a_child(dead)
+      and dead is not :particular(:grandchild)
+      and gives_a_child(asserted)
+      and asserted is not :particular(_))
 }
 
 spec fn is_opposed(stated: Detail, asserted: Detail) -> Bool {

@@ -16,6 +16,7 @@ pub data Reply {
   sure_denials: List<Detail> = [],
   personal: List<Personal> = [],
   denied_phrases: Set<Text> = Set(),  // any personal detail with one of these is denied
+  dead: List<Detail> = [],            // the people and pets that he takes to have died
 }
 
 pub spec fn Reply.gave_away(self, detail: Detail) -> Bool {

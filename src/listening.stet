@@ -15,6 +15,7 @@ pub fn greeting(line: Str) -> Reply {
   claim result.sure_denials == mentions.in_line(line).sure_denials
   claim result.personal == mentions.in_line(line).personal
   claim result.denied_phrases == mentions.in_line(line).denied_phrases
+  claim result.dead == mentions.in_line(line).dead
 
   found = mentions.in_line(line)
   Reply {
@@ -25,6 +26,7 @@ pub fn greeting(line: Str) -> Reply {
     sure_denials: found.sure_denials,
     personal: found.personal,
     denied_phrases: found.denied_phrases,
+    dead: found.dead,
   }
 }
 
@@ -86,6 +88,7 @@ pub fn add_line(edit reply: Reply, line: Str, guessed: Detail) {
   for denied in found.sure_denials { reply.sure_denials.push_unique(denied) }
   reply.personal += found.personal
   reply.denied_phrases.add_all(found.denied_phrases)
+  for person in found.dead { reply.dead.push_unique(person) }
   add_words(edit reply.words, line)
   reply.answer = none
   if answers.answer_in(line) is some(answer) and not is_at_odds(answer, found, guessed) {

@@ -27,6 +27,7 @@ pub data Mentions {
   sure_denials: List<Detail> = [],
   personal: List<Personal> = [],
   denied_phrases: Set<Text> = Set(),  // any personal detail with one of these is denied
+  dead: List<Detail> = [],            // everybody that it names, if it tells of a death
 }
 
 // Whether the line denies this very detail, or its person or the job.
@@ -147,6 +148,7 @@ pub fn in_line(line: Str) -> Mentions {
     stated: settled.hints.filter(hint => named.has(hint)),
     personal,
     denied_phrases,
+    dead,
   }
 }
 
