@@ -26,6 +26,8 @@
 12. He never asserts one of those that I've denied, or whose person or job I've denied.
 13. Asking to hear a remark again never uses up a light, and never changes his later guesses or my
     fortune.
+14. Once he's heard that somebody has died, he never speaks of them as living, in a guess, a
+    reaction or the fortune.
 
 ## Other rules
 - A doubt is neither a hit nor a miss. The account lists it as a "maybe", with a total of its own.
@@ -46,6 +48,11 @@
   single. "I have a wife" or "I'm married" in such a line does count for rule 9.
 - That goes for any of his words for a person or a pet, whoever's they seem to be: "my kids", "my
   parents", "her dog". It doesn't go for what I am or was: "when I was a child".
+- Once a wife, a husband, a partner or being married is named in a line with a death, he asserts no
+  spouse, marriage or long partner for the rest of the ride. That moves no odds.
+- After the death of a son, a daughter, a baby or a teenager, he makes no remark on children in
+  general, such as "a youngster at home". A daughter still comes back after a son has died.
+- "Anniversary" in a line with a death is no hint.
 - After a doubtful denial of a child, a partner or work, in any form ("no son", "no wife", "no
   boss"), he doesn't assert child-free, single, retired or out of work either. That ends if, earlier
   or later, I surely deny the same thing or the whole of it, or state that very opposite, in so many

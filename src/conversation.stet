@@ -77,7 +77,7 @@ pub fn Turn.admissions(self) -> List<Detail> {
 fn Turn.denials(self) -> List<Detail> {
   claim every detail: Detail { result.has(detail) == says_no_to(self, detail) }
 
-  stated = @reply.denials + @admissions().filter_map(detail => detail.rules_out())
+  stated = @reply.denials + @reply.dead + @admissions().filter_map(detail => detail.rules_out())
   if @guess is some(guess) and @reply.answer is :deny { stated + [guess.detail] } else { stated }
 }
 
@@ -120,6 +120,7 @@ fn Conversation.has_ruled_out(self, detail: Detail) -> Bool {
     or (detail.premise() is some(premise) and @has_said_no_to(premise))
     or (not needs.is_empty() and needs.all(fact => @has_crossed_off(fact)))
     or (detail is :fact(lack) and @has_left_in_doubt(lack))
+    or @has_buried(detail)
 }
 
 fn Conversation.has_said_no_to(self, detail: Detail) -> Bool {
@@ -145,6 +146,12 @@ fn Conversation.has_left_in_doubt(self, lack: Fact) -> Bool {
         other => other.surely_denies(denied) or other.surely_denies(:probe(tie.whole))
       )
   }))
+}
+
+fn Conversation.has_buried(self, detail: Detail) -> Bool {
+  claim result == was_buried(@turns, detail)
+
+  @turns.any(turn => turn.reply.dead.any(dead => detail.could_be(dead)))
 }
 
 fn Turn.states_outright(self, detail: Detail) -> Bool {
@@ -178,12 +185,20 @@ pub spec fn was_denied(turns: [Turn], detail: Detail) -> Bool {
 }
 
 // A detail is ruled out if the passenger said no to it, to its premise, or to every fact that could
-// make it true. One that was left in doubt counts too, since he has to keep off it.
+// make it true. One that was left in doubt, or could be somebody who has died, counts too, since he
+// has to keep off it.
 spec fn was_ruled_out(turns: [Turn], detail: Detail) -> Bool {
   (any turn in turns { says_no_to(turn, detail) })
     or (detail.premise() is some(premise) and any turn in turns { says_no_to(turn, premise) })
     or (detail.needs().size > 0 and every fact in detail.needs() { was_crossed_off(turns, fact) })
     or (detail is :fact(lack) and was_left_in_doubt(turns, lack))
+    or was_buried(turns, detail)
+}
+
+spec fn was_buried(turns: [Turn], detail: Detail) -> Bool {
+  any turn in turns {
+    any dead in turn.reply.dead { detail.could_be(dead) }
+  }
 }
 
 // After "no kids tonight" he can't say that I'm child-free, unless I've settled it at some point.
@@ -205,6 +220,7 @@ spec fn was_crossed_off(turns: [Turn], fact: Fact) -> Bool {
 
 pub spec fn says_no_to(turn: Turn, detail: Detail) -> Bool {
   turn.reply.denials.has(detail)
+    or turn.reply.dead.has(detail)
     or (any hint in turn.reply.hints { hint.rules_out() == detail })
     or (turn.guess is some(guess) and match turn.reply.answer {
       :deny => guess.detail == detail

@@ -33,8 +33,18 @@ fn Statement.has_a_death_outside(self, skipped: Str) -> Bool {
   false
 }
 
-// Everybody that a line has a word for, whether or not they seem to be mine.
-fn people_in(statements: [Statement]) -> List<Detail> {
+// It may be the anniversary of the death, so it's no hint of a couple.
+fn discount_anniversaries(edit statements: [Statement]) {
+  for edit statement in statements {
+    for edit cue in statement.cues {
+      if statement.words[cue.at] == "anniversary" { cue.meaning = :deniable(:fact(:settled)) }
+    }
+  }
+}
+
+// Everybody that a line has a word for, whether or not they seem to be mine, and those that its
+// hints take for granted. "We were happily married until he died" has no word for him.
+fn people_in(statements: [Statement], hinted: [Detail]) -> List<Detail> {
   var people = List<Detail>()
   for statement in statements {
     for cue in statement.cues {
@@ -42,6 +52,8 @@ fn people_in(statements: [Statement]) -> List<Detail> {
     }
   }
 
+  implied = hinted.filter(hint => is_someone(hint) or people.is_empty())
+  for person in implied.filter_map(hint => hint.person()) { people.push_unique(person) }
   people
 }
 

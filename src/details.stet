@@ -187,6 +187,16 @@ pub fn Detail.person(self) -> Detail? {
   }
 }
 
+// Whether this could be about somebody who has died, under another name. A new love isn't my late
+// wife, and my daughter isn't my late son, but "a youngster at home" could be him.
+pub fn Detail.could_be(self, dead: Detail) -> Bool {
+  @tie() == dead.tie() and match dead.tie() {
+    :partner => not @needs().has(:new_love)
+    :child => self is :probe(_) | :fact(_) and dead is not :particular(:grandchild)
+    :job | none => false
+  }
+}
+
 // What the passenger denies by saying that this is so.
 pub fn Detail.rules_out(self) -> Detail? {
   match @tie() {

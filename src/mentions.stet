@@ -121,6 +121,12 @@ pub fn in_line(line: Str) -> Mentions {
   }
 
   insisted = found.hints.filter(hint => outright.has(hint))
+  dead: List<Detail> = if tell_of_a_death(statements) {
+    people_in(statements, found.hints + doubted)
+  } else {
+    []
+  }
+
   losses = statements.filter(statement => statement.tells_of_a_loss())
   for named in found.hints + doubted {
     if is_someone(named) and losses.any(loss => not (outright.has(named) and loss.spares(named))) {
@@ -128,7 +134,6 @@ pub fn in_line(line: Str) -> Mentions {
     }
   }
 
-  dead: List<Detail> = if tell_of_a_death(statements) { people_in(statements) } else { [] }
   found.hints.retain(hint => not dead.any(person => hint.person() == person))
   for gone in dead + given_up(statements) + struck_out(statements) { found.withdraw(gone) }
 
@@ -262,6 +267,7 @@ fn statements_in(line: Str) -> List<Statement> {
     if not is_same_sentence { is_listed = false }
   }
 
+  if tell_of_a_death(statements) { discount_anniversaries(edit statements) }
   statements
 }
 
