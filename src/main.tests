@@ -996,3 +996,29 @@ test "a son or a baby who has died doesn't come back as a youngster or a teenage
     expect Ride("My daughter Rosie", [(1, "maybe, my son died")]).lights_with("Rosie") == [3]
   })
 }
+
+const bill_and_rosie = "My husband Bill loved this road, and so does my daughter Rosie"
+
+fn expect_bill_to_be_dropped(reply: Str) {
+  ride = Ride(bill_and_rosie, [(3, reply), (5, "yes")])
+  expect ride.lights_with("Bill. Your husband.") == [3] and ride.never_has(engine)
+  expect ride.receipt.contains("Light 3: HIT") and ride.lights[3].contains("I'll say no more")
+  ride.expect_none_from(4, long_partner + ["Bill"])
+  expect ride.lights_with("Rosie") == [5] and ride.curb.contains("Rosie")
+}
+
+test "a death that names nobody is that of the person in his remark" with scenarios {
+  with_cab(() => expect_bill_to_be_dropped("Yes. He died last year"))
+}
+
+test "if his remark has nobody, it's that of whoever I last named" with scenarios {
+  with_cab(() => {
+    greeting = "My husband Bill loved this road"
+    ride = Ride(greeting, [(1, "Yes. He died last year")])
+    expect ride.receipt.contains("Light 1: HIT")
+    ride.expect_none_from(1, long_partner + ["Bill"])
+    for reply in ["Yes. My dad died last year", "Yes. My phone died"] {
+      expect Ride(greeting, [(1, reply)]).lights_with("Bill") == [3]
+    }
+  })
+}
