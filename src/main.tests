@@ -1022,3 +1022,69 @@ test "if his remark has nobody, it's that of whoever I last named" with scenario
     }
   })
 }
+
+// `remark` is from the revelation of each, and from any prophecy that names them.
+table Loved | words: Str          | remark: Str     | also: [Text] {
+  bill      | "my husband Bill"   | "Bill"          | long_partner
+  wife      | "my wife"           | "Your wife"     | long_partner
+  partner   | "my partner"        | "sweetheart"    | long_partner
+  new_love  | "my new girlfriend" | "somebody new." | long_partner
+  rosie     | "my daughter Rosie" | "Rosie"         | any_child
+  son       | "my son"            | "Your son"      | any_child
+  kids      | "my kids"           | "child of your" | any_child
+  baby      | "the baby"          | "little one"    | any_child
+  grandson  | "my grandson"       | "grandchild"    | []
+  mum       | "Mum"               | "Your mother"   | []
+  sam       | "my brother Sam"    | "Sam"           | []
+  boss      | "my boss"           | "your boss"     | []
+  rex       | "my dog Rex"        | "Rex"           | []
+  cat       | "the cat"           | "a cat"         | []
+}
+
+fn Ride.expect_gone_from(self, light: Size, loved: Loved) {
+  @expect_none_from(light, [loved.remark])
+  @expect_none_from(light, loved.also)
+}
+
+test "whoever his remark is about, he drops them when I say that they've died" with scenarios {
+  with_cab(() => {
+    loved = each(Loved.all)
+    ride = Ride(loved.words, [(2, "maybe, my sister"), (3, "they died\npardon\nyes")])
+    expect ride.lights[3].count(loved.remark) == 1 and ride.lights[3].contains("I'll say no more")
+    ride.expect_gone_from(4, loved)
+    expect ride.lights_with("A sister") == [5]
+  })
+}
+
+type Telling = nothing | naming(Loved) | death_of(Loved) | nameless_death
+
+test "he never speaks of anybody again, at whichever light I say that they died" (
+  tellings: [Telling; 17],
+) with scenarios {
+  with_cab(() => {
+    lines = tellings.map(telling => match telling {
+      :nothing => Text("maybe")
+      :naming(loved) => "maybe, ask {loved.words}"
+      :death_of(loved) => "maybe, {loved.words} died"
+      :nameless_death => Text("maybe. They died last year")
+    })
+
+    ride = Ride(lines[0], List.filled_by(16, at => (at + 1, lines[at + 1][..])))
+    var last_named: Loved? = none
+    for light, telling in tellings[..ride.lights.size] {
+      if telling is :naming(loved) | :death_of(loved) { last_named = loved }
+      if telling is :nameless_death and light > 0 and has_somebody(ride.first_remark_at(light)) {
+        last_named = Loved.all.first_where(loved => ride.lights[light].contains(loved.remark))
+      }
+
+      if telling is :death_of(_) | :nameless_death and last_named is some(loved) {
+        ride.expect_gone_from(light + 1, loved)
+      }
+    }
+  })
+}
+
+fn has_somebody(remark: Str) -> Bool {
+  others = long_partner + any_child + ["in love with you"]
+  Loved.all.any(loved => remark.contains(loved.remark)) or others.any(word => remark.contains(word))
+}
