@@ -52,6 +52,11 @@
   spouse, marriage or long partner for the rest of the ride. That moves no odds.
 - After the death of a son, a daughter, a baby or a teenager, he makes no remark on children in
   general, such as "a youngster at home". A daughter still comes back after a son has died.
+- "I'm a widow" names my spouse, and "nobody died" tells of no death, so neither is tied to his
+  remark or to an earlier line. "Thanks boss", "no kids" and "she was a baby" name nobody.
+- A line that counts as naming somebody is then my last line that named anybody.
+- The death of somebody that he knows by name leaves him any other name: after Rosie's, my daughter
+  Kate still comes back.
 - "Anniversary" in a line with a death is no hint.
 - After a doubtful denial of a child, a partner or work, in any form ("no son", "no wife", "no
   boss"), he doesn't assert child-free, single, retired or out of work either. That ends if, earlier

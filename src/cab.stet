@@ -1,5 +1,6 @@
 // The ride itself: the driver speaks, the passenger replies, and it all goes on the record.
 import ./answers
+import ./cast { Cast }
 import ./contradictions { contradicts, gives_what_was_denied }
 import ./conversation { Conversation, Guess, Reply, Turn, was_denied }
 import ./driver
@@ -36,7 +37,7 @@ pub fn ride(edit passenger: Passenger) -> Conversation {
   claim if succeeds { passenger.has_left or last driver.next_guess returned none }
 
   // He stops at a light only with the guess that he chose. All else that's printed is fixed.
-  claim before stop_at_light(talk, guess, _) {
+  claim before stop_at_light(talk, guess, _, _) {
     last driver.next_guess(known) returned chosen and known == talk and chosen == guess
   }
 
@@ -55,13 +56,19 @@ pub fn ride(edit passenger: Passenger) -> Conversation {
 
   claim never uses Conversation.record except [stop_at_light]
   claim if succeeds {
-    every stop_at_light(talk, _, _) returned _ { talk.turns.is_prefix_of(result.turns) }
+    every stop_at_light(talk, _, _, _) returned _ { talk.turns.is_prefix_of(result.turns) }
   }
 
   Console.print(page.heading("The taxi rank"))
   Console.print(page.paragraph(scene))
   Console.print(page.speech(welcome))
-  greeting = if passenger.next_line() is some(line) { listening.greeting(line) } else { Reply {} }
+  var cast = Cast.new()
+  greeting = if passenger.next_line() is some(line) {
+    listening.greeting(line, edit cast)
+  } else {
+    Reply {}
+  }
+
   var talk = Conversation.new(greeting)
   if passenger.has_left { return talk }
 
@@ -70,14 +77,19 @@ pub fn ride(edit passenger: Passenger) -> Conversation {
   while not passenger.has_left and driver.next_guess(talk) is some(guess) {
     invariant has_all_that_was_typed(talk.turns)
 
-    stop_at_light(edit talk, guess, edit passenger)
+    stop_at_light(edit talk, guess, edit passenger, edit cast)
   }
 
   Console.print(if passenger.has_left { "\nHe pulls over." } else { "\n{page.paragraph(arrival)}" })
   talk
 }
 
-fn stop_at_light(edit talk: Conversation, guess: Guess, edit passenger: Passenger) {
+fn stop_at_light(
+  edit talk: Conversation,
+  guess: Guess,
+  edit passenger: Passenger,
+  edit cast: Cast,
+) {
   proved require not was_denied(talk.turns, guess.detail)
   proved require conversation.is_rightly_credited(talk.turns, guess)
   claim if succeeds {
@@ -109,7 +121,7 @@ fn stop_at_light(edit talk: Conversation, guess: Guess, edit passenger: Passenge
   light = talk.turns.size
   Console.print(light_heading(light))
   Console.print(page.speech(script.for_detail(guess.detail).line))
-  reply = await_reply(edit talk, guess, edit passenger)
+  reply = await_reply(edit talk, guess, edit passenger, edit cast)
   heard = reply.answer
   earlier = talk.turns.count(turn => turn.reply.answer == heard)
   talk.record(guess, reply)
@@ -124,7 +136,12 @@ fn light_heading(light: Size) -> Text {
 }
 
 // Asks until there's a clear answer, or the passenger leaves.
-fn await_reply(edit talk: Conversation, guess: Guess, edit passenger: Passenger) -> Reply {
+fn await_reply(
+  edit talk: Conversation,
+  guess: Guess,
+  edit passenger: Passenger,
+  edit cast: Cast,
+) -> Reply {
   proved require not was_denied(talk.turns, guess.detail)
   proved require conversation.is_rightly_credited(talk.turns, guess)
   claim is_faithful(result)
@@ -140,7 +157,7 @@ fn await_reply(edit talk: Conversation, guess: Guess, edit passenger: Passenger)
   // A pardon gets the remark again unless it's denied by now. Anything else gets the engine.
   claim before Console.print(text) {
     last Passenger.next_line returned some(line)
-      and last listening.add_line(so_far, _, _) returned _
+      and last listening.add_line(so_far, _, _, _) returned _
       and is_faithful(so_far)
       and is_rightly_sure(so_far)
       and is_rightly_personal(so_far)
@@ -155,7 +172,7 @@ fn await_reply(edit talk: Conversation, guess: Guess, edit passenger: Passenger)
   // Whatever `was_denied` comes to mean, he repeats nothing that goes against what I've said.
   claim before Console.print(text) {
     text == page.speech(asking_again)
-      or (last listening.add_line(so_far, _, _) returned _
+      or (last listening.add_line(so_far, _, _, _) returned _
         and not goes_against((old talk.turns) + [Turn { guess, reply: so_far }], guess))
   }
 
@@ -171,7 +188,7 @@ fn await_reply(edit talk: Conversation, guess: Guess, edit passenger: Passenger)
     invariant is_rightly_sure(reply)
     invariant is_rightly_personal(reply)
 
-    listening.add_line(edit reply, line, guess.detail)
+    listening.add_line(edit reply, line, guess.detail, edit cast)
     if reply.answer is not none { break }
 
     // To repeat a guess is to assert it, and an earlier line at this light may have denied it.

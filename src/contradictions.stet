@@ -10,7 +10,10 @@ pub spec fn contradicts(turns: [Turn], asserted: Detail) -> Bool {
       (denies(turn, said) and is_lost_without(said, asserted))
         or (states(turn, said) and is_opposed(said, asserted))
         or (turn.reply.denials.has(said) and presumes_on(turns, said, asserted))
-        or (turn.reply.dead.has(said) and speaks_of(said, asserted))
+        or (turn.reply.dead.people.has(said)
+          and (is_lost_without(said, asserted) or presumes_on(turns, said, asserted)))
+        or ((turn.reply.dead.people.has(said) or turn.reply.dead.relations.has(said))
+          and speaks_of(said, asserted))
     }
   }
 }
@@ -18,6 +21,7 @@ pub spec fn contradicts(turns: [Turn], asserted: Detail) -> Bool {
 // Whether to give this would go against a denial of it, or of its person or the job.
 pub spec fn gives_what_was_denied(turns: [Turn], given: Personal) -> Bool {
   (any turn in turns { turn.reply.denied_phrases.has(given.phrase) })
+    or (any turn in turns { turn.reply.dead.names.has(given.phrase) })
     or (any turn in turns {
       turn.reply.answer is :deny
         and turn.guess?.detail is :personal(missed)
@@ -51,10 +55,9 @@ spec fn is_lost_without(denied: Detail, asserted: Detail) -> Bool {
   }
 }
 
-// Whether the passenger could take this to be about somebody who has died.
+// Whether the passenger could take this to be about somebody who has died, in other words.
 spec fn speaks_of(dead: Detail, asserted: Detail) -> Bool {
-  is_lost_without(dead, asserted)
-    or (gives_a_partner(dead) and gives_a_long_partner(asserted))
+  (gives_a_partner(dead) and gives_a_long_partner(asserted))
     or (gives_a_child(dead)
       and dead is not :particular(:grandchild)
       and gives_a_child(asserted)

@@ -16,7 +16,17 @@ pub data Reply {
   sure_denials: List<Detail> = [],
   personal: List<Personal> = [],
   denied_phrases: Set<Text> = Set(),  // any personal detail with one of these is denied
-  dead: List<Detail> = [],            // the people and pets that he takes to have died
+  dead: Dead = Dead {},
+}
+
+// Who he takes to have died. After "my daughter died" he can't tell which daughter, so she's in
+// `people`. After "Rosie died" he can, so a daughter is only in `relations`.
+pub data Dead { people: List<Detail> = [], names: Set<Text> = Set(), relations: List<Detail> = [] }
+
+pub fn Dead.add(edit self, more: Dead) {
+  for person in more.people { @people.push_unique(person) }
+  for relation in more.relations { @relations.push_unique(relation) }
+  @names.add_all(more.names)
 }
 
 pub spec fn Reply.gave_away(self, detail: Detail) -> Bool {
@@ -77,7 +87,8 @@ pub fn Turn.admissions(self) -> List<Detail> {
 fn Turn.denials(self) -> List<Detail> {
   claim every detail: Detail { result.has(detail) == says_no_to(self, detail) }
 
-  stated = @reply.denials + @reply.dead + @admissions().filter_map(detail => detail.rules_out())
+  stated =
+    @reply.denials + @reply.dead.people + @admissions().filter_map(detail => detail.rules_out())
   if @guess is some(guess) and @reply.answer is :deny { stated + [guess.detail] } else { stated }
 }
 
@@ -109,6 +120,7 @@ pub fn Conversation.would_deny(edit self, guess: Guess, edit reply: Reply) -> Bo
 
 fn Turn.disowns(self, personal: Personal) -> Bool {
   @reply.denied_phrases.has(personal.phrase)
+    or @reply.dead.names.has(personal.phrase)
     or (@reply.answer is :deny and @guessed(:personal(personal)))
 }
 
@@ -139,7 +151,7 @@ fn Conversation.has_left_in_doubt(self, lack: Fact) -> Bool {
   claim result == was_left_in_doubt(@turns, lack)
 
   if @turns.any(turn => turn.states_outright(:fact(lack))) { return false }
-  @turns.any(turn => turn.reply.denials.any(denied => {
+  @turns.any(turn => (turn.reply.denials + turn.reply.dead.people).any(denied => {
     denied.tie() is some(tie)
       and tie.lacks.has(lack)
       and not @turns.any(
@@ -151,7 +163,9 @@ fn Conversation.has_left_in_doubt(self, lack: Fact) -> Bool {
 fn Conversation.has_buried(self, detail: Detail) -> Bool {
   claim result == was_buried(@turns, detail)
 
-  @turns.any(turn => turn.reply.dead.any(dead => detail.could_be(dead)))
+  @turns.any(turn => {
+    (turn.reply.dead.people + turn.reply.dead.relations).any(dead => detail.could_be(dead))
+  })
 }
 
 fn Turn.states_outright(self, detail: Detail) -> Bool {
@@ -197,14 +211,14 @@ spec fn was_ruled_out(turns: [Turn], detail: Detail) -> Bool {
 
 spec fn was_buried(turns: [Turn], detail: Detail) -> Bool {
   any turn in turns {
-    any dead in turn.reply.dead { detail.could_be(dead) }
+    any dead in turn.reply.dead.people + turn.reply.dead.relations { detail.could_be(dead) }
   }
 }
 
 // After "no kids tonight" he can't say that I'm child-free, unless I've settled it at some point.
 spec fn was_left_in_doubt(turns: [Turn], lack: Fact) -> Bool {
   (every turn in turns { not turn.states_outright(:fact(lack)) }) and any turn in turns {
-    any denied in turn.reply.denials {
+    any denied in turn.reply.denials + turn.reply.dead.people {
       denied.tie() is some(tie) and tie.lacks.has(lack) and every other in turns {
         not other.surely_denies(denied) and not other.surely_denies(:probe(tie.whole))
       }
@@ -220,7 +234,7 @@ spec fn was_crossed_off(turns: [Turn], fact: Fact) -> Bool {
 
 pub spec fn says_no_to(turn: Turn, detail: Detail) -> Bool {
   turn.reply.denials.has(detail)
-    or turn.reply.dead.has(detail)
+    or turn.reply.dead.people.has(detail)
     or (any hint in turn.reply.hints { hint.rules_out() == detail })
     or (turn.guess is some(guess) and match turn.reply.answer {
       :deny => guess.detail == detail

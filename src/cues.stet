@@ -220,7 +220,7 @@ pub const ended_marriages = "divorced, widow, widowed, widower"
 
 pub const no_deaths = """
   nobody died, nobody has died, nobodys died, no one died, no one has died, not dead, not widowed,
-  not a widow, not a widower
+  not a widow, not a widower, isnt dead, arent dead, hasnt died
   """
 
 // Whoever is named alongside one of these may never have been there.

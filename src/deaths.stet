@@ -63,3 +63,21 @@ fn Statement.people_at(self, cue: Cue) -> List<Detail> {
   if cue.meaning is :group(:only_child) { return [:probe(:parent)] }
   cue.details().filter_map(detail => detail.person())
 }
+
+// "I'm a widow" says who died, with no word for him.
+fn Statement.widows_me(self, denials: [Detail]) -> Bool {
+  @cues.any(cue => cue.meaning is :detail(:fact(:grief)) and @ends_a_marriage(cue, denials))
+}
+
+fn Statement.names_anybody(self) -> Bool {
+  @cues.any(cue => not @people_at(cue).is_empty() and not @is_nobody(cue))
+}
+
+// The word for somebody brings nobody in after one of these: "she was a baby", "we had no kids".
+const nobody_after = "was, were, no, any, dont have, havent, never had, your"
+
+fn Statement.is_nobody(self, cue: Cue) -> Bool {
+  start = @phrase_start(cue)
+  if clauses.contains(@words[start..cue.end], "the, {owners}") { return false }
+  is_address(@words[start..]) or @follows(start, nobody_after)
+}

@@ -1,3 +1,4 @@
+import ./cast { Cast }
 import ./conversation { Answer, Reply }
 import ./cues
 import ./listening
@@ -15,7 +16,8 @@ test "to deny everything else leaves him his openers" {
   others = details.all.filter(detail => detail is not :opener(_))
   phrases = others.map(detail => "{cues.for_detail(detail)},{cues.for_denial(detail)}")
     + cues.Group.all.map(group => Text(group.phrases))
-  greeting = listening.greeting(phrases.join(",").replace(",", ". Not "))
+  var cast = Cast.new()
+  greeting = listening.greeting(phrases.join(",").replace(",", ". Not "), edit cast)
   expect greeting.denials.size > 40 and not greeting.denials.any(denied => denied is :opener(_))
 
   guesses = rides.guesses(rides.ride(greeting, (_, _) => Reply { answer: :deny }))

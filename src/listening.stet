@@ -1,5 +1,6 @@
 // Turns the lines that the passenger types into a reply.
 import ./answers
+import ./cast { Cast }
 import ./conversation { Answer, Reply }
 import ./details { Detail, Personal }
 import ./mentions { Mentions }
@@ -7,7 +8,7 @@ import ./mentions { Mentions }
 const pardons: List<Text> = ["pardon", "sorry", "what", "come again", "say that again"]
 
 // Nothing is being guessed yet, so there's no answer to look for.
-pub fn greeting(line: Str) -> Reply {
+pub fn greeting(line: Str, edit cast: Cast) -> Reply {
   claim result.words == line and result.answer is none
   claim result.hints == mentions.in_line(line).hints
   claim result.stated == mentions.in_line(line).stated
@@ -15,9 +16,9 @@ pub fn greeting(line: Str) -> Reply {
   claim result.sure_denials == mentions.in_line(line).sure_denials
   claim result.personal == mentions.in_line(line).personal
   claim result.denied_phrases == mentions.in_line(line).denied_phrases
-  claim result.dead == mentions.in_line(line).dead
 
   found = mentions.in_line(line)
+  dead = cast.hear(line, found, none)
   Reply {
     words: line,
     hints: found.hints,
@@ -26,12 +27,12 @@ pub fn greeting(line: Str) -> Reply {
     sure_denials: found.sure_denials,
     personal: found.personal,
     denied_phrases: found.denied_phrases,
-    dead: found.dead,
+    dead,
   }
 }
 
 // Adds a line to a reply that has no answer yet. What the earlier lines gave away still counts.
-pub fn add_line(edit reply: Reply, line: Str, guessed: Detail) {
+pub fn add_line(edit reply: Reply, line: Str, guessed: Detail, edit cast: Cast) {
   claim every denied in old reply.denials { reply.denials.has(denied) }
 
   // It adds what this line gave away, and nothing else.
@@ -88,7 +89,7 @@ pub fn add_line(edit reply: Reply, line: Str, guessed: Detail) {
   for denied in found.sure_denials { reply.sure_denials.push_unique(denied) }
   reply.personal += found.personal
   reply.denied_phrases.add_all(found.denied_phrases)
-  for person in found.dead { reply.dead.push_unique(person) }
+  reply.dead.add(cast.hear(line, found, guessed))
   add_words(edit reply.words, line)
   reply.answer = none
   if answers.answer_in(line) is some(answer) and not is_at_odds(answer, found, guessed) {

@@ -2,16 +2,21 @@ import ./conversation { Conversation, Guess, Turn }
 import ./lives { Fact }
 import ./odds { Odds }
 
+fn greeted(line: Str) -> Reply {
+  var cast = Cast.new()
+  greeting(line, edit cast)
+}
+
 fn reply_to(guessed: Detail, lines: [Str]) -> Reply {
-  var reply = Reply {}
-  for line in lines { add_line(edit reply, line, guessed) }
+  var reply = Reply {}, cast = Cast.new()
+  for line in lines { add_line(edit reply, line, guessed, edit cast) }
   reply
 }
 
 // For all he knows, the word after a "no" is a name, a town or a trade.
 fn as_any_kind(word: Str) -> Set<Text> { Set.of([Text(word), "from {word}", "a {word}"]) }
 
-expect greeting("no idea, the airport") == Reply {
+expect greeted("no idea, the airport") == Reply {
   words: "no idea, the airport",
   hints: [:particular(:journey)],
   stated: [:particular(:journey)],
@@ -70,7 +75,7 @@ table Thing  | words: Str     | detail: Detail         | opposites: [Fact] {
 
 // Puts the thing in place of the _.
 fn Thing.said_in(self, frame: Str) -> Conversation {
-  Conversation.new(greeting(frame.replace("_", @words).replace("no a ", "no ")))
+  Conversation.new(greeted(frame.replace("_", @words).replace("no a ", "no ")))
 }
 
 test "a denial that's narrowed or somebody else's keeps him off both sides, and teaches him nothing" {
@@ -149,7 +154,7 @@ test "a plain denial teaches him as much as a no to his guess, and leaves him th
 // Which of the opposites he could still assert, after a greeting and one reply.
 fn left_to_him(first: Str, second: Str) -> Text {
   guess = Guess { detail: :opener(:wary), method: :stock }
-  var talk = Conversation.new(greeting(first))
+  var talk = Conversation.new(greeted(first))
   talk.record(guess, reply_to(guess.detail, [second]))
   [Fact.single, :childless, :retired, :between_jobs]
     .filter(fact => not talk.has_denied(:fact(fact)))
@@ -193,7 +198,7 @@ test "a personal detail in a line that had no answer isn't forgotten, and nor is
   expect reply.denied_phrases.has("a vet")
 }
 
-fn odds_after(line: Str) -> Odds { Odds.after(Conversation.new(greeting(line)).turns) }
+fn odds_after(line: Str) -> Odds { Odds.after(Conversation.new(greeted(line)).turns) }
 
 test "a trade moves his odds as a job does, a name as its person does, and a town not at all" {
   for (personal, plain) in [

@@ -1088,3 +1088,11 @@ fn has_somebody(remark: Str) -> Bool {
   others = long_partner + any_child + ["in love with you"]
   Loved.all.any(loved => remark.contains(loved.remark)) or others.any(word => remark.contains(word))
 }
+
+test "one daughter's death leaves him the other's name" with scenarios {
+  with_cab(() => {
+    ride = Ride("My daughter Rosie and my daughter Kate", [(3, "Yes. She died"), (5, "yes")])
+    ride.expect_gone_from(4, :rosie)
+    expect ride.lights_with("Kate") == [5] and ride.curb.contains("Kate")
+  })
+}

@@ -27,7 +27,9 @@ pub data Mentions {
   sure_denials: List<Detail> = [],
   personal: List<Personal> = [],
   denied_phrases: Set<Text> = Set(),  // any personal detail with one of these is denied
-  dead: List<Detail> = [],            // everybody that it names, if it tells of a death
+  has_a_death: Bool = false,
+  people: List<Detail> = [],    // everybody that it may speak of
+  names_anybody: Bool = false,  // whether it plainly names one of them
 }
 
 // Whether the line denies this very detail, or its person or the job.
@@ -121,12 +123,9 @@ pub fn in_line(line: Str) -> Mentions {
   }
 
   insisted = found.hints.filter(hint => outright.has(hint))
-  dead: List<Detail> = if tell_of_a_death(statements) {
-    people_in(statements, found.hints + doubted)
-  } else {
-    []
-  }
-
+  has_a_death = tell_of_a_death(statements)
+  people = people_in(statements, found.hints + doubted)
+  is_widowed = statements.any(statement => statement.widows_me(found.denials))
   losses = statements.filter(statement => statement.tells_of_a_loss())
   for named in found.hints + doubted {
     if is_someone(named) and losses.any(loss => not (outright.has(named) and loss.spares(named))) {
@@ -134,6 +133,7 @@ pub fn in_line(line: Str) -> Mentions {
     }
   }
 
+  dead: List<Detail> = if has_a_death { people } else { [] }
   found.hints.retain(hint => not dead.any(person => hint.person() == person))
   for gone in dead + given_up(statements) + struck_out(statements) { found.withdraw(gone) }
 
@@ -153,7 +153,9 @@ pub fn in_line(line: Str) -> Mentions {
     stated: settled.hints.filter(hint => named.has(hint)),
     personal,
     denied_phrases,
-    dead,
+    has_a_death,
+    people: if is_widowed { people + [:particular(:marriage)] } else { people },
+    names_anybody: is_widowed or statements.any(statement => statement.names_anybody()),
   }
 }
 

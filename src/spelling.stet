@@ -38,6 +38,11 @@ pub fn words(text: Str) -> List<Str> {
   }
 }
 
+// The key of each word, supposing that it's a name.
+pub fn as_names(text: Str) -> Set<Text> {
+  Set.of(words(text).map(word => key(without_ending(word))))
+}
+
 // Whether the text stops partway through a word, supposing that a letter comes next.
 pub fn ends_inside_a_word(text: Str) -> Bool {
   (before, gap) = unicode.split_suffix_where(text, c => not is_spelled(c))

@@ -55,7 +55,7 @@ fn denied_phrases_in(
 
   // As with a wife or a dog, he can't tell who is gone.
   if statements.any(statement => statement.tells_of_a_loss()) {
-    for word in spelling.words(line) { denied.add(spelling.key(spelling.without_ending(word))) }
+    denied.add_all(spelling.as_names(line))
   }
 
   denied

@@ -1,0 +1,70 @@
+// Who has been named so far in the ride, so that "he died last year" can be tied to somebody.
+import ./conversation { Dead }
+import ./details { Detail, Personal }
+import ./mentions { Mentions }
+import ./spelling
+
+// Some people and pets, by his words for them or by their names.
+data People { details: List<Detail> = [], names: Set<Text> = Set() }
+
+pub type Cast {
+  bearers: Map<Text, List<Detail>> = Map(),  // for each name, what those who have it are to me
+  dead_names: Set<Text> = Set(),
+  last_named: People = People {},
+}
+
+pub fn Cast.new() -> Cast { Cast {} }
+
+// Returns who he takes to have died, on hearing this line in reply to this guess.
+pub fn Cast.hear(edit self, line: Str, found: Mentions, guessed: Detail?) -> Dead {
+  @meet(found.personal)
+  @follow(line, found, guessed)
+
+  var dead = Dead {}
+  if found.has_a_death {
+    named = replace(edit @last_named, People {})
+    dead = Dead { people: named.details, names: named.names.union(spelling.as_names(line)) }
+    @dead_names.add_all(dead.names)
+  }
+
+  // I may say that Bill has died before I say that he was my husband.
+  for name in dead.names.keys() + found.personal.map(given => given.phrase) {
+    if @dead_names.has(name) and @bearers.get(name) is some(relations) {
+      for relation in relations { dead.relations.push_unique(relation) }
+    }
+  }
+
+  dead
+}
+
+fn Cast.meet(edit self, personal: [Personal]) {
+  for given in personal {
+    :name(person) = given.kind else continue
+    @bearers.get_or_insert(given.phrase, []).push_unique(:particular(person))
+  }
+}
+
+// Works out who the line counts as naming. If that's nobody new, it's whoever was named last.
+fn Cast.follow(edit self, line: Str, found: Mentions, guessed: Detail?) {
+  names = @known_names_in(line)
+  if found.names_anybody or not names.is_empty() {
+    @last_named = People { names }
+  } else if found.has_a_death and guessed is some(remark) and subject_of(remark) is some(subject) {
+    @last_named = subject
+  }
+
+  for person in found.people { @last_named.details.push_unique(person) }
+}
+
+fn Cast.known_names_in(self, line: Str) -> Set<Text> {
+  if @bearers.is_empty() { return Set() }
+  Set.of(spelling.as_names(line).keys().filter(name => @bearers.has(name)))
+}
+
+fn subject_of(remark: Detail) -> People? {
+  if remark is :personal(given) and given.kind is :name(_) {
+    return People { names: Set.of([given.phrase]) }
+  }
+
+  People { details: [try remark.person()] }
+}
