@@ -1096,3 +1096,9 @@ test "one daughter's death leaves him the other's name" with scenarios {
     expect ride.lights_with("Kate") == [5] and ride.curb.contains("Kate")
   })
 }
+
+test "a yes stands if I go on to say that he died" with scenarios {
+  with_cab(
+    () => expect_bill_to_be_dropped(each("Yes, my husband died last year", "Yes, Bill died"))
+  )
+}
