@@ -1,4 +1,4 @@
-import ./conversation { Conversation, Guess, Turn }
+import ./conversation { Answer, Conversation, Guess, Turn }
 import ./lives { Fact }
 import ./odds { Odds }
 
@@ -243,4 +243,38 @@ test "a line with anything more or less isn't a pardon" {
   ] {
     expect (line, is_pardon(line)) == (line, false)
   }
+}
+
+test "no wording of a death changes my answer, whatever he guessed" {
+  death = each(
+    "died",
+    "died not long ago",
+    "passed away",
+    "was put to sleep",
+    "is no longer alive",
+    "is no longer with us",
+  )
+  bill: Detail = :personal(details.Personal.new(:name(:husband), "Bill"))
+  for guessed in details.all + [bill] {
+    for who in [
+      "my husband", "my partner", "my child", "the baby", "the dog", "Mum", "Bill", "he",
+    ] {
+      for (word, answer) in [("yes", Answer.agree), ("no", :deny)] {
+        line = "{word}, {who} {death}"
+        expect "{line}: {reply_to(guessed, [line]).answer == answer}" == "{line}: true"
+      }
+    }
+  }
+
+  for line in ["yes my husband {death}", "yes but he {death}"] {
+    expect reply_to(bill, [line]).answer is :agree
+  }
+}
+
+expect reply_to(:probe(:side_of_bed), ["yes, but I'm a widow now"]).answer is :agree
+
+test "a denial beside a death still contradicts a yes" {
+  rosie: Detail = :personal(details.Personal.new(:name(:daughter), "Rosie"))
+  expect reply_to(:particular(:dog), ["yes, I have no dog. My dad died"]).answer is none
+  expect reply_to(rosie, ["yes, but she isn't Rosie. My dad died"]).answer is none
 }
