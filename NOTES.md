@@ -38,6 +38,8 @@
   what they'd teach him.
 - If a line has no clear answer, or contradicts itself, he asks again at the same light. Its hints
   and denials still count. Even a doubtful denial of his guess contradicts a yes.
+- A death contradicts neither a yes nor a no. After a yes it's a hit, and he lets it drop. The "no"
+  of "no longer alive" or "no longer with us" doesn't point away from a yes.
 - If I ask to hear a remark again, he repeats it, unless what I've said by then rules it out.
 - Spaces among the marks that end such a request don't matter: "pardon ?" is one. Any other mark
   makes it an ordinary line: "pardon,", "...what", or "sorry…" with a one-character ellipsis.

@@ -115,13 +115,17 @@ fn is_undercut(answer: Answer, spoken: [Clause], at: Size) -> Bool {
 // A maybe leaves room for anything.
 fn points_away(words: [Text], answer: Answer) -> Bool {
   if answer is :doubt { return false }
+  against = if answer is :agree { against_yes } else { against_no }
   for at in 0..words.size {
+    // "No longer alive" isn't a no.
+    if longest_match(words[at..], cues.deaths) > 0 { continue }
+    if longest_match(words[at..], against) > 0 { return true }
     if Answer.all.any(other => other != answer and phrase_size(words[at..], other) > 0) {
       return true
     }
   }
 
-  clauses.contains(words, if answer is :agree { against_yes } else { against_no })
+  false
 }
 
 fn found_in(clause: Clause) -> Found? {

@@ -13,11 +13,15 @@ const nouns = """
 
 const noun_stems: Set<Text> = Set.of(nouns.split(',').map(noun => Text(stem(noun.trim()))))
 
+const false_alarms = "{cues.mock_deaths}, {cues.no_deaths}"
+
 fn stem(word: Str) -> Str { word.trim_end_chars("s") }
 
 fn tell_of_a_death(statements: [Statement]) -> Bool {
-  statements.any(statement => statement.has_a_death_outside("{cues.mock_deaths}, {cues.no_deaths}"))
+  statements.any(statement => statement.tells_of_a_death())
 }
+
+fn Statement.tells_of_a_death(self) -> Bool { @has_a_death_outside(false_alarms) }
 
 // Even "nobody died" does.
 fn Statement.mentions_death(self) -> Bool { @has_a_death_outside(cues.mock_deaths) }
@@ -80,4 +84,17 @@ fn Statement.is_nobody(self, cue: Cue) -> Bool {
   start = @phrase_start(cue)
   if clauses.contains(@words[start..cue.end], "the, {owners}") { return false }
   is_address(@words[start..]) or @follows(start, nobody_after)
+}
+
+// What may be denied just because a line tells of a death: the dead themselves, the shared bed in
+// "I'm a widow", and the grief in "Mum died not long ago".
+fn only_mourned(statements: [Statement], denied_by: [Denied], dead: [Detail]) -> List<Detail> {
+  if not tell_of_a_death(statements) { return [] }
+  var mourned = dead + [:probe(:side_of_bed), :fact(:grief)]
+  for at, statement in statements {
+    if statement.tells_of_a_death() { continue }
+    mourned.retain(detail => not denied_by[at].details.has(detail))
+  }
+
+  mourned
 }

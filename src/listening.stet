@@ -116,8 +116,8 @@ fn add_words(edit words: Text, line: Str) {
 fn is_at_odds(answer: Answer, found: Mentions, guessed: Detail) -> Bool {
   match answer {
     :agree =>
-      found.denials.has(guessed) or (guessed is :personal(personal) and found.denies(personal))
+      found.objects_to(guessed) or (guessed is :personal(personal) and found.denies(personal))
     :doubt => false
-    :deny => guessed.opposite() is some(opposite) and found.denials.has(opposite)
+    :deny => guessed.opposite() is some(opposite) and found.objects_to(opposite)
   }
 }

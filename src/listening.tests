@@ -266,8 +266,10 @@ test "no wording of a death changes my answer, whatever he guessed" {
     }
   }
 
+  // With no punctuation, any "not" leaves a yes unclear, death or no death.
   for line in ["yes my husband {death}", "yes but he {death}"] {
-    expect reply_to(bill, [line]).answer is :agree
+    expected: Answer? = if death.contains("not") { none } else { :agree }
+    expect reply_to(bill, [line]).answer == expected
   }
 }
 

@@ -30,11 +30,16 @@ pub data Mentions {
   has_a_death: Bool = false,
   people: List<Detail> = [],    // everybody that it may speak of
   names_anybody: Bool = false,  // whether it plainly names one of them
+  mourned: List<Detail> = [],   // the denials that come only from telling of a death
 }
 
-// Whether the line denies this very detail, or its person or the job.
+pub fn Mentions.objects_to(self, detail: Detail) -> Bool {
+  @denials.has(detail) and not @mourned.has(detail)
+}
+
+// Whether the line denies this very detail, or its person or the job, other than by a death.
 pub fn Mentions.denies(self, personal: Personal) -> Bool {
-  @denied_phrases.has(personal.phrase) or (personal.plain() is some(plain) and @denials.has(plain))
+  @denied_phrases.has(personal.phrase) or (personal.plain() is some(plain) and @objects_to(plain))
 }
 
 type Meaning = detail(Detail) | deniable(Detail) | group(Group) | negation | idiom
@@ -154,6 +159,7 @@ pub fn in_line(line: Str) -> Mentions {
     personal,
     denied_phrases,
     has_a_death,
+    mourned: only_mourned(statements, denied_by, dead.filter(person => not plain.has(person))),
     people: if is_widowed { people + [:particular(:marriage)] } else { people },
     names_anybody: is_widowed or statements.any(statement => statement.names_anybody()),
   }
@@ -404,9 +410,9 @@ fn Statement.is_rebuffed(self, cue: Cue, next: read Statement?) -> Bool {
   cue.at == 0 or @comes_before(cue, 1, "a, an, any, the")
 }
 
-fn Statement.tells_of_a_loss(self) -> Bool {
-  @mentions_death() or clauses.contains(@words, cues.disownings)
-}
+fn Statement.tells_of_a_loss(self) -> Bool { @mentions_death() or @disowns() }
+
+fn Statement.disowns(self) -> Bool { clauses.contains(@words, cues.disownings) }
 
 // There's nobody else in "married with kids" for the kids to belong to.
 fn names_someone(words: [Text], cue: Cue) -> Bool {

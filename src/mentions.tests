@@ -1,4 +1,5 @@
 import ./answers
+import ./cast { Cast }
 import ./conversation { Conversation, Reply }
 import ./details { Opener, Probe }
 import ./lives { Fact }
@@ -1085,7 +1086,7 @@ test "a town or a trade is heard just where being married would be" {
   }
 }
 
-// Which of a daughter, two towns and a trade the line denies.
+// Which of a daughter, two towns and a trade the line denies, or says has died.
 fn personal_denied(line: Str) -> Text {
   known = [
     Personal.new(:name(:daughter), "Rosie"),
@@ -1093,7 +1094,9 @@ fn personal_denied(line: Str) -> Text {
     Personal.new(:town, "St. Albans"),
     Personal.new(:trade, "nurse"),
   ]
-  denied = in_line(line).denied_phrases
+  var cast = Cast.new()
+  found = in_line(line)
+  denied = found.denied_phrases.union(cast.hear(line, found, none).names)
   known.filter(personal => denied.has(personal.phrase)).map(personal => personal.typed).join(", ")
 }
 

@@ -53,8 +53,10 @@ fn denied_phrases_in(
     }
   }
 
-  // As with a wife or a dog, he can't tell who is gone.
-  if statements.any(statement => statement.tells_of_a_loss()) {
+  // As with a wife or a dog, he can't tell who is meant. The names of the dead are left to `cast`.
+  if statements.any(statement => {
+    statement.disowns() or (statement.mentions_death() and not statement.tells_of_a_death())
+  }) {
     denied.add_all(spelling.as_names(line))
   }
 
