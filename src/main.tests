@@ -1102,3 +1102,14 @@ test "a yes stands if I go on to say that he died" with scenarios {
     () => expect_bill_to_be_dropped(each("Yes, my husband died last year", "Yes, Bill died"))
   )
 }
+
+test "somebody who is no longer mine, or never was, isn't handed back" with scenarios {
+  with_cab(() => {
+    expect_never_to_hear("He's no longer my husband", "Your husband")
+    expect_never_to_hear("She was never my wife", "Your wife")
+    expect_never_to_hear("She's not actually my daughter", "Your daughter")
+    expect_never_to_hear("He isn't really my son", "Your son")
+    expect_never_to_hear("It's no longer my job", "earning a living")
+    expect Ride("I'm not sure my wife would agree").lights_with("Your wife") == [3]
+  })
+}
