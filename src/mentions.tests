@@ -1302,3 +1302,27 @@ test "a baby or a child is lost with a \"the\" or an \"a\" too, and nothing else
     expect heard("my wife put {article} baby to sleep") == "+wife"
   }
 }
+
+test "a flat denial before \"my\" denies what follows, and leaves no hint" {
+  denial =
+    each("is not", "isn't", "aren't", "wasn't", "weren't", "ain't", "was never", "is no longer")
+  for between in ["", "really", "actually"] {
+    expect_to_deny_anything("it {denial} {between} my _")
+    for thing in ["my _", "our _", "my lovely _", "my van or my _"] {
+      expect_to_be_gone("it {denial} {between} {thing}", belongings)
+    }
+  }
+}
+
+test "a denial of something else before \"my\" leaves it mine" {
+  for line in [
+    "I'm not sure my wife would agree",
+    "I never really see my wife",
+    "won't my wife be pleased",
+    "the longer my wife waits the less she won't mind",
+    "no actually my wife does",
+    "I don't see my van or my wife",
+  ] {
+    expect "{line}: {heard(line)}" == "{line}: +wife"
+  }
+}
