@@ -68,6 +68,8 @@
   his odds.
 - A denial covers the rest of its list, and carries on past an aside: "I don't have a car, a dog or
   kids", "I'm not, sadly, retired". It needs no "not": "far from retired", "debt-free".
+- "Not", "isn't", "aren't", "wasn't", "weren't", "ain't", "never" or "no longer" before "my" or
+  "our" denies what follows, with or without "really" or "actually" between.
 - What I ask and then say no to, or take straight back, is denied: "Kids? Nope", "I'm married, just
   kidding".
 - So is what I've given up, no longer own or only joked about, a job or a partner that I've left,

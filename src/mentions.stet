@@ -383,7 +383,22 @@ fn Statement.negates(self, cue: Cue) -> Bool {
   if cue.meaning is :detail(detail) and is_concern(detail) { return true }
   if @comes_before(cue, 1, "the") { return negation_at < cue.at }
   if not @comes_before(cue, 1, owners) { return true }
-  @comes_before(cue, 2, "not, isnt, arent, wasnt, have, got, had")
+  @comes_before(cue, 2, "have, got, had") or @is_disclaimed(cue.at - 1)
+}
+
+const disclaimers = "not, isnt, arent, wasnt, werent, aint, never, no longer"
+
+// Whether the "my" at this position is flatly denied: "no longer my", "not really my van or my".
+fn Statement.is_disclaimed(self, owner_at: Size) -> Bool {
+  var at = owner_at
+  if @follows(at, "or, nor") {
+    from = max(at - longest_description, 0)
+    earlier = @words[from..at].find_last_where(word => clauses.contains([word], owners))
+    if earlier is some(offset) { at = from + offset }
+  }
+
+  if @follows(at, "really, actually") { at -= 1 }
+  @follows(at, disclaimers)
 }
 
 // Whether the words beside a cue turn it around: "far from retired", "debt-free".
