@@ -1113,3 +1113,7 @@ test "somebody who is no longer mine, or never was, isn't handed back" with scen
     expect Ride("I'm not sure my wife would agree").lights_with("Your wife") == [3]
   })
 }
+
+test "if money is fine, it isn't the worry" with scenarios {
+  with_cab(() => expect_never_to_hear(each("Money is fine", "money's fine"), "It's money."))
+}
