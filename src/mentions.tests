@@ -1326,3 +1326,22 @@ test "a denial of something else before \"my\" leaves it mine" {
     expect "{line}: {heard(line)}" == "{line}: +wife"
   }
 }
+
+test "to say that money is fine denies that worry alone, wherever it comes in the line" {
+  fine = each("money is fine", "money's fine")
+  for (frame, hints) in [
+    ("_", ""),
+    ("the _ these days", ""),
+    ("no _", ""),
+    ("maybe, but our _, thanks", ""),
+    ("I pay rent but _", "+money "),
+    ("my wife says _", "+wife "),
+    ("_ and so is the dog", "+dog "),
+  ] {
+    line = frame.replace("_", fine)
+    expect "{line}: {heard(line)}" == "{line}: {hints}-money"
+
+    // By README.md's rule, "fine" isn't a word that leaves him sure.
+    expect surely_denied(line) == ""
+  }
+}
