@@ -70,6 +70,7 @@
   kids", "I'm not, sadly, retired". It needs no "not": "far from retired", "debt-free".
 - "Not", "isn't", "aren't", "wasn't", "weren't", "ain't", "never" or "no longer" before "my" or
   "our" denies what follows, with or without "really" or "actually" between.
+- "Money is fine" or "money's fine" is a doubtful denial of that worry.
 - What I ask and then say no to, or take straight back, is denied: "Kids? Nope", "I'm married, just
   kidding".
 - So is what I've given up, no longer own or only joked about, a job or a partner that I've left,

@@ -165,6 +165,7 @@ pub table Group | needs_negating: Bool | phrases: Str                 | members:
   idle          | false                | "dont work, do not work, havent worked, no longer work, no work" | [:probe(:earning)]
   employee      | false                | "dont work for myself"       | [:fact(:own_boss)]
   solvent       | false                | "no money worries, no money problems, im not broke" | [:fact(:money)]
+  comfortable   | false                | "money is fine, moneys fine, no money is fine, no moneys fine" | [:fact(:money)]
 }
 
 // None of these has a cue in it, so a trade tells him of nothing but a job.

@@ -45,7 +45,7 @@ fn Statement.is_plain(self, denials: [Detail]) -> Bool {
   if answers.lone_answer(@words) is :deny { return true }
 
   things = @cues.filter(cue => cue.details().any(detail => denials.has(detail)))
-  if things.any(cue => @is_narrowed(cue)) { return false }
+  if things.any(cue => @is_narrowed(cue) or cue.meaning is :group(:comfortable)) { return false }
 
   words = @words_outside(things)
   var rest = without_leading(words, "{hesitations}, yes, yeah, yep, yup, yea, aye")
