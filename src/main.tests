@@ -1117,3 +1117,9 @@ test "somebody who is no longer mine, or never was, isn't handed back" with scen
 test "if money is fine, it isn't the worry" with scenarios {
   with_cab(() => expect_never_to_hear(each("Money is fine", "money's fine"), "It's money."))
 }
+
+test "a name that I made up doesn't come back" with scenarios {
+  with_cab(() => {
+    expect Ride("My daughter Rosie", [(1, "maybe, I made Rosie up")]).never_has("Rosie")
+  })
+}
