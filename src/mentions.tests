@@ -1345,3 +1345,24 @@ test "to say that money is fine denies that worry alone, wherever it comes in th
     expect surely_denied(line) == ""
   }
 }
+
+test "whatever I made up is denied, just as if I'd been joking about it" {
+  for thing in ["Rosie", "New York", "St. Albans"] {
+    expect_to_deny(thing, [
+      "I was joking about {thing}",
+      "I made {thing} up",
+      "sorry I just made '{thing}' up for fun",
+      "I was making {thing} up",
+    ])
+  }
+
+  expect_to_be_gone(each("I made my _ up", "I was making the _ up"), belongings)
+  expect heard("I made my daughter Rosie up") == heard("I was joking about my daughter Rosie")
+}
+
+test "to make somebody get up, or not to have made them up, denies nothing" {
+  for frame in ["I made _ get up", "I made _ tea", "I picked _ up", "I never made _ up"] {
+    expect_to_deny("", [frame.replace("_", "Rosie")])
+    expect heard(frame.replace("_", "my son")) == "+son"
+  }
+}
