@@ -76,6 +76,7 @@
 - So is what I've given up, no longer own or only joked about, a job or a partner that I've left,
   and all of a list that ends in "none of them". To leave somebody somewhere denies nothing: "I left
   the kids with a babysitter".
+- "I made Rosie up" or "I made my dog up" denies what "I was joking about" it would.
 - To be separated, divorced or widowed rules out a spouse and a long partner, but not a new love.
 - To say "I'm single", "I'm retired" and the like denies the opposite, even if it's taken back. The
   like are separated, divorced, widowed, child-free, out of work and self-employed.

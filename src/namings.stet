@@ -41,6 +41,12 @@ fn Statement.end_of(self, naming: Naming) -> Size {
   @starts.partition_point(start => start < @starts[naming.at] + naming.size)
 }
 
+// The position of the first word after the cue, and after the Rosie in "my daughter Rosie".
+fn Statement.end_with_name(self, cue: Cue) -> Size {
+  naming = @namings.get(@namings.partition_point(other => other.at < cue.end)) else return cue.end
+  if naming.at == cue.end { @end_of(naming) } else { cue.end }
+}
+
 // "I'm from Money" is no hint of a worry.
 fn Statement.is_in_a_name(self, cue: Cue) -> Bool {
   @namings.get(@namings.partition_point(other => other.at <= cue.at) - 1) is some(naming)

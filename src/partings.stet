@@ -57,6 +57,7 @@ fn Statement.parts_with(self, cue: Cue) -> Bool {
     }
   }
 
+  if @follows_making(start) and @words[@end_with_name(cue)..] is ["up", ..] { return true }
   if @negation_at is some(at) and at < start { return false }
   rest = @words[cue.end..]
   if @follows(start, "gave, give, given") { return longest_match(rest, "away, up") > 0 }
@@ -65,6 +66,10 @@ fn Statement.parts_with(self, cue: Cue) -> Bool {
     or (cue.meaning is :detail(detail)
       and detail.tie() is :partner
       and longest_match(rest, whereabouts) == 0)
+}
+
+fn Statement.follows_making(self, at: Size) -> Bool {
+  @follows(at, "made, making") and not @follows(at - 1, "not, never, havent, wasnt")
 }
 
 // It's the car that's gone in "I sold my wife's car". With no apostrophe, "my dogs" could be

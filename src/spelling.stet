@@ -27,6 +27,11 @@ pub fn first_word(text: Str) -> Str {
   text[..end]
 }
 
+// The first word, wherever it starts.
+pub fn next_word(text: Str) -> Str {
+  first_word(unicode.split_prefix_where(text, c => not is_spelled(c)).1)
+}
+
 pub fn words(text: Str) -> List<Str> {
   var found = List<Str>(), rest = text
   loop {

@@ -20,6 +20,9 @@ const corrections = """
   is not where im from, is wrong, was a lie, was a joke
   """
 
+// Those of a name, a home town and a trade.
+const any_leads: List<Text> = ["", details.town_lead, details.trade_lead]
+
 // For each statement, whether it's knocked down, or is like "I'm a pilot, I wish".
 fn taken_back_in(statements: [Statement], knocked_down: [Bool]) -> List<Bool> {
   var taken_back = copy knocked_down, is_next_a_shrug = false
@@ -51,6 +54,11 @@ fn denied_phrases_in(
     for at in statement.denied_places(opens_denied) {
       denied.extend(statement.phrases_at(at, line))
     }
+
+    for at in 0..statement.words.size {
+      key = statement.made_up_at(at, line) else continue
+      denied.extend(any_leads.map(lead => lead + key))
+    }
   }
 
   // As with a wife or a dog, he can't tell who is meant. The names of the dead are left to `cast`.
@@ -65,6 +73,15 @@ fn denied_phrases_in(
 
 fn Statement.corrects_its_opening(self) -> Bool {
   clauses.find(@words, corrections) is some(at) and at <= spelling.longest_run
+}
+
+// The key of the "Rosie" in "I made Rosie up". It's all that comes before the "up", so "I made
+// Rosie get up" denies no Rosie.
+fn Statement.made_up_at(self, at: Size, line: Str) -> Text? {
+  if not @follows_making(at) or spelling.ends_inside_a_word(line[..@starts[at]]) { return none }
+  rest = line[@starts[at]..]
+  run = try spelling.runs(rest, word => spelling.key(word) != "up").last()
+  if spelling.key(spelling.next_word(rest[run.size..])) == "up" { spelling.key(run) } else { none }
 }
 
 // The positions of the words that a denial runs up to.
@@ -95,7 +112,7 @@ fn Statement.phrases_at(self, at: Size, line: Str) -> List<Text> {
   } else if @follows(at, "a, an") {
     [details.trade_lead]
   } else {
-    ["", details.town_lead, details.trade_lead]
+    any_leads
   }
 
   keys = spelling.runs(line[@starts[at]..], _ => true).map(run => spelling.key(run))
