@@ -1123,3 +1123,12 @@ test "a name that I made up doesn't come back" with scenarios {
     expect Ride("My daughter Rosie", [(1, "maybe, I made Rosie up")]).never_has("Rosie")
   })
 }
+
+test "it's no job of mine that it's dry in here" with scenarios {
+  with_cab(() => {
+    // The two openers go by the greeting's letters.
+    (ride, plain) = (Ride("good job it's dry in here"), Ride("Home"))
+    expect ride.lights[3..] == plain.lights[3..] and ride.curb == plain.curb
+    expect Ride("I have a good job").lights_with("earning a living") == [3]
+  })
+}
