@@ -1366,3 +1366,16 @@ test "to make somebody get up, or not to have made them up, denies nothing" {
     expect heard(frame.replace("_", "my son")) == "+son"
   }
 }
+
+test "a \"good job\" that starts a sentence adds no hint to it, and takes none away" {
+  for before in ["", "Home. ", "yes, ", "Well ", "it's cold but "] {
+    for rest in "it's dry in here; you came; it isn't far; my wife drives; I'm retired".split(';') {
+      line = "{before}good job {rest}"
+      expect "{line}: {hinted(line)}" == "{line}: {hinted(rest)}"
+    }
+  }
+
+  for line in ["I have a good job now", "I've a very good job", "Good job I have a job"] {
+    expect "{line}: {hinted(line)}" == "{line}: earning"
+  }
+}
