@@ -92,6 +92,7 @@
 - He takes no hint from what may be somebody else's, past, wished for or a figure of speech: "my
   uncle has a dog", "I was married", "I'd like a cat", "thanks boss". "I'm job hunting" is a hint
   of being out of work.
+- "Good job" at the start of a sentence or a clause is no hint.
 - What I say that I am isn't somebody that I have. "I'm a single mum" hints at a child, "I'm a good
   husband" at a marriage, and "I'm the boss" at nobody.
 - A hint waits at least three lights. One that he has no light left for may come back at the curb.

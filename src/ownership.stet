@@ -38,7 +38,7 @@ fn Statement.casts_doubt(self, cue: Cue, detail: Detail) -> Bool {
   if is_concern(detail) or clauses.contains(@words[start..cue.end], owners) { return false }
   if @sequel is :aside or @follows(start, not_yet_mine) { return true }
   if @follows(start, "has") or (leading is ["got", ..] and @follows_an_is(start)) { return true }
-  if @words is ["good" | "great" | "nice", "job"] { return true }
+  if @words is ["good" | "great" | "nice", "job"] or @opens_with_good_job(cue) { return true }
   if clauses.contains(leading, "nearly, formerly, previously") { return true }
   if cue.subject_at is some(at) and @follows(at, supposings) { return true }
   if longest_match(@words[cue.at..], descriptions) > 0 {
@@ -53,6 +53,15 @@ fn Statement.casts_doubt(self, cue: Cue, detail: Detail) -> Bool {
   // Nobody has the dogs in "I love dogs", or the boss in "thanks boss".
   is_bare = leading.is_empty() and longest_match(@words[cue.at..], "{articles}, {names}") == 0
   is_bare and start > 0 and cue.subject_at is none and not @follows(start, "with, have, but")
+}
+
+// "Good job it's dry in here" only means that it's lucky.
+fn Statement.opens_with_good_job(self, cue: Cue) -> Bool {
+  match @words[..cue.end] {
+    ["good", "job"] => true
+    [first, "good", "job"] => clauses.contains([first], hesitations)
+    else => false
+  }
 }
 
 // Whether it's said of somebody that he has no word for: "Sarah's single", "my mate got laid off".
