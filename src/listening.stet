@@ -89,7 +89,9 @@ pub fn add_line(edit reply: Reply, line: Str, guessed: Detail, edit cast: Cast) 
   for denied in found.sure_denials { reply.sure_denials.push_unique(denied) }
   reply.personal += found.personal
   reply.denied_phrases.add_all(found.denied_phrases)
-  reply.dead.add(cast.hear(line, found, guessed))
+
+  // A pardon names nobody, even if I have a cat called Pardon.
+  if found.has_a_death or not is_pardon(line) { reply.dead.add(cast.hear(line, found, guessed)) }
   add_words(edit reply.words, line)
   reply.answer = none
   if answers.answer_in(line) is some(answer) and not is_at_odds(answer, found, guessed) {

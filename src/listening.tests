@@ -280,3 +280,9 @@ test "a denial beside a death still contradicts a yes" {
   expect reply_to(:particular(:dog), ["yes, I have no dog. My dad died"]).answer is none
   expect reply_to(rosie, ["yes, but she isn't Rosie. My dad died"]).answer is none
 }
+
+test "a pardon doesn't change who he takes to have died" {
+  (cat, dog, death) = ("my cat is called Pardon", "my dog", "yes, he died")
+  expect reply_to(:probe(:tired), [cat, dog, "pardon", death]).dead
+    == reply_to(:probe(:tired), [cat, dog, death]).dead
+}
