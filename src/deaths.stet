@@ -23,7 +23,7 @@ fn tell_of_a_death(statements: [Statement]) -> Bool {
 
 fn Statement.tells_of_a_death(self) -> Bool { @has_a_death_outside(false_alarms) }
 
-// Even "nobody died" does.
+// "Nobody died" mentions death, but tells of none.
 fn Statement.mentions_death(self) -> Bool { @has_a_death_outside(cues.mock_deaths) }
 
 fn Statement.has_a_death_outside(self, skipped: Str) -> Bool {
@@ -87,10 +87,17 @@ fn Statement.is_nobody(self, cue: Cue) -> Bool {
 }
 
 // What may be denied just because a line tells of a death: the dead themselves, the shared bed in
-// "I'm a widow", and the grief in "Mum died not long ago".
-fn only_mourned(statements: [Statement], denied_by: [Denied], dead: [Detail]) -> List<Detail> {
-  if not tell_of_a_death(statements) { return [] }
-  var mourned = dead + [:probe(:side_of_bed), :fact(:grief)]
+// "I'm a widow", and the grief in "Mum died not long ago". The kids in "widowed with no kids" are
+// in `plain`, and aren't mourned.
+fn Mentions.only_mourned(
+  self,
+  statements: [Statement],
+  denied_by: [Denied],
+  plain: [Detail],
+) -> List<Detail> {
+  if not @has_a_death { return [] }
+  var mourned =
+    @people.filter(person => not plain.has(person)) + [:probe(:side_of_bed), :fact(:grief)]
   for at, statement in statements {
     if statement.tells_of_a_death() { continue }
     mourned.retain(detail => not denied_by[at].details.has(detail))

@@ -128,19 +128,8 @@ pub fn in_line(line: Str) -> Mentions {
   }
 
   insisted = found.hints.filter(hint => outright.has(hint))
-  has_a_death = tell_of_a_death(statements)
-  people = people_in(statements, found.hints + doubted)
-  is_widowed = statements.any(statement => statement.widows_me(found.denials))
-  losses = statements.filter(statement => statement.tells_of_a_loss())
-  for named in found.hints + doubted {
-    if is_someone(named) and losses.any(loss => not (outright.has(named) and loss.spares(named))) {
-      found.withdraw(named)
-    }
-  }
-
-  dead: List<Detail> = if has_a_death { people } else { [] }
-  found.hints.retain(hint => not dead.any(person => hint.person() == person))
-  for gone in dead + given_up(statements) + struck_out(statements) { found.withdraw(gone) }
+  found.note_losses(statements, doubted, outright)
+  for gone in given_up(statements) + struck_out(statements) { found.withdraw(gone) }
 
   for at, statement in statements {
     if statement.cues.any(cue => statement.ends_a_marriage(cue, found.denials)) {
@@ -158,11 +147,31 @@ pub fn in_line(line: Str) -> Mentions {
     stated: settled.hints.filter(hint => named.has(hint)),
     personal,
     denied_phrases,
-    has_a_death,
-    mourned: only_mourned(statements, denied_by, dead.filter(person => not plain.has(person))),
-    people: if is_widowed { people + [:particular(:marriage)] } else { people },
-    names_anybody: is_widowed or statements.any(statement => statement.names_anybody()),
+    has_a_death: found.has_a_death,
+    people: found.people,
+    names_anybody: found.names_anybody,
+    mourned: found.only_mourned(statements, denied_by, plain),
   }
+}
+
+// Notes who the line speaks of, and withdraws those that may be dead or may never have been there.
+fn Mentions.note_losses(edit self, statements: [Statement], doubted: [Detail], outright: [Detail]) {
+  @has_a_death = tell_of_a_death(statements)
+  @people = people_in(statements, @hints + doubted)
+  is_widowed = statements.any(statement => statement.widows_me(@denials))
+  @names_anybody = is_widowed or statements.any(statement => statement.names_anybody())
+
+  losses = statements.filter(statement => statement.tells_of_a_loss())
+  for named in @hints + doubted {
+    if is_someone(named) and losses.any(loss => not (outright.has(named) and loss.spares(named))) {
+      @withdraw(named)
+    }
+  }
+
+  dead: List<Detail> = if @has_a_death { @people } else { [] }
+  @hints.retain(hint => not dead.any(person => hint.person() == person))
+  for person in dead { @withdraw(person) }
+  if is_widowed { @people.push_unique(:particular(:marriage)) }
 }
 
 // For what was only named as something that's gone, and so was no hint after all.
