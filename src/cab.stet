@@ -1,6 +1,6 @@
 // The ride itself: the driver speaks, the passenger replies, and it all goes on the record.
 import ./answers
-import ./cast { Cast }
+import ./cast { Cast, has_all_named }
 import ./contradictions { contradicts, gives_what_was_denied }
 import ./conversation { Conversation, Guess, Reply, Turn, was_denied }
 import ./driver
@@ -32,6 +32,8 @@ pub fn ride(edit passenger: Passenger) -> Conversation {
   // Each guess is chosen from a record of all that I've typed so far, and so is the fortune.
   claim before driver.next_guess(talk) { has_all_that_was_typed(talk.turns) }
   claim if succeeds { has_all_that_was_typed(result.turns) }
+  claim before driver.next_guess(talk) { has_all_the_dead(talk.turns) }
+  claim if succeeds { has_all_the_dead(result.turns) }
 
   // The ride goes on until I leave or he has no guess left.
   claim if succeeds { passenger.has_left or last driver.next_guess returned none }
@@ -76,6 +78,7 @@ pub fn ride(edit passenger: Passenger) -> Conversation {
   Console.print(page.paragraph(instructions))
   while not passenger.has_left and driver.next_guess(talk) is some(guess) {
     invariant has_all_that_was_typed(talk.turns)
+    invariant has_all_the_dead(talk.turns)
 
     stop_at_light(edit talk, guess, edit passenger, edit cast)
   }
@@ -99,6 +102,7 @@ fn stop_at_light(
       and is_faithful(turn.reply)
       and is_rightly_sure(turn.reply)
       and is_rightly_personal(turn.reply)
+      and has_its_dead(turn.reply)
   }
 
   // I've been shown the guess by the time that I answer it.
@@ -147,6 +151,7 @@ fn await_reply(
   claim is_faithful(result)
   claim is_rightly_sure(result)
   claim is_rightly_personal(result)
+  claim has_its_dead(result)
 
   // A guess only goes unanswered if I leave.
   claim if succeeds and result.answer is none { passenger.has_left }
@@ -161,6 +166,7 @@ fn await_reply(
       and is_faithful(so_far)
       and is_rightly_sure(so_far)
       and is_rightly_personal(so_far)
+      and has_its_dead(so_far)
       and if listening.is_pardon(line)
           and not was_denied((old talk.turns) + [Turn { guess, reply: so_far }], guess.detail) {
             text == page.speech(script.for_detail(guess.detail).line)
@@ -187,6 +193,7 @@ fn await_reply(
     invariant is_faithful(reply) and reply.answer is none
     invariant is_rightly_sure(reply)
     invariant is_rightly_personal(reply)
+    invariant has_its_dead(reply)
 
     listening.add_line(edit reply, line, guess.detail, edit cast)
     if reply.answer is not none { break }
@@ -261,6 +268,24 @@ spec fn is_rightly_personal(reply: Reply) -> Bool {
         mentions.in_line(line).personal.has(personal) and reply.words.contains(line)
       }
     })
+}
+
+// Whether a reply has everybody that its lines name beside a death, or that he has tied one to.
+spec fn has_its_dead(reply: Reply) -> Bool {
+  (every Passenger.next_line returned typed {
+    if typed is some(line) { has_all_named(reply.dead, line, mentions.in_line(line)) }
+  }) and every Cast.hear returned dead { reply.dead.has_all(dead) }
+}
+
+spec fn has_all_the_dead(turns: [Turn]) -> Bool {
+  (every Passenger.next_line returned typed {
+    if typed is some(line) {
+      any turn in turns { has_all_named(turn.reply.dead, line, mentions.in_line(line)) }
+    }
+  })
+    and every Cast.hear returned dead {
+      any turn in turns { turn.reply.dead.has_all(dead) }
+    }
 }
 
 spec fn has_all_that_was_typed(turns: [Turn]) -> Bool {

@@ -17,6 +17,11 @@ pub fn Cast.new() -> Cast { Cast {} }
 
 // Returns who he takes to have died, on hearing this line in reply to this guess.
 pub fn Cast.hear(edit self, line: Str, found: Mentions, guessed: Detail?) -> Dead {
+  claim has_all_named(result, line, found)
+  claim if @is_nameless_death(line, found) {
+    is_tied(result.people, result.names, guessed, old @last_named)
+  }
+
   @meet(found.personal)
   @follow(line, found, guessed)
 
@@ -37,6 +42,30 @@ pub fn Cast.hear(edit self, line: Str, found: Mentions, guessed: Detail?) -> Dea
   dead
 }
 
+// Whether the dead include everybody in the line, by word or by name, if it tells of a death.
+pub spec fn has_all_named(dead: Dead, line: Str, found: Mentions) -> Bool {
+  if found.has_a_death {
+    (every person in found.people { dead.people.has(person) }) and every name: Text {
+      if spelling.as_names(line).has(name) { dead.names.has(name) }
+    }
+  }
+}
+
+spec fn Cast.is_nameless_death(self, line: Str, found: Mentions) -> Bool {
+  found.has_a_death and not found.names_anybody and every name: Text {
+    not (spelling.as_names(line).has(name) and @bearers.has(name))
+  }
+}
+
+// Whether these include whoever the remark is about, or else everybody that was named last.
+spec fn is_tied(people: [Detail], names: Set<Text>, guessed: Detail?, last_named: People) -> Bool {
+  if guessed is :personal(given) and given.kind is :name(_) { return names.has(given.phrase) }
+  if guessed is some(remark) and remark.person() is some(person) { return people.has(person) }
+  (every person in last_named.details { people.has(person) }) and every name: Text {
+    if last_named.names.has(name) { names.has(name) }
+  }
+}
+
 fn Cast.meet(edit self, personal: [Personal]) {
   for given in personal {
     :name(person) = given.kind else continue
@@ -46,6 +75,11 @@ fn Cast.meet(edit self, personal: [Personal]) {
 
 // Works out who the line counts as naming. If that's nobody new, it's whoever was named last.
 fn Cast.follow(edit self, line: Str, found: Mentions, guessed: Detail?) {
+  claim every person in found.people { @last_named.details.has(person) }
+  claim if @is_nameless_death(line, found) {
+    is_tied(@last_named.details, @last_named.names, guessed, old @last_named)
+  }
+
   names = @known_names_in(line)
   if found.names_anybody or not names.is_empty() {
     @last_named = People { names }

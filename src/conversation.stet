@@ -23,7 +23,17 @@ pub data Reply {
 // `people`. After "Rosie died" he can, so a daughter is only in `relations`.
 pub data Dead { people: List<Detail> = [], names: Set<Text> = Set(), relations: List<Detail> = [] }
 
+pub spec fn Dead.has_all(self, other: Dead) -> Bool {
+  (every person in other.people { @people.has(person) })
+    and (every relation in other.relations { @relations.has(relation) })
+    and (every name: Text {
+      if other.names.has(name) { @names.has(name) }
+    })
+}
+
 pub fn Dead.add(edit self, more: Dead) {
+  claim @has_all(old self) and @has_all(more)
+
   for person in more.people { @people.push_unique(person) }
   for relation in more.relations { @relations.push_unique(relation) }
   @names.add_all(more.names)

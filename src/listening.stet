@@ -1,6 +1,6 @@
 // Turns the lines that the passenger types into a reply.
 import ./answers
-import ./cast { Cast }
+import ./cast { Cast, has_all_named }
 import ./conversation { Answer, Reply }
 import ./details { Detail, Personal }
 import ./mentions { Mentions }
@@ -16,6 +16,8 @@ pub fn greeting(line: Str, edit cast: Cast) -> Reply {
   claim result.sure_denials == mentions.in_line(line).sure_denials
   claim result.personal == mentions.in_line(line).personal
   claim result.denied_phrases == mentions.in_line(line).denied_phrases
+  claim has_all_named(result.dead, line, mentions.in_line(line))
+  claim every Cast.hear returned dead { result.dead.has_all(dead) }
 
   found = mentions.in_line(line)
   dead = cast.hear(line, found, none)
@@ -66,6 +68,11 @@ pub fn add_line(edit reply: Reply, line: Str, guessed: Detail, edit cast: Cast) 
       == ((old reply.denied_phrases).has(phrase)
         or mentions.in_line(line).denied_phrases.has(phrase))
   }
+
+  // Nobody that he takes to have died is left out or forgotten.
+  claim reply.dead.has_all(old reply.dead)
+  claim has_all_named(reply.dead, line, mentions.in_line(line))
+  claim every Cast.hear returned dead { reply.dead.has_all(dead) }
 
   claim reply.words.starts_with(old reply.words) and reply.words.ends_with(line)
   claim reply.words.contains(line)
