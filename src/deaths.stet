@@ -27,6 +27,9 @@ fn Statement.tells_of_a_death(self) -> Bool { @has_a_death_outside(false_alarms)
 fn Statement.mentions_death(self) -> Bool { @has_a_death_outside(cues.mock_deaths) }
 
 fn Statement.has_a_death_outside(self, skipped: Str) -> Bool {
+  // Most statements have no word of death, and that list is much the shorter.
+  if not clauses.contains(@words, cues.deaths) { return false }
+
   var at: Size = 0
   while at < @words.size {
     size = longest_match(@words[at..], skipped)
