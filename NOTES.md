@@ -1,9 +1,16 @@
 # Notes
 
 ## Open questions about the spec
-- Should "pardon" bring back a remark that I've just denied? Say he guesses "You have a dog", I type
-  "I have no dog", which is no answer, and then "pardon". To repeat it would break rule 2, and
-  likewise 7, 9 or 12, so for now he gives the line about the engine.
+- After one child's death, may he still guess at other children? "A youngster at home" or "your
+  children are grown" could be the son or the baby who died (rule 14), so for now he makes no such
+  remark, even if I go on to mention a baby.
+- After a wife's or a husband's death, may he still fish with "There's a sweetheart" or "Somebody's
+  in love with you"? For now he may, since neither is the long partner, and I could have a new love.
+- Should "miscarriage" or "stillborn" name a baby? For now each is a death that names nobody. So
+  after "I had a miscarriage" he drops whoever I last named, and may still fish for children.
+- Is the boss somebody in a remark? For now, "he died" after "That's your boss" is tied to the boss.
+- Should two greetings that give nothing away get the same two openers? They go by the greeting's
+  letters, so "good job it's dry in here" gets the ride of "Home" only from light 3 on.
 
 ## Rules that must always hold
 1. He knows only what I've said in the cab. He never sees my character.

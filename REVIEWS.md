@@ -1,4 +1,5 @@
 # Reviews
+Bugs 1, 9 and 10 are fixed, and so are the cases below that say so. All the rest are still open.
 
 ## 2027-01-08, at 94adf55
 I tried about 270 wordings of denials, answers, names, towns and trades in the built program, and
@@ -14,7 +15,7 @@ Each input is the lines typed after the menu, with ` / ` between them. To run th
 printf '%s\n' 1 "He's no longer my husband" m m | tmp/main
 ```
 
-**1. He takes a flat denial for a hint, and asserts the very thing.**
+**1. He takes a flat denial for a hint, and asserts the very thing.** Fixed.
 - Input: `He's no longer my husband` / `m` / `m`.
 - Right: he never says that I have a husband (SPEC.md, rule 2). `He's not my husband any more` works.
 - Seen: light 3 is "There's a man whose key you know by the sound. Your husband." The account says
@@ -81,9 +82,10 @@ These fall in gaps that README.md or NOTES.md names, but could hurt a player.
   `m` / `Yes. He died last year` / `quit`, the death is my very reply to "Bill. Your husband." The
   fortune still says "Keep an eye on Bill. There's a surprise coming from that quarter", and that
   "that person of yours has one story left". This was the most hurtful thing that I saw.
+  **Fixed,** within the limit that README.md gives.
 - **A death in other words is missed, even in its own line.** `I buried my husband last week` and
   `My wife's no longer alive` get the spouse back, and a bet on "a long, happy couple". `My dog was
-  put to sleep` gets "You have a dog."
+  put to sleep` gets "You have a dog." **Fixed** for these, and the rest of README.md's list.
 - **A denied hint keeps its weight.** After `Home to my wife` and then a no to "Your wife.", the
   fortune still bets on "a long, happy couple", on the strength of that hint alone.
 - **The first answer wins.** `Absolutely, positively not`, `Yes, but no`, `Yes. Just kidding` and
@@ -107,7 +109,7 @@ found nothing wrong:
 ### Bugs, worst first
 Inputs are written as above, and the numbers carry on.
 
-**9. He tells a widower that he's in a long, happy couple.**
+**9. He tells a widower that he's in a long, happy couple.** Fixed.
 - Input: `My wife died. It's our anniversary` / `quit`.
 - Right: no living spouse. NOTES.md says that somebody named in the same line as a death is denied,
   and he does hear this death. `I'm a widower. It's our anniversary` works.
@@ -117,7 +119,7 @@ Inputs are written as above, and the numbers carry on.
 - Likewise `It's the anniversary of my wife's death`, or of `my dad's`. And with `My husband died` /
   `Yes, married forty years` / `m` / `m` / `m`, light 5 ends "You're married."
 
-**10. A child's death is taken as a hint that I have a child.**
+**10. A child's death is taken as a hint that I have a child.** Fixed.
 - Input: `My child died`, and then `m` at all 16 lights.
 - Right: no hint of a child, and none asserted, by the same line of NOTES.md and rule 2. `My son
   died last year` gives no hint of a son or a child.
@@ -164,7 +166,8 @@ Inputs are written as above, and the numbers carry on.
 - **A lost or hoped-for baby is a baby at home.** `We lost the baby` gets "There's a little one at
   home", a fortune about "That little one", and "A safe bet, since you'd told me so". `I had a
   miscarriage and lost the baby` and `We're trying for a baby` get the same remark and bet. `We lost
-  our baby` works. This was the most hurtful thing that I saw.
+  our baby` works. This was the most hurtful thing that I saw. **Fixed** for a lost baby. `We're
+  trying for a baby` is still open.
 - **A misheard phrase overrules what I said outright.** `I'm happily married. My wife left me a
   note` gets "There's been a breakup", and the wife never comes back. `The bus left me behind` is a
   breakup too, and `Just got out of work` gets "You're between jobs".
