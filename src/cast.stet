@@ -39,6 +39,8 @@ pub fn Cast.hear(edit self, line: Str, found: Mentions, guessed: Detail?) -> Dea
     }
   }
 
+  // If he has just said "You have a dog", then Rex was that dog.
+  if guessed is some(remark) and dead.relations.has(remark) { dead.people.push_unique(remark) }
   dead
 }
 

@@ -1132,3 +1132,10 @@ test "it's no job of mine that it's dry in here" with scenarios {
     expect Ride("I have a good job").lights_with("earning a living") == [3]
   })
 }
+
+test "he doesn't stand by the dog if I give its name and then say that it died" with scenarios {
+  with_cab(() => {
+    ride = Ride("my dog", [(3, "my dog Rex\nRex died\npardon\nyes")])
+    expect ride.lights[3].count("a dog") == 1 and ride.lights[3].contains("I'll say no more")
+  })
+}
