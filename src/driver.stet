@@ -173,6 +173,8 @@ pub fn saved_hint(talk: Conversation, age: Size) -> Guess? {
     }
   }
 
+  prove every guess in saved { not is_replaced(talk, guess.detail) }
+
   // Somebody or something makes a better revelation than a state of affairs does.
   saved.min_by(guess => guess.detail is not :particular(_))
 }
