@@ -1139,3 +1139,71 @@ test "he doesn't stand by the dog if I give its name and then say that it died" 
     expect ride.lights[3].count("a dog") == 1 and ride.lights[3].contains("I'll say no more")
   })
 }
+
+test "each way to get out ends the ride, with the guess unanswered" with scenarios {
+  with_cab(() => {
+    ride = Ride("Home", [(1, "yes"), (2, each("q", "EXIT", "Stop.", "pull over!"))])
+    expect ride.curb.contains("think of me.")
+    expect ride.receipt.contains("2 guesses: 1 hit, 0 misses, 0 maybes, 1 unanswered.")
+  })
+}
+
+test "a longer line isn't a way to get out" with scenarios {
+  with_cab(() => {
+    expect Ride("Home", [(1, "yes"), (2, "stop here\nmaybe")]).lights_with(engine) == [2]
+  })
+}
+
+test "an empty line at the menu is a 1, and a line may end in CR LF" with scenarios {
+  with_cab(() => {
+    input = "My daughter Rosie\nmaybe\nmaybe\npardon\nyes\n" + "maybe\n".repeat(13)
+    usual = run_command("", input: "1\n{input}")
+    expect usual.stdout.contains("16 guesses: 1 hit, 0 misses, 15 maybes.")
+    expect run_command("", input: "\n{input}") == usual
+    expect run_command("", input: "1\n{input}".replace("\n", "\r\n")) == usual
+  })
+}
+
+test "a hint at light 13 makes the last light, and a later one is his one more thing"
+    with scenarios {
+  with_cab(() => {
+    in_time = Ride("Home", [(13, "maybe, I have a cat")])
+    expect in_time.lights_with("a cat") == [16] and not in_time.curb.contains("one more thing")
+
+    late = Ride("Home", [(14, "maybe, I have a cat")])
+    expect late.lights_with("a cat") == []
+    expect late.curb.cut_text("one more thing").1 is some(rest) and rest.contains("You have a cat.")
+  })
+}
+
+const two_called_max = "My son Max and my dog Max are waiting"
+
+test "a no to my son Max leaves him my dog Max" with scenarios {
+  with_cab(() => {
+    ride = Ride(two_called_max, [(3, "no"), (5, "yes")])
+    expect ride.lights_with("Max. Your son.") == [3] and ride.lights_with("Max. Your dog.") == [5]
+    expect ride.before_the_pocket().contains("Max")
+  })
+}
+
+test "a denial of a name, or a death beside it, takes in everybody who has it" with scenarios {
+  with_cab(() => {
+    expect Ride(two_called_max, [(1, each("maybe, not Max", "maybe, Max died"))]).never_has("Max")
+  })
+}
+
+test "after my wife has died, he may still fish for a sweetheart" with scenarios {
+  with_cab(() => {
+    ride = Ride("My wife died")
+    expect ride.lights_with("There's a sweetheart") == [5]
+    ride.expect_none_from(1, long_partner)
+  })
+}
+
+test "after my son has died, he keeps off even a baby that I go on to mention" with scenarios {
+  with_cab(() => {
+    reply = (1, "maybe, we just had a baby")
+    expect Ride("My son died", [reply]).never_has("little one")
+    expect Ride("Home", [reply]).lights_with("There's a little one at home.") == [4]
+  })
+}
