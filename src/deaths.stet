@@ -59,7 +59,7 @@ fn people_in(statements: [Statement], hinted: [Detail]) -> List<Detail> {
     }
   }
 
-  implied = hinted.filter(hint => is_someone(hint) or people.is_empty())
+  implied = hinted.filter(hint => is_somebody_else(hint) or people.is_empty())
   for person in implied.filter_map(hint => hint.person()) { people.push_unique(person) }
   people
 }

@@ -52,25 +52,25 @@ pub table Probe | is_vague: Bool | facts: [Fact] {
 }
 
 // Things that he could never work out, and only knows if the passenger lets them slip. One that
-// lists facts can't be true without one of them.
-pub table Particular | needs: [Fact] {
-  daughter           | [:small_children, :teenagers, :grown_children]
-  son                | [:small_children, :teenagers, :grown_children]
-  grandchild         | [:teenagers, :grown_children]
-  wife               | [:settled, :strained]
-  husband            | [:settled, :strained]
-  marriage           | [:settled, :strained]
-  boss               | [:new_job, :worn_out, :content_at_work]
-  former_love        | []
-  mother             | []
-  father             | []
-  sister             | []
-  brother            | []
-  dog                | []
-  cat                | []
-  hospital           | []
-  journey            | []
-  music              | []
+// lists facts can't be true without one of them. A pet counts as a person.
+pub table Particular | is_person: Bool | needs: [Fact] {
+  daughter           | true            | [:small_children, :teenagers, :grown_children]
+  son                | true            | [:small_children, :teenagers, :grown_children]
+  grandchild         | true            | [:teenagers, :grown_children]
+  wife               | true            | [:settled, :strained]
+  husband            | true            | [:settled, :strained]
+  marriage           | true            | [:settled, :strained]
+  boss               | true            | [:new_job, :worn_out, :content_at_work]
+  former_love        | true            | []
+  mother             | true            | []
+  father             | true            | []
+  sister             | true            | []
+  brother            | true            | []
+  dog                | true            | []
+  cat                | true            | []
+  hospital           | false           | []
+  journey            | false           | []
+  music              | false           | []
 }
 
 pub fn Particular.has_a_name(self) -> Bool {
@@ -173,18 +173,30 @@ pub fn Detail.tie(self) -> Tie? {
   Tie.all.first_where(tie => needs.all(fact => tie.whole.facts.has(fact)))
 }
 
-// The person or pet that this is about, as the detail that a word for them would hint at. A shared
-// bed is about a partner, and a youngster at home about a child.
+// Whether this is a person or a pet, which is to say that one of his words for them hints at it.
+pub table Detail.is_person(self) -> Bool {
+  :particular(particular) => particular.is_person
+  :probe(:coupled | :parent) or :fact(:small_children | :teenagers) => true
+  else                    => false
+}
+
+// The person or pet that this is about. A shared bed is about a partner, and a youngster at home
+// about a child.
 pub fn Detail.person(self) -> Detail? {
-  match self {
-    :particular(:hospital | :journey | :music) | :personal(_) => none
-    :particular(_) | :fact(:small_children | :teenagers) => self
-    else => match @tie() {
-      :partner => :probe(:coupled)
-      :child => :probe(:parent)
-      :job | none => none
-    }
+  if @is_person() { return self }
+  if self is :personal(_) { return none }
+  match @tie() {
+    :partner => :probe(:coupled)
+    :child => :probe(:parent)
+    :job | none => none
   }
+}
+
+// To have one of these isn't to have it on your mind, which is what he'd assert.
+pub table Detail.is_concern(self) -> Bool {
+  :particular(particular) => not particular.is_person
+  :fact(fact)             => fact.facet is :worry
+  else                    => false
 }
 
 // Whether this could be about somebody who has died, under another name. A new love isn't my late

@@ -17,3 +17,10 @@ test "no life fits both a detail and its opposite" {
     )
   }
 }
+
+test "whoever a detail is about is a person, and no person is a concern" {
+  for detail in all {
+    expect detail.is_person() == (detail.person() == detail)
+    if detail.person() is some(person) { expect person.is_person() and not person.is_concern() }
+  }
+}

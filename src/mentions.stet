@@ -163,7 +163,8 @@ fn Mentions.note_losses(edit self, statements: [Statement], doubted: [Detail], o
 
   losses = statements.filter(statement => statement.tells_of_a_loss())
   for named in @hints + doubted {
-    if is_someone(named) and losses.any(loss => not (outright.has(named) and loss.spares(named))) {
+    if is_somebody_else(named)
+        and losses.any(loss => not (outright.has(named) and loss.spares(named))) {
       @withdraw(named)
     }
   }
@@ -298,7 +299,7 @@ fn Statement.new(
 ) -> Statement {
   found = cues_in(words)
   negation_at = found.first_where(cue => cue.meaning is :negation)?.at
-  named_at = found.first_where(cue => names_someone(words, cue))?.at
+  named_at = found.first_where(cue => is_other_person(words, cue))?.at
   other_person_at = [named_at, clauses.find(words, other_people)].filter_map(at => at).min()
   denial = found.first_where(cue => {
     cue.meaning is not :idiom and longest_match(words[cue.at..], cues.negations) > 0
@@ -389,7 +390,7 @@ fn Statement.negates(self, cue: Cue) -> Bool {
   if cue.is_outright { return false }
   if cue.at == 1 and @comes_before(cue, 1, "what") { return true }
   negation_at = @negation_at else return @shares_denial(cue)
-  if cue.meaning is :detail(detail) and is_concern(detail) { return true }
+  if cue.meaning is :detail(detail) and detail.is_concern() { return true }
   if @comes_before(cue, 1, "the") { return negation_at < cue.at }
   if not @comes_before(cue, 1, owners) { return true }
   @comes_before(cue, 2, "have, got, had") or @is_disclaimed(cue.at - 1)
@@ -438,21 +439,18 @@ fn Statement.tells_of_a_loss(self) -> Bool { @mentions_death() or @disowns() }
 
 fn Statement.disowns(self) -> Bool { clauses.contains(@words, cues.disownings) }
 
-// There's nobody else in "married with kids" for the kids to belong to.
-fn names_someone(words: [Text], cue: Cue) -> Bool {
+// "Married" hints at a person, but only describes me.
+fn is_word_for_a_person(words: [Text], cue: Cue) -> Bool {
   cue.meaning is :detail(who)
-    and is_someone(who)
+    and who.is_person()
     and words[cue.at] is not "married" | "divorced" | "teenage"
 }
 
-table is_someone(detail: Detail) -> Bool {
-  :particular(:hospital | :journey | :music) => false
-  :particular(_) or :probe(:coupled) or :fact(:small_children | :teenagers) => true
-  else                                       => false
-}
+// The hint that I'm a parent may come from a word for me, as in "I'm a mum".
+fn is_somebody_else(detail: Detail) -> Bool { detail.is_person() and detail is not :probe(:parent) }
 
-// To have one of these isn't to have it on your mind, which is what he'd assert.
-fn is_concern(detail: Detail) -> Bool {
-  (detail is :fact(fact) and fact.facet is :worry)
-    or detail is :particular(:hospital | :journey | :music)
+// Whether the cue brings in somebody that the rest of its statement could be about. There's nobody
+// else in "married with kids" for the kids to belong to.
+fn is_other_person(words: [Text], cue: Cue) -> Bool {
+  is_word_for_a_person(words, cue) and cue.meaning is :detail(who) and is_somebody_else(who)
 }

@@ -76,7 +76,7 @@ fn Statement.mark_outright(edit self) {
 
     if cue.at > negation_at and not @starts_afresh(cue) { continue }
     has_worry = last_worry_at > max(negation_at, cue.at)
-    if has_worry and cue.meaning is :detail(detail) and is_concern(detail) { continue }
+    if has_worry and cue.meaning is :detail(detail) and detail.is_concern() { continue }
     is_set_apart = @negation_at is not none and not could_be_subject and not @is_question
     @cues[index].is_outright = @states(cue) or (is_set_apart and cue.at < supposed_from)
   }

@@ -35,7 +35,7 @@ fn Statement.casts_doubt(self, cue: Cue, detail: Detail) -> Bool {
   start = @phrase_start(cue)
   leading = @words[start..cue.at]
   if @has_other_subject(cue) or @comes_before(cue, 1, "former, previous") { return true }
-  if is_concern(detail) or clauses.contains(@words[start..cue.end], owners) { return false }
+  if detail.is_concern() or clauses.contains(@words[start..cue.end], owners) { return false }
   if @sequel is :aside or @follows(start, not_yet_mine) { return true }
   if @follows(start, "has") or (leading is ["got", ..] and @follows_an_is(start)) { return true }
   if @words is ["good" | "great" | "nice", "job"] or @opens_with_good_job(cue) { return true }
@@ -45,7 +45,7 @@ fn Statement.casts_doubt(self, cue: Cue, detail: Detail) -> Bool {
     return @follows(start, not_me_now) and not @follows(start, "we are, i are")
   }
 
-  if not is_someone(detail) and detail is not :probe(:parent) { return false }
+  if not detail.is_person() { return false }
   if @follows(start, "had") {
     return detail is not :fact(:small_children) | :probe(:parent)
   }
@@ -104,8 +104,8 @@ fn Statement.leads_to(self, next: [Text]) -> Sequel {
   }
 
   if @sequel is :aside { return :aside }
-  has_someone = @cues.any(cue => names_someone(@words, cue) and @role_start(cue) is none)
-  if has_someone or clauses.contains(@words, "{owners}, ive, weve, have, got, with, to") {
+  has_other_person = @cues.any(cue => is_other_person(@words, cue) and @role_start(cue) is none)
+  if has_other_person or clauses.contains(@words, "{owners}, ive, weve, have, got, with, to") {
     return :other
   }
 

@@ -82,9 +82,7 @@ fn Statement.is_possessive(self, cue: Cue) -> Bool {
 
 // Whether all that the statement does is name one more: "I left my wife and my kids".
 fn Statement.is_item(self, cue: Cue) -> Bool {
-  is_thing = names_someone(@words, cue)
-    or cue.meaning is :detail(:probe(:parent))
-    or longest_match(@words, owners) > 0
+  is_thing = is_word_for_a_person(@words, cue) or longest_match(@words, owners) > 0
   is_thing and cue.end == @words.size and @phrase_start(cue) == 0
 }
 

@@ -22,13 +22,17 @@ table implied_by_being(role: Detail) -> Detail? {
 
 // The hint that a cue gives, if it isn't negated.
 fn Statement.hint_from(self, cue: Cue, detail: Detail) -> Detail? {
-  is_person = (is_someone(detail) or detail is :probe(:parent) | :fact(:new_love))
+  // A new love is a state of affairs, but "new girlfriend" is something that I can be.
+  may_be_a_role = (detail.is_person() or detail is :fact(:new_love))
     and longest_match(@words[cue.at..], "{descriptions}, seeing") == 0
-  if is_person and @role_start(cue) is some(start) { return @hint_from_role(cue, detail, start) }
+  if may_be_a_role and @role_start(cue) is some(start) {
+    return @hint_from_role(cue, detail, start)
+  }
+
   if @casts_doubt(cue, detail) { return none }
 
   // One word could be either: "I'm a wife and mother", "I'm going home, Mum".
-  if is_person and @sequel is :description and @words.size == 1 { return none }
+  if may_be_a_role and @sequel is :description and @words.size == 1 { return none }
 
   // By itself "a dad" is a cue for being one, which it isn't in "I have a mum and a dad".
   if detail is :probe(:parent) and @words[cue.at] == "a" and @is_listed { return none }

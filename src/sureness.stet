@@ -62,7 +62,7 @@ fn Statement.is_plain(self, denials: [Detail]) -> Bool {
 // teenage kids", "I'm not a child", "Dad never married".
 fn Statement.is_narrowed(self, cue: Cue) -> Bool {
   previous = @cues.get(@cues.partition_point(other => other.at < cue.at) - 1)
-  is_person = cue.details().any(detail => is_someone(detail) or detail is :probe(:parent))
+  is_person = cue.details().any(detail => detail.is_person())
   (@is_trapping(cue) and cue.details().any(detail => detail.tie() is not none))
     or (previous?.end == cue.at and previous?.meaning is not :negation)
     or (is_person and @comes_before(cue, 2, "not a, not an, longer a, im no, am no"))
