@@ -95,7 +95,7 @@ fn Statement.is_nobody(self, cue: Cue) -> Bool {
 fn Mentions.only_mourned(
   self,
   statements: [Statement],
-  denied_by: [Denied],
+  readings: [Reading],
   plain: [Detail],
 ) -> List<Detail> {
   if not @has_a_death { return [] }
@@ -103,7 +103,7 @@ fn Mentions.only_mourned(
     @people.filter(person => not plain.has(person)) + [:probe(:side_of_bed), :fact(:grief)]
   for at, statement in statements {
     if statement.tells_of_a_death() { continue }
-    mourned.retain(detail => not denied_by[at].details.has(detail))
+    mourned.retain(detail => not readings[at].denials.has(detail))
   }
 
   mourned

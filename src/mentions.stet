@@ -1,6 +1,16 @@
 // Finds what a line gives away. Where the wording could be read either way, it's read as a denial:
 // to miss a hint costs the driver little, but he must never assert what was denied.
-part deaths, namings, outright, ownership, partings, reach, roles, standings, sureness, unnamings
+part deaths
+part namings
+part outright
+part ownership
+part partings
+part reach
+part readings
+part roles
+part standings
+part sureness
+part unnamings
 
 import unicode
 import ./answers
@@ -98,28 +108,18 @@ pub fn in_line(line: Str) -> Mentions {
 
   statements = statements_in(line)
   outright = said_outright(statements)
-  (from_before, from_after) = (reached_from_before(statements), reached_from_after(statements))
-  var found = Mentions {}, doubted = List<Detail>(), is_list_denied = false
-  var denied_by = List.filled(statements.size, Denied {})
-  for at, statement in statements {
-    if statement.cues.is_empty() {
-      is_list_denied = false
-      continue
-    }
-
-    // The denial carries on in "I don't have kids, a dog or a cat", and back in "Kids? Never."
-    is_carried = from_before[at] or (is_list_denied and not statement.has_own_speaker())
-    next = statements[at + 1..].first_where(later => later.is_question or not later.cues.is_empty())
-    var own = Mentions {}
-    is_list_denied = own.note(statement, is_carried, from_after[at], next, outright, edit doubted)
-    for hint in own.hints { found.hints.push_unique(hint) }
-    for denied in own.denials { found.denials.push_unique(denied) }
-    denied_by[at] = Denied { details: own.denials, is_carried }
+  (carried, knocked_down) = (reached_from_before(statements), reached_from_after(statements))
+  var readings = readings_of(statements, carried, knocked_down, outright)
+  var found = Mentions {}, doubted = List<Detail>()
+  for reading in readings {
+    for hint in reading.hints { found.hints.push_unique(hint) }
+    for denied in reading.denials { found.denials.push_unique(denied) }
+    for named in reading.doubted { doubted.push_unique(named) }
   }
 
   // A personal detail moves his odds only by hinting at its person or at a job.
-  taken_back = taken_back_in(statements, from_after)
-  denied_phrases = denied_phrases_in(line, statements, from_before, taken_back)
+  taken_back = taken_back_in(statements, knocked_down)
+  denied_phrases = denied_phrases_in(line, statements, carried, taken_back)
   var personal = personal_in(line, statements, taken_back)
   personal.retain(given => not denied_phrases.has(given.phrase))
   for given in personal {
@@ -134,11 +134,11 @@ pub fn in_line(line: Str) -> Mentions {
   for at, statement in statements {
     if statement.cues.any(cue => statement.ends_a_marriage(cue, found.denials)) {
       found.denials.push_unique(:probe(:side_of_bed))
-      denied_by[at].details.push(:probe(:side_of_bed))
+      readings[at].denials.push(:probe(:side_of_bed))
     }
   }
 
-  plain = plain_denials(statements, denied_by)
+  plain = plain_denials(statements, readings)
   named = named_directly(statements)
   settled = found.settled(plain, insisted, standings_in(statements))
   personal.retain(given => given.plain().map(hint => settled.hints.has(hint)) else true)
@@ -150,7 +150,7 @@ pub fn in_line(line: Str) -> Mentions {
     has_a_death: found.has_a_death,
     people: found.people,
     names_anybody: found.names_anybody,
-    mourned: found.only_mourned(statements, denied_by, plain),
+    mourned: found.only_mourned(statements, readings, plain),
   }
 }
 
@@ -203,54 +203,6 @@ fn Mentions.settled(self, plain: [Detail], insisted: [Detail], standings: [Detai
   sure_denials =
     denials.filter(denied => plain.has(denied) and not is_disputed(denied, hints, standings))
   Mentions { hints, denials, sure_denials }
-}
-
-// Returns whether the statement ends in a denial. `next` is the next one that's a question or has
-// any cues. `doubted` gains what's named and may be mine, but gives no hint.
-fn Mentions.note(
-  edit self,
-  statement: Statement,
-  is_carried: Bool,
-  is_knocked_down: Bool,
-  next: read Statement?,
-  outright: [Detail],
-  edit doubted: List<Detail>,
-) -> Bool {
-  var has_negated = false
-  for cue in statement.cues {
-    is_negated = is_carried
-      or (is_knocked_down and not statement.takes_for_granted(cue))
-      or statement.is_rebuffed(cue, next)
-      or statement.negates(cue)
-    match cue.meaning {
-      :negation | :idiom => continue
-      :deniable(detail) => if is_negated { @denials.push_unique(detail) }
-      :group(group) => if is_negated or not group.needs_negating {
-        for member in group.members { @denials.push_unique(member) }
-      }
-      :detail(detail) => if is_negated {
-        if not (outright.has(detail) and statement.is_trapping(cue)) {
-          @denials.push_unique(detail)
-        }
-      } else if statement.is_in_a_name(cue) and detail.rules_out() is none {
-        continue
-      } else if not statement.is_about_others(cue) or statement.is_shared(detail) {
-        if statement.hint_from(cue, detail) is some(hint) {
-          @hints.push_unique(hint)
-        } else {
-          // I may have meant it of myself after all.
-          doubted.push_unique(detail)
-          if cue.subject_at is none and detail.opposite() is some(opposite) {
-            @denials.push_unique(opposite)
-          }
-        }
-      }
-    }
-
-    has_negated = has_negated or is_negated
-  }
-
-  has_negated and not statement.ends_afresh()
 }
 
 fn statements_in(line: Str) -> List<Statement> {
@@ -381,58 +333,6 @@ fn Statement.words_outside(self, skipped: [Cue]) -> List<Text> {
 // Whether the word that's `distance` words before the cue is one of these.
 fn Statement.comes_before(self, cue: Cue, distance: Int, phrases: Str) -> Bool {
   cue.at >= distance and longest_match(@words[cue.at - distance..], phrases) > 0
-}
-
-// "I don't see my son" and "the kids won't sleep" admit to them. "It's not my son" doesn't, and
-// nor does "the money isn't a problem".
-fn Statement.negates(self, cue: Cue) -> Bool {
-  if @is_reversed(cue) { return true }
-  if cue.is_outright { return false }
-  if cue.at == 1 and @comes_before(cue, 1, "what") { return true }
-  negation_at = @negation_at else return @shares_denial(cue)
-  if cue.meaning is :detail(detail) and detail.is_concern() { return true }
-  if @comes_before(cue, 1, "the") { return negation_at < cue.at }
-  if not @comes_before(cue, 1, owners) { return true }
-  @comes_before(cue, 2, "have, got, had") or @is_disclaimed(cue.at - 1)
-}
-
-const disclaimers = "not, isnt, arent, wasnt, werent, aint, never, no longer"
-
-// Whether the "my" at this position is flatly denied: "no longer my", "not really my van or my".
-fn Statement.is_disclaimed(self, owner_at: Size) -> Bool {
-  var at = owner_at
-  if @follows(at, "or, nor") {
-    from = max(at - longest_description, 0)
-    earlier = @words[from..at].find_last_where(word => clauses.contains([word], owners))
-    if earlier is some(offset) { at = from + offset }
-  }
-
-  if @follows(at, "really, actually") { at -= 1 }
-  @follows(at, disclaimers)
-}
-
-// Whether the words beside a cue turn it around: "far from retired", "debt-free".
-fn Statement.is_reversed(self, cue: Cue) -> Bool {
-  has_link = @follows(cue.at, "a, an, being, having, about the")
-  start = if has_link { cue.at - 1 } else { cue.at }
-  if @follows(start, cues.denials_before) { return true }
-
-  // In "no money troubles", the cue's own "no" goes with the troubles.
-  rest = @words[cue.end..]
-  if @denial?.at == cue.at and longest_match(rest, worries) > 0 { return true }
-  if rest is ["free", ..] { return not @comes_before(cue, 1, "the, {owners}") }
-  longest_match(rest, cues.denials_after) > 0 and not @comes_before(cue, 1, owners)
-}
-
-// Whether the statement raises the cue only for the next one to knock it down, as "A job? No" and
-// "My job? I don't have one" do.
-fn Statement.is_rebuffed(self, cue: Cue, next: read Statement?) -> Bool {
-  later = next else return false
-  if cue.at > 1 or later.cues.is_empty() { return false }
-  if not later.cues.all(other => other.meaning is :negation) { return false }
-  if @is_left_standing(cue, later) { return false }
-  if @comes_before(cue, 1, owners) { return clauses.contains(later.words, "one, any") }
-  cue.at == 0 or @comes_before(cue, 1, "a, an, any, the")
 }
 
 fn Statement.tells_of_a_loss(self) -> Bool { @mentions_death() or @disowns() }

@@ -14,13 +14,13 @@ data Naming { kind: Kind, lead_at: Size, at: Size, size: Size, has_verb: Bool = 
 type Stance = meant | denied | not_mine
 
 // The personal details that a line gives as mine, in the order that it gives them.
-fn personal_in(line: Str, statements: [Statement], knocked_down: [Bool]) -> List<Personal> {
+fn personal_in(line: Str, statements: [Statement], taken_back: [Bool]) -> List<Personal> {
   claim every personal in result { line.contains(personal.typed) }
 
   var given = List<Personal>()
   for at, statement in statements {
     for naming in statement.namings {
-      if statement.stance_on(naming, knocked_down[at]) is :meant {
+      if statement.stance_on(naming, taken_back[at]) is :meant {
         given.push(statement.personal(naming, line))
       }
     }
@@ -127,15 +127,15 @@ fn Statement.typed_from(self, at: Size, line: Str) -> Str? {
   if spelling.leads_straight_on(line[@starts[at - 1]..start]) { line[start..] } else { none }
 }
 
-fn Statement.stance_on(self, naming: Naming, is_knocked_down: Bool) -> Stance {
+fn Statement.stance_on(self, naming: Naming, is_taken_back: Bool) -> Stance {
   rest = @words[@end_of(naming)..]
 
   // "My daughter Rosie" takes the name for granted, so it stands or falls with the daughter.
   if not naming.has_verb {
-    return if is_knocked_down and rest.is_empty() { :denied } else { :meant }
+    return if is_taken_back and rest.is_empty() { :denied } else { :meant }
   }
 
-  if is_knocked_down or is_bare_denial(rest) { return :denied }
+  if is_taken_back or is_bare_denial(rest) { return :denied }
 
   at = naming.lead_at
   is_fresh = @is_fresh_start(at) or @follows_a_detail(at)

@@ -30,6 +30,12 @@ const names = "mum, mums, mom, moms, dad, dads, hubby, seeing"
 // The most words that can describe one thing, as in "a very proud stay at home dad".
 const longest_description = 6
 
+// False if it's plainly somebody else's, or only part of a name.
+fn Statement.may_be_mine(self, cue: Cue, detail: Detail) -> Bool {
+  if @is_in_a_name(cue) and detail.rules_out() is none { return false }
+  not @is_about_others(cue) or @is_shared(detail)
+}
+
 // Whether this may be somebody else's, or not so now, or a figure of speech.
 fn Statement.casts_doubt(self, cue: Cue, detail: Detail) -> Bool {
   start = @phrase_start(cue)

@@ -8,17 +8,14 @@ const plain_words = """
   in a, of my own, or, with no, single, married, retired, {cues.ended_marriages}
   """
 
-// What one statement denies, and whether a denial carried on into it from an earlier one.
-data Denied { details: List<Detail> = [], is_carried: Bool = false }
-
-// `denied_by` has an entry for each statement.
-fn plain_denials(statements: [Statement], denied_by: [Denied]) -> List<Detail> {
+// `readings` has an entry for each statement.
+fn plain_denials(statements: [Statement], readings: [Reading]) -> List<Detail> {
   var plain = List<Detail>()
-  for at in plain_from(statements, denied_by)..statements.size {
+  for at in plain_from(statements, readings)..statements.size {
     // Without an "or", the list may have ended: "no job, a wife and kids".
     is_joined = statements[at].denial is not none or statements[at].words.has("or")
-    if denied_by[at].is_carried and not is_joined { continue }
-    for denied in denied_by[at].details { plain.push_unique(denied) }
+    if readings[at].is_carried and not is_joined { continue }
+    for denied in readings[at].denials { plain.push_unique(denied) }
   }
 
   plain
@@ -26,8 +23,8 @@ fn plain_denials(statements: [Statement], denied_by: [Denied]) -> List<Detail> {
 
 // The position of the first statement from which the line has nothing but plain denials. It comes
 // after a full stop, or after nothing but an answer.
-fn plain_from(statements: [Statement], denied_by: [Denied]) -> Size {
-  is_plain = List.filled_by(statements.size, at => statements[at].is_plain(denied_by[at].details))
+fn plain_from(statements: [Statement], readings: [Reading]) -> Size {
+  is_plain = List.filled_by(statements.size, at => statements[at].is_plain(readings[at].denials))
   last = is_plain.find_last_where(plain => not plain) else return 0
   if statements[..last + 1].all(statement => statement.only_answers()) { return last + 1 }
   stop =
@@ -45,7 +42,10 @@ fn Statement.is_plain(self, denials: [Detail]) -> Bool {
   if answers.lone_answer(@words) is :deny { return true }
 
   things = @cues.filter(cue => cue.details().any(detail => denials.has(detail)))
-  if things.any(cue => @is_narrowed(cue) or cue.meaning is :group(:comfortable)) { return false }
+  if things.any(cue => @is_narrowed(cue)) { return false }
+
+  // "Fine" is no plain word, but in "money is fine" it's inside the cue, which is skipped below.
+  if things.any(cue => cue.meaning is :group(:comfortable)) { return false }
 
   words = @words_outside(things)
   var rest = without_leading(words, "{hesitations}, yes, yeah, yep, yup, yea, aye")

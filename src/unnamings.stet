@@ -23,7 +23,8 @@ const corrections = """
 // Those of a name, a home town and a trade.
 const any_leads: List<Text> = ["", details.town_lead, details.trade_lead]
 
-// For each statement, whether it's knocked down, or is like "I'm a pilot, I wish".
+// For each statement, whether it's knocked down, or is like "I'm a pilot, I wish". This wider test
+// is for personal details alone.
 fn taken_back_in(statements: [Statement], knocked_down: [Bool]) -> List<Bool> {
   var taken_back = copy knocked_down, is_next_a_shrug = false
   for at, statement in reverse statements {
@@ -40,17 +41,17 @@ fn denied_phrases_in(
   line: Str,
   statements: [Statement],
   carried: [Bool],
-  knocked_down: [Bool],
+  taken_back: [Bool],
 ) -> Set<Text> {
   var denied = Set<Text>()
   for index, statement in statements {
     for naming in statement.namings {
-      if statement.stance_on(naming, knocked_down[index]) is :denied {
+      if statement.stance_on(naming, taken_back[index]) is :denied {
         denied.add(statement.personal(naming, line).phrase)
       }
     }
 
-    opens_denied = carried[index] or knocked_down[index] or statement.corrects_its_opening()
+    opens_denied = carried[index] or taken_back[index] or statement.corrects_its_opening()
     for at in statement.denied_places(opens_denied) {
       denied.extend(statement.phrases_at(at, line))
     }
