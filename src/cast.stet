@@ -26,7 +26,9 @@ pub fn Cast.hear(edit self, line: Str, found: Mentions, guessed: Detail?) -> Dea
   @follow(line, found, guessed)
 
   var dead = Dead {}
-  if found.has_a_death {
+  if found.roster.has_a_death {
+    // The record keeps the dead for good, so a second "he died" has nobody to add. Emptying
+    // `last_named` saves copying all of its names again for each such line.
     named = replace(edit @last_named, People {})
     dead = Dead { people: named.details, names: named.names.union(spelling.as_names(line)) }
     @dead_names.add_all(dead.names)
@@ -46,15 +48,15 @@ pub fn Cast.hear(edit self, line: Str, found: Mentions, guessed: Detail?) -> Dea
 
 // Whether the dead include everybody in the line, by word or by name, if it tells of a death.
 pub spec fn has_all_named(dead: Dead, line: Str, found: Mentions) -> Bool {
-  if found.has_a_death {
-    (every person in found.people { dead.people.has(person) }) and every name: Text {
+  if found.roster.has_a_death {
+    (every person in found.roster.people { dead.people.has(person) }) and every name: Text {
       if spelling.as_names(line).has(name) { dead.names.has(name) }
     }
   }
 }
 
 spec fn Cast.is_nameless_death(self, line: Str, found: Mentions) -> Bool {
-  found.has_a_death and not found.names_anybody and every name: Text {
+  found.roster.has_a_death and not found.roster.names_anybody and every name: Text {
     not (spelling.as_names(line).has(name) and @bearers.has(name))
   }
 }
@@ -77,19 +79,21 @@ fn Cast.meet(edit self, personal: [Personal]) {
 
 // Works out who the line counts as naming. If that's nobody new, it's whoever was named last.
 fn Cast.follow(edit self, line: Str, found: Mentions, guessed: Detail?) {
-  claim every person in found.people { @last_named.details.has(person) }
+  claim every person in found.roster.people { @last_named.details.has(person) }
   claim if @is_nameless_death(line, found) {
     is_tied(@last_named.details, @last_named.names, guessed, old @last_named)
   }
 
   names = @known_names_in(line)
-  if found.names_anybody or not names.is_empty() {
+  if found.roster.names_anybody or not names.is_empty() {
     @last_named = People { names }
-  } else if found.has_a_death and guessed is some(remark) and subject_of(remark) is some(subject) {
+  } else if found.roster.has_a_death
+      and guessed is some(remark)
+      and subject_of(remark) is some(subject) {
     @last_named = subject
   }
 
-  for person in found.people { @last_named.details.push_unique(person) }
+  for person in found.roster.people { @last_named.details.push_unique(person) }
 }
 
 fn Cast.known_names_in(self, line: Str) -> Set<Text> {

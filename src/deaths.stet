@@ -17,23 +17,21 @@ const false_alarms = "{cues.mock_deaths}, {cues.no_deaths}"
 
 fn stem(word: Str) -> Str { word.trim_end_chars("s") }
 
-fn tell_of_a_death(statements: [Statement]) -> Bool {
-  statements.any(statement => statement.tells_of_a_death())
+// What a statement says about a death. "Nobody died" denies one, and "my phone died" has none.
+type DeathNews = absent | denied | told
+
+fn death_news_in(words: [Text]) -> DeathNews {
+  // Most statements have no word of death, and that list is much the shortest.
+  if not clauses.contains(words, cues.deaths) { return :absent }
+  if has_death_word_outside(words, false_alarms) { return :told }
+  if has_death_word_outside(words, cues.mock_deaths) { :denied } else { :absent }
 }
 
-fn Statement.tells_of_a_death(self) -> Bool { @has_a_death_outside(false_alarms) }
-
-// "Nobody died" mentions death, but tells of none.
-fn Statement.mentions_death(self) -> Bool { @has_a_death_outside(cues.mock_deaths) }
-
-fn Statement.has_a_death_outside(self, skipped: Str) -> Bool {
-  // Most statements have no word of death, and that list is much the shorter.
-  if not clauses.contains(@words, cues.deaths) { return false }
-
+fn has_death_word_outside(words: [Text], skipped: Str) -> Bool {
   var at: Size = 0
-  while at < @words.size {
-    size = longest_match(@words[at..], skipped)
-    if size == 0 and longest_match(@words[at..], cues.deaths) > 0 { return true }
+  while at < words.size {
+    size = longest_match(words[at..], skipped)
+    if size == 0 and longest_match(words[at..], cues.deaths) > 0 { return true }
     at += max(size, 1)
   }
 
@@ -47,6 +45,29 @@ fn discount_anniversaries(edit statements: [Statement]) {
       if statement.words[cue.at] == "anniversary" { cue.meaning = :deniable(:fact(:settled)) }
     }
   }
+}
+
+// Who a line speaks of. If it has a death, he takes them all to have died.
+pub data Roster {
+  people: List<Detail> = [],    // everybody that it may speak of
+  names_anybody: Bool = false,  // whether it plainly names one of them
+  has_a_death: Bool = false,
+}
+
+// `named` is what the line hints at, or would if he were sure that it was mine.
+fn Roster.new(statements: [Statement], named: [Detail], denials: [Detail]) -> Roster {
+  var people = people_in(statements, named)
+  is_widowed = statements.any(statement => statement.widows_me(denials))
+  if is_widowed { people.push_unique(:particular(:marriage)) }
+  Roster {
+    people,
+    names_anybody: is_widowed or statements.any(statement => statement.names_anybody()),
+    has_a_death: statements.any(statement => statement.death is :told),
+  }
+}
+
+fn Roster.dead(self) -> List<Detail> {
+  if @has_a_death { @people } else { [] }
 }
 
 // Everybody that a line has a word for, whether or not they seem to be mine, and those that its
@@ -89,22 +110,23 @@ fn Statement.is_nobody(self, cue: Cue) -> Bool {
   is_address(@words[start..]) or @follows(start, nobody_after)
 }
 
-// What may be denied just because a line tells of a death: the dead themselves, the shared bed in
-// "I'm a widow", and the grief in "Mum died not long ago". The kids in "widowed with no kids" are
-// in `plain`, and aren't mourned.
-fn Mentions.only_mourned(
-  self,
+// A death contradicts no answer, so this leaves out what may be denied only by the way that one is
+// told: the shared bed in "I'm a widow", and the mum and the grief in "Mum died not long ago". The
+// kids in "widowed with no kids" are in `plain`, so they stay.
+fn objections_among(
+  denials: [Detail],
   statements: [Statement],
   readings: [Reading],
   plain: [Detail],
+  roster: Roster,
 ) -> List<Detail> {
-  if not @has_a_death { return [] }
-  var mourned =
-    @people.filter(person => not plain.has(person)) + [:probe(:side_of_bed), :fact(:grief)]
+  if not roster.has_a_death { return copy denials }
+  var excused =
+    roster.people.filter(person => not plain.has(person)) + [:probe(:side_of_bed), :fact(:grief)]
   for at, statement in statements {
-    if statement.tells_of_a_death() { continue }
-    mourned.retain(detail => not readings[at].denials.has(detail))
+    if statement.death is :told { continue }
+    excused.retain(detail => not readings[at].denials.has(detail))
   }
 
-  mourned
+  denials.filter(denied => not excused.has(denied))
 }

@@ -98,7 +98,10 @@ pub fn add_line(edit reply: Reply, line: Str, guessed: Detail, edit cast: Cast) 
   reply.denied_phrases.add_all(found.denied_phrases)
 
   // A pardon names nobody, even if I have a cat called Pardon.
-  if found.has_a_death or not is_pardon(line) { reply.dead.add(cast.hear(line, found, guessed)) }
+  if found.roster.has_a_death or not is_pardon(line) {
+    reply.dead.add(cast.hear(line, found, guessed))
+  }
+
   add_words(edit reply.words, line)
   reply.answer = none
   if answers.answer_in(line) is some(answer) and not is_at_odds(answer, found, guessed) {
@@ -125,8 +128,8 @@ fn add_words(edit words: Text, line: Str) {
 fn is_at_odds(answer: Answer, found: Mentions, guessed: Detail) -> Bool {
   match answer {
     :agree =>
-      found.objects_to(guessed) or (guessed is :personal(personal) and found.denies(personal))
+      found.objections.has(guessed) or (guessed is :personal(personal) and found.denies(personal))
     :doubt => false
-    :deny => guessed.opposite() is some(opposite) and found.objects_to(opposite)
+    :deny => guessed.opposite() is some(opposite) and found.objections.has(opposite)
   }
 }

@@ -1,6 +1,7 @@
 // Finds what a line gives away. Where the wording could be read either way, it's read as a denial:
 // to miss a hint costs the driver little, but he must never assert what was denied.
 part deaths
+part disownings
 part namings
 part outright
 part ownership
@@ -35,21 +36,16 @@ pub data Mentions {
   stated: List<Detail> = [],  // the hints that were given in so many words
   denials: List<Detail> = [],
   sure_denials: List<Detail> = [],
+  objections: List<Detail> = [],  // the denials that can contradict my answer
   personal: List<Personal> = [],
   denied_phrases: Set<Text> = Set(),  // any personal detail with one of these is denied
-  has_a_death: Bool = false,
-  people: List<Detail> = [],    // everybody that it may speak of
-  names_anybody: Bool = false,  // whether it plainly names one of them
-  mourned: List<Detail> = [],   // the denials that come only from telling of a death
-}
-
-pub fn Mentions.objects_to(self, detail: Detail) -> Bool {
-  @denials.has(detail) and not @mourned.has(detail)
+  roster: Roster = Roster {},
 }
 
 // Whether the line denies this very detail, or its person or the job, other than by a death.
 pub fn Mentions.denies(self, personal: Personal) -> Bool {
-  @denied_phrases.has(personal.phrase) or (personal.plain() is some(plain) and @objects_to(plain))
+  @denied_phrases.has(personal.phrase)
+    or (personal.plain() is some(plain) and @objections.has(plain))
 }
 
 type Meaning = detail(Detail) | deniable(Detail) | group(Group) | negation | idiom
@@ -86,6 +82,7 @@ data Statement {
   denial: Cue?,  // the first cue that is a negation or starts with one, as "no money" does
   or_at: Size?,  // the first "or" after that
   reach: Reach,
+  death: DeathNews,
 }
 
 pub fn in_line(line: Str) -> Mentions {
@@ -128,11 +125,18 @@ pub fn in_line(line: Str) -> Mentions {
   }
 
   insisted = found.hints.filter(hint => outright.has(hint))
-  found.note_losses(statements, doubted, outright)
+  roster = Roster.new(statements, found.hints + doubted, found.denials)
+  if roster.has_a_death {
+    found.hints.retain(hint => not roster.people.any(person => hint.person() == person))
+  } else {
+    for gone in disowned(statements, found.hints + doubted, outright) { found.withdraw(gone) }
+  }
+
   for gone in given_up(statements) + struck_out(statements) { found.withdraw(gone) }
 
+  ruled_out = found.denials + roster.dead()
   for at, statement in statements {
-    if statement.cues.any(cue => statement.ends_a_marriage(cue, found.denials)) {
+    if statement.cues.any(cue => statement.ends_a_marriage(cue, ruled_out)) {
       found.denials.push_unique(:probe(:side_of_bed))
       readings[at].denials.push(:probe(:side_of_bed))
     }
@@ -147,32 +151,9 @@ pub fn in_line(line: Str) -> Mentions {
     stated: settled.hints.filter(hint => named.has(hint)),
     personal,
     denied_phrases,
-    has_a_death: found.has_a_death,
-    people: found.people,
-    names_anybody: found.names_anybody,
-    mourned: found.only_mourned(statements, readings, plain),
+    objections: objections_among(settled.denials, statements, readings, plain, roster),
+    roster,
   }
-}
-
-// Notes who the line speaks of, and withdraws those that may be dead or may never have been there.
-fn Mentions.note_losses(edit self, statements: [Statement], doubted: [Detail], outright: [Detail]) {
-  @has_a_death = tell_of_a_death(statements)
-  @people = people_in(statements, @hints + doubted)
-  is_widowed = statements.any(statement => statement.widows_me(@denials))
-  @names_anybody = is_widowed or statements.any(statement => statement.names_anybody())
-
-  losses = statements.filter(statement => statement.tells_of_a_loss())
-  for named in @hints + doubted {
-    if is_somebody_else(named)
-        and losses.any(loss => not (outright.has(named) and loss.spares(named))) {
-      @withdraw(named)
-    }
-  }
-
-  dead: List<Detail> = if @has_a_death { @people } else { [] }
-  @hints.retain(hint => not dead.any(person => hint.person() == person))
-  for person in dead { @withdraw(person) }
-  if is_widowed { @people.push_unique(:particular(:marriage)) }
 }
 
 // For what was only named as something that's gone, and so was no hint after all.
@@ -237,7 +218,10 @@ fn statements_in(line: Str) -> List<Statement> {
     if not is_same_sentence { is_listed = false }
   }
 
-  if tell_of_a_death(statements) { discount_anniversaries(edit statements) }
+  if statements.any(statement => statement.death is :told) {
+    discount_anniversaries(edit statements)
+  }
+
   statements
 }
 
@@ -273,6 +257,7 @@ fn Statement.new(
     denial,
     or_at: clauses.find(words[from..], "or").map(at => from + at),
     reach: reach_of(words[from..], pause),
+    death: death_news_in(words),
   }
 
   statement.mark_outright()
@@ -334,10 +319,6 @@ fn Statement.words_outside(self, skipped: [Cue]) -> List<Text> {
 fn Statement.comes_before(self, cue: Cue, distance: Int, phrases: Str) -> Bool {
   cue.at >= distance and longest_match(@words[cue.at - distance..], phrases) > 0
 }
-
-fn Statement.tells_of_a_loss(self) -> Bool { @mentions_death() or @disowns() }
-
-fn Statement.disowns(self) -> Bool { clauses.contains(@words, cues.disownings) }
 
 // "Married" hints at a person, but only describes me.
 fn is_word_for_a_person(words: [Text], cue: Cue) -> Bool {

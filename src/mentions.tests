@@ -14,10 +14,16 @@ fn name(detail: Detail) -> Str {
   }
 }
 
-// Writes each hint as +name and each denial as -name.
+// What the line denies, and whoever it says has died.
+fn Mentions.denied_or_dead(self) -> List<Detail> {
+  @denials + @roster.dead().filter(person => not @denials.has(person))
+}
+
+// Writes each hint as +name, and whatever is denied or dead as -name.
 fn heard(line: Str) -> Text {
   found = in_line(line)
-  signed = found.hints.map(hint => "+{name(hint)}") + found.denials.map(denied => "-{name(denied)}")
+  signed = found.hints.map(hint => "+{name(hint)}")
+    + found.denied_or_dead().map(denied => "-{name(denied)}")
   signed.join(" ")
 }
 
@@ -151,6 +157,8 @@ test "every cue is a hint by itself, and a denial after a negation" {
       denials: List<Detail> = if is_over { [:probe(:side_of_bed)] } else { [] }
       found = in_line(phrase)
       expect found.hints == [detail] and found.denials == denials and found.sure_denials == denials
+      dead: List<Detail> = if phrase.contains("widow") { [:particular(:marriage)] } else { [] }
+      expect found.roster.dead() == dead
       for negated in ["not {phrase}", "I haven't got any {phrase}", "{phrase}? No."] {
         expect in_line(negated).denials.has(detail)
       }
@@ -283,7 +291,7 @@ fn expect_both_to_count(first: Str, second: Str) {
   for line in ["{first} {second}", "{first}, {second}"] {
     both = in_line(line)
     expect (line, both.hints) == (line, one.hints + other.hints)
-    expect (line, both.denials) == (line, one.denials + other.denials)
+    expect (line, both.denied_or_dead()) == (line, one.denied_or_dead() + other.denied_or_dead())
   }
 }
 
@@ -337,7 +345,7 @@ test "a denial that comes after the very thing it denies is a denial" {
         "without love is not for me",
       ] {
         line = "{opening} {thing} {ending}"
-        expect (line, in_line(line).denials) == (line, in_line("not {thing}").denials)
+        expect (line, in_line(line).denied_or_dead()) == (line, in_line("not {thing}").denials)
       }
     }
   }
@@ -396,7 +404,7 @@ test "no denial that I go on to make lets him assert the opposite of what I said
       for phrase in cues.for_detail(detail).split(',').filter(phrase => not phrase.is_empty()) {
         line = "{standing.words} with no {phrase}"
         found = in_line(line)
-        talk = Conversation.new(Reply { hints: found.hints, denials: found.denials })
+        talk = Conversation.new(Reply { hints: found.hints, denials: found.denied_or_dead() })
         expect (line, talk.has_denied(opposite)) == (line, true)
       }
     }
@@ -405,7 +413,7 @@ test "no denial that I go on to make lets him assert the opposite of what I said
 
 fn Standing.expect_to_hold_in(self, line: Str) {
   found = in_line(line)
-  talk = Conversation.new(Reply { hints: found.hints, denials: found.denials })
+  talk = Conversation.new(Reply { hints: found.hints, denials: found.denied_or_dead() })
   opposite = @detail.opposite() else panic("each has an opposite")
   expect (line, talk.has_denied(opposite)) == (line, true)
 }
@@ -703,7 +711,7 @@ test "to have no trouble with something is never a hint of that trouble" {
 
 fn rules_out(line: Str, detail: Detail) -> Bool {
   found = in_line(line)
-  Conversation.new(Reply { hints: found.hints, denials: found.denials }).has_denied(detail)
+  Conversation.new(Reply { hints: found.hints, denials: found.denied_or_dead() }).has_denied(detail)
 }
 
 test "every way to say that a marriage is over rules out what \"I'm separated\" does" {
@@ -735,10 +743,11 @@ test "whoever I say has died is denied, however gently I put it" {
       "passed", "passed on", "has passed", "passed last year", "was killed", "is deceased",
     ] {
       line = "my {who} {how}"
-      expect (line, in_line(line).denials) == (line, in_line("my {who} died").denials)
+      expect (line, in_line(line).denied_or_dead())
+        == (line, in_line("my {who} died").denied_or_dead())
     }
 
-    expect in_line("my {who} passed the test").denials.is_empty()
+    expect in_line("my {who} passed the test").denied_or_dead().is_empty()
   }
 }
 
@@ -789,7 +798,7 @@ test "what only looks like a retraction, a list or a loss denies nothing" {
     "we passed a park, my wife loves it",
     "Sarah's divorced",
   ] {
-    expect (line, in_line(line).denials.size) == (line, 0)
+    expect (line, in_line(line).denied_or_dead().size) == (line, 0)
   }
 
   expect not rules_out("I'm not divorced, separated or widowed", :particular(:marriage))

@@ -179,12 +179,3 @@ fn said_outright(statements: [Statement]) -> List<Detail> {
 
   said
 }
-
-// "Nobody died" and "the dog isn't mine" deny something, but not that I'm married.
-fn Statement.spares(self, detail: Detail) -> Bool {
-  if @mentions_death() { return clauses.contains(@words, cues.no_deaths) }
-  at = clauses.find(@words, cues.disownings) else return true
-  disowned = @cues.last_where(cue => cue.at < at and cue.meaning is :detail(_))
-    else @cues.first_where(cue => cue.meaning is :detail(_))
-  disowned?.meaning is :detail(other) and other != detail
-}

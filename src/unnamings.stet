@@ -62,12 +62,9 @@ fn denied_phrases_in(
     }
   }
 
-  // As with a wife or a dog, he can't tell who is meant. The names of the dead are left to `cast`.
-  if statements.any(statement => {
-    statement.disowns() or (statement.mentions_death() and not statement.tells_of_a_death())
-  }) {
-    denied.add_all(spelling.as_names(line))
-  }
+  // As with a wife or a dog, he can't tell who is disowned. The names beside a death are left to
+  // `cast`, since one that was denied here would contradict the yes in "Yes, Bill died".
+  if statements.any(statement => statement.disowns()) { denied.add_all(spelling.as_names(line)) }
 
   denied
 }
