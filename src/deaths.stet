@@ -54,10 +54,9 @@ pub data Roster {
   has_a_death: Bool = false,
 }
 
-// `named` is what the line hints at, or would if he were sure that it was mine.
-fn Roster.new(statements: [Statement], named: [Detail], denials: [Detail]) -> Roster {
-  var people = people_in(statements, named)
-  is_widowed = statements.any(statement => statement.widows_me(denials))
+fn Roster.new(statements: [Statement], draft: Draft) -> Roster {
+  var people = people_in(statements, draft.possible_hints())
+  is_widowed = statements.any(statement => statement.widows_me(draft.denials))
   if is_widowed { people.push_unique(:particular(:marriage)) }
   Roster {
     people,
@@ -113,20 +112,21 @@ fn Statement.is_nobody(self, cue: Cue) -> Bool {
 // A death contradicts no answer, so this leaves out what may be denied only by the way that one is
 // told: the shared bed in "I'm a widow", and the mum and the grief in "Mum died not long ago". The
 // kids in "widowed with no kids" are in `plain`, so they stay.
-fn objections_among(
-  denials: [Detail],
+fn Draft.objections(
+  self,
   statements: [Statement],
-  readings: [Reading],
-  plain: [Detail],
   roster: Roster,
+  plain: [Detail],
 ) -> List<Detail> {
-  if not roster.has_a_death { return copy denials }
+  claim every denied in result { @denials.has(denied) }
+
+  if not roster.has_a_death { return @denials }
   var excused =
     roster.people.filter(person => not plain.has(person)) + [:probe(:side_of_bed), :fact(:grief)]
   for at, statement in statements {
     if statement.death is :told { continue }
-    excused.retain(detail => not readings[at].denials.has(detail))
+    excused.retain(detail => not @readings[at].denials.has(detail))
   }
 
-  denials.filter(denied => not excused.has(denied))
+  @denials.filter(denied => not excused.has(denied))
 }

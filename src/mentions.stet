@@ -2,6 +2,7 @@
 // to miss a hint costs the driver little, but he must never assert what was denied.
 part deaths
 part disownings
+part drafts
 part namings
 part outright
 part ownership
@@ -30,7 +31,8 @@ const other_people = """
   grandmother, grandfather, in law, in laws
   """
 
-// `denials` has every denial, and those that aren't in `sure_denials` too are doubtful.
+// `denials` has every denial, and those that aren't in `sure_denials` too are doubtful. The dead
+// are in `roster`.
 pub data Mentions {
   hints: List<Detail> = [],
   stated: List<Detail> = [],  // the hints that were given in so many words
@@ -90,6 +92,8 @@ pub fn in_line(line: Str) -> Mentions {
     result.denials.has(denied) and not result.hints.has(denied)
   }
 
+  claim every denied in result.objections { result.denials.has(denied) }
+
   // If I may have said that I'm single or the like, nothing else in the line undoes it.
   claim every stated in standings_in(statements_in(line)) {
     if stated.opposite() is some(opposite) {
@@ -105,85 +109,37 @@ pub fn in_line(line: Str) -> Mentions {
 
   statements = statements_in(line)
   outright = said_outright(statements)
+  standings = standings_in(statements)
   (carried, knocked_down) = (reached_from_before(statements), reached_from_after(statements))
-  var readings = readings_of(statements, carried, knocked_down, outright)
-  var found = Mentions {}, doubted = List<Detail>()
-  for reading in readings {
-    for hint in reading.hints { found.hints.push_unique(hint) }
-    for denied in reading.denials { found.denials.push_unique(denied) }
-    for named in reading.doubted { doubted.push_unique(named) }
-  }
-
-  // A personal detail moves his odds only by hinting at its person or at a job.
   taken_back = taken_back_in(statements, knocked_down)
   denied_phrases = denied_phrases_in(line, statements, carried, taken_back)
   var personal = personal_in(line, statements, taken_back)
   personal.retain(given => not denied_phrases.has(given.phrase))
-  for given in personal {
-    hint = given.plain() else continue
-    if given.kind is :trade or not found.denials.has(hint) { found.hints.push_unique(hint) }
-  }
 
-  insisted = found.hints.filter(hint => outright.has(hint))
-  roster = Roster.new(statements, found.hints + doubted, found.denials)
-  if roster.has_a_death {
-    found.hints.retain(hint => not roster.people.any(person => hint.person() == person))
-  } else {
-    for gone in disowned(statements, found.hints + doubted, outright) { found.withdraw(gone) }
-  }
+  // He gathers every hint first, since any part of the line can take one away.
+  var draft = Draft.new(readings_of(statements, carried, knocked_down, outright))
+  draft.add_hints_from(personal)
 
-  for gone in given_up(statements) + struck_out(statements) { found.withdraw(gone) }
+  // These two go by the hints as I gave them, so they come before any is dropped.
+  insisted = draft.hints.filter(hint => outright.has(hint))
+  roster = Roster.new(statements, draft)
 
-  ruled_out = found.denials + roster.dead()
-  for at, statement in statements {
-    if statement.cues.any(cue => statement.ends_a_marriage(cue, ruled_out)) {
-      found.denials.push_unique(:probe(:side_of_bed))
-      readings[at].denials.push(:probe(:side_of_bed))
-    }
-  }
+  // A bare "divorced" ends a marriage only if it wasn't itself dropped.
+  draft.drop_what_is_gone(statements, roster, outright)
+  draft.end_marriages(statements, roster)
 
-  plain = plain_denials(statements, readings)
+  // The end of a marriage can be a plain denial, so it's only now that he can list those.
+  plain = plain_denials(statements, draft.readings)
+  draft.settle(plain, insisted + standings)
+
+  // The hints and denials are final, and the rest is picked out by them.
+  personal.retain(given => given.plain().map(hint => draft.hints.has(hint)) else true)
   named = named_directly(statements)
-  settled = found.settled(plain, insisted, standings_in(statements))
-  personal.retain(given => given.plain().map(hint => settled.hints.has(hint)) else true)
-  Mentions {
-    ..settled,
-    stated: settled.hints.filter(hint => named.has(hint)),
-    personal,
-    denied_phrases,
-    objections: objections_among(settled.denials, statements, readings, plain, roster),
-    roster,
-  }
-}
-
-// For what was only named as something that's gone, and so was no hint after all.
-fn Mentions.withdraw(edit self, gone: Detail) {
-  @hints.retain(hint => hint != gone)
-  @denials.push_unique(gone)
-}
-
-// A hint that's plainly denied is dropped, but what it ruled out stays denied, if I insisted on it
-// or it gave me a partner or a child.
-fn Mentions.settled(self, plain: [Detail], insisted: [Detail], standings: [Detail]) -> Mentions {
-  claim every hint in result.hints { @hints.has(hint) }
-  claim every denied in @denials { result.denials.has(denied) }
-  claim every denied in result.sure_denials {
-    result.denials.has(denied) and not result.hints.has(denied)
-  }
-
-  claim every said in insisted + standings {
-    if said.rules_out() is some(other) { result.hints.has(said) or result.denials.has(other) }
-  }
-
-  hints = @hints.filter(hint => not plain.has(hint))
-  var denials = @denials
-  for said in insisted + standings + @hints.filter(hint => hint.tie() is :partner | :child) {
-    if not hints.has(said) and said.rules_out() is some(other) { denials.push_unique(other) }
-  }
-
-  sure_denials =
-    denials.filter(denied => plain.has(denied) and not is_disputed(denied, hints, standings))
-  Mentions { hints, denials, sure_denials }
+  stated = draft.hints.filter(hint => named.has(hint))
+  sure_denials = draft.sure_denials(plain, standings)
+  objections = draft.objections(statements, roster, plain)
+  Draft { hints, denials, .. } = take draft
+  Mentions { hints, stated, denials, sure_denials, objections, personal, denied_phrases, roster }
 }
 
 fn statements_in(line: Str) -> List<Statement> {
