@@ -67,12 +67,6 @@ pub fn next_guess(talk: Conversation) -> Guess? uses nothing {
     }
   }
 
-  // Whatever `was_denied` comes to mean, nobody who has said "no children" hears about their child.
-  claim if talk.turns.any(turn => turn.reply.denials.has(:probe(:parent))) {
-    result?.detail is not :particular(:daughter | :son)
-      | :fact(:small_children | :teenagers | :grown_children)
-  }
-
   proof contradictions.are_denied(talk.turns)
   light = talk.turns.size
   if light > lights { return none }

@@ -35,8 +35,6 @@ pub fn greeting(line: Str, edit cast: Cast) -> Reply {
 
 // Adds a line to a reply that has no answer yet. What the earlier lines gave away still counts.
 pub fn add_line(edit reply: Reply, line: Str, guessed: Detail, edit cast: Cast) {
-  claim every denied in old reply.denials { reply.denials.has(denied) }
-
   // It adds what this line gave away, and nothing else.
   claim every detail: Detail {
     reply.hints.has(detail)
