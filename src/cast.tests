@@ -1,17 +1,10 @@
-fn label(person: Detail) -> Text {
-  match person {
-    :particular(particular) => particular.name
-    :probe(probe) => probe.name
-    :fact(fact) => fact.name
-    :opener(_) | :personal(_) => panic("not a person")
-  }
-}
-
 // The lines are separated by slashes. What a dead name was to me is put in brackets.
 fn dead_after(lines: Str, guessed: Detail?) -> Text {
   var cast = Cast.new(), dead = Dead {}
   for line in lines.split('/') { dead.add(cast.hear(line, mentions.in_line(line), guessed)) }
-  (dead.people.map(label) + dead.relations.map(relation => "({label(relation)})")).join(" ")
+  (
+    dead.people.map(details.name) + dead.relations.map(relation => "({details.name(relation)})")
+  ).join(" ")
 }
 
 fn who_died(lines: Str) -> Text { dead_after(lines, :opener(:wary)) }

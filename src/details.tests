@@ -1,5 +1,16 @@
 import ./lives
 
+// For the tests of other modules.
+pub fn name(detail: Detail) -> Text {
+  match detail {
+    :opener(opener) => opener.name
+    :probe(probe) => probe.name
+    :fact(fact) => fact.name
+    :particular(particular) => particular.name
+    :personal(personal) => personal.typed
+  }
+}
+
 test "the probes can tell any two facts of a facet apart" {
   for first in Fact.all {
     for second in first.facet.facts() {

@@ -77,7 +77,7 @@ test "no prophecy names anything that could be denied without its own fact" {
   wording.expect_to_assert_nothing(for_anyone)
 }
 
-test "nor does a personal prophecy" {
+test "no personal prophecy names anything that could be denied without its own detail" {
   for detail in wording.personal_samples {
     :personal(personal) = detail else panic("not personal")
     wording.expect_to_assert_only(detail, personal_prophecy(personal))

@@ -117,7 +117,7 @@ test "a denial that's narrowed or somebody else's keeps him off both sides, and 
   }
 }
 
-test "nor does it undo what a hint in the same line teaches him" {
+test "a doubtful denial doesn't undo what a hint in the same line teaches him" {
   thing = each(Thing.all)
   expect Odds.after(thing.said_in("I have _. Sam has no _").turns)
     == Odds.after(thing.said_in("I have _").turns)

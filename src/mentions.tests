@@ -1,18 +1,8 @@
 import ./answers
 import ./cast { Cast }
 import ./conversation { Conversation, Reply }
-import ./details { Opener, Probe }
+import ./details { Opener, Probe, name }
 import ./lives { Fact }
-
-fn name(detail: Detail) -> Str {
-  match detail {
-    :opener(opener) => opener.name
-    :probe(probe) => probe.name
-    :fact(fact) => fact.name
-    :particular(particular) => particular.name
-    :personal(personal) => personal.typed
-  }
-}
 
 // What the line denies, and whoever it says has died.
 fn Mentions.denied_or_dead(self) -> List<Detail> {
@@ -25,6 +15,11 @@ fn heard(line: Str) -> Text {
   signed = found.hints.map(hint => "+{name(hint)}")
     + found.denied_or_dead().map(denied => "-{name(denied)}")
   signed.join(" ")
+}
+
+fn rules_out(line: Str, detail: Detail) -> Bool {
+  found = in_line(line)
+  Conversation.new(Reply { hints: found.hints, denials: found.denied_or_dead() }).has_denied(detail)
 }
 
 test heard {
@@ -240,7 +235,7 @@ table denial_of_probe(probe: Probe) -> Str {
   :meter       => "I'm not watching what I spend"
 }
 
-test "so can every opener and every probe" {
+test "every opener and every probe can be denied in plain words" {
   for opener in Opener.all { expect heard(denial_of_opener(opener)) == "-{opener.name}" }
   for probe in Probe.all { expect heard(denial_of_probe(probe)) == "-{probe.name}" }
 }
@@ -374,7 +369,7 @@ table Standing | words: Str          | detail: Detail       | lacking: Str {
   separated    | "I'm separated"     | :fact(:heartbroken)  | "a divorce"
 }
 
-test "I can be without what usually goes with it" {
+test "I can be single, retired or the like without what usually goes with it" {
   for standing in Standing.all {
     for link in [" without", ", but I don't have"] {
       line = "{standing.words}{link} {standing.lacking}"
@@ -383,7 +378,7 @@ test "I can be without what usually goes with it" {
   }
 }
 
-test "it counts just the same when I give it as the reason for a denial" {
+test "what I say that I am counts when I give it as the reason for a denial" {
   for standing in Standing.all {
     for opening in [
       "I don't go out because",
@@ -399,23 +394,17 @@ test "it counts just the same when I give it as the reason for a denial" {
 
 test "no denial that I go on to make lets him assert the opposite of what I said I am" {
   for standing in Standing.all {
-    opposite = standing.detail.opposite() else panic("each has an opposite")
     for detail in details.all {
       for phrase in cues.for_detail(detail).split(',').filter(phrase => not phrase.is_empty()) {
-        line = "{standing.words} with no {phrase}"
-        found = in_line(line)
-        talk = Conversation.new(Reply { hints: found.hints, denials: found.denied_or_dead() })
-        expect (line, talk.has_denied(opposite)) == (line, true)
+        standing.expect_to_hold_in("{standing.words} with no {phrase}")
       }
     }
   }
 }
 
 fn Standing.expect_to_hold_in(self, line: Str) {
-  found = in_line(line)
-  talk = Conversation.new(Reply { hints: found.hints, denials: found.denied_or_dead() })
   opposite = @detail.opposite() else panic("each has an opposite")
-  expect (line, talk.has_denied(opposite)) == (line, true)
+  expect (line, rules_out(line, opposite)) == (line, true)
 }
 
 // All that he listens for, and a few words that he doesn't know.
@@ -451,7 +440,11 @@ fn chat(picks: Chatter) -> Text {
     .join(" ")
 }
 
-test "nor does any jumble of them" (before: Chatter, standing: Standing, after: Chatter) {
+test "no jumble of phrases around what I said I am lets him assert the opposite" (
+  before: Chatter,
+  standing: Standing,
+  after: Chatter,
+) {
   standing.expect_to_hold_in("{chat(before)} {standing.words} {chat(after)}")
   standing.expect_to_hold_in("I don't {chat(before)} {standing.words} not {chat(after)}")
 }
@@ -709,11 +702,6 @@ test "to have no trouble with something is never a hint of that trouble" {
   }
 }
 
-fn rules_out(line: Str, detail: Detail) -> Bool {
-  found = in_line(line)
-  Conversation.new(Reply { hints: found.hints, denials: found.denied_or_dead() }).has_denied(detail)
-}
-
 test "every way to say that a marriage is over rules out what \"I'm separated\" does" {
   for line in [
     "I'm divorced",
@@ -903,7 +891,7 @@ test "whatever I no longer have, or only joked about, is denied even if I call i
   }
 }
 
-test "so is what I gave away, and a job or a partner that I've left" {
+test "what I gave away is denied, and so is a job or a partner that I've left" {
   expect_to_be_gone(each("I gave my _ away", "I had to give the _ up"), belongings)
   for frame in ["I left my _", "I've just left my _ for good", "I walked out on my _"] {
     expect_to_be_gone(frame, "job wife husband girlfriend marriage")
@@ -1139,7 +1127,7 @@ test "a name can be denied in many ways, and in any capitals" {
   expect personal_denied("my daughter Rosie, just kidding") == "Rosie"
 }
 
-test "so can a town" {
+test "a town can be denied in many ways, and in any capitals" {
   town = each("New York", "St. Albans")
   expect_to_deny(town, [
     "not from {town}",
@@ -1158,7 +1146,7 @@ test "so can a town" {
   expect_to_deny("St. Albans", ["not from St Albans"])
 }
 
-test "so can a trade" {
+test "a trade can be denied in many ways, and in any capitals" {
   expect_to_deny("nurse", [
     "not a nurse",
     "I'm not really a nurse",
@@ -1179,7 +1167,7 @@ test "so can a trade" {
   ])
 }
 
-test "a denial of something else leaves them alone" {
+test "a denial of something else leaves a name, a town and a trade alone" {
   expect_to_deny("", [
     "no, Rosie",
     "not Kate, Rosie",
@@ -1268,7 +1256,7 @@ test "whoever is named in a line with a death is doubtfully denied, and is no hi
   )
 }
 
-test "so is somebody that he'd otherwise take for another person's" {
+test "a death takes in somebody that he'd otherwise take for another person's" {
   expect rules_out("Mum died before Dad", :particular(:father))
   expect rules_out("He was a good husband, and he died", :particular(:husband))
 }
