@@ -1,5 +1,6 @@
+// The helpers that several parts' tests share, and then the tests of the words that he listens for.
+// Each part has its own tests beside it.
 import ./answers
-import ./cast { Cast }
 import ./conversation { Conversation, Reply }
 import ./details { Opener, Probe, name }
 import ./lives { Fact }
@@ -17,9 +18,65 @@ fn heard(line: Str) -> Text {
   signed.join(" ")
 }
 
+fn hinted(line: Str) -> Text { in_line(line).hints.map(hint => name(hint)).join(" ") }
+
+fn surely_denied(line: Str) -> Text {
+  in_line(line).sure_denials.map(denied => name(denied)).join(" ")
+}
+
 fn rules_out(line: Str, detail: Detail) -> Bool {
   found = in_line(line)
   Conversation.new(Reply { hints: found.hints, denials: found.denied_or_dead() }).has_denied(detail)
+}
+
+// Every phrase that gives a hint, with the detail that it hints at.
+fn every_cue() -> List<(Text, Detail)> {
+  details.all
+    .flat_map(detail => cues.for_detail(detail).split(',').map(cue => (Text(cue.trim()), detail)))
+    .filter(((cue, _)) => not cue.is_empty())
+}
+
+// Puts each cue in place of the _. One with a speaker of its own, as "I work" has, wouldn't fit.
+fn expect_to_deny_anything(frame: Str) {
+  for (cue, detail) in every_cue() {
+    if clauses.contains(clauses.split(cue)[0].words, speakers) { continue }
+    line = frame.replace("_", cue)
+    if line == "I am child-free" { continue }  // That's a cue itself, whose opposite is a child.
+    expect (line, in_line(line).denials.has(detail)) == (line, true)
+  }
+}
+
+// Puts each thing in place of the _. It has to be denied, and leave no hint to move his odds.
+fn expect_to_be_gone(frame: Str, things: Str) {
+  for thing in things.words() {
+    [detail] = in_line("my {thing}").hints else panic("each is one hint")
+    line = frame.replace("_", thing)
+    found = in_line(line)
+    expect (line, found.denials.has(detail), found.hints.has(detail)) == (line, true, false)
+  }
+}
+
+const belongings = "job dog cat wife husband girlfriend kids son baby mortgage piano"
+
+// Each of these lists is separated by semicolons.
+const ways_i_am = """
+  I'm single; I am newly married; I'm retired now; we're childless; I'm self-employed;
+  I've been unemployed; I'm a student; I'm unwell; I have a son; I've got two teenagers;
+  I have debts; I have my own business; Well I'm still single; I retired last year
+  """
+
+const denials_that_run_on = """
+  no mate; no I don't; I'm not; not me; I haven't got a cat; I have no pets; I never had one;
+  I don't go out much; I don't have to; I used to; no we're not; I'm not worried about the hospital
+  """
+
+table Standing | words: Str          | detail: Detail       | lacking: Str {
+  single       | "I'm single"        | :fact(:single)       | "a single regret"
+  retired      | "I'm retired"       | :fact(:retired)      | "a pension"
+  unemployed   | "I'm unemployed"    | :fact(:between_jobs) | "a job interview"
+  childless    | "I'm childless"     | :fact(:childless)    | "a child"
+  own_boss     | "I'm self-employed" | :fact(:own_boss)     | "a boss"
+  separated    | "I'm separated"     | :fact(:heartbroken)  | "a divorce"
 }
 
 test heard {
@@ -267,13 +324,6 @@ test "a denial counts in another form of the same word" {
   }
 }
 
-// Each of these lists is separated by semicolons.
-const ways_i_am = """
-  I'm single; I am newly married; I'm retired now; we're childless; I'm self-employed;
-  I've been unemployed; I'm a student; I'm unwell; I have a son; I've got two teenagers;
-  I have debts; I have my own business; Well I'm still single; I retired last year
-  """
-
 const denials_of_other_things = """
   with no cat; without a sister; no brother; not a cat in sight; so I don't go out much; so no;
   because I never had the choice; I don't have a cat; though I wouldn't recommend it; don't ask;
@@ -295,11 +345,6 @@ test "what I say of myself and what I go on to deny both count, as each does alo
     for second in denials_of_other_things.split(';') { expect_both_to_count(first, second) }
   }
 }
-
-const denials_that_run_on = """
-  no mate; no I don't; I'm not; not me; I haven't got a cat; I have no pets; I never had one;
-  I don't go out much; I don't have to; I used to; no we're not; I'm not worried about the hospital
-  """
 
 test "a denial that runs into what I say of myself counts as it would with a comma" {
   for first in denials_that_run_on.split(';') {
@@ -358,15 +403,6 @@ test "the last thing in a list of what I am or have isn't what I go on to deny" 
       expect (line, heard(line)) == (line, heard(list))
     }
   }
-}
-
-table Standing | words: Str          | detail: Detail       | lacking: Str {
-  single       | "I'm single"        | :fact(:single)       | "a single regret"
-  retired      | "I'm retired"       | :fact(:retired)      | "a pension"
-  unemployed   | "I'm unemployed"    | :fact(:between_jobs) | "a job interview"
-  childless    | "I'm childless"     | :fact(:childless)    | "a child"
-  own_boss     | "I'm self-employed" | :fact(:own_boss)     | "a boss"
-  separated    | "I'm separated"     | :fact(:heartbroken)  | "a divorce"
 }
 
 test "I can be single, retired or the like without what usually goes with it" {
@@ -539,8 +575,6 @@ test "a figure of speech is no hint" {
 }
 
 // He could keep every hint honest by taking none, so these are hints that he mustn't lose.
-fn hinted(line: Str) -> Text { in_line(line).hints.map(hint => name(hint)).join(" ") }
-
 test hinted {
   "Home, to feed the cat"                     => "cat"
   "off to see Mum"                            => "mother"
@@ -591,23 +625,6 @@ test "a line means the same with anything that looks like an apostrophe" {
       typed = line.replace("'", mark)
       expect (typed, heard(typed)) == (typed, heard(line))
     }
-  }
-}
-
-// Every phrase that gives a hint, with the detail that it hints at.
-fn every_cue() -> List<(Text, Detail)> {
-  details.all
-    .flat_map(detail => cues.for_detail(detail).split(',').map(cue => (Text(cue.trim()), detail)))
-    .filter(((cue, _)) => not cue.is_empty())
-}
-
-// Puts each cue in place of the _. One with a speaker of its own, as "I work" has, wouldn't fit.
-fn expect_to_deny_anything(frame: Str) {
-  for (cue, detail) in every_cue() {
-    if clauses.contains(clauses.split(cue)[0].words, speakers) { continue }
-    line = frame.replace("_", cue)
-    if line == "I am child-free" { continue }  // That's a cue itself, whose opposite is a child.
-    expect (line, in_line(line).denials.has(detail)) == (line, true)
   }
 }
 
@@ -806,10 +823,6 @@ test "if one line says both that I have somebody and that I haven't, he can asse
   }
 }
 
-fn surely_denied(line: Str) -> Text {
-  in_line(line).sure_denials.map(denied => name(denied)).join(" ")
-}
-
 test surely_denied {
   "I'm married with no kids"                 => "parent"
   "I'm single, but I have no kids"           => "parent"
@@ -848,18 +861,6 @@ test surely_denied {
   "I have no kids. Take me home"             => ""
   "My sister is lucky. No kids"              => "parent"
 }
-
-// Puts each thing in place of the _. It has to be denied, and leave no hint to move his odds.
-fn expect_to_be_gone(frame: Str, things: Str) {
-  for thing in things.words() {
-    [detail] = in_line("my {thing}").hints else panic("each is one hint")
-    line = frame.replace("_", thing)
-    found = in_line(line)
-    expect (line, found.denials.has(detail), found.hints.has(detail)) == (line, true, false)
-  }
-}
-
-const belongings = "job dog cat wife husband girlfriend kids son baby mortgage piano"
 
 test "whatever I no longer have, or only joked about, is denied even if I call it mine" {
   parting = each(
@@ -946,259 +947,6 @@ test "what I've only left somewhere, or didn't give up, is still mine" {
     ("I'm retired, dog, cat: neither", "+retired -cat -dog"),
   ] {
     expect "{line}: {heard(line)}" == "{line}: {kept}"
-  }
-}
-
-fn personal_heard(line: Str) -> Text {
-  shown = in_line(line).personal.map(personal => match personal.kind {
-    :name(person) => "{person.name} {personal.typed}"
-    :town => "town {personal.typed}"
-    :trade => "trade {personal.typed}"
-  })
-
-  shown.join(", ")
-}
-
-test personal_heard {
-  "My daughter Rosie kept me up"              => "daughter Rosie"
-  "My daughter Rosie won't sleep"             => "daughter Rosie"
-  "I don't see my son Tom much"               => "son Tom"
-  "my little girl Mary-Jane's party"          => "daughter Mary-Jane"
-  "My wife Zoë thinks so, I don't"            => "wife Zoë"
-  "my dog is called biscuit"                  => "dog biscuit"
-  "my dog is called \"Biscuit\" and he bites" => "dog Biscuit"
-  "My dog is called Rex not Max"              => "dog Rex"
-  "I grew up in New York"                     => "town New York"
-  "I was born in Leeds May 1980"              => "town Leeds"
-  "I'm from St. Albans, I think"              => "town St. Albans"
-  "I'm not from New York I'm from Leeds"      => "town Leeds"
-  "I'M A NURSE"                               => "trade NURSE"
-  "I'm a nurse with no kids"                  => "trade nurse"
-  "I'm a nurse not a doctor"                  => "trade nurse"
-  "I'm not a doctor I'm a nurse"              => "trade nurse"
-  "I'm a vet my cat Tom knows. I'm from Hull" => "trade vet, cat Tom, town Hull"
-}
-
-test "near misses give no personal detail" {
-  for line in [
-    "my daughter kept me up",
-    "my daughter rosie",
-    "MY WIFE IS WAITING",
-    "I see my son Tuesday",
-    "Ask my wife. Home, please",
-    "my wife I think",
-    "my wife & Tom",
-    "my ex wife Jane",
-    "My sister's dog Rex bit me",
-    "my sister's dog is called Rex",
-    "my son's Spanish teacher",
-    "my wifes Toyota",
-    "my boss's Toyota",
-    "my grandson Tom",
-    "your dog Rex",
-    "a friend of my son is called Tom",
-    "my boss is called away a lot",
-    "my dog's name is um...",
-    "my daughter is called april",
-    "my dog's name is not Rex",
-    "I'm from leeds",
-    "I was born in March",
-    "my wife is from Leeds",
-    "my sister is a nurse",
-    "I was a nurse",
-    "I used to work as a nurse",
-    "I'm a retired nurse",
-    "I'm a nurse's son",
-    "I'm a doctor-to-be",
-    "I'm a mess",
-  ] {
-    expect (line, personal_heard(line)) == (line, "")
-  }
-}
-
-test "each of his words for somebody takes a name, in each form" {
-  for (person, words) in [
-    ("daughter", "daughter,little girl"),
-    ("son", "son,little boy"),
-    ("wife", "wife"),
-    ("husband", "husband,hubby"),
-    ("mother", "mother,mom,mum"),
-    ("father", "father,dad"),
-    ("sister", "sister"),
-    ("brother", "brother"),
-    ("boss", "boss,manager"),
-    ("dog", "dog,puppy"),
-    ("cat", "cat,kitten"),
-  ] {
-    for word in words.split(',') {
-      for line in ["My {word} Sam rang", "my {word} is called Sam", "my {word}’s name is Sam now"] {
-        expect (line, personal_heard(line)) == (line, "{person} Sam")
-      }
-    }
-  }
-}
-
-test "he knows at least forty trades, in each form, and none is a cue" {
-  trades = cues.trades.split(',').map(trade => trade.words().list().join(" "))
-  expect Set.of(trades).size >= 40
-  for trade in trades {
-    expect (trade, heard(trade)) == (trade, "")
-    for lead in ["I'm a", "I am an", "I work as a", "I work as an"] {
-      expect personal_heard("{lead} {trade} at night") == "trade {trade}"
-    }
-  }
-}
-
-test "a town or a trade is heard just where being married would be" {
-  for (frame, is_meant) in [
-    ("yes _", true),
-    ("no _", true),
-    ("no mate _", true),
-    ("no actually _", true),
-    ("I have no kids _", true),
-    ("I don't because _", true),
-    ("_ so I don't go out", true),
-    ("my sister isn't, but _", true),
-    ("How did you know _? No way!", true),
-    ("if _", false),
-    ("when _ I'll rest", false),
-    ("I hope _", false),
-    ("I wish _", false),
-    ("you think _", false),
-    ("I don't think _", false),
-    ("it's not that _", false),
-    ("my sister said _", false),
-    ("_, just kidding", false),
-    ("_? No", false),
-    ("_ no longer", false),
-    ("_. Well, not any more", false),
-  ] {
-    expect in_line(frame.replace("_", "I'm married")).hints.has(:particular(:marriage)) == is_meant
-    for said in ["I'm a nurse", "I work as a nurse", "I'm from Leeds", "I was born in New York"] {
-      line = frame.replace("_", said)
-      found = in_line(line)
-      expect (line, found.personal.size == 1) == (line, is_meant)
-      expect (line, found.personal.any(personal => found.denies(personal))) == (line, false)
-    }
-  }
-}
-
-// Which of a daughter, two towns and a trade the line denies, or says has died.
-fn personal_denied(line: Str) -> Text {
-  known = [
-    Personal.new(:name(:daughter), "Rosie"),
-    Personal.new(:town, "New York"),
-    Personal.new(:town, "St. Albans"),
-    Personal.new(:trade, "nurse"),
-  ]
-  var cast = Cast.new()
-  found = in_line(line)
-  denied = found.denied_phrases.union(cast.hear(line, found, none).names)
-  known.filter(personal => denied.has(personal.phrase)).map(personal => personal.typed).join(", ")
-}
-
-fn expect_to_deny(denied: Str, lines: [Str]) {
-  for line in lines {
-    for typed in [line.lower_ascii(), line.upper_ascii(), Text(line), "maybe, {line}. Go on"] {
-      expect "{typed}: {personal_denied(typed)}" == "{typed}: {denied}"
-    }
-  }
-}
-
-test "a name can be denied in many ways, and in any capitals" {
-  expect_to_deny("Rosie", [
-    "not Rosie",
-    "it isn't Rosie",
-    "her name isn´t 'Rosie' at all",
-    "my daughter is not called Rosie",
-    "Kate not Rosie",
-    "not Kate or Rosie",
-    "neither Kate nor Rosie",
-    "there's no Rosie",
-    "I never said Rosie",
-    "I don't think she's called Rosie",
-    "Rosie? Nope",
-    "Rosie isn't her name",
-    "I lied about Rosie",
-    "I was joking about Rosie",
-    "Rosie died",
-    "I'm going to Rosie's funeral",
-  ])
-  expect personal_denied("my daughter Rosie, just kidding") == "Rosie"
-}
-
-test "a town can be denied in many ways, and in any capitals" {
-  town = each("New York", "St. Albans")
-  expect_to_deny(town, [
-    "not from {town}",
-    "not {town}",
-    "I don't come from {town}",
-    "I didn't grow up in {town}",
-    "I wasn't born in {town}",
-    "I'm not from Hull or {town}",
-    "I wish I was born in {town}",
-  ])
-  expect_to_deny("New York", [
-    "New York? No",
-    "I'm from New York, just kidding",
-    "New York isn't my home town",
-  ])
-  expect_to_deny("St. Albans", ["not from St Albans"])
-}
-
-test "a trade can be denied in many ways, and in any capitals" {
-  expect_to_deny("nurse", [
-    "not a nurse",
-    "I'm not really a nurse",
-    "I'm no nurse",
-    "I'm no longer a nurse",
-    "I'm not a nurse any more",
-    "I used to be a nurse",
-    "I've never been a nurse",
-    "I wish I was a nurse",
-    "I'm far from being a nurse",
-    "I'm not, sadly, a nurse",
-    "I'm not a vet, a nurse or a cook",
-    "A nurse? No",
-    "I'm a nurse. Well, not any more",
-    "I don't feel I'm a nurse",
-    "I'm a nurse, I wish",
-    "I'm a nurse. Well, not really",
-  ])
-}
-
-test "a denial of something else leaves a name, a town and a trade alone" {
-  expect_to_deny("", [
-    "no, Rosie",
-    "not Kate, Rosie",
-    "no it's Rosie",
-    "no she's called Rosie",
-    "not Rosie's fault",
-    "Rosie isn't sleeping",
-    "I don't see Rosie much",
-    "I wish Rosie would sleep",
-    "not from Rosie",
-    "not from York",
-    "not from New Jersey",
-    "I don't live in New York",
-    "I'm far from New York",
-    "I haven't been to New York in years",
-    "a funeral in New York",
-    "I'm a nurse, not a doctor",
-    "no actually I'm a nurse",
-    "I'm not a doctor I'm a nurse",
-    "no I was born in New York",
-  ])
-}
-
-expect heard("I work as a nurse not a doctor") == "+earning"
-
-test "whatever he takes for a name or a town, a \"not\" denies it" (letters: Text) {
-  for line in ["my dog is called {letters}", "my son Jo{letters}", "I'm from Le{letters}"] {
-    for personal in in_line(line).personal {
-      expect in_line("not {personal.typed}").denies(personal)
-      expect not personal.typed.chars.any(c => c.is_unsafe_to_print())
-    }
   }
 }
 
@@ -1340,27 +1088,6 @@ test "to say that money is fine denies that worry alone, wherever it comes in th
 
     // By README.md's rule, "fine" isn't a word that leaves him sure.
     expect surely_denied(line) == ""
-  }
-}
-
-test "whatever I made up is denied, just as if I'd been joking about it" {
-  for thing in ["Rosie", "New York", "St. Albans"] {
-    expect_to_deny(thing, [
-      "I was joking about {thing}",
-      "I made {thing} up",
-      "sorry I just made '{thing}' up for fun",
-      "I was making {thing} up",
-    ])
-  }
-
-  expect_to_be_gone(each("I made my _ up", "I was making the _ up"), belongings)
-  expect heard("I made my daughter Rosie up") == heard("I was joking about my daughter Rosie")
-}
-
-test "to make somebody get up, or not to have made them up, denies nothing" {
-  for frame in ["I made _ get up", "I made _ tea", "I picked _ up", "I never made _ up"] {
-    expect_to_deny("", [frame.replace("_", "Rosie")])
-    expect heard(frame.replace("_", "my son")) == "+son"
   }
 }
 
