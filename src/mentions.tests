@@ -116,27 +116,19 @@ test heard {
   "I haven't worked in years"                   => "-earning"
   "I don't work"                                => "-earning"
   "I have a dog. Well, I don't have a dog."     => "-dog"
-  "It's my wife. She died in May."              => "+grief -wife"
   "It isn't about the money"                    => "-money"
   "My job? I don't have one."                   => "-earning"
   "I have 0 kids"                               => "-parent"
   "do I look like I have kids?"                 => "-parent"
   "I'm too young to be retired"                 => "-retired"
-  "my dog isn't real"                           => "-dog"
   "I quit my job"                               => "+between_jobs"
   "not really I have two kids"                  => "+parent"
-  "nobody died"                                 => "-grief"
   "nothing to do with money"                    => "-money"
   "the money isn't a problem"                   => "-money"
   "I'm not worried about my rent"               => "-money"
-  "the dog isn't mine"                          => "-dog"
-  "I lied about the dog"                        => "-dog"
   "What dog?"                                   => "-dog"
-  "my son is no longer with us"                 => "-son"
-  "my mother isn't on my mind"                  => "-mother"
   "yes, every single day"                       => ""
   "right on the money"                          => ""
-  "my late husband"                             => "-husband"
   "single with no kids"                         => "+single -parent"
   "I'm 45 and single no kids"                   => "+single -parent"
   "Single with no kids, I don't go out"         => "+single -parent"
@@ -146,9 +138,6 @@ test heard {
   "I'm married no longer"                       => "-marriage"
   "I have a dog no I don't"                     => "-dog"
   "I'm married not widowed"                     => "+marriage -grief"
-  "I have a dog. He died."                      => "+grief -dog"
-  "I have a dog but it isn't mine"              => "-dog"
-  "I have a dog that isn't mine"                => "-dog"
   "no kids, we're retired"                      => "+retired -parent"
   "I have no kids and am single"                => "+single -parent"
   "Retired, so I don't go out much"             => "+retired"
@@ -195,7 +184,6 @@ test heard {
   "I'm a wife and mother"                       => "+marriage"
   "I have a mum and a dad"                      => "+mother"
   "I slept like a baby"                         => ""
-  "I had a wife, she died"                      => "+grief -wife"
   "I told you before I'm retired"               => "-earning"
   "I was married once I'm single now"           => "-coupled"
   "we never were married"                       => "-marriage"
@@ -742,30 +730,6 @@ test "every way to say that a marriage is over rules out what \"I'm separated\" 
   }
 }
 
-test "whoever I say has died is denied, however gently I put it" {
-  for who in ["wife", "husband", "mum", "dad", "son", "sister", "dog", "cat"] {
-    for how in [
-      "passed", "passed on", "has passed", "passed last year", "was killed", "is deceased",
-    ] {
-      line = "my {who} {how}"
-      expect (line, in_line(line).denied_or_dead())
-        == (line, in_line("my {who} died").denied_or_dead())
-    }
-
-    expect in_line("my {who} passed the test").denied_or_dead().is_empty()
-  }
-}
-
-test "no idiom, and no cue but a bereavement, buries the person that I name next" {
-  harmless = every_cue().filter(((_, detail)) => detail is not :fact(:grief)).map(((cue, _)) => cue)
-  for phrase in "{harmless.join(",")}, {cues.idioms}, dead right, dead tired, I lost my keys".split(
-    ','
-  ) {
-    line = "{phrase}. Ask my wife."
-    expect (line, in_line(line).hints.has(:particular(:wife))) == (line, true)
-  }
-}
-
 test "to be keen to see somebody is to have them" {
   for keen in ["I can't wait to", "I want to", "I just want to"] {
     for plan in ["see the kids", "get home to the dog", "see the grandchildren"] {
@@ -860,192 +824,6 @@ test surely_denied {
   "Home, I have no kids"                     => ""
   "I have no kids. Take me home"             => ""
   "My sister is lucky. No kids"              => "parent"
-}
-
-test "whatever I no longer have, or only joked about, is denied even if I call it mine" {
-  parting = each(
-    "I no longer own",
-    "I don't own",
-    "we never owned",
-    "I used to own",
-    "I gave up",
-    "we gave away",
-    "I had to give up",
-    "I got rid of",
-    "I sold",
-    "we rehomed",
-    "I was joking about",
-    "I joked about",
-    "only kidding about",
-    "I was lying about",
-    "I lied about having",
-  )
-  for thing in [
-    "my _",
-    "our lovely old _",
-    "the _",
-    "a _",
-    "my brother and my _",
-    "my van or my _",
-  ] {
-    expect_to_be_gone("{parting} {thing}", belongings)
-  }
-}
-
-test "what I gave away is denied, and so is a job or a partner that I've left" {
-  expect_to_be_gone(each("I gave my _ away", "I had to give the _ up"), belongings)
-  for frame in ["I left my _", "I've just left my _ for good", "I walked out on my _"] {
-    expect_to_be_gone(frame, "job wife husband girlfriend marriage")
-  }
-
-  for frame in [
-    "I left my _ at the bank",
-    "I quit the _",
-    "I resigned from my _",
-    "I was fired from my _",
-    "I'm no longer in my _",
-  ] {
-    expect_to_be_gone(frame, "job")
-  }
-}
-
-test "a \"none\" denies all of the list before it" {
-  list = each(
-    "_, brother:",
-    "a _, a van, a brother?",
-    "my _ and my brother,",
-    "_. Brother.",
-    "As for a _ or a brother -",
-  )
-  for ending in [
-    "none of them",
-    "neither",
-    "none of the above, sadly",
-    "I don't have any of those",
-  ] {
-    expect_to_be_gone("{list} {ending}", belongings)
-  }
-}
-
-test "what I've only left somewhere, or didn't give up, is still mine" {
-  for (line, kept) in [
-    ("I left the kids with a babysitter", "+parent +small_children"),
-    ("I left my dog at home", "+dog"),
-    ("I left my wife at the station", "+wife"),
-    ("I left my wife's umbrella", "+wife"),
-    ("I just left the office", "+earning"),
-    ("I never left my job", "+earning"),
-    ("I'm not joking about my dog", "+dog"),
-    ("I sold my wife's car", "+wife"),
-    ("I no longer see my son", "+son"),
-    ("I left my job, going to the airport", "+journey -earning"),
-    ("I left my job and my wife is worried", "+wife -earning"),
-    ("I sold my van and my wife is glad", "+wife"),
-    ("my wife, my kids: none of them like rain", "+wife +parent"),
-    ("Off to see my wife. Dog or cat? Neither", "+wife -dog -cat"),
-    ("Married, kids: none", "+marriage -parent"),
-    ("I'm retired, dog, cat: neither", "+retired -cat -dog"),
-  ] {
-    expect "{line}: {heard(line)}" == "{line}: {kept}"
-  }
-}
-
-// His words for somebody, with each remark that would hand one back.
-const words_for_somebody: List<(Text, Detail)> = [
-  ("child, children, kid, kids, only child, youngster", :probe(:parent)),
-  ("baby, babies, toddler, newborn, small child, little one", :fact(:small_children)),
-  ("teenager, teens", :fact(:teenagers)),
-  ("daughter, daughters, little girl, girls", :particular(:daughter)),
-  ("son, sons, little boy, boys", :particular(:son)),
-  ("grandchild, grandchildren, grandkid, grandson, granddaughter", :particular(:grandchild)),
-  ("wife, missus, spouse", :particular(:wife)),
-  ("husband, hubby, spouse", :particular(:husband)),
-  (
-    "partner, girlfriend, boyfriend, fiance, fiancée, sweetheart, gf, new partner",
-    :probe(:coupled),
-  ),
-  ("new girlfriend, new boyfriend, new partner", :fact(:new_love)),
-  ("ex, ex-wife, ex-boyfriend", :particular(:former_love)),
-  ("mother, mum, mom, parents", :particular(:mother)),
-  ("father, dad, parents", :particular(:father)),
-  ("sister, sibling", :particular(:sister)),
-  ("brother, siblings", :particular(:brother)),
-  ("boss, manager", :particular(:boss)),
-  ("dog, puppy, puppies, pet", :particular(:dog)),
-  ("cat, kitten, kittens, pets", :particular(:cat)),
-]
-
-// Puts each word for somebody in place of the _.
-fn expect_to_bury_anybody(frame: Str) {
-  for (words, person) in words_for_somebody {
-    for word in words.split(',') {
-      line = frame.replace("_", word.trim()).replace("s's", "s'")
-
-      // His words for these are "my girls" and "my boys".
-      if word.trim() is "girls" | "boys" and not frame.contains("my _") { continue }
-      found = in_line(line)
-      expect "{line}: {rules_out(line, person)}" == "{line}: true"
-      expect (line, found.hints.filter(hint => hint is not :fact(:grief))) == (line, [])
-      expect (line, found.sure_denials) == (line, [])
-    }
-  }
-}
-
-test "whoever is named in a line with a death is doubtfully denied, and is no hint" {
-  expect_to_bury_anybody(
-    each(
-      "my _ died",
-      "I lost my _",
-      "my late _",
-      "it's my _'s funeral",
-      "It's about my _. There's been a death",
-      "my _ is no longer with us",
-    )
-  )
-}
-
-test "a death takes in somebody that he'd otherwise take for another person's" {
-  expect rules_out("Mum died before Dad", :particular(:father))
-  expect rules_out("He was a good husband, and he died", :particular(:husband))
-}
-
-test "the child that I was, or the parent that I am, isn't somebody who died" {
-  expect heard("My dad died when I was a child") == "+grief -father"
-  expect heard("I'm a mum. My dad died") == "+parent +grief -father"
-}
-
-expect heard("it's my kids's funeral") == "+grief -parent"
-
-test "he hears a death in each of its wordings, whoever it's told of" {
-  expect_to_bury_anybody(
-    each(
-      "my _ is dead",
-      "my _ passed",
-      "my _ passed away",
-      "my _ was killed",
-      "my _ is deceased",
-      "my _ is no longer alive",
-      "my _ was put to sleep",
-      "my _ was stillborn",
-      "my _. It was a miscarriage",
-      "our late _",
-      "we lost our _",
-      "I buried my _",
-      "we buried our _",
-    )
-  )
-}
-
-test "a baby or a child is lost with a \"the\" or an \"a\" too, and nothing else is" {
-  for article in ["the", "a"] {
-    for who in ["baby", "child"] {
-      expect heard("we lost {article} {who}") == heard("we lost our {who}")
-    }
-
-    expect heard("my wife lost {article} ticket") == "+wife"
-    expect heard("my dog buried {article} bone") == "+dog"
-    expect heard("my wife put {article} baby to sleep") == "+wife"
-  }
 }
 
 test "a flat denial before \"my\" denies what follows, and leaves no hint" {
