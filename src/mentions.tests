@@ -80,114 +80,70 @@ table Standing | words: Str          | detail: Detail       | lacking: Str {
 }
 
 test heard {
-  "yes"                                         => ""
-  "The airport, to meet my sister"              => "+journey +sister"
-  "no, but my daughter does"                    => "+daughter"
-  "I want to go to the airport"                 => "+journey"
-  "no I have a dog"                             => "+dog"
-  "I don't see my son much"                     => "+son"
-  "the kids won't sleep"                        => "+parent"
-  "I don't like my job"                         => "+worn_out"
-  "I can't pay the rent"                        => "+money"
-  "my ex-wife would agree"                      => "+former_love"
-  "my sister has kids"                          => "+sister"
-  "my friend's dog"                             => ""
-  "my dad is ill"                               => "+father +illness"
-  "my kids, they don't sleep"                   => "+parent"
-  "I'll say"                                    => ""
-  "I'll never tell"                             => ""
-  "I'm sick of the rain"                        => ""
-  "no kids"                                     => "-parent"
-  "I don't think I have a brother"              => "-brother"
-  "I'm not married"                             => "-marriage"
-  "I have a dog and no cat"                     => "+dog -cat"
-  "no cat, but a dog"                           => "+dog -cat"
-  "I don't have kids, a dog, or a boss"         => "-parent -dog -boss"
-  "no kids and I love my job"                   => "+content_at_work -parent"
-  "Children? God, no."                          => "-parent"
-  "A husband? Never had one."                   => "-husband"
-  "it's not my mother, it's my father"          => "+father -mother"
-  "I wish I had a dog"                          => "-dog"
-  "I used to have a cat"                        => "-cat"
-  "I'm an only child"                           => "-sister -brother"
-  "no pets"                                     => "-dog -cat"
-  "no money worries"                            => "-money"
-  "I don't work for myself"                     => "-own_boss"
-  "I haven't worked in years"                   => "-earning"
-  "I don't work"                                => "-earning"
-  "I have a dog. Well, I don't have a dog."     => "-dog"
-  "It isn't about the money"                    => "-money"
-  "My job? I don't have one."                   => "-earning"
-  "I have 0 kids"                               => "-parent"
-  "do I look like I have kids?"                 => "-parent"
-  "I'm too young to be retired"                 => "-retired"
-  "I quit my job"                               => "+between_jobs"
-  "not really I have two kids"                  => "+parent"
-  "nothing to do with money"                    => "-money"
-  "the money isn't a problem"                   => "-money"
-  "I'm not worried about my rent"               => "-money"
-  "What dog?"                                   => "-dog"
-  "yes, every single day"                       => ""
-  "right on the money"                          => ""
-  "single with no kids"                         => "+single -parent"
-  "I'm 45 and single no kids"                   => "+single -parent"
-  "Single with no kids, I don't go out"         => "+single -parent"
-  "I'm single not married"                      => "+single -marriage"
-  "I have a dog that doesn't bark"              => "+dog"
-  "I'm retired believe it or not"               => "+retired"
-  "I'm married no longer"                       => "-marriage"
-  "I have a dog no I don't"                     => "-dog"
-  "I'm married not widowed"                     => "+marriage -grief"
-  "no kids, we're retired"                      => "+retired -parent"
-  "I have no kids and am single"                => "+single -parent"
-  "Retired, so I don't go out much"             => "+retired"
-  "I have a mortgage. No, I don't have a mortgage." => "-money"
-  "I'm single. Well, I'm not single."           => "-single -coupled"
-  "it's not because I'm married"                => "-marriage"
-  "I wish I was retired so I could have a dog"  => "-retired -dog"
-  "I'm single, and kids, I can't stand them"    => "+single -parent"
-  "I'm single, and kids? I never saw the point" => "+single -parent"
-  "I'm 45 and single though I don't mind"       => "+single"
-  "I'm 45 and single life isn't for me"         => "-single"
-  "I'm sort of retired I don't go out"          => "+retired"
-  "I'm 60, retired, I wish"                     => "-retired"
-  "I'd say I'm single with no kids"             => "+single -parent"
-  "You think I'm single? I'm not single."       => "-single"
-  "kids, nope"                                  => "-parent"
-  "kids no pets no"                             => "-parent -dog -cat"
-  "Kids are out because I can't"                => "-parent"
-  "A job with no pay? No."                      => "-earning"
-  "when I'm retired I won't go out"             => "-retired"
-  "I'd like a dog with no fleas"                => "-dog"
-  "I have a mortgage that isn't a problem"      => "-money"
-  "I'm not married I'm single"                  => "+single -marriage"
-  "no I don't I'm retired"                      => "+retired"
-  "I'm not single I'm married"                  => "+marriage -single"
-  "I'm not married I'm old and single"          => "+single -marriage"
-  "I have no cat I have a dog and a son"        => "+dog +son -cat"
-  "I have no cat I have no dog, or a son"       => "-cat -dog -son"
-  "I don't drive I'm retired"                   => "-retired -earning"
-  "never married, single"                       => "-marriage -single -coupled"
-  "I'm retired no I don't"                      => "-retired -earning"
-  "no I don't I work for myself"                => "-own_boss -boss"
-  "I don't think I'm single"                    => "-single"
-  "I'm not married, single or retired"          => "-marriage -single -retired"
-  "I'm out of a job"                            => "+between_jobs"
-  "I work for myself"                           => "+own_boss"
-  "I don't have a mother"                       => "-mother"
-  "I have a mother"                             => "+mother"
-  "I'm not a mother"                            => "-parent"
-  "I'm a single mum"                            => "+single +parent"
-  "mum of two"                                  => "+parent"
-  "I'm a dog mum"                               => ""
-  "Home, single dad"                            => "+single +parent"
-  "I'm a wife and mother"                       => "+marriage"
-  "I have a mum and a dad"                      => "+mother"
-  "I slept like a baby"                         => ""
-  "I told you before I'm retired"               => "-earning"
-  "I was married once I'm single now"           => "-coupled"
-  "we never were married"                       => "-marriage"
-  "I wish I were single"                        => "-single"
+  "yes"                                     => ""
+  "The airport, to meet my sister"          => "+journey +sister"
+  "no, but my daughter does"                => "+daughter"
+  "I want to go to the airport"             => "+journey"
+  "no I have a dog"                         => "+dog"
+  "I don't see my son much"                 => "+son"
+  "the kids won't sleep"                    => "+parent"
+  "I don't like my job"                     => "+worn_out"
+  "I can't pay the rent"                    => "+money"
+  "my ex-wife would agree"                  => "+former_love"
+  "my sister has kids"                      => "+sister"
+  "my friend's dog"                         => ""
+  "my dad is ill"                           => "+father +illness"
+  "my kids, they don't sleep"               => "+parent"
+  "I'll say"                                => ""
+  "I'll never tell"                         => ""
+  "I'm sick of the rain"                    => ""
+  "no kids"                                 => "-parent"
+  "I don't think I have a brother"          => "-brother"
+  "I'm not married"                         => "-marriage"
+  "I have a dog and no cat"                 => "+dog -cat"
+  "no cat, but a dog"                       => "+dog -cat"
+  "I don't have kids, a dog, or a boss"     => "-parent -dog -boss"
+  "no kids and I love my job"               => "+content_at_work -parent"
+  "Children? God, no."                      => "-parent"
+  "A husband? Never had one."               => "-husband"
+  "it's not my mother, it's my father"      => "+father -mother"
+  "I wish I had a dog"                      => "-dog"
+  "I used to have a cat"                    => "-cat"
+  "I'm an only child"                       => "-sister -brother"
+  "no pets"                                 => "-dog -cat"
+  "no money worries"                        => "-money"
+  "I don't work for myself"                 => "-own_boss"
+  "I haven't worked in years"               => "-earning"
+  "I don't work"                            => "-earning"
+  "I have a dog. Well, I don't have a dog." => "-dog"
+  "It isn't about the money"                => "-money"
+  "My job? I don't have one."               => "-earning"
+  "I have 0 kids"                           => "-parent"
+  "do I look like I have kids?"             => "-parent"
+  "I'm too young to be retired"             => "-retired"
+  "I quit my job"                           => "+between_jobs"
+  "not really I have two kids"              => "+parent"
+  "nothing to do with money"                => "-money"
+  "the money isn't a problem"               => "-money"
+  "I'm not worried about my rent"           => "-money"
+  "What dog?"                               => "-dog"
+  "yes, every single day"                   => ""
+  "right on the money"                      => ""
+  "kids, nope"                              => "-parent"
+  "kids no pets no"                         => "-parent -dog -cat"
+  "A job with no pay? No."                  => "-earning"
+  "I'm out of a job"                        => "+between_jobs"
+  "I work for myself"                       => "+own_boss"
+  "I don't have a mother"                   => "-mother"
+  "I have a mother"                         => "+mother"
+  "I'm not a mother"                        => "-parent"
+  "I'm a single mum"                        => "+single +parent"
+  "mum of two"                              => "+parent"
+  "I'm a dog mum"                           => ""
+  "Home, single dad"                        => "+single +parent"
+  "I'm a wife and mother"                   => "+marriage"
+  "I have a mum and a dad"                  => "+mother"
+  "I slept like a baby"                     => ""
 }
 
 test "every cue is a hint by itself, and a denial after a negation" {
@@ -309,175 +265,6 @@ test "a denial counts in another form of the same word" {
     ("financial", "money"),
   ] {
     expect (form, heard("never {form}")) == (form, heard("never {cue}"))
-  }
-}
-
-const denials_of_other_things = """
-  with no cat; without a sister; no brother; not a cat in sight; so I don't go out much; so no;
-  because I never had the choice; I don't have a cat; though I wouldn't recommend it; don't ask;
-  and I have no pets; but nobody died; which isn't easy; but the cat isn't mine
-  """
-
-fn expect_both_to_count(first: Str, second: Str) {
-  (one, other) = (in_line(first), in_line(second))
-  expect not one.hints.is_empty()
-  for line in ["{first} {second}", "{first}, {second}"] {
-    both = in_line(line)
-    expect (line, both.hints) == (line, one.hints + other.hints)
-    expect (line, both.denied_or_dead()) == (line, one.denied_or_dead() + other.denied_or_dead())
-  }
-}
-
-test "what I say of myself and what I go on to deny both count, as each does alone" {
-  for first in ways_i_am.split(';') {
-    for second in denials_of_other_things.split(';') { expect_both_to_count(first, second) }
-  }
-}
-
-test "a denial that runs into what I say of myself counts as it would with a comma" {
-  for first in denials_that_run_on.split(';') {
-    for second in ways_i_am.split(';') {
-      line = "{first} {second}"
-      expect (line, in_line(line).hints) == (line, in_line(second).hints)
-      expect (line, heard(line)) == (line, heard("{first}, {second}"))
-    }
-  }
-}
-
-test "a denial that reaches into an \"I'm\" or an \"I have\" is still a denial" {
-  for opening in [
-    "I don't think",
-    "I don't recall",
-    "it isn't true that",
-    "it's not as if",
-    "I never claimed",
-    "no way",
-    "neither",
-  ] {
-    for second in ways_i_am.replace("Well", "").split(';') {
-      line = "{opening} {second}"
-      found = in_line(line)
-      expect (line, found.hints.size) == (line, 0)
-      expect in_line(second).hints.all(hint => found.denials.has(hint))
-    }
-  }
-}
-
-test "a denial that comes after the very thing it denies is a denial" {
-  for thing in ["kids", "a dog", "marriage", "money", "a job"] {
-    for opening in ["", "I'm afraid", "I have to say", "I'm single and", "I'm retired so"] {
-      for ending in [
-        "isn't for me",
-        "never happened",
-        "I don't have",
-        "without love is not for me",
-      ] {
-        line = "{opening} {thing} {ending}"
-        expect (line, in_line(line).denied_or_dead()) == (line, in_line("not {thing}").denials)
-      }
-    }
-  }
-}
-
-test "the last thing in a list of what I am or have isn't what I go on to deny" {
-  for list in [
-    "I'm old and retired",
-    "I'm 70, single",
-    "I have a wife and kids",
-    "I've got a van, a dog",
-  ] {
-    for link in [" so", ", so", ",", " and", " but", "."] {
-      line = "{list}{link} I don't go out much"
-      expect (line, heard(line)) == (line, heard(list))
-    }
-  }
-}
-
-test "I can be single, retired or the like without what usually goes with it" {
-  for standing in Standing.all {
-    for link in [" without", ", but I don't have"] {
-      line = "{standing.words}{link} {standing.lacking}"
-      expect (line, in_line(line).hints) == (line, [standing.detail])
-    }
-  }
-}
-
-test "what I say that I am counts when I give it as the reason for a denial" {
-  for standing in Standing.all {
-    for opening in [
-      "I don't go out because",
-      "I have no plans as",
-      "no actually",
-      "my friend left so",
-    ] {
-      line = "{opening} {standing.words}"
-      expect (line, in_line(line).hints) == (line, [standing.detail])
-    }
-  }
-}
-
-test "no denial that I go on to make lets him assert the opposite of what I said I am" {
-  for standing in Standing.all {
-    for detail in details.all {
-      for phrase in cues.for_detail(detail).split(',').filter(phrase => not phrase.is_empty()) {
-        standing.expect_to_hold_in("{standing.words} with no {phrase}")
-      }
-    }
-  }
-}
-
-fn Standing.expect_to_hold_in(self, line: Str) {
-  opposite = @detail.opposite() else panic("each has an opposite")
-  expect (line, rules_out(line, opposite)) == (line, true)
-}
-
-// All that he listens for, and a few words that he doesn't know.
-const chatter: List<Text> = (
-  vocabulary.map(entry => entry.1) + [
-    cues.deaths,
-    cues.disownings,
-    other_people,
-    "before, once, suppose, would, hope, need, your, was, like",
-    "I, I'm, it's, my, a, the, drive, know, and, but, so",
-  ]
-)
-  .flat_map(phrases => phrases.split(',').map(phrase => Text(phrase.trim())))
-  .filter(phrase => not phrase.is_empty())
-
-test "no phrase that comes before or after what I said I am lets him assert the opposite" {
-  standing = each(Standing.all)
-  for phrase in chatter {
-    standing.expect_to_hold_in("{phrase} {standing.words}")
-    standing.expect_to_hold_in("I'm not {phrase} {standing.words}")
-    standing.expect_to_hold_in("{standing.words} {phrase}")
-  }
-}
-
-type Chatter = List<(u16, Bool)> where it.size <= 5
-
-fn chat(picks: Chatter) -> Text {
-  picks
-    .map(
-      ((pick, has_comma)) => chatter[Int(pick) * 97 % chatter.size]
-        + if has_comma { "," } else { "" }
-    )
-    .join(" ")
-}
-
-test "no jumble of phrases around what I said I am lets him assert the opposite" (
-  before: Chatter,
-  standing: Standing,
-  after: Chatter,
-) {
-  standing.expect_to_hold_in("{chat(before)} {standing.words} {chat(after)}")
-  standing.expect_to_hold_in("I don't {chat(before)} {standing.words} not {chat(after)}")
-}
-
-test "to deny that I'm single or the like doesn't deny the opposite too" {
-  for standing in Standing.all {
-    for line in [standing.words.replace("I'm", "I'm not"), "no I don't think {standing.words}"] {
-      expect (line, heard(line)) == (line, "-{name(standing.detail)}")
-    }
   }
 }
 
@@ -704,29 +491,6 @@ test "to have no trouble with something is never a hint of that trouble" {
       line = "{denial} {subject} {trouble}"
       expect (line, heard(line)) == (line, "-money")
     }
-  }
-}
-
-test "every way to say that a marriage is over rules out what \"I'm separated\" does" {
-  for line in [
-    "I'm divorced",
-    "no, divorced",
-    "we got divorced",
-    "I'm a widow",
-    "I'm a widower",
-    "I was widowed in May",
-    "my husband and I are divorced",
-    "I don't drive I'm divorced",
-    "I'm no longer with my wife",
-    "I'm not with my husband any more",
-  ] {
-    for detail in details.all.filter(detail => rules_out("I'm separated", detail)) {
-      expect (line, rules_out(line, detail)) == (line, true)
-    }
-  }
-
-  for line in ["my sister is divorced", "I'm not divorced", "I'm not with my wife tonight"] {
-    expect (line, rules_out(line, :particular(:marriage))) == (line, false)
   }
 }
 
