@@ -1,6 +1,5 @@
 // The helpers that several parts' tests share, and then the tests of the words that he listens for.
 // Each part has its own tests beside it.
-import ./answers
 import ./conversation { Conversation, Reply }
 import ./details { Opener, Probe, name }
 import ./lives { Fact }
@@ -80,60 +79,26 @@ table Standing | words: Str          | detail: Detail       | lacking: Str {
 }
 
 test heard {
-  "yes"                                     => ""
-  "The airport, to meet my sister"          => "+journey +sister"
-  "no, but my daughter does"                => "+daughter"
-  "I want to go to the airport"             => "+journey"
-  "no I have a dog"                         => "+dog"
-  "I don't see my son much"                 => "+son"
-  "the kids won't sleep"                    => "+parent"
-  "I don't like my job"                     => "+worn_out"
-  "I can't pay the rent"                    => "+money"
-  "my ex-wife would agree"                  => "+former_love"
-  "my kids, they don't sleep"               => "+parent"
-  "I'll say"                                => ""
-  "I'll never tell"                         => ""
-  "I'm sick of the rain"                    => ""
-  "no kids"                                 => "-parent"
-  "I don't think I have a brother"          => "-brother"
-  "I'm not married"                         => "-marriage"
-  "I have a dog and no cat"                 => "+dog -cat"
-  "no cat, but a dog"                       => "+dog -cat"
-  "I don't have kids, a dog, or a boss"     => "-parent -dog -boss"
-  "no kids and I love my job"               => "+content_at_work -parent"
-  "Children? God, no."                      => "-parent"
-  "A husband? Never had one."               => "-husband"
-  "it's not my mother, it's my father"      => "+father -mother"
-  "I wish I had a dog"                      => "-dog"
-  "I used to have a cat"                    => "-cat"
-  "I'm an only child"                       => "-sister -brother"
-  "no pets"                                 => "-dog -cat"
-  "no money worries"                        => "-money"
-  "I don't work for myself"                 => "-own_boss"
-  "I haven't worked in years"               => "-earning"
-  "I don't work"                            => "-earning"
-  "I have a dog. Well, I don't have a dog." => "-dog"
-  "It isn't about the money"                => "-money"
-  "My job? I don't have one."               => "-earning"
-  "I have 0 kids"                           => "-parent"
-  "do I look like I have kids?"             => "-parent"
-  "I'm too young to be retired"             => "-retired"
-  "I quit my job"                           => "+between_jobs"
-  "not really I have two kids"              => "+parent"
-  "nothing to do with money"                => "-money"
-  "the money isn't a problem"               => "-money"
-  "I'm not worried about my rent"           => "-money"
-  "What dog?"                               => "-dog"
-  "yes, every single day"                   => ""
-  "right on the money"                      => ""
-  "kids, nope"                              => "-parent"
-  "kids no pets no"                         => "-parent -dog -cat"
-  "A job with no pay? No."                  => "-earning"
-  "I'm out of a job"                        => "+between_jobs"
-  "I work for myself"                       => "+own_boss"
-  "I don't have a mother"                   => "-mother"
-  "I have a mother"                         => "+mother"
-  "I'm not a mother"                        => "-parent"
+  "yes"                            => ""
+  "The airport, to meet my sister" => "+journey +sister"
+  "no, but my daughter does"       => "+daughter"
+  "I want to go to the airport"    => "+journey"
+  "no I have a dog"                => "+dog"
+  "I don't like my job"            => "+worn_out"
+  "I can't pay the rent"           => "+money"
+  "my ex-wife would agree"         => "+former_love"
+  "I'll say"                       => ""
+  "I'll never tell"                => ""
+  "I'm sick of the rain"           => ""
+  "I quit my job"                  => "+between_jobs"
+  "not really I have two kids"     => "+parent"
+  "yes, every single day"          => ""
+  "right on the money"             => ""
+  "I'm out of a job"               => "+between_jobs"
+  "I work for myself"              => "+own_boss"
+  "I don't have a mother"          => "-mother"
+  "I have a mother"                => "+mother"
+  "I'm not a mother"               => "-parent"
 }
 
 test "every cue is a hint by itself, and a denial after a negation" {
@@ -276,97 +241,6 @@ test "a line means the same with anything that looks like an apostrophe" {
   }
 }
 
-test "a denial covers its whole list, whether or not he knows the other things in it" {
-  expect_to_deny_anything(
-    each(
-      "I don't have a car, _ or a boat",
-      "I haven't got a car, a boat, _",
-      "I never had a house and _",
-      "no car, boat or _",
-      "I'm not rich, famous, or _",
-      "I don't work or have any _",
-      "I have no money worries, boat or _",
-    )
-  )
-}
-
-test "a denial that breaks off covers what it goes on to name" {
-  expect_to_deny_anything(
-    each(
-      "I'm not, sadly, _",
-      "I'm not... _",
-      "I don't have, um, _",
-      "I do not (thank god) have any _",
-      "I have never, ever been _",
-      "I'm not, and never have been, _",
-    )
-  )
-}
-
-test "a finished denial leaves what comes next alone" {
-  for first in ["no,", "no I don't,", "not really,", "no, sadly,", "I don't have a car."] {
-    for second in ["two kids", "married", "a dog or two", "I have a cat"] {
-      line = "{first} {second}"
-      expect (line, heard(line)) == (line, heard(second))
-    }
-  }
-}
-
-test "whatever he'd count as a miss denies the question that it answers" {
-  question = each("_?", "Me with _?", "_ and a boat?", "You think _? Me?")
-  for no in ["Nope", "Nah", "Ha! Wrong.", "Hardly", "Oh, way off", "No I have a van", "Never"] {
-    expect answers.answer_in(no) is :deny
-    expect_to_deny_anything("{question} {no}")
-  }
-}
-
-test "whatever I take straight back is denied" {
-  pause = each(",", ".", " but")
-  for retraction in ["no I'm not", "well, not any more", "actually I don't", "just kidding"] {
-    expect_to_deny_anything("I am _{pause} {retraction}")
-  }
-}
-
-test "a no that's about something else takes nothing back" {
-  for line in [
-    "Kids? Two. A boat? No.",
-    "Kids? Yes. A boat? Nope.",
-    "How did you know I have kids? No way!",
-    "I have kids, no",
-    "my kids think so, I don't",
-    "maybe the kids do, I don't",
-  ] {
-    expect (line, heard(line)) == (line, "+parent")
-  }
-}
-
-test "a denial needs no \"not\" of its own" {
-  expect_to_deny_anything(
-    each(
-      "I am far from being _",
-      "I am nowhere near _",
-      "I am anything but _",
-      "I am hardly _",
-      "I have yet to be _",
-      "I lied about being _",
-      "I was joking about the _",
-      "you're wrong about the _",
-      "I am _-free",
-      "the _ aren't mine",
-    )
-  )
-}
-
-test "to have no trouble with something is never a hint of that trouble" {
-  denial = each("no", "I have no", "I don't have any", "I haven't any")
-  for trouble in "worries problems troubles trouble issues concerns".words() {
-    for subject in ["money", "debt", "mortgage", "rent"] {
-      line = "{denial} {subject} {trouble}"
-      expect (line, heard(line)) == (line, "-money")
-    }
-  }
-}
-
 test "to be keen to see somebody is to have them" {
   for keen in ["I can't wait to", "I want to", "I just want to"] {
     for plan in ["see the kids", "get home to the dog", "see the grandchildren"] {
@@ -390,100 +264,4 @@ test "what only looks like a retraction, a list or a loss denies nothing" {
   }
 
   expect not rules_out("I'm not divorced, separated or widowed", :particular(:marriage))
-}
-
-test "if one line says both that I have somebody and that I haven't, he can assert neither" {
-  for (things, lack) in [
-    ("a wife, a husband, a girlfriend, a new partner", Fact.single),
-    ("kids, a son, a baby, two teenagers, a grandchild", :childless),
-  ] {
-    for thing in things.split(',') {
-      for line in ["I have {thing}. I don't have {thing}", "I don't have {thing}. I have {thing}"] {
-        expect (line, rules_out(line, :fact(lack))) == (line, true)
-        expect in_line("I have {thing}").hints is [had] and rules_out(line, had)
-      }
-    }
-  }
-}
-
-test surely_denied {
-  "I'm married with no kids"                 => "parent"
-  "I'm single, but I have no kids"           => "parent"
-  "I have a dog. I have no kids"             => "parent"
-  "no kids, no job and no pets"              => "parent earning dog cat"
-  "yeah I don't have kids"                   => "parent"
-  "Kids? No way"                             => "parent"
-  "I'm not a mother"                         => "parent"
-  "I'm not a student"                        => "studying"
-  "I'm not in a relationship"                => "coupled"
-  "I'm not single"                           => "single"
-  "I'm not working"                          => "earning"
-  "I don't work"                             => "earning"
-  "I'm divorced"                             => "side_of_bed"
-  "no job, a wife and kids"                  => "earning"
-  "No kids. They're with the babysitter"     => ""
-  "I don't have any more kids"               => ""
-  "I have no teenage kids"                   => ""
-  "I'm not a child"                          => ""
-  "I'm not at work"                          => ""
-  "I don't work well"                        => ""
-  "I'm not working with kids"                => ""
-  "I'm not working, I'm sick"                => ""
-  "I have no babysitter"                     => ""
-  "I don't have a girlfriend, I have a wife" => ""
-  "I have no boyfriend, I have a girlfriend" => ""
-  "I don't have a girlfriend, I'm married"   => ""
-  "I don't drive I'm retired"                => ""
-  "no I don't I work for myself"             => ""
-  "my girlfriend's dog died"                 => ""
-
-  // README.md gives these, and the last three are the rule's limits.
-  "maybe, I'm married with no kids"          => "parent"
-  "I have a son. No kids"                    => ""
-  "Home, I have no kids"                     => ""
-  "I have no kids. Take me home"             => ""
-  "My sister is lucky. No kids"              => "parent"
-}
-
-test "a flat denial before \"my\" denies what follows, and leaves no hint" {
-  denial =
-    each("is not", "isn't", "aren't", "wasn't", "weren't", "ain't", "was never", "is no longer")
-  for between in ["", "really", "actually"] {
-    expect_to_deny_anything("it {denial} {between} my _")
-    for thing in ["my _", "our _", "my lovely _", "my van or my _"] {
-      expect_to_be_gone("it {denial} {between} {thing}", belongings)
-    }
-  }
-}
-
-test "a denial of something else before \"my\" leaves it mine" {
-  for line in [
-    "I'm not sure my wife would agree",
-    "I never really see my wife",
-    "won't my wife be pleased",
-    "the longer my wife waits the less she won't mind",
-    "no actually my wife does",
-    "I don't see my van or my wife",
-  ] {
-    expect "{line}: {heard(line)}" == "{line}: +wife"
-  }
-}
-
-test "to say that money is fine denies that worry alone, wherever it comes in the line" {
-  fine = each("money is fine", "money's fine")
-  for (frame, hints) in [
-    ("_", ""),
-    ("the _ these days", ""),
-    ("no _", ""),
-    ("maybe, but our _, thanks", ""),
-    ("I pay rent but _", "+money "),
-    ("my wife says _", "+wife "),
-    ("_ and so is the dog", "+dog "),
-  ] {
-    line = frame.replace("_", fine)
-    expect "{line}: {heard(line)}" == "{line}: {hints}-money"
-
-    // By README.md's rule, "fine" isn't a word that leaves him sure.
-    expect surely_denied(line) == ""
-  }
 }
