@@ -3,18 +3,54 @@ import server/scenarios { becomes_true, run_command, start_command }
 
 fn with_cab(scene: fn()) { scenarios.run(main, autostart: false, scene) }
 
-// Returns all that's printed, with the wrapping undone.
-fn play(input: Str, role: Str = "1") -> Text {
+// What I typed after the menu, and what was printed, with the wrapping undone.
+data Ride {
+  input: Text,
+  output: Text,        // all of it
+  lights: List<Text>,  // `lights[n]` is light n, and `lights[0]` the menu and the rank
+  curb: Text,
+  receipt: Text,
+}
+
+// A whole ride as myself. `otherwise` is what I say at each light that has no reply of its own.
+fn Ride.new(greeting: Str, replies: [(Int, Str)] = [], otherwise: Str = "maybe") -> Ride {
+  lines = List.filled_by(
+    16,
+    at => Text(replies.first_where(reply => reply.0 == at + 1)?.1 else otherwise),
+  )
+  Ride.from_input("{greeting}\n{lines.join("\n")}\n")
+}
+
+// For a test that needs the input to end early, or another choice at the menu.
+fn Ride.from_input(input: Str, role: Str = "1") -> Ride {
   result = run_command("", input: "{role}\n{input}")
   expect result.exit_code == 0 and result.stderr == ""
   expect result.stdout.ends_with("\n")
   expect result.stdout.lines().all(line => line.char_count() <= 78)
-  result.stdout.words().list().join(" ")
+
+  output = result.stdout.words().list().join(" ")
+  (drive, some(rest)) = output.cut_text("-- The curb") else panic("no curb")
+  (curb, some(receipt)) = rest.cut_text("-- The receipt") else panic("no receipt")
+  Ride {
+    input,
+    output,
+    lights: drive.split_text("-- Light ").map(light => Text(light)),
+    curb,
+    receipt,
+  }
+}
+
+// All that comes before the account, from this light on.
+fn Ride.said(self, from: Size = 0) -> Text { @lights[from..].join(" ") + @curb }
+
+// `entries()[n]` is the account of light n, and `entries()[0]` his confession.
+fn Ride.entries(self) -> List<Str> {
+  @receipt.cut_text("The fortune (").0.split_text("Light ").list()
 }
 
 test "a ride passes every light" with scenarios {
   with_cab(() => {
-    output = play("home\n" + each("yes\n", "maybe\n", "no\n").repeat(16))
+    output = Ride.from_input("home\n" + each("yes\n", "maybe\n", "no\n").repeat(16)).output
     expect output.contains("Light 16 of 16: the last light")
     expect output.contains("The last light turns green.")
   })
@@ -22,13 +58,14 @@ test "a ride passes every light" with scenarios {
 
 test "he passes off a miss" with scenarios {
   with_cab(() => {
-    expect play("\nno\n").contains("No? Good. Nine in ten would have nodded along.")
+    expect Ride.from_input("\nno\n").output
+      .contains("No? Good. Nine in ten would have nodded along.")
   })
 }
 
 test "he asks again at the same light if the answer isn't clear" with scenarios {
   with_cab(() => {
-    output = play("home\nbanana\n\nquit\nyes\n")
+    output = Ride.from_input("home\nbanana\n\nquit\nyes\n").output
     expect output.count("Yes, maybe or no?") == 2
     expect not output.contains("Light 2")
     expect output.contains("He pulls over. -- The curb")
@@ -57,7 +94,9 @@ test "the program takes no arguments" with scenarios {
 
 test "what I let slip comes back as a revelation, and what I deny doesn't" with scenarios {
   with_cab(() => {
-    output = play("home to my dog and my cat\nI don't have a cat really\n" + "maybe\n".repeat(16))
+    output = Ride.from_input(
+      "home to my dog and my cat\nI don't have a cat really\n" + "maybe\n".repeat(16)
+    ).output
     expect output.contains("Four legs. You have a dog.")
     expect not output.contains("You have a cat.")
   })
@@ -65,11 +104,9 @@ test "what I let slip comes back as a revelation, and what I deny doesn't" with 
 
 test "there's a fortune and then an account, however early I get out" with scenarios {
   with_cab(() => {
-    output = play(each("", "quit\n", "home\nyes\nlet me out\n", "home\n" + "no\n".repeat(16)))
-    expect output.cut_text("-- The receipt") is (ride, some(receipt))
-      and ride.contains("-- The curb")
-      and ride.contains("think of me.")
-      and receipt.contains("-- The total")
+    ride =
+      Ride.from_input(each("", "quit\n", "home\nyes\nlet me out\n", "home\n" + "no\n".repeat(16)))
+    expect ride.curb.contains("think of me.") and ride.receipt.contains("-- The total")
   })
 }
 
@@ -93,16 +130,17 @@ table Typed      | line: Str                  | verdict: Str {
 
 type Typing = List<Typed> where it.size <= 16
 
-fn play_replies(replies: [List<Text>]) -> Text {
-  play("home\n" + replies.map(lines => lines.join("\n") + "\n").join(""))
+fn input_for(replies: [List<Text>]) -> Text {
+  "home\n" + replies.map(lines => lines.join("\n") + "\n").join("")
 }
 
 // Returns the lines to type at each light. As a reply to "you're child-free", "nope, and I have no
 // kids" contradicts itself, so he has to ask again and gets a plain no.
 fn replies_for(typing: Typing) -> List<List<Text>> {
   var replies: List<List<Text>> = typing.map(typed => [Text(typed.line)])
-  lights = play_replies(replies).cut_text("-- The curb").0.split_text("-- Light ").list()[1..]
-  at = lights.find_where(light => light.contains("You're child-free.")) else return replies
+  ride = Ride.from_input(input_for(replies))
+  at = ride.lights[1..].find_where(light => light.contains("You're child-free."))
+    else return replies
   if typing.get(at) is :no_and_more { replies[at].push("no") }
   replies
 }
@@ -110,17 +148,16 @@ fn replies_for(typing: Typing) -> List<List<Text>> {
 // This reads only what's printed, as a suspicious player would.
 fn check_account(typing: Typing) {
   replies = replies_for(typing)
-  output = play_replies(replies)
-  (ride, some(receipt)) = output.cut_text("-- The receipt") else panic("no receipt")
-  entries = receipt.split_text("Light ").list()[1..]
-  expect entries.size == ride.count("-- Light ")
+  ride = Ride.from_input(input_for(replies))
+  entries = ride.entries()[1..]
+  expect entries.size == ride.output.count("-- Light ")
   for at, typed in typing {
     (head, some(rest)) = entries[at].cut_text(" Me: ") else panic("no guess")
     (guess, some(reply)) = rest.cut_text(" You: ") else panic("no reply")
     expect head == "{at + 1}: {typed.verdict}"
       and reply.starts_with("{replies[at].join(" / ")} How: ")
     expect reply.contains("I covered by") == (typed.verdict == "MISS")
-    expect ride.split_text("-- Light ").list()[at + 1].contains("- Cabbie: {guess} Cabbie: ")
+    expect ride.lights[at + 1].contains("- Cabbie: {guess} Cabbie: ")
   }
 
   hits = typing.count(typed => typed.verdict == "HIT").with_noun("hit", "hits")
@@ -128,7 +165,7 @@ fn check_account(typing: Typing) {
   maybes = typing.count(typed => typed.verdict == "MAYBE").with_noun("maybe", "maybes")
   guesses = entries.size.with_noun("guess", "guesses")
   ending = if typing.size < 16 { ", 1 unanswered." } else { "." }
-  expect receipt.contains(" {guesses}: {hits}, {misses}, {maybes}{ending}")
+  expect ride.receipt.contains(" {guesses}: {hits}, {misses}, {maybes}{ending}")
 }
 
 test "the account has every guess, my answer to it, and the right totals" (typing: Typing)
@@ -151,10 +188,8 @@ test "all that he credits to my words is what I meant by them, where he says tha
   slips: [Slip; 17],
 ) with scenarios {
   with_cab(() => {
-    output = play(slips.map(slip => "{slip.line}\n").join(""))
-    (_, some(receipt)) = output.cut_text("-- The receipt") else panic("no receipt")
-    entries = receipt.cut_text("The fortune (").0.split_text("Light ").list()
-    for light, entry in entries {
+    ride = Ride(slips[0].line, List.filled_by(16, at => (at + 1, slips[at + 1].line)))
+    for light, entry in ride.entries() {
       (head, some(credit)) = entry.cut_text("How: You told me yourself, ") else continue
       (place, some(quote)) = credit.cut(':') else panic("no quote")
       source = if place == "as you got in" {
@@ -179,7 +214,7 @@ test "a guess that he had to ask about twice is counted once" with scenarios {
 
 test "my words are quoted without their terminal escapes" with scenarios {
   with_cab(() => {
-    expect play("home\nyes \u{1b}[2J\n").contains("You: yes \u{fffd}[2J")
+    expect Ride.from_input("home\nyes \u{1b}[2J\n").output.contains("You: yes \u{fffd}[2J")
   })
 }
 
@@ -191,9 +226,9 @@ fn from_rank_to_total(output: Str) -> Str {
 test "the same words get the same ride, whoever I'm playing" (typing: Typing) with scenarios {
   with_cab(() => {
     input = "home\n" + typing.map(typed => "{typed.line}\n").join("")
-    myself = play(input)
-    invented = play(input, role: "2")
-    dealt = play(input, role: "3")
+    myself = Ride.from_input(input).output
+    invented = Ride.from_input(input, role: "2").output
+    dealt = Ride.from_input(input, role: "3").output
     expect from_rank_to_total(invented) == from_rank_to_total(myself)
     expect from_rank_to_total(dealt) == from_rank_to_total(myself)
     expect dealt.contains("Here's your card") and dealt.contains("-- Your card")
@@ -203,14 +238,15 @@ test "the same words get the same ride, whoever I'm playing" (typing: Typing) wi
 
 test "the menu asks again, and can be left" with scenarios {
   with_cab(() => {
-    expect play("2\n", role: "7").contains("Type 1, 2 or 3. Picture them")
-    expect play("", role: "quit").contains("0 guesses: 0 hits, 0 misses, 0 maybes.")
+    expect Ride.from_input("2\n", role: "7").output.contains("Type 1, 2 or 3. Picture them")
+    expect Ride.from_input("", role: "quit").output
+      .contains("0 guesses: 0 hits, 0 misses, 0 maybes.")
   })
 }
 
 // Each row gives him a reason to say something, then takes it away. `forbidden` is a word from each
 // line, guess or prophecy, that would assert it.
-table Denial | bait: Str                  | words: Str                 | forbidden: [Str] {
+table Denial | bait: Str                  | words: Str                 | forbidden: [Text] {
   children   | "my daughter and the baby" | "I don't have children"    | ["daughter", "little one", "teenager", "youngster", "you raised", "child of your", "children are"]
   partner    | "my wife, our anniversary" | "I'm single"               | ["Your wife", "sweetheart", "shared a bed", "same person", "person of yours", "somebody new", "two of you", "in love"]
   marriage   | "my wife"                  | "I'm not married"          | ["Your wife", "You're married"]
@@ -223,94 +259,85 @@ test "what I deny in my own words is never asserted afterward" (denial: Denial, 
     with scenarios {
   with_cab(() => {
     lines = typing.map(typed => "{typed.line}\n").join("") + "yes\n".repeat(16)
-    baited = play("{denial.bait}\n" + "maybe\n".repeat(16)).cut_text("-- The receipt").0
+    baited = Ride(denial.bait).said()
     expect denial.forbidden.any(word => baited.contains(word))
-
-    ride = play("{denial.bait}\n{denial.words}\n{lines}").cut_text("-- The receipt").0
-    expect denial.forbidden.filter(word => ride.contains(word)).is_empty()
+    Ride.from_input("{denial.bait}\n{denial.words}\n{lines}").expect_unsaid(denial.forbidden)
   })
 }
 
-// Returns the ride with its fortune, and then the account.
-fn ride_and_receipt(greeting: Str, answer: Str) -> (Text, Text) {
-  output = play("{greeting}\n" + "{answer}\n".repeat(16))
-  (ride, some(receipt)) = output.cut_text("-- The receipt") else panic("no receipt")
-  (ride, receipt)
-}
-
-fn is_credited(receipt: Str, remark: Str, greeting: Str) -> Bool {
-  receipt.split_text("Light ").any(entry => {
+fn Ride.credits(self, remark: Str, greeting: Str) -> Bool {
+  @entries().any(entry => {
     entry.contains(remark) and entry.contains("You told me yourself, as you got in: \"{greeting}\"")
   })
 }
 
-fn Denial.is_kept_in(self, ride: Str) -> Bool { not @forbidden.any(word => ride.contains(word)) }
-
 test "single with no kids is neither a partner nor a parent" with scenarios {
   with_cab(() => {
     greeting = "Home. I'm single with no kids"
-    (ride, receipt) = ride_and_receipt(greeting, "maybe")
-    expect Denial.partner.is_kept_in(ride) and Denial.children.is_kept_in(ride)
-    expect is_credited(receipt, "You're on your own, romantically", greeting)
+    ride = Ride(greeting)
+    ride.expect_unsaid(Denial.partner.forbidden)
+    ride.expect_unsaid(Denial.children.forbidden)
+    expect ride.credits("You're on your own, romantically", greeting)
   })
 }
 
 test "I'm still retired if I don't go out much" with scenarios {
   with_cab(() => {
     greeting = "Home. I'm retired so I don't go out much"
-    (ride, receipt) = ride_and_receipt(greeting, "yes")
-    expect Denial.job.is_kept_in(ride)
-    expect is_credited(receipt, "You're retired", greeting)
+    ride = Ride(greeting, otherwise: "yes")
+    ride.expect_unsaid(Denial.job.forbidden)
+    expect ride.credits("You're retired", greeting)
   })
 }
 
 test "I'm single if I say so straight after a denial" with scenarios {
   with_cab(() => {
     greeting = each("I'm not married I'm single", "no mate I'm single")
-    (ride, receipt) = ride_and_receipt(greeting, each("maybe", "yes"))
-    expect Denial.partner.is_kept_in(ride)
-    expect is_credited(receipt, "You're on your own, romantically", greeting)
+    ride = Ride(greeting, otherwise: each("maybe", "yes"))
+    ride.expect_unsaid(Denial.partner.forbidden)
+    expect ride.credits("You're on your own, romantically", greeting)
   })
 }
 
 test "I'm retired if I say so straight after a denial" with scenarios {
   with_cab(() => {
     greeting = "no I don't I'm retired"
-    (ride, receipt) = ride_and_receipt(greeting, each("maybe", "yes"))
-    expect Denial.job.is_kept_in(ride)
-    expect is_credited(receipt, "You're retired", greeting)
+    ride = Ride(greeting, otherwise: each("maybe", "yes"))
+    ride.expect_unsaid(Denial.job.forbidden)
+    expect ride.credits("You're retired", greeting)
   })
 }
 
 test "a single mum has told him of a child, and not of her mother" with scenarios {
   with_cab(() => {
     greeting = "I'm a single mum"
-    (ride, receipt) = ride_and_receipt(greeting, "maybe")
-    expect not ride.contains("Your mother") and not receipt.contains("Your mother")
-    expect Denial.partner.is_kept_in(ride)
-    expect is_credited(receipt, "a child of your own", greeting)
+    ride = Ride(greeting)
+    expect not ride.output.contains("Your mother")
+    ride.expect_unsaid(Denial.partner.forbidden)
+    expect ride.credits("a child of your own", greeting)
   })
 }
 
 test "married with no kids is still married" with scenarios {
   with_cab(() => {
     greeting = "Home. I'm married with no kids"
-    (ride, receipt) = ride_and_receipt(greeting, "maybe")
-    expect Denial.children.is_kept_in(ride)
-    expect is_credited(receipt, "You're married", greeting)
+    ride = Ride(greeting)
+    ride.expect_unsaid(Denial.children.forbidden)
+    expect ride.credits("You're married", greeting)
   })
 }
 
 test "a denial can come after what it denies" with scenarios {
   with_cab(() => {
-    (ride, _) = ride_and_receipt("Home. Kids aren't for me, and money isn't a problem", "yes")
-    expect Denial.children.is_kept_in(ride) and Denial.money.is_kept_in(ride)
+    ride = Ride("Home. Kids aren't for me, and money isn't a problem", otherwise: "yes")
+    ride.expect_unsaid(Denial.children.forbidden)
+    ride.expect_unsaid(Denial.money.forbidden)
   })
 }
 
 // Returns what the account lists for this one reply to the first light.
 fn verdict_on(reply: Str) -> Text {
-  output = play("Home\n{reply}\nquit\n")
+  output = Ride.from_input("Home\n{reply}\nquit\n").output
   (_, some(entry)) = output.cut_text("Light 1: ") else panic("no entry")
   verdict = entry.cut_text(" Me: ").0
   expect output.contains("Yes, maybe or no?") == (verdict == "NO ANSWER")
@@ -358,64 +385,63 @@ test "he takes an everyday answer without asking again" with scenarios {
   })
 }
 
-// However I answer him after this greeting, the remark is in no guess and no prophecy.
-fn expect_never_to_hear(greeting: Str, remark: Str) {
-  for answer in ["yes", "maybe", "no"] {
-    (ride, _) = ride_and_receipt(greeting, answer)
-    expect (greeting, ride.contains(remark)) == (greeting, false)
-  }
-}
-
 test "a denial counts whichever key I use for an apostrophe" with scenarios {
   with_cab(() => {
-    expect_never_to_hear(each("I don´t have kids", "I don t have kids"), "a child of your own")
+    answer = each("yes", "maybe", "no")
+    Ride(each("I don´t have kids", "I don t have kids"), otherwise: answer)
+      .expect_unsaid(["a child of your own"])
   })
 }
 
 test "a denial isn't cut short by a list or a pause" with scenarios {
   with_cab(() => {
-    expect_never_to_hear("I don't have a car, a dog or kids", "You have a dog")
-    expect_never_to_hear("I don't work or have kids", "a child of your own")
-    expect_never_to_hear("I have never, ever been married", "You're married")
-    expect_never_to_hear("I'm not, sadly, retired", "You're retired")
+    answer = each("yes", "maybe", "no")
+    Ride("I don't have a car, a dog or kids", otherwise: answer).expect_unsaid(["You have a dog"])
+    Ride("I don't work or have kids", otherwise: answer).expect_unsaid(["a child of your own"])
+    Ride("I have never, ever been married", otherwise: answer).expect_unsaid(["You're married"])
+    Ride("I'm not, sadly, retired", otherwise: answer).expect_unsaid(["You're retired"])
   })
 }
 
 test "what I raise and then knock down is denied" with scenarios {
   with_cab(() => {
-    expect_never_to_hear("Kids? Nope", "a child of your own")
-    expect_never_to_hear("Me married? Never", "You're married")
-    expect_never_to_hear("A wife and kids? No.", "Your wife")
-    expect_never_to_hear("I'm married. Well, not any more.", "You're married")
+    answer = each("yes", "maybe", "no")
+    Ride("Kids? Nope", otherwise: answer).expect_unsaid(["a child of your own"])
+    Ride("Me married? Never", otherwise: answer).expect_unsaid(["You're married"])
+    Ride("A wife and kids? No.", otherwise: answer).expect_unsaid(["Your wife"])
+    Ride("I'm married. Well, not any more.", otherwise: answer).expect_unsaid(["You're married"])
   })
 }
 
 test "no money worries isn't a money worry, and far from retired isn't retired" with scenarios {
   with_cab(() => {
-    expect_never_to_hear("I don't have any money worries", "It's money.")
-    expect_never_to_hear("I'm debt-free", "It's money.")
-    expect_never_to_hear("I'm far from retired", "You're retired")
-    expect_never_to_hear("the kids aren't mine", "a child of your own")
+    answer = each("yes", "maybe", "no")
+    Ride("I don't have any money worries", otherwise: answer).expect_unsaid(["It's money."])
+    Ride("I'm debt-free", otherwise: answer).expect_unsaid(["It's money."])
+    Ride("I'm far from retired", otherwise: answer).expect_unsaid(["You're retired"])
+    Ride("the kids aren't mine", otherwise: answer).expect_unsaid(["a child of your own"])
   })
 }
 
 test "I can deny a remark before he makes it" with scenarios {
   with_cab(() => {
-    expect_never_to_hear("I'm not proud of my job", "really proud of")
-    expect_never_to_hear("I have no youngster at home", "a youngster at home")
-    expect_never_to_hear("I have no work", "earning a living")
+    answer = each("yes", "maybe", "no")
+    Ride("I'm not proud of my job", otherwise: answer).expect_unsaid(["really proud of"])
+    Ride("I have no youngster at home", otherwise: answer).expect_unsaid(["a youngster at home"])
+    Ride("I have no work", otherwise: answer).expect_unsaid(["earning a living"])
     for padding in 0..7 {
-      expect_never_to_hear("I have no talent" + ".".repeat(padding), "a talent")
+      Ride("I have no talent" + ".".repeat(padding), otherwise: answer).expect_unsaid(["a talent"])
     }
   })
 }
 
 test "he doesn't give me back the husband or the wife that I've said is gone" with scenarios {
   with_cab(() => {
-    expect_never_to_hear("I'm a widow", "the same person")
-    expect_never_to_hear("I'm divorced", "the same person")
-    expect_never_to_hear("my wife passed last year", "Your wife")
-    expect_never_to_hear("I'm no longer with my husband", "Your husband")
+    answer = each("yes", "maybe", "no")
+    Ride("I'm a widow", otherwise: answer).expect_unsaid(["the same person"])
+    Ride("I'm divorced", otherwise: answer).expect_unsaid(["the same person"])
+    Ride("my wife passed last year", otherwise: answer).expect_unsaid(["Your wife"])
+    Ride("I'm no longer with my husband", otherwise: answer).expect_unsaid(["Your husband"])
   })
 }
 
@@ -430,7 +456,8 @@ test "he doesn't insist on a guess that my reply has just denied" with scenarios
 
 // What he says to this reply, when he has just guessed that I have a son.
 fn reaction_to(reply: Str) -> Text {
-  (_, some(rest)) = play("my son\nn\nn\n{reply}\n").cut_text("Your son. ") else panic("no son")
+  (_, some(rest)) =
+    Ride.from_input("my son\nn\nn\n{reply}\n").output.cut_text("Your son. ") else panic("no son")
   rest.cut_text("-- Light").0
 }
 
@@ -442,7 +469,7 @@ test "a plain hint comes back, and isn't taken for a denial" with scenarios {
       ("I lost my job and my wife is worried", "Your wife"),
       ("I'm happily married", "you'd pick them again"),
     ] {
-      expect is_credited(ride_and_receipt(greeting, "maybe").1, remark, greeting)
+      expect Ride(greeting).credits(remark, greeting)
     }
   })
 }
@@ -455,8 +482,8 @@ test "he doesn't say that I told him what I said of somebody or something else" 
       "my tooth fell out",
       "It's raining cats and dogs",
     ] {
-      (_, receipt) = ride_and_receipt(greeting, "maybe")
-      expect (greeting, receipt.contains("You told me yourself")) == (greeting, false)
+      ride = Ride(greeting)
+      expect (greeting, ride.receipt.contains("You told me yourself")) == (greeting, false)
     }
   })
 }
@@ -465,18 +492,20 @@ test "he hears a denial at either end of a long line, and quotes all of it" with
   with_cab(() => {
     padding = each("Home. ", "home, ", "home and ", "home ").repeat(50)
     for line in ["{padding}I have no kids", "I have no kids. {padding.trim()}"] {
-      expect Denial.children.is_kept_in(ride_and_receipt(line, "maybe").0)
+      Ride(line).expect_unsaid(Denial.children.forbidden)
 
-      (ride, receipt) = ride_and_receipt("my kids\nmaybe, {line}", "maybe")
-      expect Denial.children.is_kept_in(ride) and receipt.contains("You: maybe, {line} How:")
+      ride = Ride("my kids", [(1, "maybe, {line}")])
+      ride.expect_unsaid(Denial.children.forbidden)
+      expect ride.receipt.contains("You: maybe, {line} How:")
     }
   })
 }
 
 test "his excuse for the dog gives me no child" with scenarios {
   with_cab(() => {
-    (ride, receipt) = ride_and_receipt("I have a dog. I have no kids\nmaybe\nmaybe\nno", "maybe")
-    expect receipt.contains("You have a dog. You: no How:") and Denial.children.is_kept_in(ride)
+    ride = Ride("I have a dog. I have no kids", [(3, "no")])
+    expect ride.receipt.contains("You have a dog. You: no How:")
+    ride.expect_unsaid(Denial.children.forbidden)
   })
 }
 
@@ -491,19 +520,15 @@ const without_a_job: List<Text> = [
   "The work will come",
 ]
 
-fn expect_none_in(ride: Str, remarks: [Text]) {
-  expect remarks.filter(remark => ride.contains(remark)) == []
-}
-
 test "once I've said that I have kids, no run of answers makes me child-free" with scenarios {
-  with_cab(() => expect_none_in(ride_and_receipt("I have kids", "no").0, child_free))
+  with_cab(() => Ride("I have kids", otherwise: "no").expect_unsaid(child_free))
 }
 
 test "if I say that I'm married and that I'm single, he asserts neither" with scenarios {
   with_cab(() => {
-    (ride, _) = ride_and_receipt("I'm married\nmaybe, I'm single", "maybe")
-    expect Denial.partner.is_kept_in(ride) and not ride.contains("You're married")
-    expect_none_in(ride, on_my_own)
+    ride = Ride("I'm married", [(1, "maybe, I'm single")])
+    ride.expect_unsaid(Denial.partner.forbidden + ["You're married"])
+    ride.expect_unsaid(on_my_own)
   })
 }
 
@@ -514,61 +539,51 @@ test "a doubtful denial of kids makes me neither a parent nor child-free" with s
       "my sister has no kids",
       "I have two kids. My sister has no kids",
     )
-    (ride, _) = ride_and_receipt(greeting, "maybe")
-    expect Denial.children.is_kept_in(ride)
-    expect_none_in(ride, child_free)
+    ride = Ride(greeting)
+    ride.expect_unsaid(Denial.children.forbidden)
+    ride.expect_unsaid(child_free)
   })
 }
 
 test "a day off isn't retirement, and no girlfriend needn't mean nobody" with scenarios {
   with_cab(() => {
-    (ride, _) = ride_and_receipt("I'm not working today", "maybe")
-    expect Denial.job.is_kept_in(ride)
-    expect_none_in(ride, without_a_job)
+    ride = Ride("I'm not working today")
+    ride.expect_unsaid(Denial.job.forbidden)
+    ride.expect_unsaid(without_a_job)
 
-    (married, _) = ride_and_receipt("I don't have a girlfriend, I have a wife", "maybe")
-    expect_none_in(married, on_my_own)
+    married = Ride("I don't have a girlfriend, I have a wife")
+    married.expect_unsaid(on_my_own)
   })
 }
 
 test "a sure denial of kids makes me child-free" with scenarios {
   with_cab(() => {
-    (ride, receipt) = ride_and_receipt(each("I have no kids", "no kids", "Kids? Nope"), "maybe")
-    expect receipt.contains("Light 9: MAYBE Me: You're child-free")
-    expect ride.contains("You've no children to leave it to")
+    ride = Ride(each("I have no kids", "no kids", "Kids? Nope"))
+    expect ride.receipt.contains("Light 9: MAYBE Me: You're child-free")
+    expect ride.curb.contains("You've no children to leave it to")
   })
 }
 
 test "what I've left, given up or taken back isn't credited to me" with scenarios {
   with_cab(() => {
-    expect Denial.job.is_kept_in(ride_and_receipt("I left my job", "maybe").0)
-    expect_never_to_hear("I no longer own my dog", "You have a dog")
-    expect_never_to_hear("I was joking about my dog", "You have a dog")
+    answer = each("yes", "maybe", "no")
+    Ride("I left my job", otherwise: answer).expect_unsaid(Denial.job.forbidden)
+    Ride("I no longer own my dog", otherwise: answer).expect_unsaid(["You have a dog"])
+    Ride("I was joking about my dog", otherwise: answer).expect_unsaid(["You have a dog"])
 
-    (ride, _) = ride_and_receipt("wife, kids, dog: none of them", "maybe")
-    expect [Denial.marriage, :children, :pets].all(denial => denial.is_kept_in(ride))
+    ride = Ride("wife, kids, dog: none of them", otherwise: answer)
+    for denial in [Denial.marriage, :children, :pets] { ride.expect_unsaid(denial.forbidden) }
   })
-}
-
-// `lights[n]` is all that he says at light n, and `lights[0]` at the rank.
-data Ride { lights: List<Text>, curb: Text, receipt: Text }
-
-// I say maybe at each light that has no reply of its own.
-fn Ride.new(greeting: Str, replies: [(Int, Str)] = []) -> Ride {
-  lines =
-    List.filled_by(16, at => Text(replies.first_where(reply => reply.0 == at + 1)?.1 else "maybe"))
-  output = play("{greeting}\n{lines.join("\n")}\n")
-  (ride, some(rest)) = output.cut_text("-- The curb") else panic("no curb")
-  (curb, some(receipt)) = rest.cut_text("-- The receipt") else panic("no receipt")
-  Ride { lights: ride.split_text("-- Light ").map(light => Text(light)), curb, receipt }
 }
 
 fn Ride.lights_with(self, words: Str) -> List<Int> {
   List.filled_by(@lights.size, light => Int(light)).filter(light => @lights[light].contains(words))
 }
 
-fn Ride.never_has(self, words: Str) -> Bool {
-  @lights_with(words).is_empty() and not @curb.contains(words)
+// He says none of these at a light, from this one on, or in the fortune.
+fn Ride.expect_unsaid(self, phrases: [Text], from: Size = 0) {
+  said = @said(from)
+  expect (@input, phrases.filter(phrase => said.contains(phrase))) == (@input, [])
 }
 
 fn Ride.before_the_pocket(self) -> Str {
@@ -582,7 +597,8 @@ test "he gets my daughter's name" with scenarios {
   with_cab(() => {
     greeting = "My daughter Rosie kept me up"
     ride = Ride(greeting, [(3, "yes")])
-    expect ride.lights_with("Rosie") == [3] and ride.never_has(plain_daughter)
+    expect ride.lights_with("Rosie") == [3]
+    ride.expect_unsaid([plain_daughter])
     expect ride.receipt.contains(
       "Light 3: HIT Me: I'm getting an R... Rosie. Your daughter. You: yes How: You told me yourself, as you got in: \"{greeting}\""
     )
@@ -598,8 +614,9 @@ test "personal details go ahead of other hints, in the order that I said them" w
   with_cab(() => {
     ride = Ride("Home, to feed the cat. I'm a nurse. I grew up in New York", [(5, "yes")])
     expect ride.lights_with("You're a nurse") == [3] and ride.lights_with("New York") == [5]
-    expect ride.lights_with("You have a cat") == [7] and ride.never_has("earning a living")
-    entries = ride.receipt.split_text("Light ").list()
+    expect ride.lights_with("You have a cat") == [7]
+    ride.expect_unsaid(["earning a living"])
+    entries = ride.entries()
     expect entries[4].contains("How: Fishing.") and entries[6].contains("How: Fishing.")
     expect ride.before_the_pocket().contains("New York") and not ride.curb.contains("nurse")
   })
@@ -610,17 +627,18 @@ test "a no denies that name alone, and he doesn't fall back on the plain revelat
   with_cab(() => {
     ride = Ride("My daughter Rosie and my daughter Kate are waiting", [(3, "no"), (5, "yes")])
     expect ride.lights_with("Rosie") == [3] and not ride.curb.contains("Rosie")
-    expect ride.receipt.contains("Light 3: MISS") and ride.never_has(plain_daughter)
+    expect ride.receipt.contains("Light 3: MISS")
+    ride.expect_unsaid([plain_daughter])
     expect ride.lights_with("Kate. Your daughter.") == [5]
     expect ride.before_the_pocket().contains("Kate")
-    expect Ride("I'm a nurse", [(3, "no")]).never_has("earning a living")
+    Ride("I'm a nurse", [(3, "no")]).expect_unsaid(["earning a living"])
   })
 }
 
 test "whatever rules out the person or the job rules out the name or the trade" with scenarios {
   with_cab(() => {
-    expect Ride("My daughter Rosie kept me up", [(1, "maybe, I have no kids")]).never_has("Rosie")
-    expect Ride("I'm a nurse", [(1, "maybe, I'm retired")]).never_has("nurse")
+    Ride("My daughter Rosie kept me up", [(1, "maybe, I have no kids")]).expect_unsaid(["Rosie"])
+    Ride("I'm a nurse", [(1, "maybe, I'm retired")]).expect_unsaid(["nurse"])
   })
 }
 
@@ -632,8 +650,8 @@ test "I can deny a personal detail in words, earlier or later" with scenarios {
       ("I'm a nurse", "I'm not a Nurse", "nurse"),
     ] {
       expect Ride("home", [(1, "maybe, {given}")]).lights_with(word) == [4]
-      expect Ride(denial, [(1, "maybe, {given}")]).never_has(word)
-      expect Ride(given, [(1, "maybe, {denial}")]).never_has(word)
+      Ride(denial, [(1, "maybe, {given}")]).expect_unsaid([word])
+      Ride(given, [(1, "maybe, {denial}")]).expect_unsaid([word])
     }
   })
 }
@@ -663,7 +681,8 @@ test "a name replaces the plain revelation unless he has made it, and comes back
     with scenarios {
   with_cab(() => {
     early = Ride("my daughter", [(2, "maybe, my daughter Rosie")])
-    expect early.never_has(plain_daughter) and early.lights_with("Rosie") == [5]
+    early.expect_unsaid([plain_daughter])
+    expect early.lights_with("Rosie") == [5]
 
     late = Ride("my daughter", [(3, "yes, my daughter Rosie")])
     expect late.lights_with(plain_daughter) == [3] and late.lights_with("Rosie") == [6]
@@ -733,7 +752,7 @@ test "he gives only the personal details that I've typed and not denied, and lis
 ) with scenarios {
   with_cab(() => {
     ride = Ride(remarks[0].line, List.filled_by(16, at => (at + 1, remarks[at + 1].line)))
-    entries = ride.receipt.split_text("Light ").list()
+    entries = ride.entries()
     for word in ["Rosie", "Leeds", "nurse"] {
       var is_typed = false, is_denied = false
       for light, remark in remarks {
@@ -765,7 +784,8 @@ test "he says the remark again, and the account has it once" with scenarios {
       and remark.contains("back home")
       and repeated == remark
       and reaction.starts_with("I thought so.")
-    expect ride.lights.size == 17 and ride.never_has(engine)
+    expect ride.lights.size == 17
+    ride.expect_unsaid([engine])
     expect ride.receipt.count("Light 3:") == 1 and ride.receipt.contains("Light 3: HIT")
     expect ride.receipt.contains("You: pardon / yes How:")
     expect ride.receipt.contains("16 guesses: 1 hit, 0 misses, 15 maybes.")
@@ -776,7 +796,8 @@ test "I can ask as often as I like, and the rest of the ride is the same" with s
   with_cab(() => {
     ride = Ride("Home", [(1, "Pardon?\nWHAT?!\nsorry...\ncome again\nSay that again.\nno")])
     plain = Ride("Home", [(1, "no")])
-    expect ride.lights[1].count(plain.first_remark_at(1)) == 6 and ride.never_has(engine)
+    expect ride.lights[1].count(plain.first_remark_at(1)) == 6
+    ride.expect_unsaid([engine])
     expect ride.lights[2..] == plain.lights[2..] and ride.curb == plain.curb
     expect ride.receipt.contains("16 guesses: 0 hits, 1 miss, 15 maybes.")
   })
@@ -824,9 +845,10 @@ test "away from the lights, a pardon repeats nothing" with scenarios {
     )
     expect ride.receipt.contains("16 guesses: 0 hits, 0 misses, 16 maybes.")
 
-    expect play("1\n", role: "pardon") == play("1\n", role: "7")
+    expect Ride.from_input("1\n", role: "pardon").output == Ride.from_input("1\n", role: "7").output
     to_the_curb = "Home\n" + "maybe\n".repeat(16)
-    expect play("{to_the_curb}pardon\n") == play("{to_the_curb}\n")
+    expect Ride.from_input("{to_the_curb}pardon\n").output
+      == Ride.from_input("{to_the_curb}\n").output
   })
 }
 
@@ -932,26 +954,20 @@ const any_child: List<Text> = [
   "children are grown",
 ]
 
-fn Ride.expect_none_from(self, light: Size, remarks: [Text]) {
-  expect_none_in(@lights[light..].join(" ") + @curb, remarks)
-}
-
 test "a child who has died is no hint of one, and doesn't make me child-free" with scenarios {
   with_cab(() => {
     greeting = each("My child died", "My kids died", "We lost our child")
     ride = Ride(greeting)
-    ride.expect_none_from(1, any_child + child_free)
-    if greeting.ends_with("died") {
-      expect is_credited(ride.receipt, "You've lost somebody", greeting)
-    }
+    ride.expect_unsaid(any_child + child_free)
+    if greeting.ends_with("died") { expect ride.credits("You've lost somebody", greeting) }
   })
 }
 
 test "he hears a death in other words" with scenarios {
   with_cab(() => {
-    expect Ride("We lost the baby").never_has("little one")
-    expect Ride("I buried my husband last week").never_has("Your husband")
-    expect Ride("My dog was put to sleep").never_has("dog")
+    Ride("We lost the baby").expect_unsaid(["little one"])
+    Ride("I buried my husband last week").expect_unsaid(["Your husband"])
+    Ride("My dog was put to sleep").expect_unsaid(["dog"])
     expect Ride("I put the baby to sleep and came out").lights[3].contains("a little one at home")
   })
 }
@@ -977,22 +993,23 @@ test "after my wife or my husband has died, I have no long partner and I'm not s
       ("I buried my husband last week", "maybe"),
       ("We were happily married until he died", "maybe"),
     )
-    Ride(greeting, [(1, reply)]).expect_none_from(1, long_partner + on_my_own)
+    Ride(greeting, [(1, reply)]).expect_unsaid(long_partner + on_my_own)
   })
 }
 
 test "the anniversary of a death is no hint of a long, happy couple" with scenarios {
   with_cab(() => {
     ride = Ride("It's the anniversary of my dad's death", [(1, "quit")])
-    expect ride.never_has("person of yours") and not ride.receipt.contains("long, happy couple")
+    ride.expect_unsaid(["person of yours"])
+    expect not ride.receipt.contains("long, happy couple")
     expect Ride("It's our anniversary", [(1, "quit")]).curb.contains("person of yours")
   })
 }
 
 test "a son or a baby who has died doesn't come back as a youngster or a teenager" with scenarios {
   with_cab(() => {
-    Ride("My teenage son", [(1, "maybe, my son died")]).expect_none_from(1, any_child + child_free)
-    Ride("We lost the baby").expect_none_from(1, any_child + child_free)
+    Ride("My teenage son", [(1, "maybe, my son died")]).expect_unsaid(any_child + child_free)
+    Ride("We lost the baby").expect_unsaid(any_child + child_free)
     expect Ride("My daughter Rosie", [(1, "maybe, my son died")]).lights_with("Rosie") == [3]
   })
 }
@@ -1001,9 +1018,10 @@ const bill_and_rosie = "My husband Bill loved this road, and so does my daughter
 
 fn expect_bill_to_be_dropped(reply: Str) {
   ride = Ride(bill_and_rosie, [(3, reply), (5, "yes")])
-  expect ride.lights_with("Bill. Your husband.") == [3] and ride.never_has(engine)
+  expect ride.lights_with("Bill. Your husband.") == [3]
+  ride.expect_unsaid([engine])
   expect ride.receipt.contains("Light 3: HIT") and ride.lights[3].contains("I'll say no more")
-  ride.expect_none_from(4, long_partner + ["Bill"])
+  ride.expect_unsaid(long_partner + ["Bill"], from: 4)
   expect ride.lights_with("Rosie") == [5] and ride.curb.contains("Rosie")
 }
 
@@ -1016,7 +1034,7 @@ test "if his remark has nobody, it's that of whoever I last named" with scenario
     greeting = "My husband Bill loved this road"
     ride = Ride(greeting, [(1, "Yes. He died last year")])
     expect ride.receipt.contains("Light 1: HIT")
-    ride.expect_none_from(1, long_partner + ["Bill"])
+    ride.expect_unsaid(long_partner + ["Bill"])
     for reply in ["Yes. My dad died last year", "Yes. My phone died"] {
       expect Ride(greeting, [(1, reply)]).lights_with("Bill") == [3]
     }
@@ -1041,17 +1059,14 @@ table Loved | words: Str          | remark: Str     | also: [Text] {
   cat       | "the cat"           | "a cat"         | []
 }
 
-fn Ride.expect_gone_from(self, light: Size, loved: Loved) {
-  @expect_none_from(light, [loved.remark])
-  @expect_none_from(light, loved.also)
-}
+fn Loved.phrases(self) -> List<Text> { @also + [Text(@remark)] }
 
 test "whoever his remark is about, he drops them when I say that they've died" with scenarios {
   with_cab(() => {
     loved = each(Loved.all)
     ride = Ride(loved.words, [(2, "maybe, my sister"), (3, "they died\npardon\nyes")])
     expect ride.lights[3].count(loved.remark) == 1 and ride.lights[3].contains("I'll say no more")
-    ride.expect_gone_from(4, loved)
+    ride.expect_unsaid(loved.phrases(), from: 4)
     expect ride.lights_with("A sister") == [5]
   })
 }
@@ -1078,7 +1093,7 @@ test "he never speaks of anybody again, at whichever light I say that they died"
       }
 
       if telling is :death_of(_) | :nameless_death and last_named is some(loved) {
-        ride.expect_gone_from(light + 1, loved)
+        ride.expect_unsaid(loved.phrases(), from: light + 1)
       }
     }
   })
@@ -1092,7 +1107,7 @@ fn has_somebody(remark: Str) -> Bool {
 test "one daughter's death leaves him the other's name" with scenarios {
   with_cab(() => {
     ride = Ride("My daughter Rosie and my daughter Kate", [(3, "Yes. She died"), (5, "yes")])
-    ride.expect_gone_from(4, :rosie)
+    ride.expect_unsaid(Loved.rosie.phrases(), from: 4)
     expect ride.lights_with("Kate") == [5] and ride.curb.contains("Kate")
   })
 }
@@ -1105,22 +1120,26 @@ test "a yes stands if I go on to say that he died" with scenarios {
 
 test "somebody who is no longer mine, or never was, isn't handed back" with scenarios {
   with_cab(() => {
-    expect_never_to_hear("He's no longer my husband", "Your husband")
-    expect_never_to_hear("She was never my wife", "Your wife")
-    expect_never_to_hear("She's not actually my daughter", "Your daughter")
-    expect_never_to_hear("He isn't really my son", "Your son")
-    expect_never_to_hear("It's no longer my job", "earning a living")
+    answer = each("yes", "maybe", "no")
+    Ride("He's no longer my husband", otherwise: answer).expect_unsaid(["Your husband"])
+    Ride("She was never my wife", otherwise: answer).expect_unsaid(["Your wife"])
+    Ride("She's not actually my daughter", otherwise: answer).expect_unsaid(["Your daughter"])
+    Ride("He isn't really my son", otherwise: answer).expect_unsaid(["Your son"])
+    Ride("It's no longer my job", otherwise: answer).expect_unsaid(["earning a living"])
     expect Ride("I'm not sure my wife would agree").lights_with("Your wife") == [3]
   })
 }
 
 test "if money is fine, it isn't the worry" with scenarios {
-  with_cab(() => expect_never_to_hear(each("Money is fine", "money's fine"), "It's money."))
+  with_cab(() => {
+    answer = each("yes", "maybe", "no")
+    Ride(each("Money is fine", "money's fine"), otherwise: answer).expect_unsaid(["It's money."])
+  })
 }
 
 test "a name that I made up doesn't come back" with scenarios {
   with_cab(() => {
-    expect Ride("My daughter Rosie", [(1, "maybe, I made Rosie up")]).never_has("Rosie")
+    Ride("My daughter Rosie", [(1, "maybe, I made Rosie up")]).expect_unsaid(["Rosie"])
   })
 }
 
@@ -1188,7 +1207,7 @@ test "a no to my son Max leaves him my dog Max" with scenarios {
 
 test "a denial of a name, or a death beside it, takes in everybody who has it" with scenarios {
   with_cab(() => {
-    expect Ride(two_called_max, [(1, each("maybe, not Max", "maybe, Max died"))]).never_has("Max")
+    Ride(two_called_max, [(1, each("maybe, not Max", "maybe, Max died"))]).expect_unsaid(["Max"])
   })
 }
 
@@ -1196,14 +1215,14 @@ test "after my wife has died, he may still fish for a sweetheart" with scenarios
   with_cab(() => {
     ride = Ride("My wife died")
     expect ride.lights_with("There's a sweetheart") == [5]
-    ride.expect_none_from(1, long_partner)
+    ride.expect_unsaid(long_partner)
   })
 }
 
 test "after my son has died, he keeps off even a baby that I go on to mention" with scenarios {
   with_cab(() => {
     reply = (1, "maybe, we just had a baby")
-    expect Ride("My son died", [reply]).never_has("little one")
+    Ride("My son died", [reply]).expect_unsaid(["little one"])
     expect Ride("Home", [reply]).lights_with("There's a little one at home.") == [4]
   })
 }
