@@ -1,5 +1,6 @@
 // These tests run the real main on a simulated machine.
 import server/scenarios { becomes_true, run_command, start_command }
+import ./play/phrases
 
 fn with_cab(scene: fn()) { scenarios.run(main, autostart: false, scene) }
 
@@ -244,23 +245,21 @@ test "the menu asks again, and can be left" with scenarios {
   })
 }
 
-// Each row gives him a reason to say something, then takes it away. `forbidden` is a word from each
-// line, guess or prophecy, that would assert it.
-table Denial | bait: Str                  | words: Str                 | forbidden: [Text] {
-  children   | "my daughter and the baby" | "I don't have children"    | ["daughter", "little one", "teenager", "youngster", "you raised", "child of your", "children are"]
-  partner    | "my wife, our anniversary" | "I'm single"               | ["Your wife", "sweetheart", "shared a bed", "same person", "person of yours", "somebody new", "two of you", "in love"]
-  marriage   | "my wife"                  | "I'm not married"          | ["Your wife", "You're married"]
-  job        | "my boss, I hate my job"   | "I have no job"            | ["your boss", "the job", "That job", "earning a living", "paid for", "like your work", "in your job", "for yourself"]
-  money      | "the rent"                 | "It isn't about the money" | ["money"]
-  pets       | "my dog and my cat"        | "no pets"                  | ["a dog", "a cat"]
+// Each `bait` gets him to say `bite`, and then the words take it away.
+table Denial | bait: Str                  | bite: Str   | words: Str                 | forbidden: [Text] {
+  children   | "my daughter and the baby" | "daughter"  | "I don't have children"    | phrases.children
+  partner    | "my wife, our anniversary" | "Your wife" | "I'm single"               | phrases.partner
+  marriage   | "my wife"                  | "Your wife" | "I'm not married"          | phrases.marriage
+  job        | "my boss, I hate my job"   | "your boss" | "I have no job"            | phrases.job
+  money      | "the rent"                 | "money"     | "It isn't about the money" | phrases.money
+  pets       | "my dog and my cat"        | "a dog"     | "no pets"                  | phrases.pets
 }
 
 test "what I deny in my own words is never asserted afterward" (denial: Denial, typing: Typing)
     with scenarios {
   with_cab(() => {
     lines = typing.map(typed => "{typed.line}\n").join("") + "yes\n".repeat(16)
-    baited = Ride(denial.bait).said()
-    expect denial.forbidden.any(word => baited.contains(word))
+    expect Ride(denial.bait).said().contains(denial.bite)
     Ride.from_input("{denial.bait}\n{denial.words}\n{lines}").expect_unsaid(denial.forbidden)
   })
 }
@@ -275,8 +274,7 @@ test "single with no kids is neither a partner nor a parent" with scenarios {
   with_cab(() => {
     greeting = "Home. I'm single with no kids"
     ride = Ride(greeting)
-    ride.expect_unsaid(Denial.partner.forbidden)
-    ride.expect_unsaid(Denial.children.forbidden)
+    ride.expect_unsaid(phrases.partner + phrases.children)
     expect ride.credits("You're on your own, romantically", greeting)
   })
 }
@@ -285,7 +283,7 @@ test "I'm still retired if I don't go out much" with scenarios {
   with_cab(() => {
     greeting = "Home. I'm retired so I don't go out much"
     ride = Ride(greeting, otherwise: "yes")
-    ride.expect_unsaid(Denial.job.forbidden)
+    ride.expect_unsaid(phrases.job)
     expect ride.credits("You're retired", greeting)
   })
 }
@@ -294,7 +292,7 @@ test "I'm single if I say so straight after a denial" with scenarios {
   with_cab(() => {
     greeting = each("I'm not married I'm single", "no mate I'm single")
     ride = Ride(greeting, otherwise: each("maybe", "yes"))
-    ride.expect_unsaid(Denial.partner.forbidden)
+    ride.expect_unsaid(phrases.partner)
     expect ride.credits("You're on your own, romantically", greeting)
   })
 }
@@ -303,7 +301,7 @@ test "I'm retired if I say so straight after a denial" with scenarios {
   with_cab(() => {
     greeting = "no I don't I'm retired"
     ride = Ride(greeting, otherwise: each("maybe", "yes"))
-    ride.expect_unsaid(Denial.job.forbidden)
+    ride.expect_unsaid(phrases.job)
     expect ride.credits("You're retired", greeting)
   })
 }
@@ -313,7 +311,7 @@ test "a single mum has told him of a child, and not of her mother" with scenario
     greeting = "I'm a single mum"
     ride = Ride(greeting)
     expect not ride.output.contains("Your mother")
-    ride.expect_unsaid(Denial.partner.forbidden)
+    ride.expect_unsaid(phrases.partner)
     expect ride.credits("a child of your own", greeting)
   })
 }
@@ -322,7 +320,7 @@ test "married with no kids is still married" with scenarios {
   with_cab(() => {
     greeting = "Home. I'm married with no kids"
     ride = Ride(greeting)
-    ride.expect_unsaid(Denial.children.forbidden)
+    ride.expect_unsaid(phrases.children)
     expect ride.credits("You're married", greeting)
   })
 }
@@ -330,8 +328,7 @@ test "married with no kids is still married" with scenarios {
 test "a denial can come after what it denies" with scenarios {
   with_cab(() => {
     ride = Ride("Home. Kids aren't for me, and money isn't a problem", otherwise: "yes")
-    ride.expect_unsaid(Denial.children.forbidden)
-    ride.expect_unsaid(Denial.money.forbidden)
+    ride.expect_unsaid(phrases.children + phrases.money)
   })
 }
 
@@ -492,10 +489,10 @@ test "he hears a denial at either end of a long line, and quotes all of it" with
   with_cab(() => {
     padding = each("Home. ", "home, ", "home and ", "home ").repeat(50)
     for line in ["{padding}I have no kids", "I have no kids. {padding.trim()}"] {
-      Ride(line).expect_unsaid(Denial.children.forbidden)
+      Ride(line).expect_unsaid(phrases.children)
 
       ride = Ride("my kids", [(1, "maybe, {line}")])
-      ride.expect_unsaid(Denial.children.forbidden)
+      ride.expect_unsaid(phrases.children)
       expect ride.receipt.contains("You: maybe, {line} How:")
     }
   })
@@ -505,30 +502,18 @@ test "his excuse for the dog gives me no child" with scenarios {
   with_cab(() => {
     ride = Ride("I have a dog. I have no kids", [(3, "no")])
     expect ride.receipt.contains("You have a dog. You: no How:")
-    ride.expect_unsaid(Denial.children.forbidden)
+    ride.expect_unsaid(phrases.children)
   })
 }
 
-// A word from the guess and from the prophecy for each.
-const on_my_own: List<Text> = ["You're on your own", "both sides of the bed"]
-const child_free: List<Text> = ["You're child-free", "no children to leave it to"]
-
-const without_a_job: List<Text> = [
-  "You're retired",
-  "the days are your own",
-  "You're between jobs",
-  "The work will come",
-]
-
 test "once I've said that I have kids, no run of answers makes me child-free" with scenarios {
-  with_cab(() => Ride("I have kids", otherwise: "no").expect_unsaid(child_free))
+  with_cab(() => Ride("I have kids", otherwise: "no").expect_unsaid(phrases.child_free))
 }
 
 test "if I say that I'm married and that I'm single, he asserts neither" with scenarios {
   with_cab(() => {
     ride = Ride("I'm married", [(1, "maybe, I'm single")])
-    ride.expect_unsaid(Denial.partner.forbidden + ["You're married"])
-    ride.expect_unsaid(on_my_own)
+    ride.expect_unsaid(phrases.partner + phrases.on_my_own)
   })
 }
 
@@ -540,19 +525,17 @@ test "a doubtful denial of kids makes me neither a parent nor child-free" with s
       "I have two kids. My sister has no kids",
     )
     ride = Ride(greeting)
-    ride.expect_unsaid(Denial.children.forbidden)
-    ride.expect_unsaid(child_free)
+    ride.expect_unsaid(phrases.children + phrases.child_free)
   })
 }
 
 test "a day off isn't retirement, and no girlfriend needn't mean nobody" with scenarios {
   with_cab(() => {
     ride = Ride("I'm not working today")
-    ride.expect_unsaid(Denial.job.forbidden)
-    ride.expect_unsaid(without_a_job)
+    ride.expect_unsaid(phrases.job + phrases.without_a_job)
 
     married = Ride("I don't have a girlfriend, I have a wife")
-    married.expect_unsaid(on_my_own)
+    married.expect_unsaid(phrases.on_my_own)
   })
 }
 
@@ -567,12 +550,12 @@ test "a sure denial of kids makes me child-free" with scenarios {
 test "what I've left, given up or taken back isn't credited to me" with scenarios {
   with_cab(() => {
     answer = each("yes", "maybe", "no")
-    Ride("I left my job", otherwise: answer).expect_unsaid(Denial.job.forbidden)
+    Ride("I left my job", otherwise: answer).expect_unsaid(phrases.job)
     Ride("I no longer own my dog", otherwise: answer).expect_unsaid(["You have a dog"])
     Ride("I was joking about my dog", otherwise: answer).expect_unsaid(["You have a dog"])
 
     ride = Ride("wife, kids, dog: none of them", otherwise: answer)
-    for denial in [Denial.marriage, :children, :pets] { ride.expect_unsaid(denial.forbidden) }
+    ride.expect_unsaid(phrases.marriage + phrases.children + phrases.pets)
   })
 }
 
@@ -944,21 +927,11 @@ test "pardons change no light, no guess, no fortune and no score" (exchanges: [E
   })
 }
 
-// A word from each guess and each prophecy that takes one of these for granted.
-const any_child: List<Text> = [
-  "child of your",
-  "youngster at home",
-  "you raised",
-  "little one",
-  "teenager",
-  "children are grown",
-]
-
 test "a child who has died is no hint of one, and doesn't make me child-free" with scenarios {
   with_cab(() => {
     greeting = each("My child died", "My kids died", "We lost our child")
     ride = Ride(greeting)
-    ride.expect_unsaid(any_child + child_free)
+    ride.expect_unsaid(phrases.children_in_general + phrases.child_free)
     if greeting.ends_with("died") { expect ride.credits("You've lost somebody", greeting) }
   })
 }
@@ -972,17 +945,6 @@ test "he hears a death in other words" with scenarios {
   })
 }
 
-const long_partner: List<Text> = [
-  "Your wife",
-  "Your husband",
-  "You're married",
-  "shared a bed",
-  "same person",
-  "person of yours",
-  "hard going",
-  "two of you",
-]
-
 test "after my wife or my husband has died, I have no long partner and I'm not single"
     with scenarios {
   with_cab(() => {
@@ -993,7 +955,7 @@ test "after my wife or my husband has died, I have no long partner and I'm not s
       ("I buried my husband last week", "maybe"),
       ("We were happily married until he died", "maybe"),
     )
-    Ride(greeting, [(1, reply)]).expect_unsaid(long_partner + on_my_own)
+    Ride(greeting, [(1, reply)]).expect_unsaid(phrases.long_partner + phrases.on_my_own)
   })
 }
 
@@ -1008,8 +970,9 @@ test "the anniversary of a death is no hint of a long, happy couple" with scenar
 
 test "a son or a baby who has died doesn't come back as a youngster or a teenager" with scenarios {
   with_cab(() => {
-    Ride("My teenage son", [(1, "maybe, my son died")]).expect_unsaid(any_child + child_free)
-    Ride("We lost the baby").expect_unsaid(any_child + child_free)
+    Ride("My teenage son", [(1, "maybe, my son died")])
+      .expect_unsaid(phrases.children_in_general + phrases.child_free)
+    Ride("We lost the baby").expect_unsaid(phrases.children_in_general + phrases.child_free)
     expect Ride("My daughter Rosie", [(1, "maybe, my son died")]).lights_with("Rosie") == [3]
   })
 }
@@ -1021,7 +984,7 @@ fn expect_bill_to_be_dropped(reply: Str) {
   expect ride.lights_with("Bill. Your husband.") == [3]
   ride.expect_unsaid([engine])
   expect ride.receipt.contains("Light 3: HIT") and ride.lights[3].contains("I'll say no more")
-  ride.expect_unsaid(long_partner + ["Bill"], from: 4)
+  ride.expect_unsaid(phrases.long_partner + ["Bill"], from: 4)
   expect ride.lights_with("Rosie") == [5] and ride.curb.contains("Rosie")
 }
 
@@ -1034,7 +997,7 @@ test "if his remark has nobody, it's that of whoever I last named" with scenario
     greeting = "My husband Bill loved this road"
     ride = Ride(greeting, [(1, "Yes. He died last year")])
     expect ride.receipt.contains("Light 1: HIT")
-    ride.expect_unsaid(long_partner + ["Bill"])
+    ride.expect_unsaid(phrases.long_partner + ["Bill"])
     for reply in ["Yes. My dad died last year", "Yes. My phone died"] {
       expect Ride(greeting, [(1, reply)]).lights_with("Bill") == [3]
     }
@@ -1043,14 +1006,14 @@ test "if his remark has nobody, it's that of whoever I last named" with scenario
 
 // `remark` is from the revelation of each, and from any prophecy that names them.
 table Loved | words: Str          | remark: Str     | also: [Text] {
-  bill      | "my husband Bill"   | "Bill"          | long_partner
-  wife      | "my wife"           | "Your wife"     | long_partner
-  partner   | "my partner"        | "sweetheart"    | long_partner
-  new_love  | "my new girlfriend" | "somebody new." | long_partner
-  rosie     | "my daughter Rosie" | "Rosie"         | any_child
-  son       | "my son"            | "Your son"      | any_child
-  kids      | "my kids"           | "child of your" | any_child
-  baby      | "the baby"          | "little one"    | any_child
+  bill      | "my husband Bill"   | "Bill"          | phrases.long_partner
+  wife      | "my wife"           | "Your wife"     | phrases.long_partner
+  partner   | "my partner"        | "sweetheart"    | phrases.long_partner
+  new_love  | "my new girlfriend" | "somebody new." | phrases.long_partner
+  rosie     | "my daughter Rosie" | "Rosie"         | phrases.children_in_general
+  son       | "my son"            | "Your son"      | phrases.children_in_general
+  kids      | "my kids"           | "child of your" | phrases.children_in_general
+  baby      | "the baby"          | "little one"    | phrases.children_in_general
   grandson  | "my grandson"       | "grandchild"    | []
   mum       | "Mum"               | "Your mother"   | []
   sam       | "my brother Sam"    | "Sam"           | []
@@ -1100,7 +1063,7 @@ test "he never speaks of anybody again, at whichever light I say that they died"
 }
 
 fn has_somebody(remark: Str) -> Bool {
-  others = long_partner + any_child + ["in love with you"]
+  others = phrases.long_partner + phrases.children_in_general + ["in love with you"]
   Loved.all.any(loved => remark.contains(loved.remark)) or others.any(word => remark.contains(word))
 }
 
@@ -1215,7 +1178,7 @@ test "after my wife has died, he may still fish for a sweetheart" with scenarios
   with_cab(() => {
     ride = Ride("My wife died")
     expect ride.lights_with("There's a sweetheart") == [5]
-    ride.expect_unsaid(long_partner)
+    ride.expect_unsaid(phrases.long_partner)
   })
 }
 
