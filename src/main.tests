@@ -1,53 +1,10 @@
-// These tests run the real main on a simulated machine.
+// These tests run the real main on a simulated machine, and are about how a ride starts and ends.
+// play/ has a file for each of the other rules, and the helpers are in play/riding.tests.
 import server/scenarios { becomes_true, run_command, start_command }
 import ./play/phrases
+import ./play/riding { Ride, Typing, engine }
 
-fn with_cab(scene: fn()) { scenarios.run(main, autostart: false, scene) }
-
-// What I typed after the menu, and what was printed, with the wrapping undone.
-data Ride {
-  input: Text,
-  output: Text,        // all of it
-  lights: List<Text>,  // `lights[n]` is light n, and `lights[0]` the menu and the rank
-  curb: Text,
-  receipt: Text,
-}
-
-// A whole ride as myself. `otherwise` is what I say at each light that has no reply of its own.
-fn Ride.new(greeting: Str, replies: [(Int, Str)] = [], otherwise: Str = "maybe") -> Ride {
-  lines = List.filled_by(
-    16,
-    at => Text(replies.first_where(reply => reply.0 == at + 1)?.1 else otherwise),
-  )
-  Ride.from_input("{greeting}\n{lines.join("\n")}\n")
-}
-
-// For a test that needs the input to end early, or another choice at the menu.
-fn Ride.from_input(input: Str, role: Str = "1") -> Ride {
-  result = run_command("", input: "{role}\n{input}")
-  expect result.exit_code == 0 and result.stderr == ""
-  expect result.stdout.ends_with("\n")
-  expect result.stdout.lines().all(line => line.char_count() <= 78)
-
-  output = result.stdout.words().list().join(" ")
-  (drive, some(rest)) = output.cut_text("-- The curb") else panic("no curb")
-  (curb, some(receipt)) = rest.cut_text("-- The receipt") else panic("no receipt")
-  Ride {
-    input,
-    output,
-    lights: drive.split_text("-- Light ").map(light => Text(light)),
-    curb,
-    receipt,
-  }
-}
-
-// All that comes before the account, from this light on.
-fn Ride.said(self, from: Size = 0) -> Text { @lights[from..].join(" ") + @curb }
-
-// `entries()[n]` is the account of light n, and `entries()[0]` his confession.
-fn Ride.entries(self) -> List<Str> {
-  @receipt.cut_text("The fortune (").0.split_text("Light ").list()
-}
+pub fn with_cab(scene: fn()) { scenarios.run(main, autostart: false, scene) }
 
 test "a ride passes every light" with scenarios {
   with_cab(() => {
@@ -119,17 +76,6 @@ test "there's a fortune and then an account, whatever I type" (lines: List<Text>
       and rest.contains("\n-- The total")
   })
 }
-
-table Typed      | line: Str                  | verdict: Str {
-  yes            | "yes"                      | "HIT"
-  yes_and_more   | "Yeah, ask my sister"      | "HIT"
-  maybe          | "m"                        | "MAYBE"
-  maybe_and_more | "not sure, I'm retired"    | "MAYBE"
-  no             | "No"                       | "MISS"
-  no_and_more    | "nope, and I have no kids" | "MISS"
-}
-
-type Typing = List<Typed> where it.size <= 16
 
 fn input_for(replies: [List<Text>]) -> Text {
   "home\n" + replies.map(lines => lines.join("\n") + "\n").join("")
@@ -261,12 +207,6 @@ test "what I deny in my own words is never asserted afterward" (denial: Denial, 
     lines = typing.map(typed => "{typed.line}\n").join("") + "yes\n".repeat(16)
     expect Ride(denial.bait).said().contains(denial.bite)
     Ride.from_input("{denial.bait}\n{denial.words}\n{lines}").expect_unsaid(denial.forbidden)
-  })
-}
-
-fn Ride.credits(self, remark: Str, greeting: Str) -> Bool {
-  @entries().any(entry => {
-    entry.contains(remark) and entry.contains("You told me yourself, as you got in: \"{greeting}\"")
   })
 }
 
@@ -559,21 +499,6 @@ test "what I've left, given up or taken back isn't credited to me" with scenario
   })
 }
 
-fn Ride.lights_with(self, words: Str) -> List<Int> {
-  List.filled_by(@lights.size, light => Int(light)).filter(light => @lights[light].contains(words))
-}
-
-// He says none of these at a light, from this one on, or in the fortune.
-fn Ride.expect_unsaid(self, phrases: [Text], from: Size = 0) {
-  said = @said(from)
-  expect (@input, phrases.filter(phrase => said.contains(phrase))) == (@input, [])
-}
-
-fn Ride.before_the_pocket(self) -> Str {
-  speeches = @curb.cut_text("Cabbie: Before the month is out").0
-  speeches.split_text("Cabbie: ").last() else panic("no fortune")
-}
-
 const plain_daughter = "I keep getting a girl"
 
 test "he gets my daughter's name" with scenarios {
@@ -758,8 +683,6 @@ test "he gives only the personal details that I've typed and not denied, and lis
   })
 }
 
-const engine = "The engine's loud up here."
-
 test "he says the remark again, and the account has it once" with scenarios {
   with_cab(() => {
     ride = Ride("Home", [(3, "pardon\nyes")])
@@ -784,10 +707,6 @@ test "I can ask as often as I like, and the rest of the ride is the same" with s
     expect ride.lights[2..] == plain.lights[2..] and ride.curb == plain.curb
     expect ride.receipt.contains("16 guesses: 0 hits, 1 miss, 15 maybes.")
   })
-}
-
-fn Ride.first_remark_at(self, light: Int) -> Str {
-  (@lights[light].split_text("Cabbie: ").get(1) else panic("no remark")).trim()
 }
 
 test "he says my daughter's name again" with scenarios {
