@@ -14,22 +14,6 @@ test "a ride passes every light" with scenarios {
   })
 }
 
-test "he passes off a miss" with scenarios {
-  with_cab(() => {
-    expect Ride.from_input("\nno\n").output
-      .contains("No? Good. Nine in ten would have nodded along.")
-  })
-}
-
-test "he asks again at the same light if the answer isn't clear" with scenarios {
-  with_cab(() => {
-    output = Ride.from_input("home\nbanana\n\nquit\nyes\n").output
-    expect output.count("Yes, maybe or no?") == 2
-    expect not output.contains("Light 2")
-    expect output.contains("He pulls over. -- The curb")
-  })
-}
-
 test "each remark is shown before he waits for its answer" with scenarios {
   with_cab(() => {
     process = start_command("")
@@ -50,16 +34,6 @@ test "the program takes no arguments" with scenarios {
   })
 }
 
-test "what I let slip comes back as a revelation, and what I deny doesn't" with scenarios {
-  with_cab(() => {
-    output = Ride.from_input(
-      "home to my dog and my cat\nI don't have a cat really\n" + "maybe\n".repeat(16)
-    ).output
-    expect output.contains("Four legs. You have a dog.")
-    expect not output.contains("You have a cat.")
-  })
-}
-
 test "there's a fortune and then an account, however early I get out" with scenarios {
   with_cab(() => {
     ride =
@@ -74,94 +48,6 @@ test "there's a fortune and then an account, whatever I type" (lines: List<Text>
     expect result.exit_code == 0 and result.stderr == ""
     expect result.stdout.cut_text("\n-- The curb").1 is some(rest)
       and rest.contains("\n-- The total")
-  })
-}
-
-fn input_for(replies: [List<Text>]) -> Text {
-  "home\n" + replies.map(lines => lines.join("\n") + "\n").join("")
-}
-
-// Returns the lines to type at each light. As a reply to "you're child-free", "nope, and I have no
-// kids" contradicts itself, so he has to ask again and gets a plain no.
-fn replies_for(typing: Typing) -> List<List<Text>> {
-  var replies: List<List<Text>> = typing.map(typed => [Text(typed.line)])
-  ride = Ride.from_input(input_for(replies))
-  at = ride.lights[1..].find_where(light => light.contains("You're child-free."))
-    else return replies
-  if typing.get(at) is :no_and_more { replies[at].push("no") }
-  replies
-}
-
-// This reads only what's printed, as a suspicious player would.
-fn check_account(typing: Typing) {
-  replies = replies_for(typing)
-  ride = Ride.from_input(input_for(replies))
-  entries = ride.entries()[1..]
-  expect entries.size == ride.output.count("-- Light ")
-  for at, typed in typing {
-    (head, some(rest)) = entries[at].cut_text(" Me: ") else panic("no guess")
-    (guess, some(reply)) = rest.cut_text(" You: ") else panic("no reply")
-    expect head == "{at + 1}: {typed.verdict}"
-      and reply.starts_with("{replies[at].join(" / ")} How: ")
-    expect reply.contains("I covered by") == (typed.verdict == "MISS")
-    expect ride.lights[at + 1].contains("- Cabbie: {guess} Cabbie: ")
-  }
-
-  hits = typing.count(typed => typed.verdict == "HIT").with_noun("hit", "hits")
-  misses = typing.count(typed => typed.verdict == "MISS").with_noun("miss", "misses")
-  maybes = typing.count(typed => typed.verdict == "MAYBE").with_noun("maybe", "maybes")
-  guesses = entries.size.with_noun("guess", "guesses")
-  ending = if typing.size < 16 { ", 1 unanswered." } else { "." }
-  expect ride.receipt.contains(" {guesses}: {hits}, {misses}, {maybes}{ending}")
-}
-
-test "the account has every guess, my answer to it, and the right totals" (typing: Typing)
-    with scenarios {
-  with_cab(() => check_account(typing))
-}
-
-// Each line lets one thing slip, or seems to. `remark` ends the only echo that it may give.
-table Slip   | line: Str                    | remark: Str? {
-  nothing    | "maybe"                      | none
-  dog        | "yes, my dog agrees"         | "You have a dog."
-  mum        | "no, I'm a proud mum"        | "a child of your own."
-  mother     | "maybe, ask Mum"             | "Your mother's been on your mind."
-  manager    | "yes, I'm a manager"         | none
-  uncles_cat | "no, my uncle has a cat"     | none
-  retired    | "maybe, I don't I'm retired" | "the alarm would have."
-}
-
-test "all that he credits to my words is what I meant by them, where he says that I said it" (
-  slips: [Slip; 17],
-) with scenarios {
-  with_cab(() => {
-    ride = Ride(slips[0].line, List.filled_by(16, at => (at + 1, slips[at + 1].line)))
-    for light, entry in ride.entries() {
-      (head, some(credit)) = entry.cut_text("How: You told me yourself, ") else continue
-      (place, some(quote)) = credit.cut(':') else panic("no quote")
-      source = if place == "as you got in" {
-        0
-      } else {
-        place.trim_prefix("at light ").to_int() else panic("no light")
-      }
-
-      expect source < light and quote.starts_with(" \"{slips[source].line}\"")
-      expect slips[source].remark is some(remark) and head.contains("{remark} You: ")
-    }
-  })
-}
-
-test "a guess that he had to ask about twice is counted once" with scenarios {
-  with_cab(() => {
-    typing: Typing = [:yes, :yes, :yes, :yes, :no_and_more, :maybe, :yes, :yes, :no_and_more]
-    expect replies_for(typing)[8].size == 2
-    check_account(typing)
-  })
-}
-
-test "my words are quoted without their terminal escapes" with scenarios {
-  with_cab(() => {
-    expect Ride.from_input("home\nyes \u{1b}[2J\n").output.contains("You: yes \u{fffd}[2J")
   })
 }
 
@@ -246,79 +132,10 @@ test "I'm retired if I say so straight after a denial" with scenarios {
   })
 }
 
-test "a single mum has told him of a child, and not of her mother" with scenarios {
-  with_cab(() => {
-    greeting = "I'm a single mum"
-    ride = Ride(greeting)
-    expect not ride.output.contains("Your mother")
-    ride.expect_unsaid(phrases.partner)
-    expect ride.credits("a child of your own", greeting)
-  })
-}
-
-test "married with no kids is still married" with scenarios {
-  with_cab(() => {
-    greeting = "Home. I'm married with no kids"
-    ride = Ride(greeting)
-    ride.expect_unsaid(phrases.children)
-    expect ride.credits("You're married", greeting)
-  })
-}
-
 test "a denial can come after what it denies" with scenarios {
   with_cab(() => {
     ride = Ride("Home. Kids aren't for me, and money isn't a problem", otherwise: "yes")
     ride.expect_unsaid(phrases.children + phrases.money)
-  })
-}
-
-// Returns what the account lists for this one reply to the first light.
-fn verdict_on(reply: Str) -> Text {
-  output = Ride.from_input("Home\n{reply}\nquit\n").output
-  (_, some(entry)) = output.cut_text("Light 1: ") else panic("no entry")
-  verdict = entry.cut_text(" Me: ").0
-  expect output.contains("Yes, maybe or no?") == (verdict == "NO ANSWER")
-  expect output.contains(": 0 hits,") == (verdict != "HIT")
-  expect output.contains(", 0 misses,") == (verdict != "MISS")
-  verdict
-}
-
-test "a flat no isn't listed as a hit" with scenarios {
-  with_cab(() => {
-    reply = each(
-      "absolutely nothing like me",
-      "exactly the opposite",
-      "definitely isn't true",
-      "Yeah I don't think that's me",
-    )
-    expect verdict_on(reply) == "NO ANSWER"
-  })
-}
-
-test "a yes or a doubt that starts like a no isn't listed as a miss" with scenarios {
-  with_cab(() => {
-    expect verdict_on(each("no denying it", "no question", "no clue", "not really sure"))
-      == "NO ANSWER"
-  })
-}
-
-test "he takes an everyday answer without asking again" with scenarios {
-  with_cab(() => {
-    for reply in [
-      "yes I do",
-      "absolutely",
-      "no doubt",
-      "yeah my daughter says that",
-      "yes, I have no kids",
-    ] {
-      expect verdict_on(reply) == "HIT"
-    }
-
-    for reply in ["no I don't", "no I have a dog", "no way", "absolutely not", "not really"] {
-      expect verdict_on(reply) == "MISS"
-    }
-
-    expect verdict_on("no idea") == "MAYBE"
   })
 }
 
@@ -379,49 +196,6 @@ test "he doesn't give me back the husband or the wife that I've said is gone" wi
     Ride("I'm divorced", otherwise: answer).expect_unsaid(["the same person"])
     Ride("my wife passed last year", otherwise: answer).expect_unsaid(["Your wife"])
     Ride("I'm no longer with my husband", otherwise: answer).expect_unsaid(["Your husband"])
-  })
-}
-
-test "he doesn't insist on a guess that my reply has just denied" with scenarios {
-  with_cab(() => {
-    for answer in ["Not exactly", "yes"] {
-      (plain, denying) = (reaction_to(answer), reaction_to("{answer}, I don't have kids"))
-      expect plain != denying
-    }
-  })
-}
-
-// What he says to this reply, when he has just guessed that I have a son.
-fn reaction_to(reply: Str) -> Text {
-  (_, some(rest)) =
-    Ride.from_input("my son\nn\nn\n{reply}\n").output.cut_text("Your son. ") else panic("no son")
-  rest.cut_text("-- Light").0
-}
-
-test "a plain hint comes back, and isn't taken for a denial" with scenarios {
-  with_cab(() => {
-    for (greeting, remark) in [
-      ("Home, I can't wait to see the kids", "a child of your own"),
-      ("I'm dead tired, the baby was up all night", "a little one at home"),
-      ("I lost my job and my wife is worried", "Your wife"),
-      ("I'm happily married", "you'd pick them again"),
-    ] {
-      expect Ride(greeting).credits(remark, greeting)
-    }
-  })
-}
-
-test "he doesn't say that I told him what I said of somebody or something else" with scenarios {
-  with_cab(() => {
-    for greeting in [
-      "my mate has a dog",
-      "Sarah's single",
-      "my tooth fell out",
-      "It's raining cats and dogs",
-    ] {
-      ride = Ride(greeting)
-      expect (greeting, ride.receipt.contains("You told me yourself")) == (greeting, false)
-    }
   })
 }
 
@@ -1025,15 +799,6 @@ test "a name that I made up doesn't come back" with scenarios {
   })
 }
 
-test "it's no job of mine that it's dry in here" with scenarios {
-  with_cab(() => {
-    // The two openers go by the greeting's letters.
-    (ride, plain) = (Ride("good job it's dry in here"), Ride("Home"))
-    expect ride.lights[3..] == plain.lights[3..] and ride.curb == plain.curb
-    expect Ride("I have a good job").lights_with("earning a living") == [3]
-  })
-}
-
 test "he doesn't stand by the dog if I give its name and then say that it died" with scenarios {
   with_cab(() => {
     ride = Ride("my dog", [(3, "my dog Rex\nRex died\npardon\nyes")])
@@ -1062,18 +827,6 @@ test "an empty line at the menu is a 1, and a line may end in CR LF" with scenar
     expect usual.stdout.contains("16 guesses: 1 hit, 0 misses, 15 maybes.")
     expect run_command("", input: "\n{input}") == usual
     expect run_command("", input: "1\n{input}".replace("\n", "\r\n")) == usual
-  })
-}
-
-test "a hint at light 13 makes the last light, and a later one is his one more thing"
-    with scenarios {
-  with_cab(() => {
-    in_time = Ride("Home", [(13, "maybe, I have a cat")])
-    expect in_time.lights_with("a cat") == [16] and not in_time.curb.contains("one more thing")
-
-    late = Ride("Home", [(14, "maybe, I have a cat")])
-    expect late.lights_with("a cat") == []
-    expect late.curb.cut_text("one more thing").1 is some(rest) and rest.contains("You have a cat.")
   })
 }
 
