@@ -85,7 +85,7 @@ test "a death that names nobody is that of the person in his remark" with scenar
   with_cab(() => expect_bill_to_be_dropped("Yes. He died last year"))
 }
 
-test "if his remark has nobody, it's that of whoever I last named" with scenarios {
+test "if a death and his remark name nobody, it's that of whoever I last named" with scenarios {
   with_cab(() => {
     greeting = "My husband Bill loved this road"
     ride = Ride(greeting, [(1, "Yes. He died last year")])

@@ -18,7 +18,7 @@ test "he says the remark again, and the account has it once" with scenarios {
   })
 }
 
-test "I can ask as often as I like, and the rest of the ride is the same" with scenarios {
+test "I can say pardon as often as I like, and the rest of the ride is the same" with scenarios {
   with_cab(() => {
     ride = Ride("Home", [(1, "Pardon?\nWHAT?!\nsorry...\ncome again\nSay that again.\nno")])
     plain = Ride("Home", [(1, "no")])
@@ -110,7 +110,7 @@ test "he doesn't repeat a remark that I've ruled out since he made it" with scen
   })
 }
 
-test "he still repeats it after I've denied something else" with scenarios {
+test "he still repeats a remark after I've denied something else" with scenarios {
   with_cab(() => {
     ride = Ride("my dog", [(3, "I have no cat\npardon\nyes")])
     expect ride.lights[3].count("You have a dog.") == 2 and ride.lights[3].count(engine) == 1

@@ -1,6 +1,7 @@
 // Plays a ride through the real main, inside `with_cab`, and reads what it printed.
 import server/scenarios { run_command }
 
+// This is how he asks again.
 pub const engine = "The engine's loud up here."
 
 // What I typed after the menu, and what was printed, with the wrapping undone.
@@ -57,6 +58,7 @@ pub fn Ride.first_remark_at(self, light: Int) -> Str {
   (@lights[light].split_text("Cabbie: ").get(1) else panic("no remark")).trim()
 }
 
+// The last prophecy before the one that everybody gets.
 pub fn Ride.before_the_pocket(self) -> Str {
   speeches = @curb.cut_text("Cabbie: Before the month is out").0
   speeches.split_text("Cabbie: ").last() else panic("no fortune")
@@ -67,12 +69,14 @@ pub fn Ride.entries(self) -> List<Str> {
   @receipt.cut_text("The fortune (").0.split_text("Light ").list()
 }
 
+// Whether the account says that he got this remark from my greeting.
 pub fn Ride.credits(self, remark: Str, greeting: Str) -> Bool {
   @entries().any(entry => {
     entry.contains(remark) and entry.contains("You told me yourself, as you got in: \"{greeting}\"")
   })
 }
 
+// The replies that generated rides are made of.
 pub table Typed  | line: Str                  | verdict: Str {
   yes            | "yes"                      | "HIT"
   yes_and_more   | "Yeah, ask my sister"      | "HIT"
