@@ -33,6 +33,7 @@ own wording.
   ride only from light 3 on.
 - The openers, the revelations and up to four outright deductions are chosen for effect, and not for
   what they'd teach him.
+- The ride ends early if I've denied everything that he could say.
 - The fortune has up to three facts that he gives at least 60%, then any prophecy on a personal
   detail, and one line that everybody gets. The account explains it, but doesn't score it.
 - The end of the input is the same as `quit`. So is input that can't be read, and the reason goes to
@@ -83,9 +84,9 @@ own wording.
   whole of it, or state that very opposite, in so many words or by a yes. "My pension" only hints
   that I'm retired, so it doesn't end that.
 - To say that I'm single, retired, child-free, out of work or self-employed denies the opposite,
-  even if it's taken back. To be separated, divorced or widowed likewise rules out a spouse and a
-  long partner, but not a new love. Where he can't tell whether I stated or denied it, he asserts
-  neither that nor its opposite: "I don't drive I'm retired", "never married, single".
+  even if it's taken back. "I'm separated", "I'm divorced" or "I'm widowed" likewise rules out a
+  spouse and a long partner, but not a new love. Where he can't tell whether I stated or denied it,
+  he asserts neither that nor its opposite: "I don't drive I'm retired", "never married, single".
 - A hint or a yes that gives me a partner or a child counts as telling him, for the whole ride. If
   I've also said that I'm single or child-free, he asserts neither.
 

@@ -103,7 +103,8 @@ pub fn without_ending(word: Str) -> Str {
   unicode.split_suffix_where(stem, is_apostrophe).0
 }
 
-// Two spellings have the same key if they differ only in capitals, accents, hyphens and the like.
+// Two spellings have the same key if they differ only in capitals, accents or apostrophes. A hyphen
+// counts as a space.
 pub fn key(text: Str) -> Text {
   var plain = ""
   for c in unicode.nfd(unicode.fold_full(text)).chars {
